@@ -1,0 +1,45 @@
+// The stored data, and the rules that every change to it has to pass.
+import error
+import json { Json }
+import server/saved_state { Tx }
+import server/store
+import ./names { Name }
+
+// The role of IT staff, whose tokens come from a setting. A stored key never has it.
+pub const admin_role = 1
+
+// Whom a key was issued to.
+pub type Holder = server(Named) | department(Named) | buyer(Named)
+pub data Named { name: Name }
+pub Holder is Json { tag = :member("role") }
+
+pub data ApiKey { holder: Holder, hash: Text }
+
+pub data KeyIndexes { hash: store.Index<Text> }
+
+pub KeyIndexes is store.Indexes<Text, ApiKey> {
+  fn add_keys(edit self, _id: Text, key: ApiKey) { @hash.add_unique(key.hash) }
+}
+
+pub type State { pub keys: store.Table<Text, ApiKey, store.InMemory, KeyIndexes> = store.Table() }
+
+pub State is store.Tables
+
+pub const database = saved_state.Database<State>.new()
+
+pub State is saved_state.Stored {
+  // A key can be revoked while a request that used it is still running.
+  fn check_caller(self, user: saved_state.AppUser, _now: Moment) {
+    if user.key_hash is not none and not @keys.has(user.id) {
+      fail error.new(401, code: "key_revoked")
+    }
+  }
+
+  fn rules(before: State, after: State, edit tx: Tx) {
+    // A new table won't compile until it's listed here.
+    State { keys } = after
+
+    is_admin = tx.role >= admin_role
+    tx.guard_rule("only IT changes keys", keys.all_changes(before.keys, (_, _, _) => is_admin))
+  }
+}
