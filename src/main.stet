@@ -9,11 +9,13 @@ import server/auth
 import server/config
 import server/http
 import server/saved_state
+import ./event_routes
 import ./key_routes
 import ./state { admin_role, database }
 
 fn add_routes(edit router: http.Router<Text>) {
   key_routes.add_routes(edit router)
+  event_routes.add_routes(edit router)
   router.health("/healthz", () => true)
 }
 

@@ -1,5 +1,6 @@
 // These tests run the real server on a simulated network, disk and clock.
 import json
+import tasks
 import server/scenarios { Reply, TestClient, anonymous, as_user, kill, start }
 
 const admin_token = "a-long-token-for-the-tests"
@@ -47,5 +48,75 @@ test "a key survives a crash, is shown only once, and works until it's revoked" 
     expect admin().delete("/keys/{issued.text_at("id")}").status() == 204
     expect physics.get("/keys").status() == 401
     expect admin().delete("/keys/{issued.text_at("id")}").status() == 404
+  })
+}
+
+// Posts a log of 2 March 2026, whose lines are like "09:00 checkout ann matlab physics".
+fn post_log(server: TestClient, lines: [Str]) -> Reply {
+  var events = List<Text>()
+  for number, line in lines {
+    words = line.words().list()
+    var event = json.object().put("at", "2026-03-02T{words[0]}:00Z").put("line", number)
+    for index, word in words[1..] {
+      event = event.put(["type", "user", "program", "department"][index], word)
+    }
+
+    events.push(event.finish())
+  }
+
+  server.post("/events", "\{\"events\":[{events.join(",")}]}")
+}
+
+const short_log: List<Str> = [
+  "09:00 checkout ann matlab physics",
+  "09:05 refusal bo matlab biology",
+  "10:00 return ann matlab",
+  "11:00 restart",
+]
+
+test "a log that's posted again is saved once, but another server's is its own" with scenarios {
+  with_server(() => {
+    expect post_log(client("server", "north"), short_log[..3]).body == `{"added":3,"duplicates":0}`
+    expect post_log(client("server", "north"), short_log).body == `{"added":1,"duplicates":3}`
+    expect post_log(client("server", "south"), short_log).body == `{"added":4,"duplicates":0}`
+  })
+}
+
+test "a batch with a conflicting or malformed event saves nothing" with scenarios {
+  with_server(() => {
+    north = client("server", "north")
+    _ = post_log(north, short_log)
+    expect post_log(north, ["08:00 restart", "09:05 restart"]).status() == 409
+    expect post_log(north, ["08:00 restart", "12:00 checkout ann matlab"]).status() == 400
+    expect post_log(north, ["08:00 restart", "12:00 reboot"]).status() == 400
+    expect post_log(north, ["08:00 restart", "25:00 restart"]).status() == 400
+    expect post_log(north, ["08:00 restart"]).int_at("added") == 1
+  })
+}
+
+test "only a license server posts events" with scenarios {
+  with_server(() => {
+    expect post_log(client(each("department", "buyer"), "north"), short_log).status() == 403
+    expect post_log(admin(), short_log).status() == 403
+    expect post_log(anonymous(), short_log).status() == 401
+  })
+}
+
+test "when a log is posted three times at once, each event is added once" with scenarios {
+  with_server(() => {
+    north = client("server", "north")
+    replies = simulate(only: [], () => tasks.map_index(3, _ => post_log(north, short_log)))
+    expect replies.sum(reply => reply.int_at("added")) == 4
+  })
+}
+
+test "whatever fails, an acknowledged batch is kept, and none is half saved" with scenarios {
+  with_server(() => {
+    servers = [client("server", "north"), client("server", "south")]
+    replies = simulate(() => tasks.map_index(2, i => post_log(servers[i], short_log)))
+    for i, reply in replies {
+      kept = post_log(servers[i], short_log).int_at("duplicates")
+      expect kept == 4 or kept == 0 and reply.end is not :status(200)
+    }
   })
 }

@@ -3,7 +3,8 @@ import error
 import json { Json }
 import server/saved_state { Tx }
 import server/store
-import ./names { Name }
+import ./events { Name }
+import ./logs { Logs }
 
 // The role of IT staff, whose tokens come from a setting. A stored key never has it.
 pub const admin_role = 1
@@ -21,11 +22,19 @@ pub KeyIndexes is store.Indexes<Text, ApiKey> {
   fn add_keys(edit self, _id: Text, key: ApiKey) { @hash.add_unique(key.hash) }
 }
 
-pub type State { pub keys: store.Table<Text, ApiKey, store.InMemory, KeyIndexes> = store.Table() }
+pub type State {
+  pub keys: store.Table<Text, ApiKey, store.InMemory, KeyIndexes> = store.Table(),
+  pub logs: Logs = Logs(),
+}
 
 pub State is store.Tables
 
 pub const database = saved_state.Database<State>.new()
+
+// Returns the name of the license server that has this key, or none if no server has it.
+pub fn State.server_with_key(self, key_id: Str) -> Text? {
+  if @keys.get(key_id)?.holder is some(:server(server)) { server.name } else { none }
+}
 
 pub State is saved_state.Stored {
   // A key can be revoked while a request that used it is still running.
@@ -37,9 +46,14 @@ pub State is saved_state.Stored {
 
   fn rules(before: State, after: State, edit tx: Tx) {
     // A new table won't compile until it's listed here.
-    State { keys } = after
+    State { keys, logs } = after
 
     is_admin = tx.role >= admin_role
     tx.guard_rule("only IT changes keys", keys.all_changes(before.keys, (_, _, _) => is_admin))
+
+    tx.guard_rule("a log's entries are never changed or removed", logs.keeps_all_of(before.logs))
+
+    own_log = logs.changed_only_for(before.logs, before.server_with_key(tx.user_id))
+    tx.guard_rule("only a license server adds to its log", own_log)
   }
 }

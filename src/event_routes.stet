@@ -1,0 +1,44 @@
+// License servers post their logs here.
+import error
+import format
+import json { Json }
+import server/http { Request, Response, SignedIn }
+import server/verbs { Verbs }
+import ./events { Entry, Event }
+import ./state { database }
+
+pub fn add_routes(edit router: http.Router<Text>) {
+  router.with(http.Options { max_body: 16 << 20, cpu: 2s }, group => {
+    // allow(mass-assignment): every field of an event is the license server's to set.
+    group.write("POST /events", post_events)
+  })
+}
+
+data PostedEvent { at: Moment, line: Int, event: format.Flat<Event> }
+
+// Other writers wait while a batch is saved.
+type PostedEvents = List<PostedEvent> where it.size <= 10_000
+
+data Batch is Json { events: PostedEvents }
+data Receipt is Json { added: Int, duplicates: Int }
+
+// Saves all of a batch or none of it.
+fn post_events(caller: SignedIn<Text>, request: Request, batch: Batch) -> Response {
+  database.write(request, caller, (state, tx) => {
+    server = state.server_with_key(tx.user_id) else fail error.forbidden(code: "not_a_server")
+    var receipt = Receipt { added: 0, duplicates: 0 }
+    for index, posted in batch.events {
+      entry = Entry { at: posted.at, line: posted.line, event: posted.event.value }
+      match state.logs.add(server, entry) {
+        :added => receipt.added += 1
+        :duplicate => receipt.duplicates += 1
+        :conflict => fail error.conflict(
+          "events[{index}] has the time and line of a different event.",
+          code: "conflicting_event",
+        )
+      }
+    }
+
+    http.json_of(200, receipt)
+  })
+}

@@ -1,0 +1,21 @@
+// What a license server's log says.
+import json { Json }
+
+// The name of a person, a department, a program or a license server. Names are compared exactly.
+pub type Name = Text where 1 <= it.size <= 200
+
+pub type Event = checkout(SeatRequest) | checkin(SeatReturn) | refusal(SeatRequest) | restart
+
+pub Event is Json {
+  tag = :member("type")
+  checkin as "return"
+}
+
+// `handle` tells one person's checkouts of a program apart, if the server's log has such a thing.
+pub data SeatRequest { user: Name, department: Name, program: Name, handle: Name? = none }
+pub data SeatReturn { user: Name, program: Name, handle: Name? = none }
+pub SeatRequest is Json
+pub SeatReturn is Json
+
+// `line` is the entry's place in its log. It orders the entries that have the same time.
+pub data Entry { at: Moment, line: Int, event: Event }
