@@ -1,4 +1,5 @@
 // What a license server's log says.
+import error
 import json { Json }
 
 // The name of a person, a department, a program or a license server. Names are compared exactly.
@@ -19,3 +20,14 @@ pub SeatReturn is Json
 
 // `line` is the entry's place in its log. It orders the entries that have the same time.
 pub data Entry { at: Moment, line: Int, event: Event }
+
+// From `from` up to, but not including, `to`.
+pub data Period { from: Moment, to: Moment } where from < to
+
+// Checks a period that a caller asked for.
+pub fn Period.new(from: Moment, to: Moment) -> Period {
+  error.check(from < to, "`from` must be before `to`.", code: "invalid")
+  Period { from, to }
+}
+
+pub fn Period.has(self, at: Moment) -> Bool { @from <= at < @to }

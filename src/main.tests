@@ -120,3 +120,70 @@ test "whatever fails, an acknowledged batch is kept, and none is half saved" wit
     }
   })
 }
+
+fn between(from: Str, to: Str) -> Text { "from=2026-03-02T{from}:00Z&to=2026-03-02T{to}:00Z" }
+
+const whole_day = "from=2026-03-02T00:00:00Z&to=2026-03-03T00:00:00Z"
+
+test "a session is estimated until its return arrives, and ends at its own server's restart"
+    with scenarios {
+  with_server(() => {
+    (north, south) = (client("server", "north"), client("server", "north2"))
+    _ = post_log(north, ["09:00 checkout ann matlab physics"])
+    _ = post_log(south, ["09:30 restart", "09:40 return ann matlab"])
+    expect admin().get("/sessions?{whole_day}").text_at("sessions.0.end")
+      == "2026-03-02T17:00:00.000Z"
+
+    _ = post_log(north, ["11:00 restart"])
+    cut_short = admin().get("/sessions?{whole_day}")
+    expect cut_short.text_at("sessions.0.end") == "2026-03-02T11:00:00.000Z"
+    expect cut_short.json_at("sessions.0.is_estimated") == "true"
+
+    _ = post_log(north, ["10:00 return ann matlab"])
+    returned = admin().get("/sessions?{whole_day}")
+    expect returned.text_at("sessions.0.end") == "2026-03-02T10:00:00.000Z"
+    expect returned.json_at("sessions.0.is_estimated") == "false"
+  })
+}
+
+test "a period has the whole of each session that overlaps it" with scenarios {
+  with_server(() => {
+    _ = post_log(client("server", "north"), [
+      "07:00 restart",
+      "08:00 checkout ann matlab physics",
+      "08:00 checkout bo matlab biology",
+      "09:00 return bo matlab",
+      "10:00 checkout cy matlab physics",
+      "12:00 return ann matlab",
+      "13:00 restart",
+    ])
+    _ = post_log(client("server", "north2"), ["09:30 checkout di stata biology", "14:00 restart"])
+
+    path = "/sessions?{between("09:00", "10:00")}"
+    listed = admin().get(path)
+    expect listed.int_at("total") == 2
+    expect listed.text_at("sessions.0.start") == "2026-03-02T08:00:00.000Z"
+    expect listed.text_at("sessions.0.end") == "2026-03-02T12:00:00.000Z"
+    expect listed.text_at("sessions.1.end") == "2026-03-02T14:00:00.000Z"
+
+    expect admin().get("{path}&program=stata").json_at("sessions")
+      == "[{listed.json_at("sessions.1")}]"
+    expect admin().get("{path}&limit=1").int_at("sessions.size") == 1
+    expect admin().get("{path}&offset=1").text_at("sessions.0.user") == "di"
+    expect admin().get("{path}&offset=9").int_at("sessions.size") == 0
+    expect admin().get("/sessions?{between("09:00", "09:00")}").status() == 400
+  })
+}
+
+test "a department sees its own sessions, a buyer all, and a server none" with scenarios {
+  with_server(() => {
+    north = client("server", "north")
+    _ = post_log(north, ["09:00 checkout ann matlab physics", "09:00 checkout bo matlab biology"])
+    path = "/sessions?{whole_day}"
+    own = client("department", "biology").get(path)
+    expect own.int_at("total") == 1 and own.text_at("sessions.0.user") == "bo"
+    expect client("buyer", "purchasing").get(path).int_at("total") == 2
+    expect north.get(path).status() == 403
+    expect anonymous().get(path).status() == 401
+  })
+}

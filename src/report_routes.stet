@@ -1,0 +1,34 @@
+// Reports of what happened. A department gets its own part of each.
+import json { Json }
+import server/http { Request, SignedIn }
+import server/verbs { Verbs }
+import ./access
+import ./events { Name, Period }
+import ./sessions { Session }
+import ./state { database }
+
+pub fn add_routes(edit router: http.Router<Text>) { router.read("GET /sessions", list_sessions) }
+
+type PageSize = Int where 1 <= it <= 100_000
+
+data ListQuery is http.Query {
+  from: Moment,
+  to: Moment,
+  program: List<Name> = [],
+  offset: Size = 0,
+  limit: PageSize = 1_000,
+}
+
+fn ListQuery.page<T: Copy>(self, items: [T]) -> List<T> {
+  copy items[min(@offset, items.size)..].first_items(@limit)
+}
+
+data SessionsReply is Json { total: Int, sessions: List<Session> }
+
+fn list_sessions(caller: SignedIn<Text>, request: Request, query: ListQuery) -> SessionsReply {
+  period = Period(query.from, query.to)
+  database.read(request, state => {
+    found = access.visible_history(state, caller, period, query.program)
+    SessionsReply { total: found.sessions.size, sessions: query.page(found.sessions) }
+  })
+}
