@@ -26,7 +26,10 @@ pub fn visible_history(
 ) -> History {
   scope = scope_of(state, caller)
   var found = history.gather(state.logs, period, programs)
-  if scope is :department(own) { found.sessions.retain(session => session.department == own) }
+  if scope is :department(own) {
+    found.sessions.retain(session => session.department == own)
+    found.refusals.retain(refusal => refusal.department == own)
+  }
 
   found
 }

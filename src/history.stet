@@ -1,25 +1,43 @@
 // What happened in a period, on all the license servers together.
-import ./events { Name, Period }
+import ./attempts { Attempt }
+import ./events { Name, Period, SeatRequest }
 import ./logs { Logs }
 import ./sessions { Session }
 
-// The sessions that overlap the period, in the order of their starts.
-pub data History { sessions: List<Session> }
+pub data History {
+  sessions: List<Session>,  // Those that overlap the period, in the order of their starts.
+  refusals: List<Attempt>,  // Each try that was refused in the period, in the order of time.
+}
 
+pub fn History.attempts(self) -> List<Attempt> { attempts.fold(@refusals, retry_interval) }
+
+const retry_interval = 10m
 const unreturned_length = 8h
 
 // With no `programs`, this reads them all.
 pub fn gather(saved: Logs, period: Period, programs: [Name]) -> History {
-  var found = History { sessions: [] }
+  var found = History { sessions: [], refusals: [] }
   for server in saved.servers() {
     log = saved.entries_around(server, period, programs)
     for session in take sessions.rebuild(server, log, unreturned_length) {
       if overlaps(session, period) { found.sessions.push(session) }
     }
+
+    for entry in log {
+      if entry.event is :refusal(request) and period.has(entry.at) {
+        found.refusals.push(single_try(request, entry.at))
+      }
+    }
   }
 
   found.sessions.sort_by_int(session => session.start.micros())
+  found.refusals.sort_by_int(refusal => refusal.first_try.micros())
   found
+}
+
+fn single_try(request: SeatRequest, at: Moment) -> Attempt {
+  SeatRequest { user, department, program, .. } = request
+  Attempt { user, department, program, first_try: at, last_try: at, tries: 1 }
 }
 
 fn overlaps(session: Session, period: Period) -> Bool {

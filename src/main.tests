@@ -187,3 +187,21 @@ test "a department sees its own sessions, a buyer all, and a server none" with s
     expect anonymous().get(path).status() == 401
   })
 }
+
+test "retries are folded across servers, and a department sees only its own" with scenarios {
+  with_server(() => {
+    _ = post_log(client("server", "north"), [
+      "09:00 refusal ann matlab physics",
+      "09:01 refusal bo matlab biology",
+      "09:20 refusal ann matlab physics",
+    ])
+    _ = post_log(client("server", "south"), ["09:10 refusal ann matlab physics"])
+
+    listed = admin().get("/refusals?{whole_day}")
+    expect listed.int_at("total") == 2 and listed.int_at("refusals.0.tries") == 3
+    expect admin().get("/refusals?{between("08:00", "09:01")}").int_at("total") == 1
+
+    own = client("department", "biology").get("/refusals?{whole_day}")
+    expect own.int_at("total") == 1 and own.text_at("refusals.0.user") == "bo"
+  })
+}

@@ -3,11 +3,15 @@ import json { Json }
 import server/http { Request, SignedIn }
 import server/verbs { Verbs }
 import ./access
+import ./attempts { Attempt }
 import ./events { Name, Period }
 import ./sessions { Session }
 import ./state { database }
 
-pub fn add_routes(edit router: http.Router<Text>) { router.read("GET /sessions", list_sessions) }
+pub fn add_routes(edit router: http.Router<Text>) {
+  router.read("GET /sessions", list_sessions)
+  router.read("GET /refusals", list_refusals)
+}
 
 type PageSize = Int where 1 <= it <= 100_000
 
@@ -30,5 +34,15 @@ fn list_sessions(caller: SignedIn<Text>, request: Request, query: ListQuery) -> 
   database.read(request, state => {
     found = access.visible_history(state, caller, period, query.program)
     SessionsReply { total: found.sessions.size, sessions: query.page(found.sessions) }
+  })
+}
+
+data RefusalsReply is Json { total: Int, refusals: List<Attempt> }
+
+fn list_refusals(caller: SignedIn<Text>, request: Request, query: ListQuery) -> RefusalsReply {
+  period = Period(query.from, query.to)
+  database.read(request, state => {
+    folded = access.visible_history(state, caller, period, query.program).attempts()
+    RefusalsReply { total: folded.size, refusals: query.page(folded) }
   })
 }

@@ -1,0 +1,43 @@
+import ./samples { Minute, Program, User, minute, minute_of }
+
+fn refusal(at: Int, user: Str = "ann", program: Str = "matlab") -> Attempt {
+  Attempt {
+    user,
+    department: "physics",
+    program,
+    first_try: minute(at),
+    last_try: minute(at),
+    tries: 1,
+  }
+}
+
+// Shows each attempt's first and last minute and its tries, with an interval of 5 minutes.
+fn folded(refusals: [Attempt]) -> Text {
+  fold(refusals, 5m)
+    .map(it => "{minute_of(it.first_try)}-{minute_of(it.last_try)}x{it.tries}")
+    .join(" ")
+}
+
+test "a retry within the interval of the one before is the same attempt" {
+  expect folded([]) == ""
+  expect folded([refusal(0), refusal(0), refusal(5), refusal(10)]) == "0-10x4"
+  expect folded([refusal(0), refusal(6), refusal(7)]) == "0-0x1 6-7x2"
+}
+
+test "another person or program is another attempt" {
+  mixed = [refusal(0), refusal(1, user: "bo"), refusal(2, program: "stata"), refusal(3)]
+  expect folded(mixed) == "0-3x2 1-1x1 2-2x1"
+}
+
+test "an attempt begins at each refusal that isn't a retry" (drawn: List<(Minute, User, Program)>) {
+  tries = drawn.sorted_by(it => it.0)
+  var expected = List<(Int, Text, Text)>()
+  for index, (at, user, program) in tries {
+    is_retry = tries[..index].any(it => it.1 == user and it.2 == program and at - it.0 <= 5)
+    if not is_retry { expected.push((at, user.name, program.name)) }
+  }
+
+  found = fold(tries.map(((at, user, program)) => refusal(at, user.name, program.name)), 5m)
+  expect found.map(it => (minute_of(it.first_try), it.user, it.program)) == expected
+  expect found.sum(it => it.tries) == tries.size
+}
