@@ -25,7 +25,7 @@ pub fn visible_history(
   programs: [Name],
 ) -> History {
   scope = scope_of(state, caller)
-  var found = history.gather(state.logs, period, programs)
+  var found = history.gather(state.logs, state.assumptions, period, programs)
   if scope is :department(own) {
     found.sessions.retain(session => session.department == own)
     found.refusals.retain(refusal => refusal.department == own)

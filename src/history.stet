@@ -4,22 +4,25 @@ import ./events { Name, Period, SeatRequest }
 import ./logs { Logs }
 import ./sessions { Session }
 
+type Length = Duration where it >= 0s
+
+// What the logs can't say.
+pub data Assumptions { retry_interval: Length = 10m, unreturned_length: Length = 8h }
+
 pub data History {
+  retry_interval: Length,
   sessions: List<Session>,  // Those that overlap the period, in the order of their starts.
   refusals: List<Attempt>,  // Each try that was refused in the period, in the order of time.
 }
 
-pub fn History.attempts(self) -> List<Attempt> { attempts.fold(@refusals, retry_interval) }
-
-const retry_interval = 10m
-const unreturned_length = 8h
+pub fn History.attempts(self) -> List<Attempt> { attempts.fold(@refusals, @retry_interval) }
 
 // With no `programs`, this reads them all.
-pub fn gather(saved: Logs, period: Period, programs: [Name]) -> History {
-  var found = History { sessions: [], refusals: [] }
+pub fn gather(saved: Logs, assumed: Assumptions, period: Period, programs: [Name]) -> History {
+  var found = History { retry_interval: assumed.retry_interval, sessions: [], refusals: [] }
   for server in saved.servers() {
     log = saved.entries_around(server, period, programs)
-    for session in take sessions.rebuild(server, log, unreturned_length) {
+    for session in take sessions.rebuild(server, log, assumed.unreturned_length) {
       if overlaps(session, period) { found.sessions.push(session) }
     }
 

@@ -12,6 +12,7 @@ import server/saved_state
 import ./event_routes
 import ./key_routes
 import ./report_routes
+import ./setting_routes
 import ./state { admin_role, database }
 
 // A report rebuilds its period from the logs, which may be millions of events.
@@ -19,6 +20,7 @@ const long_read = http.Options { time_limit: 5m, memory: 4 << 30 }
 
 fn add_routes(edit router: http.Router<Text>) {
   key_routes.add_routes(edit router)
+  setting_routes.add_routes(edit router)
   event_routes.add_routes(edit router)
   router.with(long_read, group => report_routes.add_routes(edit group))
   router.health("/healthz", () => true)

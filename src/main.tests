@@ -205,3 +205,25 @@ test "retries are folded across servers, and a department sees only its own" wit
     expect own.int_at("total") == 1 and own.text_at("refusals.0.user") == "bo"
   })
 }
+
+test "IT's settings are saved, and apply to logs that were already posted" with scenarios {
+  with_server(() => {
+    _ = post_log(client("server", "north"), [
+      "09:00 checkout bo matlab biology",
+      "09:00 refusal ann matlab physics",
+      "09:02 refusal ann matlab physics",
+    ])
+    wanted = `{"retry_interval_seconds":119,"unreturned_session_seconds":3600}`
+    expect client("buyer", "purchasing").put("/settings", wanted).status() == 403
+    expect admin().put("/settings", wanted.replace("119", "-1")).status() == 400
+    expect admin().get("/refusals?{whole_day}").int_at("total") == 1
+
+    expect admin().put("/settings", wanted).status() == 200
+    kill()
+    start([])
+    expect admin().get("/settings").body == wanted
+    expect admin().get("/refusals?{whole_day}").int_at("total") == 2
+    expect admin().get("/sessions?{whole_day}").text_at("sessions.0.end")
+      == "2026-03-02T10:00:00.000Z"
+  })
+}

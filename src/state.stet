@@ -4,6 +4,7 @@ import json { Json }
 import server/saved_state { Tx }
 import server/store
 import ./events { Name }
+import ./history { Assumptions }
 import ./logs { Logs }
 
 // The role of IT staff, whose tokens come from a setting. A stored key never has it.
@@ -25,6 +26,7 @@ pub KeyIndexes is store.Indexes<Text, ApiKey> {
 pub type State {
   pub keys: store.Table<Text, ApiKey, store.InMemory, KeyIndexes> = store.Table(),
   pub logs: Logs = Logs(),
+  pub assumptions: Assumptions = Assumptions {},
 }
 
 pub State is store.Tables
@@ -46,10 +48,11 @@ pub State is saved_state.Stored {
 
   fn rules(before: State, after: State, edit tx: Tx) {
     // A new table won't compile until it's listed here.
-    State { keys, logs } = after
+    State { keys, logs, assumptions } = after
 
     is_admin = tx.role >= admin_role
     tx.guard_rule("only IT changes keys", keys.all_changes(before.keys, (_, _, _) => is_admin))
+    tx.guard_rule("only IT changes the settings", is_admin or assumptions == before.assumptions)
 
     tx.guard_rule("a log's entries are never changed or removed", logs.keeps_all_of(before.logs))
 

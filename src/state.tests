@@ -30,3 +30,7 @@ test "only a license server adds to its log" {
   expect server_may(state => { _ = state.logs.add("north", Entry { ..restart, line: 2 }) })
   expect not server_may(state => { _ = state.logs.add("south", restart) })
 }
+
+test "only IT changes the settings" {
+  expect not server_may(state => state.assumptions.retry_interval = 1m)
+}
