@@ -227,3 +227,48 @@ test "IT's settings are saved, and apply to logs that were already posted" with 
       == "2026-03-02T10:00:00.000Z"
   })
 }
+
+// Matlab has two seats. Cy is refused twice and then gets in, and Di never gets into Maple.
+const busy_morning: List<Str> = [
+  "09:00 checkout ann matlab physics",
+  "09:10 checkout bo matlab biology",
+  "09:20 refusal cy matlab physics",
+  "09:25 refusal cy matlab physics",
+  "09:28 return bo matlab",
+  "09:30 checkout cy matlab physics",
+  "09:40 checkout ann stata physics",
+  "09:50 return ann stata",
+  "09:55 refusal di maple biology",
+  "10:00 return ann matlab",
+  "10:30 restart",
+]
+
+test "usage and its timeline count people at once, and a department's count its own"
+    with scenarios {
+  with_server(() => {
+    _ = post_log(client("server", "north"), busy_morning)
+    used = admin().get("/usage?{whole_day}")
+    expect used.int_at("programs.size") == 3
+    expect used.text_at("programs.0.program") == "maple" and used.int_at("programs.0.refusals") == 1
+    expect used.json_at("programs.1")
+      == json.object()
+        .put("program", "matlab")
+        .put("sessions", 3)
+        .put("estimated_sessions", 1)
+        .put("people", 3)
+        .put("peak_people", 2)
+        .put("peak_at", "2026-03-02T09:10:00.000Z")
+        .put("refusals", 1)
+        .finish()
+
+    hourly = "/timeline?{between("08:00", "12:00")}&program=matlab&step=hour"
+    timeline = admin().get(hourly)
+    expect List.filled_by(4, hour => timeline.int_at("peaks.{hour}.people")) == [0, 2, 1, 0]
+    expect admin().get("/timeline?from=0001-01-01T00:00:00Z&to=9999-01-01T00:00:00Z").status()
+      == 400
+
+    biology = client("department", "biology")
+    expect biology.get("/usage?{whole_day}").int_at("programs.1.peak_people") == 1
+    expect biology.get(hourly).int_at("peaks.1.people") == 1
+  })
+}

@@ -1,0 +1,50 @@
+// A license's seats as time passes. A seat is held by a person, so their overlapping stays share
+// it.
+
+// A person wants a seat from `start` up to, but not including, `end`.
+pub data Stay { person: Int, start: Moment, end: Moment }
+
+// Numbers people, since a search for the smallest count looks each one up very many times.
+pub type People { numbers: Map<Text, Int> = Map() }
+
+pub fn People.new() -> People { People {} }
+
+pub fn People.number(edit self, user: Str) -> Int { @numbers.get_or_insert(user, @numbers.size) }
+
+pub const unlimited: Size = 1 << 56
+
+pub type Seats {
+  pub readonly count: Size,
+  pub readonly now: Moment,
+  held_until: Map<Int, Moment> = Map(),  // By person.
+  ending: Heap<Stay> = Heap(),           // The stays that have a seat, soonest end first.
+}
+
+pub fn Seats.new(count: Size, now: Moment) -> Seats { Seats { count, now } }
+
+pub fn Seats.in_use(self) -> Size { @held_until.size }
+
+fn ends_sooner(a: Stay, b: Stay) -> Bool { a.end < b.end }
+
+// Moves the time on, and frees the seats of those who have left.
+pub fn Seats.advance(edit self, to: Moment) {
+  require to >= @now
+
+  @now = to
+  while @ending.peek() is some(stay) and stay.end <= to {
+    person = stay.person
+    @ending.pop(ends_sooner)
+    if @held_until.get(person) is some(until) and until <= to { @held_until.swap_remove(person) }
+  }
+}
+
+// Returns false if the person has no seat, and none is free.
+pub fn Seats.admit(edit self, stay: Stay) -> Bool {
+  require stay.start >= @now
+
+  @advance(stay.start)
+  if @held_until.size >= @count and not @held_until.has(stay.person) { return false }
+  @held_until[stay.person] = max(@held_until.get(stay.person) else stay.end, stay.end)
+  @ending.push(stay, ends_sooner)
+  true
+}
