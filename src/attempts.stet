@@ -35,6 +35,6 @@ pub fn Attempts.add(edit self, refused: Attempt) {
 // `refusals` have to be in the order of time.
 pub fn fold(refusals: [Attempt], retry_interval: Duration) -> List<Attempt> {
   var folded = Attempts(retry_interval)
-  for refusal in refusals { folded.add(refusal) }
+  for refused in refusals { folded.add(refused) }
   folded.list
 }

@@ -1,15 +1,4 @@
-import ./samples { Minute, Program, User, minute, minute_of }
-
-fn refusal(at: Int, user: Str = "ann", program: Str = "matlab") -> Attempt {
-  Attempt {
-    user,
-    department: "physics",
-    program,
-    first_try: minute(at),
-    last_try: minute(at),
-    tries: 1,
-  }
-}
+import ./samples { Minute, Program, User, minute_of, refusal }
 
 // Shows each attempt's first and last minute and its tries, with an interval of 5 minutes.
 fn folded(refusals: [Attempt]) -> Text {

@@ -4,22 +4,22 @@ import ./events { Name, Period, SeatRequest }
 import ./logs { Logs }
 import ./sessions { Session }
 
-type Length = Duration where it >= 0s
+pub type Length = Duration where it >= 0s
 
 // What the logs can't say.
 pub data Assumptions { retry_interval: Length = 10m, unreturned_length: Length = 8h }
 
 pub data History {
-  retry_interval: Length,
+  assumed: Assumptions,
   sessions: List<Session>,  // Those that overlap the period, in the order of their starts.
   refusals: List<Attempt>,  // Each try that was refused in the period, in the order of time.
 }
 
-pub fn History.attempts(self) -> List<Attempt> { attempts.fold(@refusals, @retry_interval) }
+pub fn History.attempts(self) -> List<Attempt> { attempts.fold(@refusals, @assumed.retry_interval) }
 
 // With no `programs`, this reads them all.
 pub fn gather(saved: Logs, assumed: Assumptions, period: Period, programs: [Name]) -> History {
-  var found = History { retry_interval: assumed.retry_interval, sessions: [], refusals: [] }
+  var found = History { assumed, sessions: [], refusals: [] }
   for server in saved.servers() {
     log = saved.entries_around(server, period, programs)
     for session in take sessions.rebuild(server, log, assumed.unreturned_length) {

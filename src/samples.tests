@@ -1,4 +1,5 @@
 // Small values that the modules' tests share. With so few, generated ones often meet and tie.
+import ./attempts { Attempt }
 import ./sessions { Session }
 
 pub type Minute = Int where 0 <= it <= 40
@@ -18,5 +19,16 @@ pub fn session(user: Str, start: Int, end: Int, program: Str = "matlab") -> Sess
     start: minute(start),
     end: minute(end),
     is_estimated: false,
+  }
+}
+
+pub fn refusal(at: Int, user: Str = "ann", program: Str = "matlab") -> Attempt {
+  Attempt {
+    user,
+    department: "physics",
+    program,
+    first_try: minute(at),
+    last_try: minute(at),
+    tries: 1,
   }
 }
