@@ -33,3 +33,8 @@ pub fn visible_history(
 
   found
 }
+
+// Seats are shared, so a replay is about every department's use.
+pub fn permit_replay(state: State, caller: SignedIn<Text>) {
+  if scope_of(state, caller) is not :university { fail error.forbidden(code: "not_allowed") }
+}

@@ -8,8 +8,8 @@ import ./sessions { Session }
 // `attempt` is what's reported if a replay has no seat for the stay.
 pub data Ask { stay: Stay, attempt: Attempt, was_refused: Bool }
 
-// `asks` are in the order of their starts.
-pub data Demand { asks: List<Ask>, retry_interval: Length }
+// `asks` are in the order of their starts, and none is before `from`.
+pub data Demand { from: Moment, asks: List<Ask>, retry_interval: Length }
 
 pub fn of(found: History, period: Period) -> Demand {
   var asks = List<Ask>(), people = People()
@@ -35,7 +35,7 @@ pub fn of(found: History, period: Period) -> Demand {
 
   // But a replay gives the seat to whoever really got it.
   asks.sort_by(ask => (ask.stay.start, ask.was_refused))
-  Demand { asks, retry_interval: found.assumed.retry_interval }
+  Demand { from: period.from, asks, retry_interval: found.assumed.retry_interval }
 }
 
 // By program, of the sessions that were returned. Of two in the middle, this takes the longer.

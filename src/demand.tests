@@ -1,15 +1,4 @@
-import ./history { Assumptions }
-import ./samples { minute, minute_of }
-
-fn demand_of(sessions: [Session], refusals: [Attempt]) -> Demand {
-  found = History {
-    assumed: Assumptions { retry_interval: 5m, unreturned_length: 1h },
-    sessions,
-    refusals,
-  }
-
-  of(found, Period { from: minute(0), to: minute(600) })
-}
+import ./samples { demand_of, minute_of }
 
 fn stays(wanted: Demand) -> List<Text> {
   wanted.asks.map(it => "{it.attempt.user} {minute_of(it.stay.start)}-{minute_of(it.stay.end)}")

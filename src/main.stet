@@ -11,6 +11,7 @@ import server/http
 import server/saved_state
 import ./event_routes
 import ./key_routes
+import ./replay_routes
 import ./report_routes
 import ./setting_routes
 import ./state { admin_role, database }
@@ -22,7 +23,11 @@ fn add_routes(edit router: http.Router<Text>) {
   key_routes.add_routes(edit router)
   setting_routes.add_routes(edit router)
   event_routes.add_routes(edit router)
-  router.with(long_read, group => report_routes.add_routes(edit group))
+  router.with(long_read, group => {
+    report_routes.add_routes(edit group)
+    replay_routes.add_routes(edit group)
+  })
+
   router.health("/healthz", () => true)
 }
 

@@ -272,3 +272,41 @@ test "usage and its timeline count people at once, and a department's count its 
     expect biology.get(hourly).int_at("peaks.1.people") == 1
   })
 }
+
+// A request about the whole day, with these other members.
+fn day_with(members: Str) -> Text {
+  `{"from":"2026-03-02T00:00:00Z","to":"2026-03-03T00:00:00Z",` + members + "}"
+}
+
+fn matlab_seats(count: Int) -> Text {
+  day_with(`"licenses":[{"programs":["matlab"],"seats":COUNT}]`.replace("COUNT", "{count}"))
+}
+
+test "a replay with the real count repeats the day, and others change who is turned away"
+    with scenarios {
+  with_server(() => {
+    _ = post_log(client("server", "north"), busy_morning)
+    buyer = client("buyer", "purchasing")
+    real = buyer.post("/replay", matlab_seats(2))
+    expect real.json_at("turned_away")
+      == buyer.get("/refusals?{whole_day}&program=matlab").json_at("refusals")
+    expect real.int_at("attempts") == 3 and real.int_at("refusals") == 1
+
+    fewer = buyer.post("/replay", matlab_seats(1))
+    expect fewer.json_at("refusals_by_department") == `{"biology":1,"physics":1}`
+    expect fewer.text_at("turned_away.1.user") == "cy" and fewer.int_at("turned_away.1.tries") == 3
+
+    more = buyer.post("/replay", matlab_seats(9))
+    expect more.int_at("refusals") == 0 and more.int_at("licenses.0.peak_in_use") == 3
+    expect buyer.post("/replay", matlab_seats(-1)).status() == 400
+    expect buyer.post("/replay", day_with(`"licenses":[]`)).status() == 400
+  })
+}
+
+test "only buyers and IT replay" with scenarios {
+  with_server(() => {
+    expect client(each("department", "server"), "other").post("/replay", matlab_seats(1)).status()
+      == 403
+    expect admin().post("/replay", matlab_seats(1)).status() == 200
+  })
+}

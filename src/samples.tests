@@ -1,5 +1,8 @@
 // Small values that the modules' tests share. With so few, generated ones often meet and tie.
 import ./attempts { Attempt }
+import ./demand { Demand }
+import ./events { Period }
+import ./history { Assumptions, History }
 import ./sessions { Session }
 
 pub type Minute = Int where 0 <= it <= 40
@@ -31,4 +34,14 @@ pub fn refusal(at: Int, user: Str = "ann", program: Str = "matlab") -> Attempt {
     last_try: minute(at),
     tries: 1,
   }
+}
+
+pub fn demand_of(ran: [Session], refusals: [Attempt]) -> Demand {
+  found = History {
+    assumed: Assumptions { retry_interval: 5m, unreturned_length: 1h },
+    sessions: ran,
+    refusals,
+  }
+
+  demand.of(found, Period { from: minute(0), to: minute(600) })
 }

@@ -24,6 +24,8 @@ pub fn Seats.new(count: Size, now: Moment) -> Seats { Seats { count, now } }
 
 pub fn Seats.in_use(self) -> Size { @held_until.size }
 
+pub fn Seats.is_held_by(self, person: Int) -> Bool { @held_until.has(person) }
+
 fn ends_sooner(a: Stay, b: Stay) -> Bool { a.end < b.end }
 
 // Moves the time on, and frees the seats of those who have left.
