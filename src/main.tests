@@ -310,3 +310,43 @@ test "only buyers and IT replay" with scenarios {
     expect admin().post("/replay", matlab_seats(1)).status() == 200
   })
 }
+
+test "a buyer gets the smallest count that meets their limit" with scenarios {
+  with_server(() => {
+    _ = post_log(client("server", "north"), busy_morning)
+    buyer = client("buyer", "purchasing")
+    matlab = `"licenses":[{"programs":["matlab"]}],`
+    for (limit, seats, refusals) in [
+      (`"max_refusals":0`, 3, 0),
+      (`"max_refusals":1`, 2, 1),
+      (`"max_refusal_percent":33.33`, 3, 0),
+      (`"max_refusal_percent":33.34`, 2, 1),
+      (`"max_refusal_percent":100`, 0, 3),
+    ] {
+      sized = buyer.post("/sizing", day_with(matlab + limit))
+      expect sized.int_at("seats") == seats and sized.int_at("replay.refusals") == refusals
+    }
+
+    physics = client("department", "physics")
+    expect physics.post("/sizing", day_with(matlab + `"max_refusals":0`)).status() == 403
+  })
+}
+
+test "a sizing that's unclear or can't be met is refused" with scenarios {
+  with_server(() => {
+    _ = post_log(client("server", "north"), busy_morning)
+    for (members, status) in [
+      (`"licenses":[{"programs":["matlab"]}]`, 400),
+      (`"licenses":[{"programs":["matlab"]}],"max_refusals":1,"max_refusal_percent":1`, 400),
+      (`"licenses":[{"programs":["matlab"]}],"max_refusal_percent":101`, 400),
+      (`"licenses":[{"programs":["matlab"],"seats":1}],"max_refusals":1`, 400),
+      (`"licenses":[{"programs":["matlab"]},{"programs":["stata"]}],"max_refusals":1`, 400),
+      (
+        `"licenses":[{"programs":["matlab"]},{"programs":["stata"],"seats":0}],"max_refusals":0`,
+        422,
+      ),
+    ] {
+      expect admin().post("/sizing", day_with(members)).status() == status
+    }
+  })
+}

@@ -1,4 +1,5 @@
 // Buyers and IT ask what would have happened with other licenses.
+import error
 import json { Json }
 import server/http { Request, SignedIn }
 import server/verbs { Verbs }
@@ -7,15 +8,21 @@ import ./attempts { Attempt }
 import ./demand { Demand }
 import ./events { Name, Period }
 import ./replay { License }
+import ./sizing { Limit, Percent }
 import ./state { State, database }
 
-pub fn add_routes(edit router: http.Router<Text>) { router.read("POST /replay", run_replay) }
+pub fn add_routes(edit router: http.Router<Text>) {
+  router.read("POST /replay", run_replay)
+  router.read("POST /sizing", find_size)
+}
+
+const max_licenses = 200
 
 type Programs = List<Name> where 1 <= it.size <= 1_000
 type SeatCount = Int where 0 <= it <= 1_000_000_000
 
 data GivenLicense { programs: Programs, seats: SeatCount }
-type GivenLicenses = List<GivenLicense> where 1 <= it.size <= 200
+type GivenLicenses = List<GivenLicense> where 1 <= it.size <= max_licenses
 
 data ReplayRequest is Json { from: Moment, to: Moment, licenses: GivenLicenses }
 
@@ -23,6 +30,57 @@ fn run_replay(caller: SignedIn<Text>, request: Request, asked: ReplayRequest) ->
   period = Period(asked.from, asked.to)
   licenses = asked.licenses.map(it => License { programs: it.programs, seats: it.seats })
   database.read(request, state => report(demand_for(state, caller, period, licenses), licenses))
+}
+
+data OpenLicense { programs: Programs, seats: SeatCount? }
+type OpenLicenses = List<OpenLicense> where 1 <= it.size <= max_licenses
+
+data SizingRequest is Json {
+  from: Moment,
+  to: Moment,
+  licenses: OpenLicenses,
+  max_refusals: Size?,
+  max_refusal_percent: Percent?,
+}
+
+fn SizingRequest.limit(self) -> Limit {
+  match (@max_refusals, @max_refusal_percent) {
+    (some(count), none) => :refusals(count)
+    (none, some(share)) => :percent(share)
+    else => fail error.bad_request(
+      "Give either `max_refusals` or `max_refusal_percent`.",
+      code: "invalid",
+    )
+  }
+}
+
+fn SizingRequest.index_to_size(self) -> Size {
+  open =
+    List.filled_by(@licenses.size, index => index).filter(index => @licenses[index].seats is none)
+  [only] =
+    open else fail error.bad_request("Leave `seats` out of exactly one license.", code: "invalid")
+  only
+}
+
+data SizingReply is Json { seats: Int, allowed_refusals: Int, replay: ReplayReply }
+
+fn find_size(caller: SignedIn<Text>, request: Request, asked: SizingRequest) -> SizingReply {
+  (period, limit, index) = (Period(asked.from, asked.to), asked.limit(), asked.index_to_size())
+  licenses = asked.licenses.map(it => License { programs: it.programs, seats: it.seats else 0 })
+  database.read(request, state => {
+    wanted = demand_for(state, caller, period, licenses)
+    allowed_refusals = limit.allowed(wanted.attempt_count())
+    seats = sizing.fewest_seats(wanted, licenses, index, allowed_refusals) else fail error.new(
+      422,
+      "No count of that license meets the limit.",
+      code: "unreachable_limit",
+    )
+    SizingReply {
+      seats,
+      allowed_refusals,
+      replay: report(wanted, sizing.with_seats(licenses, index, seats)),
+    }
+  })
 }
 
 // Programs that none of the licenses covers are left out.

@@ -1,0 +1,41 @@
+// Finds the smallest count of one license that meets a refusal limit.
+import ./demand { Demand }
+import ./replay { License }
+
+pub type Hundredths = Decimal(2)
+pub type Percent = Hundredths where 0 <= it <= 100
+
+pub type Limit = refusals(Size) | percent(Percent)
+
+// The most refusals that meet the limit.
+pub fn Limit.allowed(self, attempt_count: Size) -> Size {
+  match self {
+    :refusals(count) => count
+    :percent(share) => Int(i128(attempt_count) * share.units / 10_000)
+  }
+}
+
+pub fn with_seats(licenses: [License], index: Size, seats: Size) -> List<License> {
+  var changed = copy licenses
+  changed[index].seats = seats
+  changed
+}
+
+// Returns the fewest seats for `licenses[index]`, or none if no count is enough, as when another
+// program's license is too small.
+//
+// This tries each count in turn, and mustn't bisect, since one more seat can mean more refusals.
+// It can leave a bundle's seat free for a long session that then keeps many others out.
+pub fn fewest_seats(wanted: Demand, licenses: [License], index: Size, max_refusals: Size) -> Size? {
+  require index < licenses.size
+
+  var count: Size = 0
+  loop {
+    outcome = replay.run_until_over(wanted, with_seats(licenses, index, count), max_refusals)
+    if outcome.turned_away.size <= max_refusals { return count }
+
+    // The license was never full, so more seats would change nothing.
+    if outcome.peaks[index] < count { return none }
+    count += 1
+  }
+}
