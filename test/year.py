@@ -1,0 +1,141 @@
+#!/usr/bin/env python3
+"""Posts a simulated year of logs to the built server, kills it, and checks its answers.
+
+The simulation knows what really happened, so a replay with the real seat counts has to repeat it.
+An argument sets how many times people come for each program.
+"""
+import contextlib
+import heapq
+import json
+import os
+import random
+import subprocess
+import sys
+import time
+import urllib.request
+
+VISITS = int(sys.argv[1]) if len(sys.argv) > 1 else 50_000
+SEATS = max(1, VISITS // 1_500)
+PROGRAMS = ["matlab", "stata"]
+ADMIN = "a-long-token-for-this-script"
+START, DAY, RETRY_INTERVAL = 1_767_225_600, 86_400, 600
+YEAR = {"from": "2026-01-01T00:00:00Z", "to": "2027-01-01T00:00:00Z"}
+QUERY = "from={from}&to={to}".format(**YEAR)
+
+
+def simulate(program):
+    """Returns a license server's events, and the number of frustrated attempts among them."""
+    rng = random.Random(program)
+    tries = [
+        (START + rng.randrange(360) * DAY + int(rng.triangular(8, 20) * 3600), rng.randrange(30_000))
+        for _ in range(VISITS)
+    ]
+    heapq.heapify(tries)
+    events, running, holders, last_refused, attempts = [], [], set(), {}, 0
+
+    def log(at, kind, user):
+        event = {"at": time.strftime("%Y-%m-%dT%H:%M:%SZ", time.gmtime(at)), "line": len(events),
+                 "type": kind, "user": f"user{user}", "program": program}
+        if kind != "return":
+            event["department"] = f"department{user % 40}"
+        events.append(event)
+
+    def return_seats(now):
+        while running and running[0][0] <= now:
+            end, user = heapq.heappop(running)
+            holders.remove(user)
+            log(end, "return", user)
+
+    while tries:
+        at, user = heapq.heappop(tries)
+        return_seats(at)
+        if user in holders:
+            continue
+        if len(holders) < SEATS:
+            holders.add(user)
+            heapq.heappush(running, (at + 1 + int(rng.expovariate(1 / 5400)), user))
+            log(at, "checkout", user)
+        else:
+            attempts += at - last_refused.get(user, 0) > RETRY_INTERVAL
+            last_refused[user] = at
+            log(at, "refusal", user)
+            if rng.random() < 0.7:
+                heapq.heappush(tries, (at + rng.randrange(1, 800), user))
+    return_seats(float("inf"))
+    return events, attempts
+
+
+def call(path, body=None, key=ADMIN):
+    data = None if body is None else json.dumps(body).encode()
+    headers = {"authorization": f"Bearer {key}", "content-type": "application/json"}
+    request = urllib.request.Request(os.environ["URL"] + path, data, headers)
+    with urllib.request.build_opener(urllib.request.ProxyHandler({})).open(request) as reply:
+        return json.load(reply)
+
+
+def timed(path, body=None):
+    began = time.monotonic()
+    reply = call(path, body)
+    print(f"{path.split('?')[0]}: {time.monotonic() - began:.1f} s", flush=True)
+    return reply
+
+
+def post_log(name, events):
+    key = call("/keys", {"role": "server", "name": name})["key"]
+    for first in range(0, len(events), 10_000):
+        batch = events[first:first + 10_000]
+        assert call("/events", {"events": batch}, key) == {"added": len(batch), "duplicates": 0}
+
+
+@contextlib.contextmanager
+def server_until_killed():
+    environment = {**os.environ, "ADMIN_TOKENS": f"it:{ADMIN}"}
+    with subprocess.Popen([os.environ["PROGRAM"]], env=environment, stdout=subprocess.PIPE) as server:
+        try:
+            assert server.stdout.readline(), "the server didn't start"
+            yield
+        finally:
+            server.kill()
+
+
+def check_largest_batch():
+    longest = "x" * 200
+    event = dict.fromkeys(["user", "department", "program", "handle"], longest)
+    event.update(at="2020-01-01T00:00:00Z", type="checkout")
+    post_log(longest, [{**event, "line": line} for line in range(10_000)])
+
+
+def check_sizing(programs, others, percent):
+    licenses = [{"programs": programs}] + others
+    sized = timed("/sizing", {**YEAR, "licenses": licenses, "max_refusal_percent": percent})
+    assert sized["replay"]["refusals"] <= sized["allowed_refusals"]
+    licenses[0]["seats"] = sized["seats"] - 1
+    assert call("/replay", {**YEAR, "licenses": licenses})["refusals"] > sized["allowed_refusals"]
+
+
+def main():
+    sessions, refusals = 0, 0
+    with server_until_killed():
+        check_largest_batch()
+        for program in PROGRAMS:
+            events, attempts = simulate(program)
+            sessions += sum(event["type"] == "checkout" for event in events)
+            refusals += attempts
+            post_log(f"{program}-server", events)
+
+    with server_until_killed():
+        assert timed(f"/sessions?{QUERY}&limit=100000")["total"] == sessions
+        assert timed(f"/refusals?{QUERY}&limit=100000")["total"] == refusals
+        assert [it["peak_people"] for it in timed(f"/usage?{QUERY}")["programs"]] == [SEATS, SEATS]
+        assert len(timed(f"/timeline?{QUERY}&step=hour")["peaks"]) == 365 * 24
+
+        real = [{"programs": [program], "seats": SEATS} for program in PROGRAMS]
+        assert timed("/replay", {**YEAR, "licenses": real})["refusals"] == refusals
+        no_seats = timed("/replay", {**YEAR, "licenses": [{"programs": PROGRAMS, "seats": 0}] * 200})
+        assert no_seats["refusals"] == no_seats["attempts"]
+
+        check_sizing(PROGRAMS, [], 1)
+        check_sizing(["matlab"], [real[1], {"programs": PROGRAMS, "seats": 2}], 20)
+
+
+main()
