@@ -1,11 +1,12 @@
 // Folds a person's repeated refusals into one frustrated attempt. Reports and replays both count
 // refusals this way.
+import ./events { Name }
 
 // One person's run of refusals for one program.
 pub data Attempt {
-  user: Text,
-  department: Text,
-  program: Text,
+  user: Name,
+  department: Name,
+  program: Name,
   first_try: Moment,
   last_try: Moment,
   tries: Int,
@@ -16,11 +17,40 @@ pub type Attempts {
   pub readonly list: List<Attempt> = [],
   latest: Map<(Text, Text), Size> = Map(),  // A place in `list`, by user and program.
 } where retry_interval >= 0s
+  claim are_apart(@list, @retry_interval)
+  claim every who, index in @latest {
+    index < @list.size and @list[index].user == who.0 and @list[index].program == who.1
+  }
+  claim every index, attempt in @list {
+    @latest.get((attempt.user, attempt.program)) is some(latest) and latest >= index
+  }
+
+// One person's attempts at a program are more than the interval apart.
+spec fn are_apart(list: [Attempt], interval: Duration) -> Bool {
+  every later in 0..list.size {
+    every earlier in 0..later {
+      if is_same_asker(list[earlier], list[later]) {
+        list[later].first_try - list[earlier].last_try > interval
+      }
+    }
+  }
+}
+
+pub spec fn is_same_asker(a: Attempt, b: Attempt) -> Bool {
+  a.user == b.user and a.program == b.program
+}
 
 pub fn Attempts.new(retry_interval: Duration) -> Attempts { Attempts { retry_interval } }
 
 // Adds tries that were refused. They have to be added in the order of their first tries.
 pub fn Attempts.add(edit self, refused: Attempt) {
+  spec is_retry = (old @list).any(
+    earlier => is_same_asker(earlier, refused)
+      and refused.first_try - earlier.last_try <= old @retry_interval
+  )
+  claim @list.size == old @list.size + if is_retry { 0 } else { 1 }
+  claim @list.sum(it => it.tries) == (old @list).sum(it => it.tries) + refused.tries
+
   who: (Text, Text) = (refused.user, refused.program)
   if @latest.get(who) is some(index)
       and refused.first_try - @list[index].last_try <= @retry_interval {
@@ -34,6 +64,9 @@ pub fn Attempts.add(edit self, refused: Attempt) {
 
 // `refusals` have to be in the order of time.
 pub fn fold(refusals: [Attempt], retry_interval: Duration) -> List<Attempt> {
+  claim are_apart(result, retry_interval)
+  claim result.sum(it => it.tries) == refusals.sum(it => it.tries)
+
   var folded = Attempts(retry_interval)
   for refused in refusals { folded.add(refused) }
   folded.list

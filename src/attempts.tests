@@ -20,7 +20,7 @@ test "another person or program is another attempt" {
 
 test "an attempt begins at each refusal that isn't a retry" (drawn: List<(Minute, User, Program)>) {
   tries = drawn.sorted_by(it => it.0)
-  var expected = List<(Int, Text, Text)>()
+  var expected = List<(Int, Name, Name)>()
   for index, (at, user, program) in tries {
     is_retry = tries[..index].any(it => it.1 == user and it.2 == program and at - it.0 <= 5)
     if not is_retry { expected.push((at, user.name, program.name)) }

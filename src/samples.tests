@@ -1,7 +1,7 @@
 // Small values that the modules' tests share. With so few, generated ones often meet and tie.
 import ./attempts { Attempt }
 import ./demand { Demand }
-import ./events { Period }
+import ./events { Name, Period }
 import ./history { Assumptions, History }
 import ./sessions { Session }
 
@@ -13,7 +13,7 @@ pub fn minute(number: Int) -> Moment { Moment.epoch() + 1m * number }
 
 pub fn minute_of(at: Moment) -> Int { (at - Moment.epoch()) / 1m }
 
-pub fn session(user: Str, start: Int, end: Int, program: Str = "matlab") -> Session {
+pub fn session(user: Name, start: Int, end: Int, program: Name = "matlab") -> Session {
   Session {
     server: "north",
     user,
@@ -25,7 +25,7 @@ pub fn session(user: Str, start: Int, end: Int, program: Str = "matlab") -> Sess
   }
 }
 
-pub fn refusal(at: Int, user: Str = "ann", program: Str = "matlab") -> Attempt {
+pub fn refusal(at: Int, user: Name = "ann", program: Name = "matlab") -> Attempt {
   Attempt {
     user,
     department: "physics",

@@ -17,7 +17,34 @@ pub type Seats {
   pub readonly count: Size,
   pub readonly now: Moment,
   held_until: Map<Int, Moment> = Map(),  // By person.
-  ending: Heap<Stay> = Heap(),           // The stays that have a seat, soonest end first.
+  ending: Heap<Stay> = Heap(),  // The stays that have a seat, soonest end first.
+  pub readonly seated: ProofOnly<List<Stay>> = proof_only([]),  // Every stay that was admitted.
+}
+  // At no time, past or to come, are more people seated than there are seats.
+  claim every at: Moment { people_at(@seated, at).size <= @count }
+  claim @held_until.size <= @count
+  claim every stay in @seated {
+    stay.end <= @now or @held_until.get(stay.person) is some(until) and stay.end <= until
+  }
+
+// The people with a stay that covers this moment, each listed once.
+pub spec fn people_at(stays: [Stay], at: Moment) -> [Int] {
+  claim result.all_distinct(person => person)
+  claim every stay in stays {
+    if stay.start <= at < stay.end { result.has(stay.person) }
+  }
+
+  claim every person in result {
+    any stay in stays { stay.person == person and stay.start <= at < stay.end }
+  }
+
+  last = stays.last() else return []
+  others = people_at(stays[..stays.size - 1], at)
+  if last.start <= at < last.end and not others.has(last.person) {
+    others + [last.person]
+  } else {
+    others
+  }
 }
 
 pub fn Seats.new(count: Size, now: Moment) -> Seats { Seats { count, now } }
@@ -43,10 +70,18 @@ pub fn Seats.advance(edit self, to: Moment) {
 // Returns false if the person has no seat, and none is free.
 pub fn Seats.admit(edit self, stay: Stay) -> Bool {
   require stay.start >= @now
+  claim @seated == if result { old @seated + [stay] } else { old @seated }
 
   @advance(stay.start)
   if @held_until.size >= @count and not @held_until.has(stay.person) { return false }
   @held_until[stay.person] = max(@held_until.get(stay.person) else stay.end, stay.end)
   @ending.push(stay, ends_sooner)
+  @seated = proof_only(@seated + [stay])
+  prove every at: Moment { people_at(@seated, at).size <= @count } by {
+    if at >= stay.start {
+      pigeonhole(people_at(@seated, at), person => person, @held_until.keys())
+    }
+  }
+
   true
 }

@@ -1,4 +1,3 @@
-import ./events { Name }
 import ./samples { Minute, Program, User, minute, minute_of }
 
 fn checkout(at: Int, user: Name = "ann", program: Name = "matlab", handle: Name? = none) -> Entry {
