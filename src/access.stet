@@ -24,6 +24,15 @@ pub fn visible_history(
   period: Period,
   programs: [Name],
 ) -> History {
+  claim if succeeds and caller.role < admin_role {
+    match state.keys.get(caller.id)?.holder {
+      some(:department(own)) => result.sessions.all(session => session.department == own.name)
+        and result.refusals.all(refusal => refusal.department == own.name)
+      some(:buyer(_)) => true
+      some(:server(_)) | none => false
+    }
+  }
+
   scope = scope_of(state, caller)
   var found = history.gather(state.logs, state.assumptions, period, programs)
   if scope is :department(own) {

@@ -36,7 +36,14 @@ spec fn are_apart(list: [Attempt], interval: Duration) -> Bool {
   }
 }
 
-pub spec fn is_same_asker(a: Attempt, b: Attempt) -> Bool {
+// The list has an attempt by that person at that program, which lasts to the end of those tries.
+pub spec fn reports(list: [Attempt], refused: Attempt) -> Bool {
+  any attempt in list {
+    is_same_asker(attempt, refused) and refused.last_try <= attempt.last_try
+  }
+}
+
+spec fn is_same_asker(a: Attempt, b: Attempt) -> Bool {
   a.user == b.user and a.program == b.program
 }
 
@@ -50,6 +57,7 @@ pub fn Attempts.add(edit self, refused: Attempt) {
   )
   claim @list.size == old @list.size + if is_retry { 0 } else { 1 }
   claim @list.sum(it => it.tries) == (old @list).sum(it => it.tries) + refused.tries
+  claim reports(@list, refused) and every earlier in old @list { reports(@list, earlier) }
 
   who: (Text, Text) = (refused.user, refused.program)
   if @latest.get(who) is some(index)

@@ -77,5 +77,5 @@ test "a replay agrees with a plain model" (
   }
 
   expect refused(ran, licenses) == expected
-  expect run(samples.demand_of(ran, []), licenses).peaks == peaks
+  expect run(samples.demand_of(ran, []), licenses).pools.map(pool => Int(pool.peak)) == peaks
 }

@@ -109,7 +109,7 @@ fn report(wanted: Demand, licenses: [License]) -> ReplayReply {
     refusals: outcome.turned_away.size,
     licenses: List.filled_by(licenses.size, index => {
       License { programs, seats } = licenses[index]
-      LicenseReply { programs, seats, peak_in_use: outcome.peaks[index] }
+      LicenseReply { programs, seats, peak_in_use: outcome.pools[index].peak }
     }),
     refusals_by_department,
     turned_away: outcome.turned_away,

@@ -6,6 +6,8 @@ pub data Stay { person: Int, start: Moment, end: Moment }
 
 // Numbers people, since a search for the smallest count looks each one up very many times.
 pub type People { numbers: Map<Text, Int> = Map() }
+  claim every _, number in @numbers { number < @numbers.size }
+  claim @numbers.values().all_distinct(number => number)
 
 pub fn People.new() -> People { People {} }
 

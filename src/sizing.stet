@@ -9,6 +9,10 @@ pub type Limit = refusals(Size) | percent(Percent)
 
 // The most refusals that meet the limit.
 pub fn Limit.allowed(self, attempt_count: Size) -> Size {
+  claim if self is :percent(share) {
+    result * 10_000 <= attempt_count * share.units < (result + 1) * 10_000
+  }
+
   match self {
     :refusals(count) => count
     :percent(share) => Int(i128(attempt_count) * share.units / 10_000)
@@ -28,14 +32,25 @@ pub fn with_seats(licenses: [License], index: Size, seats: Size) -> List<License
 // It can leave a bundle's seat free for a long session that then keeps many others out.
 pub fn fewest_seats(wanted: Demand, licenses: [License], index: Size, max_refusals: Size) -> Size? {
   require index < licenses.size
+  claim if result is some(fewest) {
+    every count in 0..=fewest {
+      outcome = replay.run_until_over(wanted, with_seats(licenses, index, count), max_refusals)
+      (outcome.turned_away.size <= max_refusals) == (count == fewest)
+    }
+  }
 
   var count: Size = 0
   loop {
+    invariant every fewer in 0..count {
+      tried = replay.run_until_over(wanted, with_seats(licenses, index, fewer), max_refusals)
+      tried.turned_away.size > max_refusals
+    }
+
     outcome = replay.run_until_over(wanted, with_seats(licenses, index, count), max_refusals)
     if outcome.turned_away.size <= max_refusals { return count }
 
     // The license was never full, so more seats would change nothing.
-    if outcome.peaks[index] < count { return none }
+    if outcome.pools[index].peak < count { return none }
     count += 1
   }
 }
