@@ -1,6 +1,8 @@
 // These tests run the real server on a simulated network, disk and clock.
 import json
 import tasks
+import server/access_test { Customer }
+import server/request_search
 import server/scenarios { Reply, TestClient, anonymous, as_user, kill, start }
 
 const admin_token = "a-long-token-for-the-tests"
@@ -349,4 +351,66 @@ test "a sizing that's unclear or can't be met is refused" with scenarios {
       expect admin().post("/sizing", day_with(members)).status() == status
     }
   })
+}
+
+test "events at the ends of the calendar don't break the reports" with scenarios {
+  with_server(() => {
+    event = json.object()
+      .put("at", each("0000-01-01T00:00:00Z", "9999-12-31T23:59:58Z"))
+      .put("line", 0)
+      .put("type", each("checkout", "refusal"))
+      .put("user", "ann")
+      .put("department", "physics")
+      .put("program", "matlab")
+      .finish()
+    expect client("server", "north").post("/events", "\{\"events\":[{event}]}").status() == 200
+
+    all_time = "from=0000-01-01T00:00:00Z&to=9999-12-31T23:59:59Z"
+    expect ["sessions", "refusals"].sum(list => admin().get("/{list}?{all_time}").int_at("total"))
+      == 1
+    expect admin().get("/usage?{all_time}").int_at("programs.size") == 1
+  })
+}
+
+// A department with a license server of its own, so that every route has something to show.
+fn set_up_department(name: Str) -> Customer {
+  server = client("server", "{name}-server")
+  _ = post_log(server, [
+    "09:00 checkout {name}-user {name}-program {name}",
+    "09:05 refusal {name}-guest {name}-program {name}",
+    "09:30 return {name}-user {name}-program",
+    "10:00 restart",
+  ])
+  department = client("department", name)
+  for report in ["sessions", "refusals", "usage", "timeline"] {
+    expect department.get("/{report}?{whole_day}").status() == 200
+  }
+
+  _ = admin().post("/replay", matlab_seats(1))
+  _ = admin().post(
+    "/sizing",
+    day_with("\"licenses\":[\{\"programs\":[\"{name}-program\"]}],\"max_refusals\":0"),
+  )
+  two_licenses = `"licenses":[{"programs":["matlab"]},{"programs":["stata"],"seats":1}]`
+  _ = admin().post("/sizing", day_with(two_licenses + `,"max_refusal_percent":1`))
+
+  spare = issue_key("department", name)
+  revoke = admin().new_request("DELETE", "/keys/{spare.text_at("id")}", "")
+  Customer {
+    people: [department, server],
+    staff: [admin()],
+    staff_only: ["/keys/*", "PUT /settings", "POST /replay", "POST /sizing"],
+    leavers: [(bearer("{name}-spare", spare.text_at("key")), revoke)],
+  }
+}
+
+// This and the next test find each route by themselves, including any that's added later.
+test "each route keeps departments apart" with scenarios {
+  set_time_limit(5m)
+  access_test.run(with_server, set_up_department)
+}
+
+test "no sequence of requests breaks a rule" (seed: request_search.Seed) with scenarios {
+  set_time_limit(5m)
+  request_search.run(with_server, seed, set_up_department)
 }
