@@ -13,3 +13,19 @@
 4. The count that a buyer is given meets their refusal limit, and no smaller count does.
 5. A department sees its own use and nobody else's.
 6. A log line that was accepted is never lost, changed or counted twice.
+
+## Other rules
+- Names have 1 to 200 bytes, and are compared exactly. A user's name means the same person on every server.
+- A batch is saved whole or not at all. If one of its events has the time and line of a different one from that server, it gets 409.
+- A return closes the latest open checkout on its server with the same user, program and handle. If there's none since the last restart, it's ignored.
+- A session that's still running looks like one with no return, so its estimated end may be in the future.
+- A change of settings applies to logs that were already posted.
+- A period includes `from` but not `to`. A timeline's steps are counted from `from`, a day is 24 hours, and there are at most 100,000.
+- A seat is free at the moment of its return. A session that ends as it starts still needs one.
+- Retries are folded for each person and program, across servers, and a gap of exactly the interval is a retry. The attempt belongs to the department of its first try.
+- Only the refusals in the period that the caller may see are folded, so an attempt that crosses from one period to the next is in the reports of both.
+- A replay leaves out programs that none of its licenses covers. It takes up to 200 licenses, of up to 1,000 programs each.
+- In a replay, a session that's already running asks for its seat at `from`, and nobody waits for a seat.
+- A frustrated attempt asks once, at its first try, after any checkouts at that moment. It stays for the median of the program's returned sessions in the period (or `unreturned_session_seconds`, if there are none), or until that person next asks for the program.
+- A percentage has two decimal places, and is a share of `attempts`: the refusals there would be with no seats at all. It's rounded down to whole refusals.
+- A sizing's limit covers the refusals of all its licenses together. If no count meets it, the reply is 422.
