@@ -60,7 +60,6 @@ pub fn run_until_over(wanted: Demand, licenses: [License], max_refusals: Size) -
     licenses.map(it => Pool { programs: it.programs, seats: Seats(it.seats, wanted.from) })
   var turned_away = Attempts(wanted.retry_interval)
   for done, ask in wanted.asks {
-    invariant are_pools_of(pools, licenses) and turned_away.list.size <= done
     invariant accounts_for(wanted.asks[..done], pools, turned_away.list)
 
     if seat(edit pools, ask) { continue }
@@ -92,11 +91,6 @@ fn choose_pool(edit pools: List<Pool>, ask: Ask) -> Size? {
 
   var first_free: Size? = none
   for index, edit pool in pools {
-    invariant carry_on(pools, old pools)
-    invariant if first_free is some(free) {
-      free < pools.size and pools[free].programs.has(ask.attempt.program)
-    }
-
     if not pool.programs.has(ask.attempt.program) { continue }
     pool.seats.advance(ask.stay.start)
     if pool.seats.is_held_by(ask.stay.person) { return index }

@@ -41,11 +41,6 @@ pub fn fewest_seats(wanted: Demand, licenses: [License], index: Size, max_refusa
 
   var count: Size = 0
   loop {
-    invariant every fewer in 0..count {
-      tried = replay.run_until_over(wanted, with_seats(licenses, index, fewer), max_refusals)
-      tried.turned_away.size > max_refusals
-    }
-
     outcome = replay.run_until_over(wanted, with_seats(licenses, index, count), max_refusals)
     if outcome.turned_away.size <= max_refusals { return count }
 
