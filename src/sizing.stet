@@ -9,6 +9,7 @@ pub type Limit = refusals(Size) | percent(Percent)
 
 // The most refusals that meet the limit.
 pub fn Limit.allowed(self, attempt_count: Size) -> Size {
+  claim if self is :refusals(count) { result == count }
   claim if self is :percent(share) {
     result * 10_000 <= attempt_count * share.units < (result + 1) * 10_000
   }
@@ -20,6 +21,12 @@ pub fn Limit.allowed(self, attempt_count: Size) -> Size {
 }
 
 pub fn with_seats(licenses: [License], index: Size, seats: Size) -> List<License> {
+  require index < licenses.size
+  claim result.size == licenses.size
+  claim every at, license in result {
+    license == if at == index { License { ..licenses[at], seats } } else { licenses[at] }
+  }
+
   var changed = copy licenses
   changed[index].seats = seats
   changed
