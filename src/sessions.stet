@@ -1,4 +1,6 @@
 // Rebuilds sessions from one license server's log.
+part proofs/sessions
+
 import ./events { Entry, Name, SeatRequest, SeatReturn }
 
 // A session holds a seat from `start` up to, but not including, `end`.
@@ -38,6 +40,53 @@ spec fn is_returned(log: [Entry], from: Int, seat: SeatReturn, at: Moment) -> Bo
   }
 }
 
+// The return that closes a checkout of `seat`, given the entries after it. `newer` counts the
+// checkouts of that seat that have been made since and are still open, which are closed first.
+pub spec fn closing_return(later: [Entry], seat: SeatReturn, newer: Int) -> Entry? {
+  claim if result is some(entry) { later.has(entry) and entry.event == :checkin(seat) }
+
+  next = later.first() else return none
+  match next.event {
+    :restart => none
+    :checkin(returned) if returned == seat => {
+      if newer == 0 { next } else { closing_return(later[1..], seat, newer - 1) }
+    }
+    :checkout(request) if matching_return(request) == seat => {
+      closing_return(later[1..], seat, newer + 1)
+    }
+    else => closing_return(later[1..], seat, newer)
+  }
+}
+
+pub spec fn first_restart(log: [Entry]) -> Moment? {
+  next = log.first() else return none
+  if next.event is :restart { next.at } else { first_restart(log[1..]) }
+}
+
+// The session that an entry begins, if it's a checkout, given the entries after it.
+pub spec fn begun_by(server: Text, entry: Entry, later: [Entry], length: Duration) -> [Session] {
+  :checkout(request) = entry.event else return []
+  returned = closing_return(later, matching_return(request), 0)
+  usual_end = entry.at + length
+  [
+    Session {
+      server,
+      user: request.user,
+      department: request.department,
+      program: request.program,
+      start: entry.at,
+      end: returned?.at else min(usual_end, first_restart(later) else usual_end),
+      is_estimated: returned is none,
+    },
+  ]
+}
+
+// A log's sessions, found by a search forward from each checkout.
+pub spec fn of_log(server: Text, log: [Entry], length: Duration) -> [Session] {
+  first = log.first() else return []
+  begun_by(server, first, log[1..], length) + of_log(server, log[1..], length)
+}
+
 // Returns a session for each checkout, in the log's order, which has to be the order of time.
 //
 // A return closes the latest open checkout that it matches, so that one lost return doesn't
@@ -48,6 +97,7 @@ pub fn rebuild(server: Str, log: [Entry], unreturned_length: Duration) -> List<S
   require every i in 1..log.size { log[i - 1].at <= log[i].at }
   claim result.size == log.count(entry => entry.event is :checkout(_))
   claim every session in result { is_true_to(log, session) }
+  claim result == of_log(server, log, unreturned_length)
 
   // This reads backward, so that it already knows how a session ends when it meets the checkout.
   var found = List<Session>(), next_restart: Moment? = none
@@ -68,6 +118,12 @@ pub fn rebuild(server: Str, log: [Entry], unreturned_length: Duration) -> List<S
       }
     }
 
+    invariant found.reversed() == of_log(server, log[index..], unreturned_length)
+    invariant are_unclaimed(later_returns, log[index..])
+    invariant next_restart == first_restart(log[index..])
+
+    prove log[index..][1..] == log[index + 1..]
+
     match entry.event {
       :restart => {
         next_restart = entry.at
@@ -76,6 +132,8 @@ pub fn rebuild(server: Str, log: [Entry], unreturned_length: Duration) -> List<S
       :checkin(seat) => later_returns.get_or_insert(seat, []).push(entry.at)
       :checkout(request) => {
         returned = take_nearest(edit later_returns, matching_return(request))
+        proof older_checkout_is_closed_later(log[index + 1..], matching_return(request), 0)
+        prove returned == closing_return(log[index + 1..], matching_return(request), 0)?.at
         found.push(Session {
           server,
           user: request.user,
@@ -86,6 +144,8 @@ pub fn rebuild(server: Str, log: [Entry], unreturned_length: Duration) -> List<S
           is_estimated: returned is none,
         })
 
+        prove begun_by(server, entry, log[index + 1..], unreturned_length)
+          == [found[found.size - 1]]
         prove is_session_of(log, index, found[found.size - 1])
       }
       :refusal(_) => {}
@@ -94,6 +154,48 @@ pub fn rebuild(server: Str, log: [Entry], unreturned_length: Duration) -> List<S
 
   found.reverse()
   found
+}
+
+// A saved log has no two entries with the same time and line.
+pub proof fn no_return_ends_two_sessions(log: [Entry], first: Size, second: Size) {
+  require log.all_distinct(entry => (entry.at, entry.line)), first < second < log.size
+  claim return_of(log, first) is none or return_of(log, first) != return_of(log, second)
+
+  if log[first].event is :checkout(request) {
+    later_checkout_keeps_its_return(
+      log[first + 1..],
+      matching_return(request),
+      0,
+      second - first - 1,
+    )
+  }
+}
+
+// A checkout has a return, and so isn't estimated, if its seat's later returns outnumber its later
+// checkouts at some point before the next restart.
+pub proof fn no_return_is_overlooked(later: [Entry], seat: SeatReturn, newer: Int, end: Int) {
+  require newer >= 0, 0 <= end <= later.size
+  require every i in 0..end { later[i].event is not :restart }
+  require later[..end].count(it => it.event == :checkin(seat))
+    > newer + later[..end].count(it => it.event is :checkout(out) and matching_return(out) == seat)
+  claim closing_return(later, seat, newer) is not none
+
+  match later[0].event {
+    :checkin(returned) if returned == seat => {
+      if newer > 0 {
+        no_return_is_overlooked(later[1..], seat, newer - 1, end - 1)
+      }
+    }
+    :checkout(request) if matching_return(request) == seat => {
+      no_return_is_overlooked(later[1..], seat, newer + 1, end - 1)
+    }
+    else => no_return_is_overlooked(later[1..], seat, newer, end - 1)
+  }
+}
+
+spec fn return_of(log: [Entry], index: Int) -> Entry? {
+  some(:checkout(request)) = log.get(index)?.event else return none
+  closing_return(log[index + 1..], matching_return(request), 0)
 }
 
 fn matching_return(request: SeatRequest) -> SeatReturn {

@@ -38,6 +38,13 @@ test "a return closes the latest checkout, unless a handle says which" {
     == "0-9 1-21?"
 }
 
+test "a return ends one session, and every session that has one is exact" {
+  expect spans([checkout(0), checkout(0), checkin(5)]) == "0-20? 0-5"
+  expect spans([checkout(0), checkout(1), checkin(5), checkin(5)]) == "0-5 1-5"
+  expect spans([checkout(0), checkout(1), checkin(2), checkout(3), checkin(4), checkin(5)])
+    == "0-5 1-2 3-4"
+}
+
 type Step = out(User, Program) | back(User, Program) | restart
 
 test "sessions agree with a search forward from each checkout" (drawn: List<(Minute, Step)>) {
