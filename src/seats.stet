@@ -28,6 +28,13 @@ pub type Seats {
   claim every stay in @seated {
     stay.end <= @now or @held_until.get(stay.person) is some(until) and stay.end <= until
   }
+  // A seat is only held for a stay that was admitted, and that will free it.
+  claim every person, until in @held_until {
+    any stay in @ending.items() { stay.person == person and stay.end == until }
+  }
+  claim every stay in @ending.items() { @seated.has(stay) }
+  claim every stay in @seated { stay.start <= @now }
+  claim is_heap(@ending.items(), ends_sooner)
 
 // The people with a stay that covers this moment, each listed once.
 pub spec fn people_at(stays: [Stay], at: Moment) -> [Int] {
@@ -49,6 +56,12 @@ pub spec fn people_at(stays: [Stay], at: Moment) -> [Int] {
   }
 }
 
+// Whether a license that has seated those stays can seat one more.
+pub spec fn has_room(seated: [Stay], count: Int, stay: Stay) -> Bool {
+  present = people_at(seated, stay.start)
+  present.has(stay.person) or present.size < count
+}
+
 pub fn Seats.new(count: Size, now: Moment) -> Seats { Seats { count, now } }
 
 pub fn Seats.in_use(self) -> Size { @held_until.size }
@@ -60,6 +73,9 @@ fn ends_sooner(a: Stay, b: Stay) -> Bool { a.end < b.end }
 // Moves the time on, and frees the seats of those who have left.
 pub fn Seats.advance(edit self, to: Moment) {
   require to >= @now
+  claim @now == to and @seated == old @seated
+  claim @in_use() == people_at(@seated, to).size
+  claim every person: Int { @is_held_by(person) == people_at(@seated, to).has(person) }
 
   @now = to
   while @ending.peek() is some(stay) and stay.end <= to {
@@ -67,11 +83,17 @@ pub fn Seats.advance(edit self, to: Moment) {
     @ending.pop(ends_sooner)
     if @held_until.get(person) is some(until) and until <= to { @held_until.swap_remove(person) }
   }
+
+  proof heap_root_is_minimum(@ending.items(), ends_sooner)
+  prove every person, until in @held_until { until > to and people_at(@seated, to).has(person) }
+  proof pigeonhole(people_at(@seated, to), person => person, @held_until.keys())
+  proof pigeonhole(@held_until.keys(), person => person, people_at(@seated, to))
 }
 
 // Returns false if the person has no seat, and none is free.
 pub fn Seats.admit(edit self, stay: Stay) -> Bool {
   require stay.start >= @now
+  claim result == has_room(old @seated, @count, stay)
   claim @seated == if result { old @seated + [stay] } else { old @seated }
 
   @advance(stay.start)
