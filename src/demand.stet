@@ -7,6 +7,7 @@ import ./sessions { Session }
 
 // `attempt` is what's reported if a replay has no seat for the stay.
 pub data Ask { stay: Stay, attempt: Attempt, was_refused: Bool }
+  where stay.start == attempt.first_try
 
 // `asks` are in the order of their starts, and none is before `from`.
 pub data Demand { from: Moment, asks: List<Ask>, retry_interval: Length }

@@ -2,12 +2,14 @@
 import ./attempts { Attempt, Attempts }
 import ./demand { Ask, Demand }
 import ./events { Name }
+import ./plain_replay { PlainPool }
 import ./seats { Seats }
 
 // A license that covers several programs is a bundle.
 pub data License { programs: List<Name>, seats: Size }
 
-pub data Outcome { turned_away: List<Attempt>, pools: List<Pool> }
+// `replayed` is how many of the asks it got through.
+pub data Outcome { turned_away: List<Attempt>, pools: List<Pool>, replayed: ProofOnly<Size> }
 
 // A license in a replay. `peak` is the most seats that it has had in use.
 pub data Pool { programs: List<Name>, seats: Seats, peak: Size = 0 }
@@ -41,9 +43,40 @@ spec fn accounts_for(asks: [Ask], pools: [Pool], turned_away: [Attempt]) -> Bool
   }
 }
 
+// The licenses seated just those that a plain replay does, and the rest are folded into attempts.
+pub spec fn Outcome.is_replay_of(self, wanted: Demand, licenses: [License]) -> Bool {
+  if @replayed > wanted.asks.size { return false }
+  asks = wanted.asks[..@replayed]
+  plain_pools(@pools) == plain_replay.pools_after(asks, licenses)
+    and attempts.is_folded_from(
+      @turned_away,
+      plain_replay.unseated(asks, licenses),
+      wanted.retry_interval,
+    )
+}
+
+spec fn plain_pools(pools: [Pool]) -> [PlainPool] {
+  pools.map(pool => PlainPool {
+    license: License { programs: pool.programs, seats: pool.seats.count },
+    seated: pool.seats.seated,
+  })
+}
+
+// At its first try, every license for that program had all its seats in use.
+spec fn found_no_free_seat(attempt: Attempt, pools: [Pool]) -> Bool {
+  every pool in pools {
+    if pool.programs.has(attempt.program) {
+      seats.people_at(pool.seats.seated, attempt.first_try).size >= pool.seats.count
+    }
+  }
+}
+
 pub fn run(wanted: Demand, licenses: [License]) -> Outcome {
   claim stays_within(result.pools, licenses)
   claim accounts_for(wanted.asks, result.pools, result.turned_away)
+  claim result.replayed == wanted.asks.size and result.is_replay_of(wanted, licenses)
+  claim every attempt in result.turned_away { found_no_free_seat(attempt, result.pools) }
+  claim attempts.are_apart(result.turned_away, wanted.retry_interval)
 
   run_until_over(wanted, licenses, wanted.asks.size)
 }
@@ -56,24 +89,42 @@ pub fn run_until_over(wanted: Demand, licenses: [License], max_refusals: Size) -
     accounts_for(wanted.asks, result.pools, result.turned_away)
   }
 
+  claim result.is_replay_of(wanted, licenses)
+  claim result.replayed == wanted.asks.size or result.turned_away.size > max_refusals
+  claim every attempt in result.turned_away { found_no_free_seat(attempt, result.pools) }
+  claim attempts.are_apart(result.turned_away, wanted.retry_interval)
+
   var pools =
     licenses.map(it => Pool { programs: it.programs, seats: Seats(it.seats, wanted.from) })
   var turned_away = Attempts(wanted.retry_interval)
+  spec var replayed: Size = 0
   for done, ask in wanted.asks {
     invariant accounts_for(wanted.asks[..done], pools, turned_away.list)
+    invariant replayed == done
+    invariant plain_pools(pools) == plain_replay.pools_after(wanted.asks[..done], licenses)
+    invariant turned_away.added == plain_replay.unseated(wanted.asks[..done], licenses)
+    invariant every attempt in turned_away.added { found_no_free_seat(attempt, pools) }
 
+    prove wanted.asks[..done + 1][..done] == wanted.asks[..done]
+    spec replayed = done + 1
     if seat(edit pools, ask) { continue }
     turned_away.add(ask.attempt)
     if turned_away.list.size > max_refusals { break }
   }
 
-  Outcome { turned_away: turned_away.list, pools }
+  Outcome { turned_away: turned_away.list, pools, replayed: proof_only(replayed) }
 }
 
 // Returns false if there's no seat to be had.
 fn seat(edit pools: List<Pool>, ask: Ask) -> Bool {
   claim carry_on(pools, old pools)
   claim if result { was_seated(pools, ask) }
+  claim result == plain_pools(old pools).any(pool => pool.has_room_for(ask))
+  claim plain_pools(pools) == plain_replay.with_ask(plain_pools(old pools), ask)
+  claim if not result { found_no_free_seat(ask.attempt, pools) }
+  claim every attempt: Attempt {
+    if found_no_free_seat(attempt, old pools) { found_no_free_seat(attempt, pools) }
+  }
 
   index = choose_pool(edit pools, ask) else return false
   is_seated = pools[index].seats.admit(ask.stay)
@@ -89,8 +140,17 @@ fn choose_pool(edit pools: List<Pool>, ask: Ask) -> Size? {
     index < pools.size and pools[index].programs.has(ask.attempt.program)
   }
 
+  claim plain_pools(pools) == plain_pools(old pools)
+  claim result == plain_replay.choice(plain_pools(old pools), ask)
+
+  spec plain = plain_pools(pools)
   var first_free: Size? = none
   for index, edit pool in pools {
+    invariant plain_pools(pools) == plain
+    invariant every earlier in 0..index { not plain[earlier].already_seats(ask) }
+    invariant every earlier in 0..(first_free else index) { not plain[earlier].has_room_for(ask) }
+    invariant if first_free is some(free) { free < index and plain[free].has_room_for(ask) }
+
     if not pool.programs.has(ask.attempt.program) { continue }
     pool.seats.advance(ask.stay.start)
     if pool.seats.is_held_by(ask.stay.person) { return index }
