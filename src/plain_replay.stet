@@ -1,6 +1,6 @@
 // What a replay means, for claims. This keeps every stay, and counts people afresh for each ask.
 import ./attempts { Attempt }
-import ./demand { Ask, Demand }
+import ./demand { Ask }
 import ./replay { License }
 import ./seats { Stay }
 
@@ -45,4 +45,8 @@ pub spec fn unseated(asks: [Ask], licenses: [License]) -> [Attempt] {
   earlier = asks[..asks.size - 1]
   has_room = pools_after(earlier, licenses).any(pool => pool.has_room_for(last))
   unseated(earlier, licenses) + if has_room { [] } else { [last.attempt] }
+}
+
+pub spec fn refusal_count(asks: [Ask], licenses: [License], retry_interval: Duration) -> Int {
+  attempts.without_retries(unseated(asks, licenses), retry_interval).size
 }

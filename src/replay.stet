@@ -71,8 +71,15 @@ spec fn found_no_free_seat(attempt: Attempt, pools: [Pool]) -> Bool {
   }
 }
 
+// No license ever had more people seated than its `peak` says.
+spec fn peaks_cover(pools: [Pool]) -> Bool {
+  every pool in pools {
+    every at: Moment { seats.people_at(pool.seats.seated, at).size <= pool.peak }
+  }
+}
+
 pub fn run(wanted: Demand, licenses: [License]) -> Outcome {
-  claim stays_within(result.pools, licenses)
+  claim stays_within(result.pools, licenses) and peaks_cover(result.pools)
   claim accounts_for(wanted.asks, result.pools, result.turned_away)
   claim result.replayed == wanted.asks.size and result.is_replay_of(wanted, licenses)
   claim every attempt in result.turned_away { found_no_free_seat(attempt, result.pools) }
@@ -83,7 +90,7 @@ pub fn run(wanted: Demand, licenses: [License]) -> Outcome {
 
 // Like `run`, but stops as soon as there are more than `max_refusals`.
 pub fn run_until_over(wanted: Demand, licenses: [License], max_refusals: Size) -> Outcome {
-  claim stays_within(result.pools, licenses)
+  claim stays_within(result.pools, licenses) and peaks_cover(result.pools)
   claim result.turned_away.size <= wanted.asks.size
   claim if result.turned_away.size <= max_refusals {
     accounts_for(wanted.asks, result.pools, result.turned_away)
@@ -100,7 +107,7 @@ pub fn run_until_over(wanted: Demand, licenses: [License], max_refusals: Size) -
   spec var replayed: Size = 0
   for done, ask in wanted.asks {
     invariant accounts_for(wanted.asks[..done], pools, turned_away.list)
-    invariant replayed == done
+    invariant replayed == done and peaks_cover(pools)
     invariant plain_pools(pools) == plain_replay.pools_after(wanted.asks[..done], licenses)
     invariant turned_away.added == plain_replay.unseated(wanted.asks[..done], licenses)
     invariant every attempt in turned_away.added { found_no_free_seat(attempt, pools) }
@@ -119,6 +126,7 @@ pub fn run_until_over(wanted: Demand, licenses: [License], max_refusals: Size) -
 fn seat(edit pools: List<Pool>, ask: Ask) -> Bool {
   claim carry_on(pools, old pools)
   claim if result { was_seated(pools, ask) }
+  claim if peaks_cover(old pools) { peaks_cover(pools) }
   claim result == plain_pools(old pools).any(pool => pool.has_room_for(ask))
   claim plain_pools(pools) == plain_replay.with_ask(plain_pools(old pools), ask)
   claim if not result { found_no_free_seat(ask.attempt, pools) }

@@ -7,6 +7,7 @@ import ./access
 import ./attempts { Attempt }
 import ./demand { Demand }
 import ./events { Name, Period }
+import ./plain_replay
 import ./replay { License }
 import ./sizing { Limit, Percent }
 import ./state { State, database }
@@ -62,25 +63,48 @@ fn SizingRequest.index_to_size(self) -> Size {
   only
 }
 
-data SizingReply is Json { seats: Int, allowed_refusals: Int, replay: ReplayReply }
+data SizingReply is Json { seats: Size, allowed_refusals: Int, replay: ReplayReply }
 
 fn find_size(caller: SignedIn<Text>, request: Request, asked: SizingRequest) -> SizingReply {
   (period, limit, index) = (Period(asked.from, asked.to), asked.limit(), asked.index_to_size())
   licenses = asked.licenses.map(it => License { programs: it.programs, seats: it.seats else 0 })
   database.read(request, state => {
     wanted = demand_for(state, caller, period, licenses)
-    allowed_refusals = limit.allowed(wanted.attempt_count())
-    seats = sizing.fewest_seats(wanted, licenses, index, allowed_refusals) else fail error.new(
+    sizing_report(wanted, licenses, index, limit) else fail error.new(
       422,
       "No count of that license meets the limit.",
       code: "unreachable_limit",
     )
-    SizingReply {
-      seats,
-      allowed_refusals,
-      replay: report(wanted, sizing.with_seats(licenses, index, seats)),
-    }
   })
+}
+
+fn sizing_report(wanted: Demand, licenses: [License], index: Size, limit: Limit) -> SizingReply? {
+  require index < licenses.size
+  spec allowed = limit.allowed(wanted.attempt_count())
+
+  // The replay that the buyer is shown is of the count that they're given, and meets their limit.
+  claim if result is some(reply) {
+    reply.replay.licenses[index].seats == reply.seats
+      and reply.replay.refusals <= reply.allowed_refusals
+      and reply.allowed_refusals == allowed
+      and identical(reply.replay, report(wanted, sizing.with_seats(licenses, index, reply.seats)))
+  }
+
+  // A replay of any smaller count is over the limit. If they're given none, every count's is.
+  claim every count: Size {
+    if count < (result?.seats else count + 1)
+        and report(wanted, sizing.with_seats(licenses, index, count)) returns other {
+      other.refusals > allowed
+    }
+  }
+
+  allowed_refusals = limit.allowed(wanted.attempt_count())
+  seats = try sizing.fewest_seats(wanted, licenses, index, allowed_refusals)
+  SizingReply {
+    seats,
+    allowed_refusals,
+    replay: report(wanted, sizing.with_seats(licenses, index, seats)),
+  }
 }
 
 // Programs that none of the licenses covers are left out.
@@ -101,6 +125,21 @@ data ReplayReply is Json {
 }
 
 fn report(wanted: Demand, licenses: [License]) -> ReplayReply {
+  claim result.turned_away == replay.run(wanted, licenses).turned_away
+  claim result.refusals == result.turned_away.size and result.attempts == wanted.attempt_count()
+  claim result.refusals == plain_replay.refusal_count(wanted.asks, licenses, wanted.retry_interval)
+  claim every name: Text {
+    (result.refusals_by_department.get(name) else 0)
+      == result.turned_away.count(attempt => attempt.department == name)
+  }
+
+  claim result.licenses.size == licenses.size and every index, shown in result.licenses {
+    shown.programs == licenses[index].programs
+      and shown.seats == licenses[index].seats
+      and shown.peak_in_use == replay.run(wanted, licenses).pools[index].peak
+      and shown.peak_in_use <= shown.seats
+  }
+
   outcome = replay.run(wanted, licenses)
   var refusals_by_department = Map<Text, Int>()
   for attempt in outcome.turned_away { refusals_by_department.increment(attempt.department) }

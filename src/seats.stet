@@ -95,13 +95,18 @@ pub fn Seats.admit(edit self, stay: Stay) -> Bool {
   require stay.start >= @now
   claim result == has_room(old @seated, @count, stay)
   claim @seated == if result { old @seated + [stay] } else { old @seated }
+  claim every at: Moment {
+    people_at(@seated, at).size <= max(people_at(old @seated, at).size, @in_use())
+  }
 
   @advance(stay.start)
   if @held_until.size >= @count and not @held_until.has(stay.person) { return false }
   @held_until[stay.person] = max(@held_until.get(stay.person) else stay.end, stay.end)
   @ending.push(stay, ends_sooner)
   @seated = proof_only(@seated + [stay])
-  prove every at: Moment { people_at(@seated, at).size <= @count } by {
+  prove every at: Moment {
+    people_at(@seated, at).size <= max(people_at(old @seated, at).size, @held_until.size)
+  } by {
     if at >= stay.start {
       pigeonhole(people_at(@seated, at), person => person, @held_until.keys())
     }

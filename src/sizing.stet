@@ -1,6 +1,10 @@
 // Finds the smallest count of one license that meets a refusal limit.
-import ./demand { Demand }
+part proofs/sizing
+
+import ./demand { Ask, Demand }
+import ./plain_replay { pools_after, refusal_count, unseated }
 import ./replay { License }
+import ./seats { people_at }
 
 pub type Hundredths = Decimal(2)
 pub type Percent = Hundredths where 0 <= it <= 100
@@ -20,12 +24,24 @@ pub fn Limit.allowed(self, attempt_count: Size) -> Size {
   }
 }
 
+pub spec fn resized(licenses: [License], index: Size, seats: Size) -> [License] {
+  license = licenses.get(index) else return licenses
+  licenses.with_item_at(index, License { ..license, seats })
+}
+
+// The refusals in a full replay, if `licenses[index]` has that many seats.
+pub spec fn refusals_with(wanted: Demand, licenses: [License], index: Size, seats: Size) -> Int {
+  refusal_count(wanted.asks, resized(licenses, index, seats), wanted.retry_interval)
+}
+
 pub fn with_seats(licenses: [License], index: Size, seats: Size) -> List<License> {
   require index < licenses.size
   claim result.size == licenses.size
   claim every at, license in result {
     license == if at == index { License { ..licenses[at], seats } } else { licenses[at] }
   }
+
+  claim result == resized(licenses, index, seats)
 
   var changed = copy licenses
   changed[index].seats = seats
@@ -46,13 +62,45 @@ pub fn fewest_seats(wanted: Demand, licenses: [License], index: Size, max_refusa
     }
   }
 
+  // The same is true of full replays, and if no count is found, they all fail the limit.
+  claim every count: Size {
+    if count <= (result else count) {
+      (refusals_with(wanted, licenses, index, count) <= max_refusals) == (result == count)
+    }
+  }
+
   var count: Size = 0
   loop {
+    invariant every fewer in 0..count {
+      refusals_with(wanted, licenses, index, fewer) > max_refusals
+    }
+
     outcome = replay.run_until_over(wanted, with_seats(licenses, index, count), max_refusals)
+    proof refusals_only_grow(
+      wanted.asks,
+      outcome.replayed,
+      resized(licenses, index, count),
+      wanted.retry_interval,
+    )
     if outcome.turned_away.size <= max_refusals { return count }
 
     // The license was never full, so more seats would change nothing.
-    if outcome.pools[index].peak < count { return none }
+    if outcome.pools[index].peak < count {
+      prove every more: Size {
+        if more >= count { refusals_with(wanted, licenses, index, more) > max_refusals }
+      } by {
+        spare_seats_change_nothing(wanted.asks[..outcome.replayed], licenses, index, count, more)
+        refusals_only_grow(
+          wanted.asks,
+          outcome.replayed,
+          resized(licenses, index, more),
+          wanted.retry_interval,
+        )
+      }
+
+      return none
+    }
+
     count += 1
   }
 }
