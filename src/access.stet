@@ -2,7 +2,7 @@
 import error
 import server/http { SignedIn }
 import ./events { Name, Period }
-import ./history { History }
+import ./history { History, Selection }
 import ./state { State, admin_role }
 
 type Scope = university | department(Text)
@@ -34,7 +34,7 @@ pub fn visible_history(
   }
 
   scope = scope_of(state, caller)
-  var found = history.gather(state.logs, state.assumptions, period, programs)
+  var found = history.gather(state.logs, state.assumptions, Selection { period, programs })
   if scope is :department(own) {
     found.sessions.retain(session => session.department == own)
     found.refusals.retain(refusal => refusal.department == own)

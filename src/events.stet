@@ -21,6 +21,16 @@ pub SeatReturn is Json
 // `line` is the entry's place in its log. It orders the entries that have the same time.
 pub data Entry { at: Moment, line: Int, event: Event }
 
+pub spec fn Entry.is_before(self, other: Entry) -> Bool {
+  @at < other.at or @at == other.at and @line < other.line
+}
+
+pub spec fn are_in_order(log: [Entry]) -> Bool {
+  every later in 0..log.size {
+    every earlier in 0..later { log[earlier].is_before(log[later]) }
+  }
+}
+
 // From `from` up to, but not including, `to`.
 pub data Period { from: Moment, to: Moment } where from < to
 

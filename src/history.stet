@@ -1,6 +1,8 @@
 // What happened in a period, on all the license servers together.
+part proofs/history
+
 import ./attempts { Attempt }
-import ./events { Name, Period, SeatRequest }
+import ./events { Entry, Name, Period, SeatRequest }
 import ./logs { Logs }
 import ./sessions { Session }
 
@@ -17,25 +19,91 @@ pub data History {
 
 pub fn History.attempts(self) -> List<Attempt> { attempts.fold(@refusals, @assumed.retry_interval) }
 
-// With no `programs`, this reads them all.
-pub fn gather(saved: Logs, assumed: Assumptions, period: Period, programs: [Name]) -> History {
-  var found = History { assumed, sessions: [], refusals: [] }
-  for server in saved.servers() {
-    log = saved.entries_around(server, period, programs)
-    for session in take sessions.rebuild(server, log, assumed.unreturned_length) {
-      if overlaps(session, period) { found.sessions.push(session) }
-    }
+// The part of the history that's asked for. With no `programs`, it has them all.
+pub data Selection { period: Period, programs: List<Name> }
 
-    for entry in log {
-      if entry.event is :refusal(request) and period.has(entry.at) {
-        found.refusals.push(single_try(request, entry.at))
-      }
-    }
+pub spec fn Selection.has_session(self, session: Session) -> Bool {
+  @has_use(session.program)
+    and session.start < @period.to
+    and (session.start >= @period.from or session.end > @period.from)
+}
+
+pub spec fn Selection.has_refusal(self, entry: Entry) -> Bool {
+  entry.event is :refusal(request)
+    and @has_use(request.program)
+    and @period.from <= entry.at < @period.to
+}
+
+spec fn Selection.has_use(self, program: Name) -> Bool {
+  @programs.is_empty() or @programs.has(program)
+}
+
+// The selected sessions of a server's whole log.
+pub spec fn Selection.sessions_on(self, saved: Logs, server: Text, length: Duration) -> [Session] {
+  sessions.of_log(server, saved.whole_log(server), length).filter(session => @has_session(session))
+}
+
+pub spec fn Selection.refusals_in(self, log: [Entry]) -> [Attempt] {
+  log.filter(entry => @has_refusal(entry)).flat_map(entry => tries_of(entry))
+}
+
+spec fn tries_of(entry: Entry) -> [Attempt] {
+  :refusal(SeatRequest { user, department, program, .. }) = entry.event else return []
+  [Attempt { user, department, program, first_try: entry.at, last_try: entry.at, tries: 1 }]
+}
+
+// It has just what's selected from the servers' whole logs. Ties are in the order of those.
+pub spec fn History.is_selected_from(self, saved: Logs, wanted: Selection) -> Bool {
+  ran = saved.servers()
+    .flat_map(server => wanted.sessions_on(saved, server, @assumed.unreturned_length))
+  refused = saved.servers().flat_map(server => wanted.refusals_in(saved.whole_log(server)))
+  @sessions.sorted((a, b) => a.start.micros() < b.start.micros())
+    and keeps_ties(@sessions, ran, (a, b) => a.start.micros() < b.start.micros())
+    and @refusals.sorted((a, b) => a.first_try.micros() < b.first_try.micros())
+    and keeps_ties(@refusals, refused, (a, b) => a.first_try.micros() < b.first_try.micros())
+}
+
+pub fn gather(saved: Logs, assumed: Assumptions, wanted: Selection) -> History {
+  claim result.assumed == assumed and result.is_selected_from(saved, wanted)
+
+  var found = History { assumed, sessions: [], refusals: [] }
+  servers = saved.servers()
+  for done, server in servers {
+    invariant found.assumed == assumed
+    invariant found.sessions
+      == servers[..done].flat_map(it => wanted.sessions_on(saved, it, assumed.unreturned_length))
+    invariant found.refusals
+      == servers[..done].flat_map(it => wanted.refusals_in(saved.whole_log(it)))
+
+    found.add_server(saved, server, wanted)
   }
 
   found.sessions.sort_by_int(session => session.start.micros())
   found.refusals.sort_by_int(refusal => refusal.first_try.micros())
   found
+}
+
+fn History.add_server(edit self, saved: Logs, server: Str, wanted: Selection) {
+  claim @sessions == old @sessions + wanted.sessions_on(saved, server, @assumed.unreturned_length)
+  claim @refusals == old @refusals + wanted.refusals_in(saved.whole_log(server))
+
+  log = saved.entries_around(server, wanted.period, wanted.programs)
+  proof part_has_selection(server, log, saved.whole_log(server), @assumed.unreturned_length, wanted)
+  var rebuilt = sessions.rebuild(server, log, @assumed.unreturned_length)
+  proof filter_same(
+    rebuilt,
+    session => overlaps(session, wanted.period),
+    session => wanted.has_session(session),
+  )
+  rebuilt.retain(session => overlaps(session, wanted.period))
+  @sessions.append(rebuilt)
+  for done, entry in log {
+    invariant @refusals == old @refusals + wanted.refusals_in(log[..done])
+
+    if entry.event is :refusal(request) and wanted.period.has(entry.at) {
+      @refusals.push(single_try(request, entry.at))
+    }
+  }
 }
 
 fn single_try(request: SeatRequest, at: Moment) -> Attempt {

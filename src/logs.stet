@@ -1,5 +1,7 @@
 // The license servers' logs, as they were posted. Everything else is worked out from them when
 // it's asked for, so entries may arrive late and in any order.
+part proofs/logs
+
 import server/store
 import ./events { Entry, Event, Name, Period }
 
@@ -22,6 +24,20 @@ pub type Logs {
 pub Logs is store.Tables
 
 pub fn Logs.new() -> Logs { Logs {} }
+
+pub spec fn Logs.has(self, server: Text, entry: Entry) -> Bool {
+  @entries.row((server, entry.at, entry.line)) == entry.event
+}
+
+// All that a server has posted.
+pub spec fn Logs.whole_log(self, server: Text) -> [Entry] {
+  claim events.are_in_order(result)
+  claim every entry: Entry { result.has(entry) == @has(server, entry) }
+
+  @entries.entries()
+    .filter(row => row.0.0 == server)
+    .map(row => Entry { at: row.0.1, line: row.0.2, event: row.1 })
+}
 
 pub type Outcome = added | duplicate | conflict
 
@@ -51,10 +67,49 @@ pub fn Logs.servers(self) -> List<Text> {
 // session outlasts a restart, so that has both ends of every session that overlaps the period.
 // With no `programs`, it has them all.
 pub fn Logs.entries_around(self, server: Str, period: Period, programs: [Name]) -> List<Entry> {
-  earlier_restarts = @entries.all_by(it => it.restarts).under(server).before((server, period.from))
+  claim is_part_around(result, @whole_log(server), period, programs)
+
   var rows = @entries.all().under(server), found = List<Entry>()
-  if earlier_restarts.reversed().limit(1).keys() is [restart] { rows = rows.from(restart) }
+  spec var start: Entry? = none
+  if @last_restart(server, period.from) is some(restart) {
+    rows = rows.from(restart)
+    spec start = Entry { at: restart.1, line: restart.2, event: :restart }
+    prove every key: EntryKey {
+      if key.0 == restart.0 {
+        prefix_of(restart).follows(key)
+          == (key.1 < restart.1 or key.1 == restart.1 and key.2 < restart.2)
+      }
+    } by {
+      keys_follow_entries(restart, key)
+    }
+  }
+
+  spec walked = rows.rows_left()
+  prove if start is some(first) { @has(server, first) and first.at < period.from }
+  prove every key: EntryKey {
+    if walked.get(key) is some(event) { key.0 == server and @entries.row(key) == event }
+  }
+
+  prove every entry: Entry {
+    if @has(server, entry) {
+      (walked.get((server, entry.at, entry.line)) is none)
+        == (start is some(first) and entry.is_before(first))
+    }
+  }
+
   for row in take rows {
+    invariant events.are_in_order(found)
+    invariant every entry in found { @has(server, entry) and concerns(entry.event, programs) }
+    invariant if start is some(first) {
+      if found.is_empty() {
+        _rest.rows_left().get((server, first.at, first.line)) is not none
+      } else {
+        found[0] == first
+      }
+    }
+
+    invariant has_passed_rows(found, walked, _rest.rows_left(), server, programs)
+
     (_, at, line) = row.key()
     event = row.value()
     if concerns(event, programs) { found.push(Entry { at, line, event }) }
@@ -64,7 +119,45 @@ pub fn Logs.entries_around(self, server: Str, period: Period, programs: [Name]) 
   found
 }
 
-fn concerns(event: Event, programs: [Name]) -> Bool {
+fn Logs.last_restart(self, server: Str, before: Moment) -> EntryKey? {
+  claim if result is some(key) {
+    key.0 == server and key.1 < before and @entries.row(key) == :restart
+  }
+
+  restarts = @entries.all_by(it => it.restarts).under(server).before((server, before))
+  [last] = restarts.reversed().limit(1).keys() else return none
+  last
+}
+
+// The part has the log's entries about those programs, in order, and is only cut off at restarts
+// outside the period.
+pub spec fn is_part_around(part: [Entry], log: [Entry], period: Period, programs: [Name]) -> Bool {
+  events.are_in_order(part)
+    and (every entry in part { log.has(entry) and concerns(entry.event, programs) })
+    and every entry in log {
+      if concerns(entry.event, programs) {
+        part.has(entry) or is_before_start(part, entry, period) or is_past_end(part, entry, period)
+      }
+    }
+}
+
+// The part begins at a restart before the period, and the entry is earlier still.
+pub spec fn is_before_start(part: [Entry], entry: Entry, period: Period) -> Bool {
+  part.first() is some(first)
+    and first.event is :restart
+    and first.at < period.from
+    and entry.is_before(first)
+}
+
+// The part ends at a restart after the period, and the entry is later still.
+pub spec fn is_past_end(part: [Entry], entry: Entry, period: Period) -> Bool {
+  part.last() is some(last)
+    and last.event is :restart
+    and last.at >= period.to
+    and last.is_before(entry)
+}
+
+pub fn concerns(event: Event, programs: [Name]) -> Bool {
   programs.is_empty() or match event {
     :checkout(request) | :refusal(request) => programs.has(request.program)
     :checkin(seat) => programs.has(seat.program)

@@ -198,7 +198,11 @@ spec fn return_of(log: [Entry], index: Int) -> Entry? {
   closing_return(log[index + 1..], matching_return(request), 0)
 }
 
-fn matching_return(request: SeatRequest) -> SeatReturn {
+pub fn matching_return(request: SeatRequest) -> SeatReturn {
+  claim result.user == request.user
+    and result.program == request.program
+    and result.handle == request.handle
+
   SeatReturn { user: request.user, program: request.program, handle: request.handle }
 }
 

@@ -56,3 +56,100 @@ proof fn later_checkout_keeps_its_return(later: [Entry], seat: SeatReturn, newer
     later_checkout_keeps_its_return(later[1..], seat, newer + 1, index - 1)
   }
 }
+
+pub spec fn bears_on(entry: Entry, seat: SeatReturn) -> Bool {
+  match entry.event {
+    :restart => true
+    :checkin(returned) => returned == seat
+    :checkout(request) => matching_return(request) == seat
+    :refusal(_) => false
+  }
+}
+
+// A session's end depends only on its own seat's entries, up to the next restart.
+pub proof fn filter_keeps_end(
+  later: [Entry],
+  seat: SeatReturn,
+  newer: Int,
+  keep: fn(Entry) -> Bool,
+) {
+  require every index, entry in later {
+    keep(entry) or not bears_on(entry, seat) or any i in 0..index { later[i].event is :restart }
+  }
+
+  claim closing_return(later.filter(keep), seat, newer) == closing_return(later, seat, newer)
+  claim first_restart(later.filter(keep)) == first_restart(later)
+
+  if later.first() is some(next) {
+    filter_join([next], later[1..], keep)
+    prove later.filter(keep)
+      == if keep(next) { [next] + later[1..].filter(keep) } else { later[1..].filter(keep) }
+    if next.event is not :restart {
+      filter_keeps_end(later[1..], seat, newer - 1, keep)
+      filter_keeps_end(later[1..], seat, newer, keep)
+      filter_keeps_end(later[1..], seat, newer + 1, keep)
+    }
+  }
+}
+
+// The filter makes no difference to what's shown of the session that `log[index]` begins.
+pub spec fn keeps_session(
+  server: Text,
+  log: [Entry],
+  index: Int,
+  length: Duration,
+  keep: fn(Entry) -> Bool,
+  shown: fn(Session) -> Bool,
+) -> Bool {
+  entry = log.get(index) else return true
+  later = log[index + 1..]
+  kept = if keep(entry) { begun_by(server, entry, later.filter(keep), length) } else { [] }
+  kept.filter(shown) == begun_by(server, entry, later, length).filter(shown)
+}
+
+pub proof fn filter_keeps_sessions(
+  server: Text,
+  log: [Entry],
+  length: Duration,
+  keep: fn(Entry) -> Bool,
+  shown: fn(Session) -> Bool,
+) {
+  require every index in 0..log.size { keeps_session(server, log, index, length, keep, shown) }
+  claim of_log(server, log.filter(keep), length).filter(shown)
+    == of_log(server, log, length).filter(shown)
+
+  if log.first() is some(first) {
+    later = log[1..]
+    prove every index in 0..later.size {
+      keeps_session(server, later, index, length, keep, shown)
+    } by {
+      prove keeps_session(server, log, index + 1, length, keep, shown)
+      prove later[index + 1..] == log[index + 2..]
+    }
+
+    filter_keeps_sessions(server, later, length, keep, shown)
+    prove keeps_session(server, log, 0, length, keep, shown)
+    filter_join([first], later, keep)
+    prove log.filter(keep)
+      == if keep(first) { [first] + later.filter(keep) } else { later.filter(keep) }
+    filter_join(begun_by(server, first, later, length), of_log(server, later, length), shown)
+    filter_join(
+      begun_by(server, first, later.filter(keep), length),
+      of_log(server, later.filter(keep), length),
+      shown,
+    )
+  }
+}
+
+// A checkout's return comes before any later restart, and so does the first of those.
+pub proof fn restart_limits_end(later: [Entry], seat: SeatReturn, newer: Int, restart: Entry) {
+  require events.are_in_order(later), later.has(restart), restart.event is :restart
+  claim first_restart(later) is some(first) and first <= restart.at
+  claim if closing_return(later, seat, newer) is some(returned) { returned.at <= restart.at }
+
+  if later[0].event is not :restart {
+    restart_limits_end(later[1..], seat, newer - 1, restart)
+    restart_limits_end(later[1..], seat, newer, restart)
+    restart_limits_end(later[1..], seat, newer + 1, restart)
+  }
+}

@@ -1,0 +1,35 @@
+import ./samples { Minute, minute }
+
+// Some are the start of others, and some have bytes that a key's encoding might use itself.
+const similar_names: List<Text> = [
+  "n",
+  "north",
+  "north2",
+  "north/",
+  "north\u{0}",
+  "north\u{0}a",
+  "North",
+  "nörth",
+]
+
+type SimilarName = Int where 0 <= it < similar_names.size
+
+// The proofs about a history take this list as given.
+test "each server that has posted is listed once" (posted: List<(SimilarName, Minute, Int)>) {
+  var saved = Logs()
+  for (name, at, line) in posted {
+    _ = saved.add(similar_names[name], Entry { at: minute(at - 20), line, event: :restart })
+  }
+
+  expect saved.servers() == Set.of(posted.map(it => similar_names[it.0])).keys().sorted()
+}
+
+test "no more of a log is read than from one restart to another" {
+  var saved = Logs()
+  for line, at in [-9, -5, -5, 0, 5, 10, 10, 15] {
+    _ = saved.add("north", Entry { at: minute(at), line, event: :restart })
+  }
+
+  part = saved.entries_around("north", Period { from: minute(0), to: minute(10) }, [])
+  expect part.map(entry => entry.line) == [2, 3, 4, 5]
+}

@@ -1,0 +1,97 @@
+part of history
+
+// The part of a log that's read for a period gives the same answers as the whole log.
+proof fn part_has_selection(
+  server: Text,
+  part: [Entry],
+  log: [Entry],
+  length: Duration,
+  wanted: Selection,
+) {
+  require events.are_in_order(log), logs.is_part_around(part, log, wanted.period, wanted.programs)
+  claim sessions.of_log(server, part, length).filter(session => wanted.has_session(session))
+    == sessions.of_log(server, log, length).filter(session => wanted.has_session(session))
+  claim wanted.refusals_in(part) == wanted.refusals_in(log)
+
+  same_entries(part, log, _ => true, entry => part.has(entry))
+  prove part == log.filter(entry => part.has(entry))
+  prove every index in 0..log.size {
+    sessions.keeps_session(
+      server,
+      log,
+      index,
+      length,
+      entry => part.has(entry),
+      session => wanted.has_session(session),
+    )
+  } by {
+    part_has_session(server, part, log, index, length, wanted)
+  }
+
+  sessions.filter_keeps_sessions(
+    server,
+    log,
+    length,
+    entry => part.has(entry),
+    session => wanted.has_session(session),
+  )
+  same_entries(part, log, entry => wanted.has_refusal(entry), entry => wanted.has_refusal(entry))
+}
+
+proof fn same_entries(a: [Entry], b: [Entry], of_a: fn(Entry) -> Bool, of_b: fn(Entry) -> Bool) {
+  require events.are_in_order(a), events.are_in_order(b)
+  require every entry in a {
+    if of_a(entry) { b.has(entry) and of_b(entry) }
+  }
+
+  require every entry in b {
+    if of_b(entry) { a.has(entry) and of_a(entry) }
+  }
+
+  claim a.filter(of_a) == b.filter(of_b)
+
+  same_members_sorted(a.filter(of_a), b.filter(of_b), (x, y) => x.is_before(y))
+}
+
+proof fn part_has_session(
+  server: Text,
+  part: [Entry],
+  log: [Entry],
+  index: Int,
+  length: Duration,
+  wanted: Selection,
+) {
+  require events.are_in_order(log), logs.is_part_around(part, log, wanted.period, wanted.programs)
+  require 0 <= index < log.size
+  claim sessions.keeps_session(
+    server,
+    log,
+    index,
+    length,
+    entry => part.has(entry),
+    session => wanted.has_session(session),
+  )
+
+  if log[index].event is :checkout(request) {
+    (later, seat) = (log[index + 1..], sessions.matching_return(request))
+    if part.has(log[index]) {
+      prove every at, entry in later {
+        if sessions.bears_on(entry, seat) and not part.has(entry) {
+          any i in 0..at { later[i].event is :restart }
+        }
+      } by {
+        prove logs.is_past_end(part, entry, wanted.period)
+        end = log.find(part[part.size - 1]) else 0
+        prove index < end < index + 1 + at and later[end - index - 1].event is :restart
+      }
+
+      sessions.filter_keeps_end(later, seat, 0, entry => part.has(entry))
+    } else {
+      if logs.is_before_start(part, log[index], wanted.period) {
+        sessions.restart_limits_end(later, seat, 0, part[0])
+      }
+
+      prove not wanted.has_session(sessions.begun_by(server, log[index], later, length)[0])
+    }
+  }
+}
