@@ -33,17 +33,40 @@ pub fn visible_history(
     }
   }
 
-  scope = scope_of(state, caller)
-  var found = history.gather(state.logs, state.assumptions, Selection { period, programs })
-  if scope is :department(own) {
-    found.sessions.retain(session => session.department == own)
-    found.refusals.retain(refusal => refusal.department == own)
+  // Nobody else is refused, and nothing that the caller may see is left out.
+  spec limited_to = department_of(state, caller)
+  claim succeeds == (sees_everything(state, caller) or limited_to is not none)
+  claim if succeeds {
+    result.assumed == state.assumptions and result.is_selected_from(state.logs, Selection {
+      period,
+      programs,
+      department: limited_to,
+    })
   }
 
-  found
+  department: Text? = match scope_of(state, caller) {
+    :university => none
+    :department(name) => name
+  }
+
+  history.gather(state.logs, state.assumptions, Selection { period, programs, department })
+}
+
+pub spec fn sees_everything(state: State, caller: SignedIn<Text>) -> Bool {
+  caller.role >= admin_role or state.keys.get(caller.id)?.holder is some(:buyer(_))
+}
+
+pub spec fn department_of(state: State, caller: SignedIn<Text>) -> Text? {
+  if caller.role < admin_role and state.keys.get(caller.id)?.holder is some(:department(own)) {
+    own.name
+  } else {
+    none
+  }
 }
 
 // Seats are shared, so a replay is about every department's use.
 pub fn permit_replay(state: State, caller: SignedIn<Text>) {
+  claim succeeds == sees_everything(state, caller)
+
   if scope_of(state, caller) is not :university { fail error.forbidden(code: "not_allowed") }
 }

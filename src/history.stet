@@ -19,23 +19,28 @@ pub data History {
 
 pub fn History.attempts(self) -> List<Attempt> { attempts.fold(@refusals, @assumed.retry_interval) }
 
-// The part of the history that's asked for. With no `programs`, it has them all.
-pub data Selection { period: Period, programs: List<Name> }
+// The part of the history that's asked for. With no `programs` or `department`, it has them all.
+pub data Selection { period: Period, programs: List<Name>, department: Text? }
 
 pub spec fn Selection.has_session(self, session: Session) -> Bool {
-  @has_use(session.program)
+  @has_use(session.program, session.department)
     and session.start < @period.to
     and (session.start >= @period.from or session.end > @period.from)
 }
 
 pub spec fn Selection.has_refusal(self, entry: Entry) -> Bool {
   entry.event is :refusal(request)
-    and @has_use(request.program)
+    and @has_use(request.program, request.department)
     and @period.from <= entry.at < @period.to
 }
 
-spec fn Selection.has_use(self, program: Name) -> Bool {
-  @programs.is_empty() or @programs.has(program)
+pub spec fn Selection.has_try(self, refusal: Attempt) -> Bool {
+  @has_use(refusal.program, refusal.department) and @period.from <= refusal.first_try < @period.to
+}
+
+spec fn Selection.has_use(self, program: Name, department: Name) -> Bool {
+  (@programs.is_empty() or @programs.has(program))
+    and (@department is none or @department == department)
 }
 
 // The selected sessions of a server's whole log.
@@ -44,6 +49,8 @@ pub spec fn Selection.sessions_on(self, saved: Logs, server: Text, length: Durat
 }
 
 pub spec fn Selection.refusals_in(self, log: [Entry]) -> [Attempt] {
+  claim every refusal in result { @has_try(refusal) }
+
   log.filter(entry => @has_refusal(entry)).flat_map(entry => tries_of(entry))
 }
 
@@ -65,11 +72,15 @@ pub spec fn History.is_selected_from(self, saved: Logs, wanted: Selection) -> Bo
 
 pub fn gather(saved: Logs, assumed: Assumptions, wanted: Selection) -> History {
   claim result.assumed == assumed and result.is_selected_from(saved, wanted)
+  claim every session in result.sessions { wanted.has_session(session) }
+  claim every refusal in result.refusals { wanted.has_try(refusal) }
 
   var found = History { assumed, sessions: [], refusals: [] }
   servers = saved.servers()
   for done, server in servers {
     invariant found.assumed == assumed
+    invariant every session in found.sessions { wanted.has_session(session) }
+    invariant every refusal in found.refusals { wanted.has_try(refusal) }
     invariant found.sessions
       == servers[..done].flat_map(it => wanted.sessions_on(saved, it, assumed.unreturned_length))
     invariant found.refusals
@@ -92,15 +103,17 @@ fn History.add_server(edit self, saved: Logs, server: Str, wanted: Selection) {
   var rebuilt = sessions.rebuild(server, log, @assumed.unreturned_length)
   proof filter_same(
     rebuilt,
-    session => overlaps(session, wanted.period),
+    session => wanted.keeps(session),
     session => wanted.has_session(session),
   )
-  rebuilt.retain(session => overlaps(session, wanted.period))
+  rebuilt.retain(session => wanted.keeps(session))
   @sessions.append(rebuilt)
   for done, entry in log {
     invariant @refusals == old @refusals + wanted.refusals_in(log[..done])
 
-    if entry.event is :refusal(request) and wanted.period.has(entry.at) {
+    if entry.event is :refusal(request)
+        and wanted.period.has(entry.at)
+        and wanted.covers(request.department) {
       @refusals.push(single_try(request, entry.at))
     }
   }
@@ -109,6 +122,14 @@ fn History.add_server(edit self, saved: Logs, server: Str, wanted: Selection) {
 fn single_try(request: SeatRequest, at: Moment) -> Attempt {
   SeatRequest { user, department, program, .. } = request
   Attempt { user, department, program, first_try: at, last_try: at, tries: 1 }
+}
+
+fn Selection.covers(self, department: Str) -> Bool {
+  if @department is some(own) { department == own } else { true }
+}
+
+fn Selection.keeps(self, session: Session) -> Bool {
+  overlaps(session, @period) and @covers(session.department)
 }
 
 fn overlaps(session: Session, period: Period) -> Bool {
