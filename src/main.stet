@@ -11,6 +11,7 @@ import server/http
 import server/saved_state
 import ./event_routes
 import ./key_routes
+import ./privacy
 import ./replay_routes
 import ./report_routes
 import ./setting_routes

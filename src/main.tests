@@ -4,6 +4,7 @@ import tasks
 import server/access_test { Customer }
 import server/request_search
 import server/scenarios { Reply, TestClient, anonymous, as_user, kill, start }
+import server/two_worlds
 
 const admin_token = "a-long-token-for-the-tests"
 
@@ -205,6 +206,42 @@ test "retries are folded across servers, and a department sees only its own" wit
 
     own = client("department", "biology").get("/refusals?{whole_day}")
     expect own.int_at("total") == 1 and own.text_at("refusals.0.user") == "bo"
+  })
+}
+
+test "a department can't tell what another's people did, even on a server that's new to it"
+    with scenarios {
+  set_time_limit(5m)
+  two_worlds.run(with_server, worlds => {
+    (north, east) = (client("server", "north"), client("server", "east"))
+    (physics, biology) = (client("department", "physics"), client("department", "biology"))
+    _ = post_log(north, ["09:00 checkout ann matlab physics", "09:00 refusal bo matlab physics"])
+    _ = worlds.secretly(owner: biology, outsiders: [physics], () => {
+      post_log(east, ["09:00 refusal bo matlab biology", "09:00 checkout bo matlab biology"])
+    })
+
+    sizing = day_with(`"licenses":[{"programs":["matlab"]}],"max_refusals":0`)
+    expect physics.post("/sizing", sizing).status() == 403
+    for report in ["sessions", "refusals", "usage", "timeline"] {
+      for department in [physics, biology] {
+        expect department.get("/{report}?{whole_day}").status() == 200
+      }
+    }
+  })
+}
+
+test "one person's return ends one session, even if they're in two departments" with scenarios {
+  with_server(() => {
+    _ = post_log(client("server", "north"), [
+      "09:00 checkout ann matlab physics",
+      "09:30 checkout ann matlab biology",
+      "10:00 return ann matlab",
+    ])
+    for (department, end) in [("physics", "17:00"), ("biology", "10:00")] {
+      own = client("department", department).get("/sessions?{whole_day}")
+      expect own.int_at("total") == 1
+      expect own.text_at("sessions.0.end") == "2026-03-02T{end}:00.000Z"
+    }
   })
 }
 

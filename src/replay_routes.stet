@@ -109,6 +109,8 @@ fn sizing_report(wanted: Demand, licenses: [License], index: Size, limit: Limit)
 
 // Programs that none of the licenses covers are left out.
 fn demand_for(state: State, caller: SignedIn<Text>, period: Period, licenses: [License]) -> Demand {
+  claim succeeds == access.sees_everything(state, caller)
+
   access.permit_replay(state, caller)
   programs = licenses.flat_map(license => license.programs)
   demand.of(access.visible_history(state, caller, period, programs), period)

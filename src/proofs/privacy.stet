@@ -1,0 +1,91 @@
+part of privacy
+
+proof fn own_part_is_enough(
+  server: Text,
+  log: [Entry],
+  length: Duration,
+  wanted: Selection,
+  department: Text,
+) {
+  require wanted.department == department
+  claim sessions.of_log(server, own_part(log, department), length)
+      .filter(session => wanted.has_session(session))
+    == sessions.of_log(server, log, length).filter(session => wanted.has_session(session))
+  claim wanted.refusals_in(own_part(log, department)) == wanted.refusals_in(log)
+
+  prove every index in 0..log.size {
+    sessions.keeps_session(
+      server,
+      log,
+      index,
+      length,
+      entry => is_own(entry, log, department),
+      session => wanted.has_session(session),
+    )
+  } by {
+    if log[index].event is :checkout(request) and request.department == department {
+      sessions.filter_keeps_end(
+        log[index + 1..],
+        sessions.matching_return(request),
+        0,
+        entry => is_own(entry, log, department),
+      )
+    }
+  }
+
+  sessions.filter_keeps_sessions(
+    server,
+    log,
+    length,
+    entry => is_own(entry, log, department),
+    session => wanted.has_session(session),
+  )
+  stricter_filter(log, entry => is_own(entry, log, department), entry => wanted.has_refusal(entry))
+}
+
+proof fn stricter_filter(log: [Entry], loose: fn(Entry) -> Bool, strict: fn(Entry) -> Bool) {
+  require every entry in log { loose(entry) or not strict(entry) }
+  claim log.filter(loose).filter(strict) == log.filter(strict)
+}
+
+proof fn histories_agree(
+  a: Logs,
+  b: Logs,
+  wanted: Selection,
+  own: Text,
+  of_a: History,
+  of_b: History,
+) {
+  require wanted.department == own, agree_for(a, b, own)
+  require of_a.is_selected_from(a, wanted),
+    of_b.is_selected_from(b, wanted),
+    of_a.assumed == of_b.assumed
+  claim identical(of_a, of_b)
+
+  length = of_a.assumed.unreturned_length
+  prove every server in a.servers() {
+    wanted.sessions_on(a, server, length) == wanted.sessions_on(b, server, length)
+      and wanted.refusals_in(a.whole_log(server)) == wanted.refusals_in(b.whole_log(server))
+  } by {
+    own_part_is_enough(server, a.whole_log(server), length, wanted, own)
+    own_part_is_enough(server, b.whole_log(server), length, wanted, own)
+  }
+
+  ran = a.servers().flat_map(server => wanted.sessions_on(a, server, length))
+  prove ran == b.servers().flat_map(server => wanted.sessions_on(b, server, length))
+  stable_sorts_agree(
+    of_a.sessions,
+    of_b.sessions,
+    ran,
+    (x, y) => x.start.micros() < y.start.micros(),
+  )
+
+  refused = a.servers().flat_map(server => wanted.refusals_in(a.whole_log(server)))
+  prove refused == b.servers().flat_map(server => wanted.refusals_in(b.whole_log(server)))
+  stable_sorts_agree(
+    of_a.refusals,
+    of_b.refusals,
+    refused,
+    (x, y) => x.first_try.micros() < y.first_try.micros(),
+  )
+}
