@@ -11,7 +11,19 @@ pub type People { numbers: Map<Text, Int> = Map() }
 
 pub fn People.new() -> People { People {} }
 
-pub fn People.number(edit self, user: Str) -> Int { @numbers.get_or_insert(user, @numbers.size) }
+pub spec fn People.number_of(self, user: Text) -> Int? { @numbers.get(user) }
+
+pub fn People.number(edit self, user: Str) -> Int {
+  claim @number_of(user) == result
+  claim every other: Text {
+    other == user
+      or @number_of(other) == (old self).number_of(other) and @number_of(other) != result
+  }
+
+  claim (old self).number_of(user) is none or (old self).number_of(user) == result
+
+  @numbers.get_or_insert(user, @numbers.size)
+}
 
 pub const unlimited: Size = 1 << 56
 
