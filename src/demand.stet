@@ -1,7 +1,9 @@
 // Turns what happened into what people wanted: their sessions, and the seats they were refused.
+part proofs/demand
+
 import ./attempts { Attempt }
 import ./events { Period }
-import ./history { History, Length }
+import ./history { Assumptions, History, Length }
 import ./seats { People, Stay }
 import ./sessions { Session }
 
@@ -38,6 +40,26 @@ spec fn tells_people_apart(asks: [Ask]) -> Bool {
   }
 }
 
+spec fn Ask.repeats(self, refused: Ask) -> Bool {
+  @attempt.user == refused.attempt.user
+    and @attempt.program == refused.attempt.program
+    and (@stay.start > refused.stay.start or @stay.start == refused.stay.start and not @was_refused)
+}
+
+// The stay lasts until `latest`, or until that person next asks for the program, if that's sooner.
+spec fn Ask.lasts_until_repeated(self, asks: [Ask], latest: Moment) -> Bool {
+  @stay.end <= latest
+    and (every other in asks {
+      if other.repeats(self) { @stay.end <= other.stay.start }
+    })
+    and (@stay.end == latest
+      or any other in asks { other.repeats(self) and @stay.end == other.stay.start })
+}
+
+spec fn Ask.usual_end(self, medians: Map<Text, Duration>, assumed: Assumptions) -> Moment {
+  @stay.start + (medians.get(@attempt.program) else assumed.unreturned_length)
+}
+
 // Makes one ask for each session and each frustrated attempt.
 pub fn of(found: History, period: Period) -> Demand {
   claim result.from == period.from and result.retry_interval == found.assumed.retry_interval
@@ -47,6 +69,12 @@ pub fn of(found: History, period: Period) -> Demand {
   )
   claim tells_people_apart(result.asks)
   claim result.asks.sorted((a, b) => (a.stay.start, a.was_refused) < (b.stay.start, b.was_refused))
+  spec medians = median_lengths(found.sessions)
+  claim every ask in result.asks {
+    if ask.was_refused {
+      ask.lasts_until_repeated(result.asks, ask.usual_end(medians, found.assumed))
+    }
+  }
 
   var asks = unordered_asks(found, period)
   spec unordered = asks
@@ -56,6 +84,11 @@ pub fn of(found: History, period: Period) -> Demand {
   proof permutation_map(asks, unordered, ask => ask.source())
   end_refused_stays_at_next_ask(edit asks)
   spec ended = asks
+  prove every ask in ended {
+    if ask.was_refused {
+      ask.lasts_until_repeated(ended, ask.usual_end(medians, found.assumed))
+    }
+  }
 
   // But a replay gives the seat to whoever really got it.
   asks.sort_by(ask => (ask.stay.start, ask.was_refused))
@@ -66,7 +99,12 @@ pub fn of(found: History, period: Period) -> Demand {
 // The frustrated attempts, each with a stay of the usual length, and then the sessions.
 fn unordered_asks(found: History, period: Period) -> List<Ask> {
   claim result.map(ask => ask.source()) == sources(found.attempts(), found.sessions, period)
-  claim tells_people_apart(result)
+  claim tells_people_apart(result) and has_refusals_first(result)
+  claim every ask in result {
+    if ask.was_refused {
+      ask.stay.end == ask.usual_end(median_lengths(found.sessions), found.assumed)
+    }
+  }
 
   var asks = List<Ask>(), people = People()
   usual = median_lengths(found.sessions)
@@ -99,22 +137,61 @@ fn unordered_asks(found: History, period: Period) -> List<Ask> {
 
 // By program, of the sessions that were returned. Of two in the middle, this takes the longer.
 fn median_lengths(all: [Session]) -> Map<Text, Duration> {
+  claim every program: Text {
+    own = returned_lengths(all, program)
+    if result.get(program) is some(length) { is_median(own, length) } else { own.is_empty() }
+  }
+
   var lengths = Map<Text, List<Duration>>()
-  for session in all {
+  for done, session in all {
+    invariant every program: Text {
+      (lengths.get(program) else []) == returned_lengths(all[..done], program)
+    }
+
     if session.is_estimated { continue }
     lengths.get_or_insert(session.program, []).push(session.end - session.start)
   }
 
-  Map.of_pairs(lengths.map((program, own) => (program, own.sorted()[own.size / 2])))
+  Map.of_pairs(lengths.map((program, own) => (program, median(own))))
+}
+
+fn median(lengths: [Duration]) -> Duration {
+  claim is_median(lengths, result)
+
+  sorted = lengths.sorted()
+  proof middle_is_median(sorted)
+  sorted[lengths.size / 2]
+}
+
+spec fn returned_lengths(all: [Session], program: Text) -> [Duration] {
+  all.filter(it => it.program == program and not it.is_estimated).map(it => it.end - it.start)
+}
+
+spec fn is_median(lengths: [Duration], middle: Duration) -> Bool {
+  lengths.count(it => it < middle) <= lengths.size / 2 < lengths.count(it => it <= middle)
 }
 
 // From the time that a refused person asks for the program again, the log says what they wanted.
 fn end_refused_stays_at_next_ask(edit asks: List<Ask>) {
+  proved require tells_people_apart(asks) and has_refusals_first(asks)
+  proved require asks.sorted((a, b) => a.stay.start.micros() < b.stay.start.micros())
   claim asks.map(ask => ask.source()) == (old asks).map(ask => ask.source())
-  claim if tells_people_apart(old asks) { tells_people_apart(asks) }
+  claim tells_people_apart(asks) and differ_only_in_ends(asks, old asks)
+  claim every index, ask in asks {
+    if ask.was_refused { ask.lasts_until_repeated(asks, (old asks)[index].stay.end) }
+  }
 
   var next_start = Map<(Int, Text), Moment>()
-  for edit ask in reverse asks {
+  spec given = asks
+  for index, edit ask in reverse asks {
+    invariant differ_only_in_ends(asks, given)
+    invariant every i in 0..index { asks[i] == given[i] }
+    invariant every i in index..asks.size {
+      if asks[i].was_refused { asks[i].lasts_until_repeated(given, given[i].stay.end) }
+    }
+
+    invariant are_next_starts(next_start, given, index)
+
     who: (Int, Text) = (ask.stay.person, ask.attempt.program)
     if ask.was_refused and next_start.get(who) is some(next) {
       ask.stay.end = min(ask.stay.end, next)
@@ -126,7 +203,14 @@ fn end_refused_stays_at_next_ask(edit asks: List<Ask>) {
 
 // How many refusals there would be with no seats at all. A rate of refusals is a share of this.
 pub fn Demand.attempt_count(self) -> Size {
+  claim result == attempts.without_retries(@asks.map(ask => ask.attempt), @retry_interval).size
+
   var all = attempts.Attempts(@retry_interval)
-  for ask in @asks { all.add(ask.attempt) }
+  for done, ask in @asks {
+    invariant all.added == @asks[..done].map(it => it.attempt)
+
+    all.add(ask.attempt)
+  }
+
   all.list.size
 }

@@ -17,7 +17,11 @@ pub data History {
   refusals: List<Attempt>,  // Each try that was refused in the period, in the order of time.
 }
 
-pub fn History.attempts(self) -> List<Attempt> { attempts.fold(@refusals, @assumed.retry_interval) }
+pub fn History.attempts(self) -> List<Attempt> {
+  claim attempts.is_folded_from(result, @refusals, @assumed.retry_interval)
+
+  attempts.fold(@refusals, @assumed.retry_interval)
+}
 
 // The part of the history that's asked for. With no `programs` or `department`, it has them all.
 pub data Selection { period: Period, programs: List<Name>, department: Text? }
