@@ -9,3 +9,4 @@ limits src/main.stet
   // A route reads the logs only through src/access, which knows what its caller may see.
   only src/history may use src/logs.Logs.entries_around
   only src/access may use src/history.gather
+  nobody may use saved_state.Tx.skip_proof

@@ -5,6 +5,7 @@ import json { Json }
 import server/http { Request, Response, SignedIn }
 import server/verbs { Verbs }
 import ./events { Entry, Event }
+import ./logs { Logs }
 import ./state { database }
 
 pub fn add_routes(edit router: http.Router<Text>) {
@@ -26,19 +27,30 @@ data Receipt is Json { added: Int, duplicates: Int }
 fn post_events(caller: SignedIn<Text>, request: Request, batch: Batch) -> Response {
   database.write(request, caller, (state, tx) => {
     server = state.server_with_key(tx.user_id) else fail error.forbidden(code: "not_a_server")
-    var receipt = Receipt { added: 0, duplicates: 0 }
-    for index, posted in batch.events {
-      entry = Entry { at: posted.at, line: posted.line, event: posted.event.value }
-      match state.logs.add(server, entry) {
-        :added => receipt.added += 1
-        :duplicate => receipt.duplicates += 1
-        :conflict => fail error.conflict(
-          "events[{index}] has the time and line of a different event.",
-          code: "conflicting_event",
-        )
-      }
-    }
-
-    http.json_of(200, receipt)
+    http.json_of(200, add_all(edit state.logs, server, batch))
   })
+}
+
+// If this fails, the change that it's in is discarded.
+fn add_all(edit saved: Logs, server: Str, batch: Batch) -> Receipt {
+  claim if succeeds {
+    result.added + result.duplicates == batch.events.size and every posted in batch.events {
+      saved.has(server, Entry { at: posted.at, line: posted.line, event: posted.event.value })
+    }
+  }
+
+  var receipt = Receipt { added: 0, duplicates: 0 }
+  for index, posted in batch.events {
+    entry = Entry { at: posted.at, line: posted.line, event: posted.event.value }
+    match saved.add(server, entry) {
+      :added => receipt.added += 1
+      :duplicate => receipt.duplicates += 1
+      :conflict => fail error.conflict(
+        "events[{index}] has the time and line of a different event.",
+        code: "conflicting_event",
+      )
+    }
+  }
+
+  receipt
 }

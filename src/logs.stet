@@ -43,6 +43,10 @@ pub type Outcome = added | duplicate | conflict
 
 // Saves an entry, unless the server has already posted one with that time and line.
 pub fn Logs.add(edit self, server: Str, entry: Entry) -> Outcome {
+  claim (result is :duplicate) == (old self).has(server, entry)
+  claim (result is :conflict) == not @has(server, entry)
+  claim (result is :added) == not (old @entries).has((server, entry.at, entry.line))
+
   key: EntryKey = (server, entry.at, entry.line)
   if @entries.get(key) is some(saved) {
     return if saved == entry.event { :duplicate } else { :conflict }

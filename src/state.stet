@@ -51,12 +51,20 @@ pub State is saved_state.Stored {
     State { keys, logs, assumptions } = after
 
     is_admin = tx.role >= admin_role
-    tx.guard_rule("only IT changes keys", keys.all_changes(before.keys, (_, _, _) => is_admin))
-    tx.guard_rule("only IT changes the settings", is_admin or assumptions == before.assumptions)
+    keys_allowed = keys.all_changes(before.keys, (_, _, _) => is_admin)
+    kept_keys = tx.keeps_rule("only IT changes keys", keys_allowed)
+    proved require kept_keys
 
-    tx.guard_rule("a log's entries are never changed or removed", logs.keeps_all_of(before.logs))
+    settings_allowed = is_admin or assumptions == before.assumptions
+    kept_settings = tx.keeps_rule("only IT changes the settings", settings_allowed)
+    proved require kept_settings
+
+    only_added = logs.keeps_all_of(before.logs)
+    kept_entries = tx.keeps_rule("a log's entries are never changed or removed", only_added)
+    proved require kept_entries
 
     own_log = logs.changed_only_for(before.logs, before.server_with_key(tx.user_id))
-    tx.guard_rule("only a license server adds to its log", own_log)
+    kept_own_log = tx.keeps_rule("only a license server adds to its log", own_log)
+    proved require kept_own_log
   }
 }
