@@ -35,7 +35,7 @@ pub fn visible_history(
 
   // Nobody else is refused, and nothing that the caller may see is left out.
   spec limited_to = department_of(state, caller)
-  claim succeeds == (sees_everything(state, caller) or limited_to is not none)
+  claim succeeds == may_read(state, caller)
   claim if succeeds {
     result.assumed == state.assumptions and result.is_selected_from(state.logs, Selection {
       period,
@@ -50,6 +50,10 @@ pub fn visible_history(
   }
 
   history.gather(state.logs, state.assumptions, Selection { period, programs, department })
+}
+
+pub spec fn may_read(state: State, caller: SignedIn<Text>) -> Bool {
+  sees_everything(state, caller) or department_of(state, caller) is not none
 }
 
 pub spec fn sees_everything(state: State, caller: SignedIn<Text>) -> Bool {

@@ -36,6 +36,8 @@ pub data Period { from: Moment, to: Moment } where from < to
 
 // Checks a period that a caller asked for.
 pub fn Period.new(from: Moment, to: Moment) -> Period {
+  claim if from < to { succeeds and result.from == from and result.to == to } else { fails }
+
   error.check(from < to, "`from` must be before `to`.", code: "invalid")
   Period { from, to }
 }

@@ -110,10 +110,23 @@ fn sizing_report(wanted: Demand, licenses: [License], index: Size, limit: Limit)
 // Programs that none of the licenses covers are left out.
 fn demand_for(state: State, caller: SignedIn<Text>, period: Period, licenses: [License]) -> Demand {
   claim succeeds == access.sees_everything(state, caller)
+  claim if succeeds {
+    result == demand.of(
+      access.visible_history(state, caller, period, covered_programs(licenses)),
+      period,
+    )
+  }
 
   access.permit_replay(state, caller)
-  programs = licenses.flat_map(license => license.programs)
-  demand.of(access.visible_history(state, caller, period, programs), period)
+  demand.of(access.visible_history(state, caller, period, covered_programs(licenses)), period)
+}
+
+fn covered_programs(licenses: [License]) -> List<Name> {
+  claim every name: Name {
+    result.has(name) == licenses.any(it => it.programs.has(name))
+  }
+
+  licenses.flat_map(license => license.programs)
 }
 
 data LicenseReply { programs: List<Name>, seats: Int, peak_in_use: Int }

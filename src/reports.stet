@@ -23,9 +23,24 @@ fn ListQuery.page<T: Copy>(self, items: [T]) -> List<T> {
   copy items[min(@offset, items.size)..].first_items(@limit)
 }
 
+spec fn ListQuery.is_page_of<T: Exact>(self, all: [T], page: [T]) -> Bool {
+  identical(page, all[min(@offset, all.size)..min(@offset + @limit, all.size)])
+}
+
 pub data SessionsReply is Json { total: Int, sessions: List<Session> }
 
 pub fn list_sessions(state: State, caller: SignedIn<Text>, query: ListQuery) -> SessionsReply {
+  claim succeeds == (query.from < query.to and access.may_read(state, caller))
+  claim if succeeds {
+    all = access.visible_history(
+      state,
+      caller,
+      Period(query.from, query.to),
+      query.program,
+    ).sessions
+    result.total == all.size and query.is_page_of(all, result.sessions)
+  }
+
   period = Period(query.from, query.to)
   found = access.visible_history(state, caller, period, query.program)
   SessionsReply { total: found.sessions.size, sessions: query.page(found.sessions) }
@@ -34,6 +49,13 @@ pub fn list_sessions(state: State, caller: SignedIn<Text>, query: ListQuery) -> 
 pub data RefusalsReply is Json { total: Int, refusals: List<Attempt> }
 
 pub fn list_refusals(state: State, caller: SignedIn<Text>, query: ListQuery) -> RefusalsReply {
+  claim succeeds == (query.from < query.to and access.may_read(state, caller))
+  claim if succeeds {
+    all = access.visible_history(state, caller, Period(query.from, query.to), query.program)
+      .attempts()
+    result.total == all.size and query.is_page_of(all, result.refusals)
+  }
+
   period = Period(query.from, query.to)
   folded = access.visible_history(state, caller, period, query.program).attempts()
   RefusalsReply { total: folded.size, refusals: query.page(folded) }
