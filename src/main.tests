@@ -5,6 +5,7 @@ import server/access_test { Customer }
 import server/request_search
 import server/scenarios { Reply, TestClient, anonymous, as_user, kill, start }
 import server/two_worlds
+import ./samples { Minute, Program, User }
 
 const admin_token = "a-long-token-for-the-tests"
 
@@ -386,6 +387,127 @@ test "a sizing that's unclear or can't be met is refused" with scenarios {
       ),
     ] {
       expect admin().post("/sizing", day_with(members)).status() == status
+    }
+  })
+}
+
+type Department = physics | biology
+type Kind = checkout | checkin | refusal | restart
+
+data Line {
+  at: Minute,
+  kind: Kind,
+  user: User,
+  program: Program,
+  department: Department,
+  is_north: Bool,
+}
+
+type Lines = List<Line> where it.size <= 30
+
+fn Line.text(self) -> Text {
+  "09:{@at.zero_pad(2)} " + match @kind {
+    :restart => "restart"
+    :checkin => "return {@user.name} {@program.name}"
+    :checkout | :refusal => "{@kind.name} {@user.name} {@program.name} {@department.name}"
+  }
+}
+
+// Posts the lines as they come, which isn't the order of time, with settings that suit 40 minutes.
+fn post_lines(lines: [Line]) {
+  short = `{"retry_interval_seconds":180,"unreturned_session_seconds":900}`
+  expect admin().put("/settings", short).status() == 200
+  for (name, is_north) in [("north", true), ("south", false)] {
+    own = lines.filter(line => line.is_north == is_north).map(line => line.text())
+    expect post_log(client("server", name), own.map(text => text[..])).status() == 200
+  }
+}
+
+data Listed { user: Text, program: Text, start: Moment, end: Moment, is_estimated: Bool }
+Listed is json.Json
+
+// Someone who arrives needs a seat beside each earlier person who hasn't left.
+fn most_at_once(listed: [Listed]) -> Int {
+  List
+      .filled_by(listed.size, index => {
+        present = listed[..index].filter(earlier => earlier.end > listed[index].start)
+        Set.of(present.map(it => it.user) + [listed[index].user]).size
+      })
+      .max()
+    else 0
+}
+
+test "for any log, each caller's usage agrees with their lists" (lines: Lines) with scenarios {
+  set_time_limit(2m)
+  with_server(() => {
+    post_lines(lines)
+    period = between("09:10", "09:35")
+    for caller in [admin(), client("department", "physics")] {
+      usage = caller.get("/usage?{period}")
+      var row = 0
+      for program in Program.all {
+        query = "{period}&program={program.name}"
+        listed = json.decode<List<Listed>>(caller.get("/sessions?{query}").json_at("sessions"))
+        refusals = caller.get("/refusals?{query}").int_at("total")
+        expect caller.get("/timeline?{query}").int_at("peaks.0.people") == most_at_once(listed)
+        if listed.is_empty() and refusals == 0 { continue }
+
+        expect usage.text_at("programs.{row}.program") == program.name
+        for (field, expected) in [
+          ("sessions", Int(listed.size)),
+          ("estimated_sessions", listed.count(it => it.is_estimated)),
+          ("people", User.all.count(user => listed.any(it => it.user == user.name))),
+          ("peak_people", most_at_once(listed)),
+          ("refusals", refusals),
+        ] {
+          expect usage.int_at("programs.{row}.{field}") == expected
+        }
+
+        row += 1
+      }
+
+      expect usage.int_at("programs.size") == row
+    }
+  })
+}
+
+// A request about 09:10 to 09:35, with a Matlab license and then a bundle.
+fn matlab_and_bundle(seats: [Int?], limit: Str = "") -> Text {
+  licenses = List.filled_by(2, index => {
+    license = json.object().put("programs", ["matlab", "stata"][..index + 1])
+    if seats[index] is some(count) {
+      license.put("seats", count).finish()
+    } else {
+      license.finish()
+    }
+  })
+
+  `{"from":"2026-03-02T09:10:00Z","to":"2026-03-02T09:35:00Z",`
+    + "\"licenses\":[{licenses.join(",")}]{limit}}"
+}
+
+test "for any log, a sizing agrees with the replays that a buyer could ask for" (lines: Lines)
+    with scenarios {
+  set_time_limit(2m)
+  with_server(() => {
+    post_lines(lines)
+    buyer = client("buyer", "purchasing")
+    for open in 0..2 {
+      var seats: List<Int?> = [1, 1], replays = List<Reply>()
+      for count in 0..=User.all.size {
+        seats[open] = count
+        replays.push(buyer.post("/replay", matlab_and_bundle(seats)))
+      }
+
+      seats[open] = none
+      for limit in 0..3 {
+        sized = buyer.post("/sizing", matlab_and_bundle(seats, `,"max_refusals":` + "{limit}"))
+        if replays.find_where(it => it.int_at("refusals") <= limit) is some(fewest) {
+          expect sized.int_at("seats") == fewest and sized.json_at("replay") == replays[fewest].body
+        } else {
+          expect sized.status() == 422
+        }
+      }
     }
   })
 }
