@@ -77,11 +77,9 @@ pub fn of(found: History, period: Period) -> Demand {
   }
 
   var asks = unordered_asks(found, period)
-  spec unordered = asks
 
   // On a tie, a refusal comes first here, so that a checkout at the same moment ends it.
   asks.sort_by_int(ask => ask.stay.start.micros())
-  proof permutation_map(asks, unordered, ask => ask.source())
   end_refused_stays_at_next_ask(edit asks)
   spec ended = asks
   prove every ask in ended {
@@ -92,7 +90,6 @@ pub fn of(found: History, period: Period) -> Demand {
 
   // But a replay gives the seat to whoever really got it.
   asks.sort_by(ask => (ask.stay.start, ask.was_refused))
-  proof permutation_map(asks, ended, ask => ask.source())
   Demand { from: period.from, asks, retry_interval: found.assumed.retry_interval }
 }
 
@@ -158,9 +155,7 @@ fn median_lengths(all: [Session]) -> Map<Text, Duration> {
 fn median(lengths: [Duration]) -> Duration {
   claim is_median(lengths, result)
 
-  sorted = lengths.sorted()
-  proof middle_is_median(sorted)
-  sorted[lengths.size / 2]
+  lengths.sorted()[lengths.size / 2]
 }
 
 spec fn returned_lengths(all: [Session], program: Text) -> [Duration] {
@@ -184,8 +179,6 @@ fn end_refused_stays_at_next_ask(edit asks: List<Ask>) {
   var next_start = Map<(Int, Text), Moment>()
   spec given = asks
   for index, edit ask in reverse asks {
-    invariant differ_only_in_ends(asks, given)
-    invariant every i in 0..index { asks[i] == given[i] }
     invariant every i in index..asks.size {
       if asks[i].was_refused { asks[i].lasts_until_repeated(given, given[i].stay.end) }
     }

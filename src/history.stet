@@ -82,7 +82,6 @@ pub fn gather(saved: Logs, assumed: Assumptions, wanted: Selection) -> History {
   var found = History { assumed, sessions: [], refusals: [] }
   servers = saved.servers()
   for done, server in servers {
-    invariant found.assumed == assumed
     invariant every session in found.sessions { wanted.has_session(session) }
     invariant every refusal in found.refusals { wanted.has_try(refusal) }
     invariant found.sessions

@@ -37,14 +37,3 @@ spec fn are_next_starts(starts: Map<(Int, Text), Moment>, asks: [Ask], from: Siz
       }
     }
 }
-
-proof fn middle_is_median(lengths: [Duration]) {
-  require lengths.sorted((a, b) => a < b)
-  claim if lengths.get(lengths.size / 2) is some(middle) { is_median(lengths, middle) }
-
-  half = lengths.size / 2
-  if lengths.get(half) is some(middle) {
-    prove lengths[half..].count(it => it < middle) == 0
-    prove lengths[..half + 1].count(it => it <= middle) == half + 1
-  }
-}

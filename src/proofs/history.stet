@@ -75,23 +75,11 @@ proof fn part_has_session(
   if log[index].event is :checkout(request) {
     (later, seat) = (log[index + 1..], sessions.matching_return(request))
     if part.has(log[index]) {
-      prove every at, entry in later {
-        if sessions.bears_on(entry, seat) and not part.has(entry) {
-          any i in 0..at { later[i].event is :restart }
-        }
-      } by {
-        prove logs.is_past_end(part, entry, wanted.period)
-        end = log.find(part[part.size - 1]) else 0
-        prove index < end < index + 1 + at and later[end - index - 1].event is :restart
-      }
-
+      // Anything about this seat that the part lacks comes after the restart that ends the part.
       sessions.filter_keeps_end(later, seat, 0, entry => part.has(entry))
-    } else {
-      if logs.is_before_start(part, log[index], wanted.period) {
-        sessions.restart_limits_end(later, seat, 0, part[0])
-      }
-
-      prove not wanted.has_session(sessions.begun_by(server, log[index], later, length)[0])
+    } else if logs.is_before_start(part, log[index], wanted.period) {
+      // The restart that begins the part ends this session before the period.
+      sessions.restart_limits_end(later, seat, 0, part[0])
     }
   }
 }

@@ -47,7 +47,6 @@ proof fn later_checkout_keeps_its_return(later: [Entry], seat: SeatReturn, newer
   if index == 0 {
     open_checkouts_get_different_returns(later[1..], seat, 0, newer + 1)
   } else {
-    prove return_of(later, index) == return_of(later[1..], index - 1)
     if newer > 0 {
       later_checkout_keeps_its_return(later[1..], seat, newer - 1, index - 1)
     }
@@ -81,7 +80,6 @@ pub proof fn filter_keeps_end(
   claim first_restart(later.filter(keep)) == first_restart(later)
 
   if later.first() is some(next) {
-    filter_join([next], later[1..], keep)
     prove later.filter(keep)
       == if keep(next) { [next] + later[1..].filter(keep) } else { later[1..].filter(keep) }
     if next.event is not :restart {

@@ -39,6 +39,8 @@ proof fn spare_seats_change_nothing(
     }
 
     spare_seats_change_nothing(earlier, licenses, index, count, more)
+
+    // Both replays have seated the same stays, and that license has a free seat in each.
     prove every at, pool in pools_after(earlier, small) {
       pool.has_room_for(last) == pools_after(earlier, large)[at].has_room_for(last)
         and pool.already_seats(last) == pools_after(earlier, large)[at].already_seats(last)
