@@ -17,7 +17,9 @@ import ./report_routes
 import ./setting_routes
 import ./state { admin_role, database }
 
-// A report rebuilds its period from the logs, which may be millions of events.
+// A report rebuilds its period from the logs, which may be millions of events. Its handler also
+// writes the JSON inside `database.read`, since outside that, a long reply would pass the CPU
+// limit.
 const long_read = http.Options { time_limit: 5m, memory: 4 << 30 }
 
 fn add_routes(edit router: http.Router<Text>) {

@@ -1,7 +1,7 @@
 // Buyers and IT ask what would have happened with other licenses.
 import error
 import json { Json }
-import server/http { Request, SignedIn }
+import server/http { Request, Response, SignedIn }
 import server/verbs { Verbs }
 import ./access
 import ./attempts { Attempt }
@@ -27,10 +27,12 @@ type GivenLicenses = List<GivenLicense> where 1 <= it.size <= max_licenses
 
 data ReplayRequest is Json { from: Moment, to: Moment, licenses: GivenLicenses }
 
-fn run_replay(caller: SignedIn<Text>, request: Request, asked: ReplayRequest) -> ReplayReply {
+fn run_replay(caller: SignedIn<Text>, request: Request, asked: ReplayRequest) -> Response {
   period = Period(asked.from, asked.to)
   licenses = asked.licenses.map(it => License { programs: it.programs, seats: it.seats })
-  database.read(request, state => report(demand_for(state, caller, period, licenses), licenses))
+  database.read(request, state => {
+    http.json_of(200, report(demand_for(state, caller, period, licenses), licenses))
+  })
 }
 
 data OpenLicense { programs: Programs, seats: SeatCount? }
@@ -65,16 +67,17 @@ fn SizingRequest.index_to_size(self) -> Size {
 
 data SizingReply is Json { seats: Size, allowed_refusals: Int, replay: ReplayReply }
 
-fn find_size(caller: SignedIn<Text>, request: Request, asked: SizingRequest) -> SizingReply {
+fn find_size(caller: SignedIn<Text>, request: Request, asked: SizingRequest) -> Response {
   (period, limit, index) = (Period(asked.from, asked.to), asked.limit(), asked.index_to_size())
   licenses = asked.licenses.map(it => License { programs: it.programs, seats: it.seats else 0 })
   database.read(request, state => {
     wanted = demand_for(state, caller, period, licenses)
-    sizing_report(wanted, licenses, index, limit) else fail error.new(
+    sized = sizing_report(wanted, licenses, index, limit) else fail error.new(
       422,
       "No count of that license meets the limit.",
       code: "unreachable_limit",
     )
+    http.json_of(200, sized)
   })
 }
 

@@ -1,10 +1,8 @@
 // Each handler only passes its inputs to reports.stet, which the proof in privacy.stet covers, so
 // put any new logic there.
-import server/http { Request, SignedIn }
+import server/http { Request, Response, SignedIn }
 import server/verbs { Verbs }
-import ./reports {
-  ListQuery, RefusalsReply, SessionsReply, TimelineQuery, TimelineReply, UsageQuery, UsageReply,
-}
+import ./reports { ListQuery, TimelineQuery, UsageQuery }
 import ./state { database }
 
 pub fn add_routes(edit router: http.Router<Text>) {
@@ -14,18 +12,18 @@ pub fn add_routes(edit router: http.Router<Text>) {
   router.read("GET /timeline", show_timeline)
 }
 
-fn list_sessions(caller: SignedIn<Text>, request: Request, query: ListQuery) -> SessionsReply {
-  database.read(request, state => reports.list_sessions(state, caller, query))
+fn list_sessions(caller: SignedIn<Text>, request: Request, query: ListQuery) -> Response {
+  database.read(request, state => http.json_of(200, reports.list_sessions(state, caller, query)))
 }
 
-fn list_refusals(caller: SignedIn<Text>, request: Request, query: ListQuery) -> RefusalsReply {
-  database.read(request, state => reports.list_refusals(state, caller, query))
+fn list_refusals(caller: SignedIn<Text>, request: Request, query: ListQuery) -> Response {
+  database.read(request, state => http.json_of(200, reports.list_refusals(state, caller, query)))
 }
 
-fn show_usage(caller: SignedIn<Text>, request: Request, query: UsageQuery) -> UsageReply {
-  database.read(request, state => reports.show_usage(state, caller, query))
+fn show_usage(caller: SignedIn<Text>, request: Request, query: UsageQuery) -> Response {
+  database.read(request, state => http.json_of(200, reports.show_usage(state, caller, query)))
 }
 
-fn show_timeline(caller: SignedIn<Text>, request: Request, query: TimelineQuery) -> TimelineReply {
-  database.read(request, state => reports.show_timeline(state, caller, query))
+fn show_timeline(caller: SignedIn<Text>, request: Request, query: TimelineQuery) -> Response {
+  database.read(request, state => http.json_of(200, reports.show_timeline(state, caller, query)))
 }

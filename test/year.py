@@ -105,6 +105,21 @@ def check_largest_batch():
     post_log(longest, [{**event, "line": line} for line in range(10_000)])
 
 
+def check_long_replies():
+    """Each of these replies takes longer to write than a request may hold its core."""
+    count, escaped = 100_000, '"' * 190
+    event = {"at": "2021-01-01T00:00:00Z", "type": "refusal", "department": escaped, "program": escaped}
+    post_log("crowded", [{**event, "line": line, "user": f"{escaped}{line}"} for line in range(count)])
+
+    period = {"from": "2021-01-01T00:00:00Z", "to": "2022-01-01T00:00:00Z"}
+    listed = call("/refusals?from={from}&to={to}&limit=100000".format(**period))
+    assert len(listed["refusals"]) == count
+    replay = call("/replay", {**period, "licenses": [{"programs": [escaped], "seats": 0}]})
+    assert replay["turned_away"] == listed["refusals"]
+    sized = call("/sizing", {**period, "licenses": [{"programs": [escaped]}], "max_refusals": count})
+    assert sized["replay"] == replay
+
+
 def check_sizing(programs, others, percent):
     licenses = [{"programs": programs}] + others
     sized = timed("/sizing", {**YEAR, "licenses": licenses, "max_refusal_percent": percent})
@@ -136,6 +151,7 @@ def main():
 
         check_sizing(PROGRAMS, [], 1)
         check_sizing(["matlab"], [real[1], {"programs": PROGRAMS, "seats": 2}], 20)
+        check_long_replies()
 
 
 main()
