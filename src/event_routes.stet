@@ -39,6 +39,15 @@ fn add_all(edit saved: Logs, server: Str, batch: Batch) -> Receipt {
     }
   }
 
+  // Nothing is saved but what was posted.
+  claim every entry: Entry {
+    if saved.has(server, entry) and not (old saved).has(server, entry) {
+      batch.events.any(
+        it => it.at == entry.at and it.line == entry.line and it.event.value == entry.event
+      )
+    }
+  }
+
   var receipt = Receipt { added: 0, duplicates: 0 }
   for index, posted in batch.events {
     entry = Entry { at: posted.at, line: posted.line, event: posted.event.value }

@@ -35,6 +35,12 @@ pub const database = saved_state.Database<State>.new()
 
 // Returns the name of the license server that has this key, or none if no server has it.
 pub fn State.server_with_key(self, key_id: Str) -> Text? {
+  claim every name: Name {
+    (result == name) == (@keys.get(key_id)?.holder == :server(Named { name }))
+  }
+
+  claim result is none or @keys.get(key_id)?.holder is some(:server(_))
+
   if @keys.get(key_id)?.holder is some(:server(server)) { server.name } else { none }
 }
 
