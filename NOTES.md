@@ -5,6 +5,7 @@
 - **How long did a session with no return last?** SPEC.md only gives the latest end. It's taken to last for a set time, or until its server's next restart if that's sooner.
 - **Does the retry interval run from the first refusal or the latest?** The latest, so someone who tries every minute for an hour is refused once.
 - **How long would a refused person have stayed?** The logs can't say. A replay gives them the program's median session.
+- **Whose return is it, if one person has a program out for two departments at once?** A return names no department, so unless a handle says which, it closes their latest checkout. The ends of one department's sessions can then depend on that person's use for the other.
 
 ## Rules that must always hold
 1. A session with no return ends no later than its server's next restart, and is marked as estimated.

@@ -38,7 +38,7 @@ Then see the year's use, who a bundle of one seat turns away (Bo and Cy), and ho
 |-|-|-|
 | `POST /keys`, `GET /keys`, `DELETE /keys/:id` | IT | Issues, lists and revokes keys. A `role` is `server`, `department` or `buyer`. A department's `name` is the one in the logs. |
 | `GET /settings`, `PUT /settings` | Any key reads, IT sets | `retry_interval_seconds` (at first 600) and `unreturned_session_seconds` (28800). |
-| `POST /events` | License servers | Saves up to 10,000 events. An event is known by its `at` and `line`, so it's safe to post it again, or out of order. A checkout and its return may share a `handle`. |
+| `POST /events` | License servers | Saves up to 10,000 events, in up to 16 MB. An event is known by its `at` and `line`, so it's safe to post it again, or out of order. A checkout and its return may share a `handle`. |
 | `GET /sessions` | IT, buyers, departments | The rebuilt sessions. |
 | `GET /refusals` | The same | The frustrated attempts, each with its number of tries. |
 | `GET /usage` | The same | Each program's sessions, people, most people at once and refusals. |
@@ -48,16 +48,19 @@ Then see the year's use, who a bundle of one seat turns away (Bo and Cy), and ho
 
 The four reports take `from`, `to` and any number of `program`s, and show a department only its own use. The two lists also take `offset` and `limit` (1,000, or up to 100,000).
 
-With over two million events in a year, a report or a replay takes about a second, a sizing 8 to 16 seconds, and the server about 1 GB of memory, or 2.5 GB with seven such requests at once. One request may take 5 minutes and 4 GB.
+With over two million events in a year, a report or a replay takes 1 to 3 seconds, a sizing 8 to 36 seconds, and the server about 1 GB of memory, or 2.5 GB with seven such requests at once. One request may take 5 minutes and 4 GB.
 
 ## What's proved
 
-- **Sessions.** A log gives as many sessions as it has checkouts. Each starts at a checkout, ends no later than the next restart, and is marked as estimated unless a matching return ended it. Which of several checkouts a return closes, and finding the part of the log that a period needs, are only tested.
-- **Retries.** A refusal starts a new attempt exactly when that person has none at that program within the interval, and no try is lost.
-- **Replays.** At no moment does a license seat more people than it was given seats. Everyone who asks is seated by a license that covers their program, or is listed as turned away. Turning sessions and attempts into demand, and that nobody is turned away while a seat is free, are only tested.
-- **Sizing.** The count that's found meets the limit, and each smaller one fails it, in a replay that stops once it's over the limit. That a full replay agrees, and that the search gives up only when no count would do, are only tested.
-- **Departments.** The sessions and refusals that a department's reports are made from are all its own. Signing in is only tested.
+- **Sessions.** Each checkout gives exactly one session. It ends at the return that closes it, by the rule in NOTES.md, and no return ends two. A session is marked as estimated exactly when it has no return, and then lasts the set time or until its server's next restart, whichever is sooner.
+- **Periods.** A request reads only part of each log, but gets the same sessions and refusals as the whole log has for that period and those programs. Listing the servers that have posted is only tested.
+- **Retries.** A refusal starts a new attempt exactly when that person has none at that program within the interval, and the attempts' tries add up to the refusals. Each attempt's own number of tries is only tested.
+- **Demand.** Each session and each frustrated attempt asks a replay for a seat once, in the order of time, and nothing else does. A session stays until its end. A refused person stays for the program's median session, or until they ask again.
+- **Replays.** At no moment does a license seat more people than it was given seats. Someone is turned away exactly when every license for their program is full of other people, and their retries count once. The reply lists just those attempts, and counts them by department. A license's `peak_in_use` is no lower than the most that it seated at once, and no higher than its seats. That it's exact is only tested.
+- **Sizing.** The replay that a buyer is shown is a full replay of the count that they're given, and meets their limit. A full replay of each smaller count fails it. They're told that no count is enough only if every count fails it.
+- **Departments.** A department's reports are made from all of its own sessions and refusals, and no others, and it's refused a replay or a sizing. Each of its four reports, or the error in place of one, is the same whatever other departments' people did. That has two limits:
+  - A return names no department, so one person's checkouts of a program for two departments can change when each other's sessions end (NOTES.md).
+  - The proof compares logs from the same license servers. That a new server's use by others changes nothing is only tested, and nothing hides how long a reply takes.
+- **Stored data.** No route changes or removes an event, only a license server adds to its log, and only IT changes keys and settings. Those rules are also checked as each change is saved. An accepted batch leaves all of its events in the log, and adds no others.
 
-Every change to the data is checked as it's saved: no event is changed or removed, only a license server adds to its log, and only IT changes keys and settings.
-
-The routes and their replies, the usage figures, and what survives a crash are only tested.
+The proofs take the store's word for what its tables do, and are about requests that finish without a panic. They stop at the handlers, which are trusted to pass on the real caller and request. Signing in, reading a request, writing its JSON, the figures in `/usage` and `/timeline`, that a refused batch saves nothing, and what survives a crash are only tested.
