@@ -4,23 +4,16 @@
 The simulation knows what really happened, so a replay with the real seat counts has to repeat it.
 An argument sets how many times people come for each program.
 """
-import contextlib
 import heapq
-import json
-import os
 import random
-import subprocess
 import sys
-import time
-import urllib.request
+
+from service import DAY, QUERY, START, YEAR, call, post_log, server_until_killed, timed, timestamp
 
 VISITS = int(sys.argv[1]) if len(sys.argv) > 1 else 50_000
 SEATS = max(1, VISITS // 1_500)
 PROGRAMS = ["matlab", "stata"]
-ADMIN = "a-long-token-for-this-script"
-START, DAY, RETRY_INTERVAL = 1_767_225_600, 86_400, 600
-YEAR = {"from": "2026-01-01T00:00:00Z", "to": "2027-01-01T00:00:00Z"}
-QUERY = "from={from}&to={to}".format(**YEAR)
+RETRY_INTERVAL = 600
 
 
 def simulate(program):
@@ -34,7 +27,7 @@ def simulate(program):
     events, running, holders, last_refused, attempts = [], [], set(), {}, 0
 
     def log(at, kind, user):
-        event = {"at": time.strftime("%Y-%m-%dT%H:%M:%SZ", time.gmtime(at)), "line": len(events),
+        event = {"at": timestamp(at), "line": len(events),
                  "type": kind, "user": f"user{user}", "program": program}
         if kind != "return":
             event["department"] = f"department{user % 40}"
@@ -63,39 +56,6 @@ def simulate(program):
                 heapq.heappush(tries, (at + rng.randrange(1, 800), user))
     return_seats(float("inf"))
     return events, attempts
-
-
-def call(path, body=None, key=ADMIN):
-    data = None if body is None else json.dumps(body).encode()
-    headers = {"authorization": f"Bearer {key}", "content-type": "application/json"}
-    request = urllib.request.Request(os.environ["URL"] + path, data, headers)
-    with urllib.request.build_opener(urllib.request.ProxyHandler({})).open(request) as reply:
-        return json.load(reply)
-
-
-def timed(path, body=None):
-    began = time.monotonic()
-    reply = call(path, body)
-    print(f"{path.split('?')[0]}: {time.monotonic() - began:.1f} s", flush=True)
-    return reply
-
-
-def post_log(name, events):
-    key = call("/keys", {"role": "server", "name": name})["key"]
-    for first in range(0, len(events), 10_000):
-        batch = events[first:first + 10_000]
-        assert call("/events", {"events": batch}, key) == {"added": len(batch), "duplicates": 0}
-
-
-@contextlib.contextmanager
-def server_until_killed():
-    environment = {**os.environ, "ADMIN_TOKENS": f"it:{ADMIN}"}
-    with subprocess.Popen([os.environ["PROGRAM"]], env=environment, stdout=subprocess.PIPE) as server:
-        try:
-            assert server.stdout.readline(), "the server didn't start"
-            yield
-        finally:
-            server.kill()
 
 
 def check_largest_batch():

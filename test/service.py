@@ -1,0 +1,49 @@
+"""Starts the built server and calls it, for the scripts."""
+import contextlib
+import json
+import os
+import subprocess
+import time
+import urllib.request
+
+ADMIN = "a-long-token-for-this-script"
+START, DAY = 1_767_225_600, 86_400
+YEAR = {"from": "2026-01-01T00:00:00Z", "to": "2027-01-01T00:00:00Z"}
+QUERY = "from={from}&to={to}".format(**YEAR)
+
+
+def timestamp(at):
+    return time.strftime("%Y-%m-%dT%H:%M:%SZ", time.gmtime(at))
+
+
+def call(path, body=None, key=ADMIN):
+    data = None if body is None else json.dumps(body).encode()
+    headers = {"authorization": f"Bearer {key}", "content-type": "application/json"}
+    request = urllib.request.Request(os.environ["URL"] + path, data, headers)
+    with urllib.request.build_opener(urllib.request.ProxyHandler({})).open(request) as reply:
+        return json.load(reply)
+
+
+def timed(path, body=None):
+    began = time.monotonic()
+    reply = call(path, body)
+    print(f"{path.split('?')[0]}: {time.monotonic() - began:.1f} s", flush=True)
+    return reply
+
+
+def post_log(name, events):
+    key = call("/keys", {"role": "server", "name": name})["key"]
+    for first in range(0, len(events), 10_000):
+        batch = events[first:first + 10_000]
+        assert call("/events", {"events": batch}, key) == {"added": len(batch), "duplicates": 0}
+
+
+@contextlib.contextmanager
+def server_until_killed():
+    environment = {**os.environ, "ADMIN_TOKENS": f"it:{ADMIN}"}
+    with subprocess.Popen([os.environ["PROGRAM"]], env=environment, stdout=subprocess.PIPE) as server:
+        try:
+            assert server.stdout.readline(), "the server didn't start"
+            yield
+        finally:
+            server.kill()
