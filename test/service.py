@@ -47,3 +47,13 @@ def server_until_killed():
             yield
         finally:
             server.kill()
+
+
+def checkouts_and_returns(sessions):
+    """Returns the log of these sessions, each of which is a start, an end, a person and a program."""
+    events = []
+    for start, end, user, program in sessions:
+        seat = {"user": user, "program": program}
+        events.append({**seat, "at": timestamp(start), "type": "checkout", "department": "physics"})
+        events.append({**seat, "at": timestamp(end), "type": "return"})
+    return [{**event, "line": line} for line, event in enumerate(events)]
