@@ -49,7 +49,7 @@ pub spec fn without_retries(refusals: [Attempt], interval: Duration) -> [Attempt
   if retries_any(earlier, last, interval) { others } else { others + [last] }
 }
 
-spec fn retries_any(earlier: [Attempt], refused: Attempt, interval: Duration) -> Bool {
+pub spec fn retries_any(earlier: [Attempt], refused: Attempt, interval: Duration) -> Bool {
   any other in earlier {
     is_same_asker(other, refused) and refused.first_try - other.last_try <= interval
   }
@@ -85,7 +85,7 @@ pub spec fn reports(list: [Attempt], refused: Attempt) -> Bool {
   }
 }
 
-spec fn is_same_asker(a: Attempt, b: Attempt) -> Bool {
+pub spec fn is_same_asker(a: Attempt, b: Attempt) -> Bool {
   a.user == b.user and a.program == b.program
 }
 

@@ -1,5 +1,6 @@
 // Replays demand against a set of licenses. Someone who is turned away doesn't wait for a seat.
 import ./attempts { Attempt, Attempts }
+import ./coverage
 import ./demand { Ask, Demand }
 import ./events { Name }
 import ./plain_replay { PlainPool }
@@ -8,8 +9,7 @@ import ./seats { Seats }
 // A license that covers several programs is a bundle.
 pub data License { programs: List<Name>, seats: Size }
 
-// `replayed` is how many of the asks it got through.
-pub data Outcome { turned_away: List<Attempt>, pools: List<Pool>, replayed: ProofOnly<Size> }
+pub data Outcome { turned_away: List<Attempt>, pools: List<Pool> }
 
 // A license in a replay. `peak` is the most seats that it has had in use.
 pub data Pool { programs: List<Name>, seats: Seats, peak: Size = 0 }
@@ -23,7 +23,7 @@ spec fn stays_within(pools: [Pool], licenses: [License]) -> Bool {
   }
 }
 
-spec fn are_pools_of(pools: [Pool], licenses: [License]) -> Bool {
+pub spec fn are_pools_of(pools: [Pool], licenses: [License]) -> Bool {
   pools.size == licenses.size and every index, pool in pools {
     pool.programs == licenses[index].programs
       and pool.peak <= pool.seats.count
@@ -45,17 +45,15 @@ spec fn accounts_for(asks: [Ask], pools: [Pool], turned_away: [Attempt]) -> Bool
 
 // The licenses seated just those that a plain replay does, and the rest are folded into attempts.
 pub spec fn Outcome.is_replay_of(self, wanted: Demand, licenses: [License]) -> Bool {
-  if @replayed > wanted.asks.size { return false }
-  asks = wanted.asks[..@replayed]
-  plain_pools(@pools) == plain_replay.pools_after(asks, licenses)
+  plain_pools(@pools) == plain_replay.pools_after(wanted.asks, licenses)
     and attempts.is_folded_from(
       @turned_away,
-      plain_replay.unseated(asks, licenses),
+      plain_replay.unseated(wanted.asks, licenses),
       wanted.retry_interval,
     )
 }
 
-spec fn plain_pools(pools: [Pool]) -> [PlainPool] {
+pub spec fn plain_pools(pools: [Pool]) -> [PlainPool] {
   pools.map(pool => PlainPool {
     license: License { programs: pool.programs, seats: pool.seats.count },
     seated: pool.seats.seated,
@@ -72,7 +70,7 @@ spec fn found_no_free_seat(attempt: Attempt, pools: [Pool]) -> Bool {
 }
 
 // No license ever had more people seated than its `peak` says.
-spec fn peaks_cover(pools: [Pool]) -> Bool {
+pub spec fn peaks_cover(pools: [Pool]) -> Bool {
   every pool in pools {
     every at: Moment { seats.people_at(pool.seats.seated, at).size <= pool.peak }
   }
@@ -81,49 +79,39 @@ spec fn peaks_cover(pools: [Pool]) -> Bool {
 pub fn run(wanted: Demand, licenses: [License]) -> Outcome {
   claim stays_within(result.pools, licenses) and peaks_cover(result.pools)
   claim accounts_for(wanted.asks, result.pools, result.turned_away)
-  claim result.replayed == wanted.asks.size and result.is_replay_of(wanted, licenses)
-  claim every attempt in result.turned_away { found_no_free_seat(attempt, result.pools) }
-  claim attempts.are_apart(result.turned_away, wanted.retry_interval)
-
-  run_until_over(wanted, licenses, wanted.asks.size)
-}
-
-// Like `run`, but stops as soon as there are more than `max_refusals`.
-pub fn run_until_over(wanted: Demand, licenses: [License], max_refusals: Size) -> Outcome {
-  claim stays_within(result.pools, licenses) and peaks_cover(result.pools)
-  claim result.turned_away.size <= wanted.asks.size
-  claim if result.turned_away.size <= max_refusals {
-    accounts_for(wanted.asks, result.pools, result.turned_away)
-  }
-
   claim result.is_replay_of(wanted, licenses)
-  claim result.replayed == wanted.asks.size or result.turned_away.size > max_refusals
   claim every attempt in result.turned_away { found_no_free_seat(attempt, result.pools) }
   claim attempts.are_apart(result.turned_away, wanted.retry_interval)
 
-  var pools =
-    licenses.map(it => Pool { programs: it.programs, seats: Seats(it.seats, wanted.from) })
-  var turned_away = Attempts(wanted.retry_interval)
-  spec var replayed: Size = 0
+  covering = coverage.of(wanted.asks, licenses)
+  var pools = empty_pools(licenses, wanted.from), turned_away = Attempts(wanted.retry_interval)
   for done, ask in wanted.asks {
     invariant accounts_for(wanted.asks[..done], pools, turned_away.list)
-    invariant replayed == done and peaks_cover(pools)
+    invariant are_pools_of(pools, licenses) and peaks_cover(pools)
     invariant plain_pools(pools) == plain_replay.pools_after(wanted.asks[..done], licenses)
     invariant turned_away.added == plain_replay.unseated(wanted.asks[..done], licenses)
     invariant every attempt in turned_away.added { found_no_free_seat(attempt, pools) }
 
     prove wanted.asks[..done + 1][..done] == wanted.asks[..done]
-    spec replayed = done + 1
-    if seat(edit pools, ask) { continue }
-    turned_away.add(ask.attempt)
-    if turned_away.list.size > max_refusals { break }
+    if not seat(edit pools, ask, covering[done]) { turned_away.add(ask.attempt) }
   }
 
-  Outcome { turned_away: turned_away.list, pools, replayed: proof_only(replayed) }
+  Outcome { turned_away: turned_away.list, pools }
+}
+
+pub fn empty_pools(licenses: [License], from: Moment) -> List<Pool> {
+  licenses.map(it => Pool { programs: it.programs, seats: Seats(it.seats, from) })
+}
+
+spec fn are_pools_for(covering: [Size], pools: [Pool], ask: Ask) -> Bool {
+  coverage.is_in_order(covering, pools.size) and every index, pool in pools {
+    covering.has(index) == pool.programs.has(ask.attempt.program)
+  }
 }
 
 // Returns false if there's no seat to be had.
-fn seat(edit pools: List<Pool>, ask: Ask) -> Bool {
+pub fn seat(edit pools: List<Pool>, ask: Ask, covering: [Size]) -> Bool {
+  proved require are_pools_for(covering, pools, ask)
   claim carry_on(pools, old pools)
   claim if result { was_seated(pools, ask) }
   claim if peaks_cover(old pools) { peaks_cover(pools) }
@@ -134,7 +122,7 @@ fn seat(edit pools: List<Pool>, ask: Ask) -> Bool {
     if found_no_free_seat(attempt, old pools) { found_no_free_seat(attempt, pools) }
   }
 
-  index = choose_pool(edit pools, ask) else return false
+  index = choose_pool(edit pools, ask, covering) else return false
   is_seated = pools[index].seats.admit(ask.stay)
   pools[index].peak = max(pools[index].peak, pools[index].seats.in_use())
   is_seated
@@ -142,7 +130,8 @@ fn seat(edit pools: List<Pool>, ask: Ask) -> Bool {
 
 // Of the pools that cover the program, chooses one where the person already holds a seat, or else
 // the first with a free one.
-fn choose_pool(edit pools: List<Pool>, ask: Ask) -> Size? {
+fn choose_pool(edit pools: List<Pool>, ask: Ask, covering: [Size]) -> Size? {
+  proved require are_pools_for(covering, pools, ask)
   claim carry_on(pools, old pools)
   claim if result is some(index) {
     index < pools.size and pools[index].programs.has(ask.attempt.program)
@@ -153,13 +142,18 @@ fn choose_pool(edit pools: List<Pool>, ask: Ask) -> Size? {
 
   spec plain = plain_pools(pools)
   var first_free: Size? = none
-  for index, edit pool in pools {
-    invariant plain_pools(pools) == plain
-    invariant every earlier in 0..index { not plain[earlier].already_seats(ask) }
-    invariant every earlier in 0..(first_free else index) { not plain[earlier].has_room_for(ask) }
-    invariant if first_free is some(free) { free < index and plain[free].has_room_for(ask) }
+  for done, index in covering {
+    invariant plain_pools(pools) == plain and carry_on(pools, old pools)
+    invariant every earlier in covering[..done] { not plain[earlier].already_seats(ask) }
+    invariant every earlier in covering[..done] {
+      if plain[earlier].has_room_for(ask) { first_free is some(free) and free <= earlier }
+    }
 
-    if not pool.programs.has(ask.attempt.program) { continue }
+    invariant if first_free is some(free) {
+      covering[..done].has(free) and plain[free].has_room_for(ask)
+    }
+
+    edit pool = pools[index]
     pool.seats.advance(ask.stay.start)
     if pool.seats.is_held_by(ask.stay.person) { return index }
     if first_free is none and pool.seats.in_use() < pool.seats.count { first_free = index }

@@ -5,6 +5,7 @@ import ./demand { Ask, Demand }
 import ./plain_replay { pools_after, refusal_count, unseated }
 import ./replay { License }
 import ./seats { people_at }
+import ./trials
 
 pub type Hundredths = Decimal(2)
 pub type Percent = Hundredths where 0 <= it <= 100
@@ -55,44 +56,39 @@ pub fn with_seats(licenses: [License], index: Size, seats: Size) -> List<License
 // It can leave a bundle's seat free for a long session that then keeps many others out.
 pub fn fewest_seats(wanted: Demand, licenses: [License], index: Size, max_refusals: Size) -> Size? {
   require index < licenses.size
-  claim if result is some(fewest) {
-    every count in 0..=fewest {
-      outcome = replay.run_until_over(wanted, with_seats(licenses, index, count), max_refusals)
-      (outcome.turned_away.size <= max_refusals) == (count == fewest)
-    }
-  }
 
-  // The same is true of full replays, and if no count is found, they all fail the limit.
+  // Full replays of the smaller counts fail the limit, and if no count is found, they all do.
   claim every count: Size {
     if count <= (result else count) {
       (refusals_with(wanted, licenses, index, count) <= max_refusals) == (result == count)
     }
   }
 
+  lookups = trials.Lookups(wanted.asks, licenses)
   var count: Size = 0
   loop {
     invariant every fewer in 0..count {
       refusals_with(wanted, licenses, index, fewer) > max_refusals
     }
 
-    outcome = replay.run_until_over(wanted, with_seats(licenses, index, count), max_refusals)
+    trial = trials.run(wanted, lookups, with_seats(licenses, index, count), max_refusals)
     proof refusals_only_grow(
       wanted.asks,
-      outcome.replayed,
+      trial.replayed,
       resized(licenses, index, count),
       wanted.retry_interval,
     )
-    if outcome.turned_away.size <= max_refusals { return count }
+    if trial.refusals <= max_refusals { return count }
 
     // The license was never full, so more seats would change nothing.
-    if outcome.pools[index].peak < count {
+    if trial.pools[index].peak < count {
       prove every more: Size {
         if more >= count { refusals_with(wanted, licenses, index, more) > max_refusals }
       } by {
-        spare_seats_change_nothing(wanted.asks[..outcome.replayed], licenses, index, count, more)
+        spare_seats_change_nothing(wanted.asks[..trial.replayed], licenses, index, count, more)
         refusals_only_grow(
           wanted.asks,
-          outcome.replayed,
+          trial.replayed,
           resized(licenses, index, more),
           wanted.retry_interval,
         )
