@@ -391,6 +391,20 @@ test "a sizing that's unclear or can't be met is refused" with scenarios {
   })
 }
 
+test "a replay or a sizing may have 200 licenses of 30 programs each" with scenarios {
+  with_server(() => {
+    _ = post_log(client("server", "north"), busy_morning)
+    programs = List.filled_by(29, number => "toolbox_{number}") + ["matlab"]
+    open = json.object().put("programs", programs).finish()
+    empty = json.object().put("programs", programs).put("seats", 0).finish()
+    others = List.filled(199, empty).join(",")
+    replayed = admin().post("/replay", day_with("\"licenses\":[{others},{empty}]"))
+    expect replayed.status() == 200 and replayed.int_at("refusals") == 3
+    sized = admin().post("/sizing", day_with("\"licenses\":[{others},{open}],\"max_refusals\":0"))
+    expect sized.status() == 200 and sized.int_at("seats") == 3
+  })
+}
+
 type Department = physics | biology
 type Kind = checkout | checkin | refusal | restart
 
