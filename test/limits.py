@@ -1,0 +1,70 @@
+#!/usr/bin/env python3
+"""Each limit that README.md or NOTES.md states can be reached, and a request past it is refused."""
+import time
+import urllib.error
+
+from service import QUERY, START, YEAR, call, checkouts_and_returns, post_log, server_until_killed, timestamp
+
+
+def status(path, body=None, **options):
+    try:
+        call(path, body, **options)
+    except urllib.error.HTTPError as refusal:
+        return refusal.code
+    return 200
+
+
+def licenses(count, programs):
+    """With 200 of 1,000, these names make a body of nearly 16 MB."""
+    return [
+        {"programs": [f"{license:039}{program:039}" for program in range(programs)], "seats": 1}
+        for license in range(count)
+    ]
+
+
+def check_licenses():
+    for count, programs, expected in [(200, 1_000, 200), (201, 1, 400), (1, 1_001, 400)]:
+        given = licenses(count, programs)
+        assert status("/replay", {**YEAR, "licenses": given}) == expected, (count, programs)
+        del given[0]["seats"]
+        assert status("/sizing", {**YEAR, "licenses": given, "max_refusals": 0}) == expected, (count, programs)
+
+
+def check_largest_list_of_programs():
+    """The time mustn't be that of the list times the log."""
+    request = {**YEAR, "licenses": licenses(200, 1_000)}
+
+    def seconds():
+        began = time.monotonic()
+        call("/replay", request)
+        return time.monotonic() - began
+
+    with_no_log = seconds()
+    post_log("north", checkouts_and_returns((START + at, START + at + 1, "ann", "x" * 78) for at in range(25_000)))
+    assert min(seconds(), seconds()) < 5 * with_no_log
+
+
+def check_batches():
+    key = call("/keys", {"role": "server", "name": "south"})["key"]
+    escaped = dict.fromkeys(["user", "department", "program", "handle"], '"' * 190)
+    for count, names, expected in [
+        (10_000, escaped, 200),
+        (10_001, dict.fromkeys(escaped, "x"), 400),
+        (1, dict.fromkeys(escaped, "x" * 201), 400),
+    ]:
+        events = [{**names, "at": "2020-01-01T00:00:00Z", "line": line, "type": "checkout"} for line in range(count)]
+        assert status("/events", {"events": events}, key=key) == expected, count
+
+
+def check_reports():
+    for count, expected in [(100_000, 200), (100_001, 400)]:
+        assert status(f"/sessions?{QUERY}&limit={count}") == expected
+        assert status(f"/timeline?from={timestamp(START)}&to={timestamp(START + count * 3600)}&step=hour") == expected
+    assert status(f"/usage?{QUERY}" + f"&program={'x' * 200}" * 150) == 200
+
+
+with server_until_killed():
+    check_batches()
+    check_reports()
+    check_licenses()
+    check_largest_list_of_programs()
