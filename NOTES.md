@@ -25,7 +25,7 @@
 - A seat is free at the moment of its return. A session that ends as it starts still needs one.
 - Retries are folded for each person and program, across servers, and a gap of exactly the interval is a retry. The attempt belongs to the department of its first try.
 - Only the refusals in the period that the caller may see are folded, so an attempt that crosses from one period to the next is in the reports of both.
-- A replay leaves out programs that none of its licenses covers. It takes up to 200 licenses, of up to 1,000 programs each.
+- A replay leaves out programs that none of its licenses covers. It takes up to 200 licenses, of up to 1,000 programs each, in up to 16 MB.
 - In a replay, a session that's already running asks for its seat at `from`, and nobody waits for a seat.
 - A frustrated attempt asks once, at its first try, after any checkouts at that moment. It stays for the median of the program's returned sessions in the period (or `unreturned_session_seconds`, if there are none), or until that person next asks for the program.
 - A percentage has two decimal places, and is a share of `attempts`: the refusals there would be with no seats at all. It's rounded down to whole refusals.

@@ -46,7 +46,7 @@ Then see the year's use, who a bundle of one seat turns away (Bo and Cy), and ho
 | `POST /replay` | IT, buyers | Who the `licenses` would turn away. They're tried in the order given, so list a bundle after single programs. |
 | `POST /sizing` | IT, buyers | The smallest count for the one license that has no `seats`, and its replay. The limit is `max_refusals` or `max_refusal_percent`. |
 
-The four reports take `from`, `to` and any number of `program`s, and show a department only its own use. The two lists also take `offset` and `limit` (1,000, or up to 100,000).
+The four reports take `from`, `to` and as many `program`s as fit in 32 KB of headers, and show a department only its own use. The two lists also take `offset` and `limit` (1,000, or up to 100,000).
 
 With over two million events in a year, a report or a replay takes 1 to 3 seconds, and the server about 1 GB of memory, or 2.5 GB with seven such requests at once. A sizing tries every count up to its answer, so it takes about 10 seconds for 600 seats, and up to 2 or 3 minutes for 2,400. One request may take 5 minutes and 4 GB.
 

@@ -101,6 +101,7 @@ pub fn Logs.entries_around(self, server: Str, period: Period, programs: [Name]) 
     }
   }
 
+  wanted = Set.of(programs)  // A replay may name 200,000.
   for row in take rows {
     invariant events.are_in_order(found)
     invariant every entry in found { @has(server, entry) and concerns(entry.event, programs) }
@@ -116,7 +117,7 @@ pub fn Logs.entries_around(self, server: Str, period: Period, programs: [Name]) 
 
     (_, at, line) = row.key()
     event = row.value()
-    if concerns(event, programs) { found.push(Entry { at, line, event }) }
+    if is_wanted(event, wanted) { found.push(Entry { at, line, event }) }
     if event is :restart and at >= period.to { break }
   }
 
@@ -161,7 +162,15 @@ pub spec fn is_past_end(part: [Entry], entry: Entry, period: Period) -> Bool {
     and last.is_before(entry)
 }
 
-pub fn concerns(event: Event, programs: [Name]) -> Bool {
+pub spec fn concerns(event: Event, programs: [Name]) -> Bool {
+  programs.is_empty() or match event {
+    :checkout(request) | :refusal(request) => programs.has(request.program)
+    :checkin(seat) => programs.has(seat.program)
+    :restart => true
+  }
+}
+
+fn is_wanted(event: Event, programs: Set<Name>) -> Bool {
   programs.is_empty() or match event {
     :checkout(request) | :refusal(request) => programs.has(request.program)
     :checkin(seat) => programs.has(seat.program)

@@ -13,8 +13,10 @@ import ./sizing { Limit, Percent }
 import ./state { State, database }
 
 pub fn add_routes(edit router: http.Router<Text>) {
-  router.read("POST /replay", run_replay)
-  router.read("POST /sizing", find_size)
+  router.with(http.Options { max_body: 16 << 20, cpu: 2s }, group => {
+    group.read("POST /replay", run_replay)
+    group.read("POST /sizing", find_size)
+  })
 }
 
 const max_licenses = 200
