@@ -1,17 +1,8 @@
 #!/usr/bin/env python3
 """Each limit that README.md or NOTES.md states can be reached, and a request past it is refused."""
 import time
-import urllib.error
 
-from service import QUERY, START, YEAR, call, checkouts_and_returns, post_log, server_until_killed, timestamp
-
-
-def status(path, body=None, **options):
-    try:
-        call(path, body, **options)
-    except urllib.error.HTTPError as refusal:
-        return refusal.code
-    return 200
+from service import QUERY, START, YEAR, call, checkouts_and_returns, post_log, server_until_killed, status, timestamp
 
 
 def licenses(count, programs):

@@ -4,6 +4,7 @@ import json
 import os
 import subprocess
 import time
+import urllib.error
 import urllib.request
 
 ADMIN = "a-long-token-for-this-script"
@@ -22,6 +23,14 @@ def call(path, body=None, key=ADMIN):
     request = urllib.request.Request(os.environ["URL"] + path, data, headers)
     with urllib.request.build_opener(urllib.request.ProxyHandler({})).open(request) as reply:
         return json.load(reply)
+
+
+def status(path, body=None, **options):
+    try:
+        call(path, body, **options)
+    except urllib.error.HTTPError as refusal:
+        return refusal.code
+    return 200
 
 
 def timed(path, body=None):
