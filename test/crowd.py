@@ -4,26 +4,48 @@ import collections
 import concurrent.futures
 import os
 
-from service import QUERY, START, call, checkouts_and_returns, post_log, server_until_killed, status
+from service import QUERY, START, YEAR, call, checkouts_and_returns, post_log, server_until_killed, status
+
+MATLAB = {"programs": ["matlab"]}
+USAGE = (f"/usage?{QUERY}", None)
+LONG_READS = [(f"/{report}?{QUERY}", None) for report in ["sessions", "refusals", "usage", "timeline"]] + [
+    ("/replay", {**YEAR, "licenses": [{**MATLAB, "seats": 10}]}),
+    ("/sizing", {**YEAR, "licenses": [MATLAB], "max_refusals": 0}),
+]
 
 
 def key(role, name):
     return call("/keys", {"role": role, "name": name})["key"]
 
 
-def check_all_are_answered(pool, requests):
-    replies = [pool.submit(status, path, body, key=caller) for path, body, caller in requests]
+def ask_all(pool, requests):
+    return [pool.submit(status, *request, key=caller) for request, caller in requests]
+
+
+def check_all_are_answered(replies):
     statuses = collections.Counter(reply.result() for reply in replies)
-    assert statuses == {200: len(requests)}, (requests[0][0], statuses)
+    assert statuses == {200: len(replies)}, statuses
+
+
+def check_flood_holds_nobody_up(pool, flooder, other):
+    flood = ask_all(pool, [(USAGE, flooder)] * 40)
+    next(concurrent.futures.as_completed(flood))
+    assert status(*USAGE, key=other) == 200
+    assert sum(reply.done() for reply in flood) < 20, "another department waited behind the flood"
+    check_all_are_answered(flood)
 
 
 def main():
-    os.environ["STET_MEMORY"] = "2G"
+    os.environ["STET_MEMORY"] = "3G"
     with server_until_killed(), concurrent.futures.ThreadPoolExecutor(60) as pool:
         sessions = ((START + 60 * at, START + 60 * at + 600, f"user{at % 999}", "matlab") for at in range(500_000))
         post_log("north", checkouts_and_returns(sessions))
         departments = [key("department", f"department{number}") for number in range(60)]
-        check_all_are_answered(pool, [(f"/usage?{QUERY}", None, caller) for caller in departments])
+        check_all_are_answered(ask_all(pool, [(USAGE, caller) for caller in departments]))
+        check_flood_holds_nobody_up(pool, *departments[:2])
+
+        buyers = [key("buyer", f"buyer{number}") for number in range(8)]
+        check_all_are_answered(ask_all(pool, [(read, caller) for read in LONG_READS for caller in buyers]))
 
 
 main()
