@@ -29,4 +29,5 @@
 - In a replay, a session that's already running asks for its seat at `from`, and nobody waits for a seat.
 - A frustrated attempt asks once, at its first try, after any checkouts at that moment. It stays for the median of the program's returned sessions in the period (or `unreturned_session_seconds`, if there are none), or until that person next asks for the program.
 - A percentage has two decimal places, and is a share of `attempts`: the refusals there would be with no seats at all. It's rounded down to whole refusals.
+- One key runs at most three sizings and three reports or replays at once, and its others wait.
 - A sizing's limit covers the refusals of all its licenses together. If no count meets it, the reply is 422.

@@ -48,7 +48,7 @@ Then see the year's use, who a bundle of one seat turns away (Bo and Cy), and ho
 
 The four reports take `from`, `to` and as many `program`s as fit in 32 KB of headers, and show a department only its own use. The two lists also take `offset` and `limit` (1,000, or up to 100,000).
 
-With over two million events in a year, a report or a replay takes 1 to 3 seconds, and the server about 1 GB of memory, or 2.5 GB with seven such requests at once. A sizing tries every count up to its answer, so it takes about 10 seconds for 600 seats, and up to 2 or 3 minutes for 2,400. One request may take 5 minutes and 4 GB.
+With over two million events in a year, a report or a replay takes 1 to 3 seconds and up to 1 GB of memory. A sizing tries every count up to its answer, so it takes about 10 seconds for 600 seats, and up to 2 or 3 minutes for 2,400. Four sizings and four other requests run at once, which took 5 GB in all, and the rest wait. One request may take 4 GB, and 5 minutes including its wait.
 
 ## What's proved
 

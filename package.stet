@@ -9,4 +9,6 @@ limits src/main.stet
   // A route reads the logs only through src/access, which knows what its caller may see.
   only src/history may use src/logs.Logs.entries_around
   only src/access may use src/history.gather
+  // A read of the logs takes much memory, so it waits its turn.
+  only src/long_reads, src/key_routes may use saved_state.Database.read
   nobody may use saved_state.Tx.skip_proof

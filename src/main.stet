@@ -9,24 +9,21 @@ import server/auth
 import server/config
 import server/http
 import server/saved_state
+import server/slots
 import ./event_routes
 import ./key_routes
+import ./long_reads
 import ./privacy
 import ./replay_routes
 import ./report_routes
 import ./setting_routes
 import ./state { admin_role, database }
 
-// A report rebuilds its period from the logs, which may be millions of events. Its handler also
-// writes the JSON inside `database.read`, since outside that, a long reply would pass the CPU
-// limit.
-const long_read = http.Options { time_limit: 5m, memory: 4 << 30 }
-
 fn add_routes(edit router: http.Router<Text>) {
   key_routes.add_routes(edit router)
   setting_routes.add_routes(edit router)
   event_routes.add_routes(edit router)
-  router.with(long_read, group => {
+  router.with(long_reads.options, group => {
     report_routes.add_routes(edit group)
     replay_routes.add_routes(edit group)
   })
@@ -55,7 +52,7 @@ fn main() {
 
   // Check the settings first, since opening the data may upgrade it, and that can't be undone.
   http_config.validate(host)
-  with saved_state.Store = database.open() {
+  with saved_state.Store = database.open(), slots.Slots = slots.SlotTable.new() {
     cores.each(config.core_count(port), _ => {
       http.serve(
         host,

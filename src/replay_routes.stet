@@ -7,13 +7,14 @@ import ./access
 import ./attempts { Attempt }
 import ./demand { Demand }
 import ./events { Name, Period }
+import ./long_reads
 import ./plain_replay
 import ./replay { License }
 import ./sizing { Limit, Percent }
-import ./state { State, database }
+import ./state { State }
 
 pub fn add_routes(edit router: http.Router<Text>) {
-  router.with(http.Options { max_body: 16 << 20, cpu: 2s }, group => {
+  router.with(http.Options { max_body: 16 << 20 }, group => {
     group.read("POST /replay", run_replay)
     group.read("POST /sizing", find_size)
   })
@@ -32,7 +33,7 @@ data ReplayRequest is Json { from: Moment, to: Moment, licenses: GivenLicenses }
 fn run_replay(caller: SignedIn<Text>, request: Request, asked: ReplayRequest) -> Response {
   period = Period(asked.from, asked.to)
   licenses = asked.licenses.map(it => License { programs: it.programs, seats: it.seats })
-  database.read(request, state => {
+  long_reads.run(request, :reports, state => {
     http.json_of(200, report(demand_for(state, caller, period, licenses), licenses))
   })
 }
@@ -72,7 +73,7 @@ data SizingReply is Json { seats: Size, allowed_refusals: Int, replay: ReplayRep
 fn find_size(caller: SignedIn<Text>, request: Request, asked: SizingRequest) -> Response {
   (period, limit, index) = (Period(asked.from, asked.to), asked.limit(), asked.index_to_size())
   licenses = asked.licenses.map(it => License { programs: it.programs, seats: it.seats else 0 })
-  database.read(request, state => {
+  long_reads.run(request, :sizings, state => {
     wanted = demand_for(state, caller, period, licenses)
     sized = sizing_report(wanted, licenses, index, limit) else fail error.new(
       422,

@@ -2,8 +2,8 @@
 // put any new logic there.
 import server/http { Request, Response, SignedIn }
 import server/verbs { Verbs }
+import ./long_reads
 import ./reports { ListQuery, TimelineQuery, UsageQuery }
-import ./state { database }
 
 pub fn add_routes(edit router: http.Router<Text>) {
   router.read("GET /sessions", list_sessions)
@@ -13,17 +13,33 @@ pub fn add_routes(edit router: http.Router<Text>) {
 }
 
 fn list_sessions(caller: SignedIn<Text>, request: Request, query: ListQuery) -> Response {
-  database.read(request, state => http.json_of(200, reports.list_sessions(state, caller, query)))
+  long_reads.run(
+    request,
+    :reports,
+    state => http.json_of(200, reports.list_sessions(state, caller, query)),
+  )
 }
 
 fn list_refusals(caller: SignedIn<Text>, request: Request, query: ListQuery) -> Response {
-  database.read(request, state => http.json_of(200, reports.list_refusals(state, caller, query)))
+  long_reads.run(
+    request,
+    :reports,
+    state => http.json_of(200, reports.list_refusals(state, caller, query)),
+  )
 }
 
 fn show_usage(caller: SignedIn<Text>, request: Request, query: UsageQuery) -> Response {
-  database.read(request, state => http.json_of(200, reports.show_usage(state, caller, query)))
+  long_reads.run(
+    request,
+    :reports,
+    state => http.json_of(200, reports.show_usage(state, caller, query)),
+  )
 }
 
 fn show_timeline(caller: SignedIn<Text>, request: Request, query: TimelineQuery) -> Response {
-  database.read(request, state => http.json_of(200, reports.show_timeline(state, caller, query)))
+  long_reads.run(
+    request,
+    :reports,
+    state => http.json_of(200, reports.show_timeline(state, caller, query)),
+  )
 }

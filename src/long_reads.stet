@@ -1,0 +1,32 @@
+// A report, a replay or a sizing holds a copy of its period's logs, which may be millions of
+// events. So only a few run at once, and the rest wait their turn.
+import error
+import server/http { Request, Response }
+import server/slots
+import ./state { State, database }
+
+const time_limit = 5m
+
+// `cpu` limits each stretch that can't be paused, such as reading a body or freeing the copy.
+pub const options = http.Options { time_limit, memory: 4 << 30, cpu: 2s }
+
+// A sizing can take minutes, so the others don't wait behind it.
+pub type Queue = reports | sizings
+
+const most_at_once = 4
+
+// `respond` has to write the JSON too, since outside this, a long reply would pass the CPU limit.
+pub fn run(
+  request: Request,
+  queue: Queue,
+  respond: pure fn(State) -> Response fails error.Error,
+) -> Response {
+  // One caller can't take every slot.
+  slots.run_when_free(
+    queue.name,
+    () => most_at_once,
+    time_limit,
+    max_per_tenant: most_at_once - 1,
+    () => database.read(request, respond),
+  ) else fail error.new(503, code: "busy")
+}
