@@ -1,8 +1,7 @@
 #!/usr/bin/env python3
 """Each limit that README.md or NOTES.md states can be reached, and a request past it is refused."""
-import time
 
-from service import QUERY, START, YEAR, call, checkouts_and_returns, post_log, server_until_killed, status, timestamp
+from service import QUERY, START, YEAR, call, checkouts_and_returns, cost, post_log, server_until_killed, status, timestamp
 
 
 def licenses(count, programs):
@@ -21,18 +20,12 @@ def check_licenses():
         assert status("/sizing", {**YEAR, "licenses": given, "max_refusals": 0}) == expected, (count, programs)
 
 
-def check_largest_list_of_programs():
+def check_largest_list_of_programs(server):
     """The time mustn't be that of the list times the log."""
     request = {**YEAR, "licenses": licenses(200, 1_000)}
-
-    def seconds():
-        began = time.monotonic()
-        call("/replay", request)
-        return time.monotonic() - began
-
-    with_no_log = seconds()
+    _, with_no_log = cost(server, "/replay", request)
     post_log("north", checkouts_and_returns((START + at, START + at + 1, "ann", "x" * 78) for at in range(25_000)))
-    assert min(seconds(), seconds()) < 5 * with_no_log
+    assert cost(server, "/replay", request)[1] < 5 * with_no_log
 
 
 def check_batches():
@@ -54,8 +47,8 @@ def check_reports():
     assert status(f"/usage?{QUERY}" + f"&program={'x' * 200}" * 150) == 200
 
 
-with server_until_killed():
+with server_until_killed() as server:
     check_batches()
     check_reports()
     check_licenses()
-    check_largest_list_of_programs()
+    check_largest_list_of_programs(server)

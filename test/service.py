@@ -40,6 +40,20 @@ def timed(path, body=None):
     return reply
 
 
+def cost(server, path, body):
+    """Returns the reply, and the least CPU time of three calls, which other scripts hardly change."""
+    def ticks():
+        with open(f"/proc/{server.pid}/stat") as stat:
+            return sum(map(int, stat.read().rsplit(")", 1)[1].split()[11:13]))
+
+    costs = []
+    for _ in range(3):
+        before = ticks()
+        reply = call(path, body)
+        costs.append(ticks() - before)
+    return reply, min(costs)
+
+
 def post_log(name, events):
     key = call("/keys", {"role": "server", "name": name})["key"]
     for first in range(0, len(events), 10_000):
@@ -53,7 +67,7 @@ def server_until_killed():
     with subprocess.Popen([os.environ["PROGRAM"]], env=environment, stdout=subprocess.PIPE) as server:
         try:
             assert server.stdout.readline(), "the server didn't start"
-            yield
+            yield server
         finally:
             server.kill()
 

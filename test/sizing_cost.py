@@ -5,9 +5,8 @@ This sizes the same demand under different names and lists of programs. Each has
 count, in about the time of the plainest, whatever the machine's speed.
 """
 import random
-import time
 
-from service import DAY, START, YEAR, call, checkouts_and_returns, post_log, server_until_killed
+from service import DAY, START, YEAR, checkouts_and_returns, cost, post_log, server_until_killed
 
 MOST_TIMES_SLOWER = 4
 
@@ -19,14 +18,9 @@ def post_demand(user_prefix, program):
     post_log(program, checkouts_and_returns(sessions))
 
 
-def size(licenses):
-    """Returns the count, and the best of three times."""
-    times = []
-    for _ in range(3):
-        began = time.monotonic()
-        sized = call("/sizing", {**YEAR, "licenses": licenses, "max_refusal_percent": 20})
-        times.append(time.monotonic() - began)
-    return sized["seats"], min(times)
+def size(server, licenses):
+    sized, ticks = cost(server, "/sizing", {**YEAR, "licenses": licenses, "max_refusal_percent": 20})
+    return sized["seats"], ticks
 
 
 def main():
@@ -36,15 +30,15 @@ def main():
         "a large bundle": [{"programs": unused + ["tool999"]}],
         "other licenses": [{"programs": unused[:5], "seats": 1}] * 199 + [{"programs": ["tool999"]}],
     }
-    with server_until_killed():
+    with server_until_killed() as server:
         post_demand("u", "tool999")
         post_demand("u" * 190, "x" * 200)
-        plain_seats, plain_time = size([{"programs": ["tool999"]}])
+        plain_seats, plain_ticks = size(server, [{"programs": ["tool999"]}])
         ratios = {}
         for shape, licenses in shapes.items():
-            seats, seconds = size(licenses)
+            seats, ticks = size(server, licenses)
             assert seats == plain_seats, shape
-            ratios[shape] = round(seconds / plain_time, 1)
+            ratios[shape] = round(ticks / plain_ticks, 1)
     print(ratios)
     assert max(ratios.values()) <= MOST_TIMES_SLOWER, ratios
 
