@@ -60,7 +60,7 @@ With over two million events in a year, a report or a replay takes 1 to 3 second
 - **Sizing.** The replay that a buyer is shown is a full replay of the count that they're given, and meets their limit. A full replay of each smaller count fails it. They're told that no count is enough only if every count fails it.
 - **Departments.** A department's reports are made from all of its own sessions and refusals, and no others, and it's refused a replay or a sizing. Each of its four reports, or the error in place of one, is the same whatever other departments' people did. That has two limits:
   - A return names no department, so one person's checkouts of a program for two departments can change when each other's sessions end (NOTES.md).
-  - The proof compares logs from the same license servers. That a new server's use by others changes nothing is only tested, and nothing hides how long a reply takes.
+  - The proof compares logs from the same license servers, in which the department's own events have the same line numbers. That it learns nothing when others' use adds a server or moves those numbers is only tested, and nothing hides how long a reply takes.
 - **Stored data.** No route changes or removes an event, only a license server adds to its log, and only IT changes keys and settings. Those rules are also checked as each change is saved. An accepted batch leaves all of its events in the log, and adds no others.
 
 The proofs take the store's word for what its tables do, and are about requests that finish without a panic. They stop at the handlers, which are trusted to pass on the real caller and request. Signing in, reading a request, writing its JSON, the figures in `/usage` and `/timeline`, that a refused batch saves nothing, and what survives a crash are only tested.

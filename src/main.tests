@@ -485,6 +485,37 @@ test "for any log, each caller's usage agrees with their lists" (lines: Lines) w
   })
 }
 
+fn reports_for_physics(lines: [Line]) -> List<Text> {
+  var replies = List<Text>()
+  with_server(() => {
+    post_lines(lines)
+    physics = client("department", "physics")
+    for report in ["sessions", "refusals", "usage", "timeline"] {
+      reply = physics.get("/{report}?{between("09:10", "09:35")}")
+      expect reply.status() == 200
+      replies.push(reply.body)
+    }
+  })
+
+  replies
+}
+
+// The proof in privacy.stet compares logs in which a department's lines have the same numbers.
+// Here they change, as they would in a real log, and a server may drop out.
+test "for any log, a department's reports are the same without the others' lines" (drawn: Lines)
+    with scenarios {
+  set_time_limit(2m)
+
+  // Each person checks out for one department, but may be refused for either.
+  lines = drawn.map(line => {
+    home: Department = if line.user is :ann | :bo { :physics } else { :biology }
+    Line { ..line, department: if line.kind is :refusal { line.department } else { home } }
+  })
+
+  own = lines.filter(line => line.kind is :restart or line.department is :physics)
+  expect reports_for_physics(lines) == reports_for_physics(own)
+}
+
 // A request about 09:10 to 09:35, with a Matlab license and then a bundle.
 fn matlab_and_bundle(seats: [Int?], limit: Str = "") -> Text {
   licenses = List.filled_by(2, index => {
