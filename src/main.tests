@@ -343,6 +343,21 @@ test "a replay with the real count repeats the day, and others change who is tur
   })
 }
 
+test "a revoked key can't post, read or replay" with scenarios {
+  with_server(() => {
+    issued = issue_key(each("server", "department", "buyer"), "physics")
+    revoked = bearer("revoked", issued.text_at("key"))
+    expect revoked.get("/settings").status() == 200
+    _ = admin().delete("/keys/{issued.text_at("id")}")
+
+    expect post_log(revoked, short_log).status() == 401
+    expect revoked.post("/replay", matlab_seats(1)).status() == 401
+    for path in ["settings", "sessions", "refusals", "usage", "timeline"] {
+      expect revoked.get("/{path}?{whole_day}").status() == 401
+    }
+  })
+}
+
 test "only buyers and IT replay" with scenarios {
   with_server(() => {
     expect client(each("department", "server"), "other").post("/replay", matlab_seats(1)).status()
@@ -600,9 +615,16 @@ fn set_up_department(name: Str) -> Customer {
 
   spare = issue_key("department", name)
   revoke = admin().new_request("DELETE", "/keys/{spare.text_at("id")}", "")
+  buyer = client("buyer", "purchasing")
   Customer {
     people: [department, server],
-    staff: [admin()],
+    staff: [admin(), buyer],
+    refused: [
+      (server, "/* except /events /settings /healthz"),
+      (department, "POST /events"),
+      (buyer, "POST PUT DELETE /* except /replay /sizing"),
+      (buyer, "/keys/*"),
+    ],
     staff_only: ["/keys/*", "PUT /settings", "POST /replay", "POST /sizing"],
     leavers: [(bearer("{name}-spare", spare.text_at("key")), revoke)],
   }
