@@ -54,7 +54,7 @@ With over two million events in a year, a report or a replay takes 1 to 3 second
 
 - **Sessions.** Each checkout gives exactly one session. It ends at the return that closes it, by the rule in NOTES.md, and no return ends two. A session is marked as estimated exactly when it has no return, and then lasts the set time or until its server's next restart, whichever is sooner.
 - **Periods.** A request reads only part of each log, but gets the same sessions and refusals as the whole log has for that period and those programs. Listing the servers that have posted is only tested.
-- **Retries.** A refusal starts a new attempt exactly when that person has none at that program within the interval, and the attempts' tries add up to the refusals. Each attempt's own number of tries is only tested.
+- **Retries.** A refusal starts a new attempt exactly when that person has none at that program within the interval, and the attempts' tries add up to the refusals. Each attempt's own number of tries, and the time of its last, are only tested.
 - **Demand.** Each session and each frustrated attempt asks a replay for a seat once, in the order of time, and nothing else does. A session stays until its end. A refused person stays for the program's median session, or until they ask again.
 - **Replays.** At no moment does a license seat more people than it was given seats. Someone is turned away exactly when every license for their program is full of other people, and their retries count once. The reply lists just those attempts, and counts them by department. A license's `peak_in_use` is no lower than the most that it seated at once, and no higher than its seats. That it's exact is only tested.
 - **Sizing.** The replay that a buyer is shown is a full replay of the count that they're given, and meets their limit. A full replay of each smaller count fails it. They're told that no count is enough only if every count fails it.

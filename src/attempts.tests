@@ -30,3 +30,16 @@ test "an attempt begins at each refusal that isn't a retry" (drawn: List<(Minute
   expect found.map(it => (minute_of(it.first_try), it.user, it.program)) == expected
   expect found.sum(it => it.tries) == tries.size
 }
+
+test "each attempt has the number and the last of its own tries" (drawn: List<(Minute, User)>) {
+  tries = drawn.sorted_by(it => it.0)
+  found = fold(tries.map(((at, user)) => refusal(at, user.name)), 5m)
+  for index, attempt in found {
+    next = found[index + 1..].first_where(it => it.user == attempt.user)
+    own = tries
+      .filter(it => it.1.name == attempt.user)
+      .map(it => samples.minute(it.0))
+      .filter(at => at >= attempt.first_try and not (next is some(later) and at >= later.first_try))
+    expect attempt.tries == own.size and own.last() == attempt.last_try
+  }
+}
