@@ -38,7 +38,7 @@ Then see the year's use, who a bundle of one seat turns away (Bo and Cy), and ho
 |-|-|-|
 | `POST /keys`, `GET /keys`, `DELETE /keys/:id` | IT | Issues, lists and revokes keys. A `role` is `server`, `department` or `buyer`. A department's `name` is the one in the logs. |
 | `GET /settings`, `PUT /settings` | Any key reads, IT sets | `retry_interval_seconds` (at first 600) and `unreturned_session_seconds` (28800). |
-| `POST /events` | License servers | Saves up to 10,000 events, in up to 16 MB. An event is known by its `at` and `line`, so it's safe to post it again, or out of order. A checkout and its return may share a `handle`. |
+| `POST /events` | License servers | Saves up to 10,000 events, in up to 16 MB. An event is known by its `at` and `line`, so it's safe to post it again, or out of order. `line` also orders the events that have the same time. A checkout and its return may share a `handle`, and a return has no `department`. |
 | `GET /sessions` | IT, buyers, departments | The rebuilt sessions. |
 | `GET /refusals` | The same | The frustrated attempts, each with its number of tries. |
 | `GET /usage` | The same | Each program's sessions, people, most people at once and refusals. |
@@ -55,7 +55,7 @@ With over two million events in a year, a report or a replay takes 1 to 3 second
 - **Sessions.** Each checkout gives exactly one session. It ends at the return that closes it, by the rule in NOTES.md, and no return ends two. A session is marked as estimated exactly when it has no return, and then lasts the set time or until its server's next restart, whichever is sooner.
 - **Periods.** A request reads only part of each log, but gets the same sessions and refusals as the whole log has for that period and those programs. Listing the servers that have posted is only tested.
 - **Retries.** A refusal starts a new attempt exactly when that person has none at that program within the interval, and the attempts' tries add up to the refusals. Each attempt's own number of tries, and the time of its last, are only tested.
-- **Demand.** Each session and each frustrated attempt asks a replay for a seat once, in the order of time, and nothing else does. A session stays until its end. A refused person stays for the program's median session, or until they ask again.
+- **Demand.** Each session and each frustrated attempt asks a replay for a seat once, in the order of time, and nothing else does. A session stays until its end. A refused person stays for the program's median session, or until they ask again. Which of two sessions that start together asks first is only tested.
 - **Replays.** At no moment does a license seat more people than it was given seats. Someone is turned away exactly when every license for their program is full of other people, and their retries count once. The reply lists just those attempts, and counts them by department. A license's `peak_in_use` is no lower than the most that it seated at once, and no higher than its seats. That it's exact is only tested.
 - **Sizing.** The replay that a buyer is shown is a full replay of the count that they're given, and meets their limit. A full replay of each smaller count fails it. They're told that no count is enough only if every count fails it.
 - **Departments.** A department's reports are made from all of its own sessions and refusals, and no others, and it's refused a replay or a sizing. Each of its four reports, or the error in place of one, is the same whatever other departments' people did. That has two limits:
