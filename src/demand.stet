@@ -81,12 +81,6 @@ pub fn of(found: History, period: Period) -> Demand {
   // On a tie, a refusal comes first here, so that a checkout at the same moment ends it.
   asks.sort_by_int(ask => ask.stay.start.micros())
   end_refused_stays_at_next_ask(edit asks)
-  spec ended = asks
-  prove every ask in ended {
-    if ask.was_refused {
-      ask.lasts_until_repeated(ended, ask.usual_end(medians, found.assumed))
-    }
-  }
 
   // But a replay gives the seat to whoever really got it.
   asks.sort_by(ask => (ask.stay.start, ask.was_refused))

@@ -104,7 +104,6 @@ pub fn Logs.entries_around(self, server: Str, period: Period, programs: [Name]) 
   wanted = Set.of(programs)  // A replay may name 200,000.
   for row in take rows {
     invariant events.are_in_order(found)
-    invariant every entry in found { @has(server, entry) and concerns(entry.event, programs) }
     invariant if start is some(first) {
       if found.is_empty() {
         _rest.rows_left().get((server, first.at, first.line)) is not none

@@ -67,11 +67,14 @@ pub fn fewest_seats(wanted: Demand, licenses: [License], index: Size, max_refusa
   lookups = trials.Lookups(wanted.asks, licenses)
   var count: Size = 0
   loop {
+    // Every smaller count has failed.
     invariant every fewer in 0..count {
       refusals_with(wanted, licenses, index, fewer) > max_refusals
     }
 
     trial = trials.run(wanted, lookups, with_seats(licenses, index, count), max_refusals)
+
+    // A trial that stops early is over the limit, and so is the full replay.
     proof refusals_only_grow(
       wanted.asks,
       trial.replayed,

@@ -1,6 +1,5 @@
 #!/usr/bin/env python3
 """Each limit that README.md or NOTES.md states can be reached, and a request past it is refused."""
-
 from service import QUERY, START, YEAR, call, checkouts_and_returns, cost, post_log, server_until_killed, status, timestamp
 
 

@@ -80,8 +80,6 @@ pub proof fn filter_keeps_end(
   claim first_restart(later.filter(keep)) == first_restart(later)
 
   if later.first() is some(next) {
-    prove later.filter(keep)
-      == if keep(next) { [next] + later[1..].filter(keep) } else { later[1..].filter(keep) }
     if next.event is not :restart {
       filter_keeps_end(later[1..], seat, newer - 1, keep)
       filter_keeps_end(later[1..], seat, newer, keep)

@@ -33,10 +33,6 @@ proof fn spare_seats_change_nothing(
 
   if asks.last() is some(last) {
     earlier = asks[..asks.size - 1]
-    prove every at: Moment {
-      people_at(pools_after(earlier, small)[index].seated, at).size
-        <= people_at(pools_after(asks, small)[index].seated, at).size
-    }
 
     spare_seats_change_nothing(earlier, licenses, index, count, more)
 
