@@ -12,7 +12,7 @@
 - **Which came first, if a restart begins a new log file in the same second as a checkout?** The one with the lower `line`. So a server has to keep its numbers rising within a second, or that session outlasts the restart.
 - **Should a sizing for a program that's in no log be refused?** It gets 0 seats, with 0 `attempts`, and so does a misspelled name.
 - **May IT remove events that were posted by mistake, or limit how many a server posts?** Neither is possible, so a faulty server can skew the reports for good, or fill the store.
-- **How large may a sizing be?** Its time grows with the seats times the sessions. With a million sessions, one that needs over about 4,000 seats may pass the 5 minutes and get an error.
+- **How large may a sizing be?** Its time grows with the seats times the sessions. With a million sessions, one that needs over about 4,000 seats may pass the 5 minutes and get 504.
 
 ## Rules that must always hold
 1. A session with no return ends no later than its server's next restart, and is marked as estimated.

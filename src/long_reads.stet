@@ -7,8 +7,12 @@ import ./state { State, database }
 
 const time_limit = 5m
 
-// `cpu` limits each stretch that can't be paused, such as reading a body or freeing the copy.
-pub const options = http.Options { time_limit, memory: 4 << 30, cpu: 2s }
+// This limits each stretch that can't be paused, such as reading a body or freeing the copy. A
+// whole request is stopped at 40 times as much, which mustn't come before its time limit.
+const cpu = 8s
+expect cpu * 40 > time_limit
+
+pub const options = http.Options { time_limit, memory: 4 << 30, cpu }
 
 // A sizing can take minutes, so the others don't wait behind it.
 pub type Queue = reports | sizings
