@@ -420,6 +420,94 @@ test "a replay or a sizing may have 200 licenses of 30 programs each" with scena
   })
 }
 
+// README.md's example. Bo's session has no return, so it ends at the restart.
+const example_log: List<Str> = [
+  "09:00 checkout ann matlab physics",
+  "09:10 checkout bo stata biology",
+  "09:20 refusal cy matlab physics",
+  "09:22 refusal cy matlab physics",
+  "10:00 return ann matlab",
+  "11:00 restart",
+]
+
+fn with_example_log(scene: fn(TestClient)) {
+  with_server(() => {
+    expect post_log(client("server", "north"), example_log).status() == 200
+    scene(client("buyer", "purchasing"))
+  })
+}
+
+data AskedLicense is json.Json { programs: List<Text>, seats: Int? }
+
+fn license(programs: List<Text>, seats: Int? = none) -> AskedLicense {
+  AskedLicense { programs, seats }
+}
+
+fn replay_of(
+  licenses: List<AskedLicense>,
+  from: Str = "2026-01-01T00:00:00Z",
+  to: Str = "2027-01-01T00:00:00Z",
+) -> Text {
+  json.object().put("from", from).put("to", to).put("licenses", licenses).finish()
+}
+
+// This allows no refusals.
+fn sizing_of(licenses: List<AskedLicense>, year: Int = 2026) -> Text {
+  json.object()
+    .put("from", "{year}-01-01T00:00:00Z")
+    .put("to", "{year + 1}-01-01T00:00:00Z")
+    .put("licenses", licenses)
+    .put("max_refusals", 0)
+    .finish()
+}
+
+test "a sizing names a misspelled program, which adds no seats" with scenarios {
+  with_example_log(buyer => {
+    for (licenses, seats, unused) in [
+      ([license(["matlab", "stata"])][..], 3, `[]`),
+      ([license(["matlab", "Stata"])][..], 2, `["Stata"]`),
+      ([license(["matlab"], seats: 2), license(["matlab", "maple"])][..], 0, `["maple"]`),
+    ] {
+      sized = buyer.post("/sizing", sizing_of(licenses))
+      expect sized.int_at("seats") == seats and sized.json_at("replay.unused_programs") == unused
+    }
+  })
+}
+
+test "a replay names each unused program once, in the order of the request" with scenarios {
+  with_example_log(buyer => {
+    licenses = [license(["spss", "matlab"], seats: 1), license(["R", "spss"], seats: 1)]
+    replayed = buyer.post("/replay", replay_of(licenses))
+    expect replayed.int_at("attempts") == 2 and replayed.int_at("refusals") == 1
+    expect replayed.json_at("unused_programs") == `["spss","R"]`
+  })
+}
+
+test "an estimated session is use for as long as it runs" with scenarios {
+  with_example_log(buyer => {
+    bundle = [license(["matlab", "stata"], seats: 1)]
+    for (from, attempts, unused) in [
+      ("10:30", 1, `["matlab"]`),
+      ("11:00", 0, `["matlab","stata"]`),
+    ] {
+      request = replay_of(bundle, "2026-03-02T{from}:00Z", "2026-03-02T12:00:00Z")
+      replayed = buyer.post("/replay", request)
+      expect replayed.status() == 200 and replayed.int_at("attempts") == attempts
+      expect replayed.json_at("unused_programs") == unused
+    }
+  })
+}
+
+test "a program that was only refused is used" with scenarios {
+  with_example_log(buyer => {
+    refusal = `{"at":"2026-03-02T12:00:00Z","line":7,"type":"refusal",`
+      + `"user":"di","department":"biology","program":"sas"}`
+    expect client("server", "north").post("/events", "\{\"events\":[{refusal}]}").status() == 200
+    sized = buyer.post("/sizing", sizing_of([license(["sas"])]))
+    expect sized.int_at("seats") == 1 and sized.json_at("replay.unused_programs") == `[]`
+  })
+}
+
 type Department = physics | biology
 type Kind = checkout | checkin | refusal | restart
 
