@@ -660,6 +660,59 @@ test "for any log, a sizing agrees with the replays that a buyer could ask for" 
   })
 }
 
+// The generated logs only have the first two.
+table Spelling | text: Str {
+  matlab       | "matlab"
+  stata        | "stata"
+  capitalized  | "Matlab"
+  padded       | "stata "
+  spss         | "spss"
+}
+
+type Bundle = List<Spelling> where 1 <= it.size <= 4
+type Bundles = List<Bundle> where 1 <= it.size <= 3
+type PeriodLength = Int where 1 <= it <= 19
+
+data Question { from: Minute, length: PeriodLength, bundles: Bundles }
+
+fn Question.period(self) -> (Text, Text) {
+  ("2026-03-02T09:{@from.zero_pad(2)}:00Z", "2026-03-02T09:{(@from + @length).zero_pad(2)}:00Z")
+}
+
+fn Question.licenses(self) -> List<AskedLicense> {
+  @bundles.map(bundle => license(bundle.map(it => copy it.text), seats: 1))
+}
+
+data UsageRow is json.Json { program: Text }
+
+// The programs that have a row in the usage of the question's period.
+fn Question.used_programs(self) -> List<Text> {
+  (from, to) = @period()
+  rows = admin().get("/usage?from={from}&to={to}").json_at("programs")
+  json.decode<List<UsageRow>>(rows).map(row => row.program)
+}
+
+test "for any log, a replay names just the listed programs that have no row of usage" (
+  lines: Lines,
+  asked: Question,
+) with scenarios {
+  set_time_limit(2m)
+  with_server(() => {
+    post_lines(lines)
+    used = asked.used_programs()
+    var unused = List<Text>()
+    for listed in asked.licenses() {
+      for program in listed.programs {
+        if not used.has(program) { unused.push_unique(program) }
+      }
+    }
+
+    (from, to) = asked.period()
+    replayed = admin().post("/replay", replay_of(asked.licenses(), from, to))
+    expect replayed.json_at("unused_programs") == json.encode(unused)
+  })
+}
+
 test "events at the ends of the calendar don't break the reports" with scenarios {
   with_server(() => {
     event = json.object()
