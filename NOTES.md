@@ -21,6 +21,7 @@
 4. The count that a buyer is given meets their refusal limit, and no smaller count does.
 5. A department sees its own use and nobody else's.
 6. A log line that was accepted is never lost, changed or counted twice.
+7. A replay or a sizing names every listed program that had no use in the period, and no other.
 
 ## Other rules
 - Names have 1 to 200 bytes, and are compared exactly. A user's name means the same person on every server.

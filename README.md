@@ -32,6 +32,8 @@ Then see the year's use, who a bundle of one seat turns away (Bo and Cy), and ho
       "from": "2026-01-01T00:00:00Z", "to": "2027-01-01T00:00:00Z",
       "licenses": [{"programs": ["matlab", "stata"]}], "max_refusals": 1}'
 
+**Read `unused_programs` before you trust a count.** Every replay has it, including the one in a sizing's reply. It lists the licenses' programs that had no session and no refusal in the period, so that `/usage` has no row for them, each once and in the order of the request. A session that's already running at `from` is use, even if it's estimated. Names are compared exactly, and a misspelled name looks the same as a program that nobody ran, so check each against `/usage`. With `Stata` for `stata`, the sizing above gives one seat, and `["Stata"]` is the only sign of it.
+
 ## Routes
 
 | Route | Who | What it does |

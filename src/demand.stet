@@ -2,7 +2,7 @@
 part proofs/demand
 
 import ./attempts { Attempt }
-import ./events { Period }
+import ./events { Name, Period }
 import ./history { Assumptions, History, Length }
 import ./seats { People, Stay }
 import ./sessions { Session }
@@ -200,4 +200,27 @@ pub fn Demand.attempt_count(self) -> Size {
   }
 
   all.list.size
+}
+
+pub spec fn Demand.has_use_of(self, program: Name) -> Bool {
+  any ask in @asks { ask.attempt.program == program }
+}
+
+// Returns the programs that nobody asked for, each once, in the order in which they're first
+// listed.
+pub fn Demand.unused_among(self, programs: [Name]) -> List<Name> {
+  claim every name: Name {
+    result.has(name) == (programs.has(name) and not @has_use_of(name))
+  }
+
+  claim are_in_first_order(result, programs)
+
+  var used = Set<Name>()
+  for ask in @asks { used.add(ask.attempt.program) }
+  Set.of(programs).keys().filter(program => not used.has(program))
+}
+
+// The names are in the order of their first places in `listed`, so none is repeated.
+pub spec fn are_in_first_order(names: [Name], listed: [Name]) -> Bool {
+  names.sorted((a, b) => (listed.find(a) else 0) < (listed.find(b) else 0))
 }

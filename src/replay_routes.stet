@@ -140,6 +140,7 @@ data LicenseReply { programs: List<Name>, seats: Int, peak_in_use: Int }
 data ReplayReply is Json {
   attempts: Int,
   refusals: Int,
+  unused_programs: List<Name>,
   licenses: List<LicenseReply>,
   refusals_by_department: Map<Text, Int>,
   turned_away: List<Attempt>,
@@ -161,12 +162,20 @@ fn report(wanted: Demand, licenses: [License]) -> ReplayReply {
       and shown.peak_in_use <= shown.seats
   }
 
+  claim every name: Name {
+    result.unused_programs.has(name)
+      == (licenses.any(it => it.programs.has(name)) and not wanted.has_use_of(name))
+  }
+
+  claim demand.are_in_first_order(result.unused_programs, licenses.flat_map(it => it.programs))
+
   outcome = replay.run(wanted, licenses)
   var refusals_by_department = Map<Text, Int>()
   for attempt in outcome.turned_away { refusals_by_department.increment(attempt.department) }
   ReplayReply {
     attempts: wanted.attempt_count(),
     refusals: outcome.turned_away.size,
+    unused_programs: wanted.unused_among(covered_programs(licenses)),
     licenses: List.filled_by(licenses.size, index => {
       License { programs, seats } = licenses[index]
       LicenseReply { programs, seats, peak_in_use: outcome.pools[index].peak }
