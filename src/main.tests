@@ -508,6 +508,41 @@ test "a program that was only refused is used" with scenarios {
   })
 }
 
+fn is_refused(reply: Reply, code: Str) -> Bool {
+  reply.status() == 422 and reply.text_at("error") == code
+}
+
+test "a license with no use isn't sized, and only a buyer's good request is told so"
+    with scenarios {
+  with_example_log(buyer => {
+    physics = client("department", "physics")
+    for request in [
+      sizing_of([license(["MATLAB"])]),
+      sizing_of([license(["matlab"])], year: 2025),
+    ] {
+      refused = buyer.post("/sizing", request)
+      expect is_refused(refused, "no_use")
+      expect refused.text_at("message")
+        == "None of that license's programs was used in the period. Names are compared exactly."
+      expect physics.post("/sizing", request).status() == 403
+      expect buyer.post("/sizing", request.replace(`,"max_refusals":0`, "")).status() == 400
+    }
+
+    two_open = sizing_of([license(["MATLAB"]), license(["maple"])])
+    expect buyer.post("/sizing", two_open).status() == 400
+  })
+}
+
+test "a sizing says that a license has no use before it says that no count is enough"
+    with scenarios {
+  with_example_log(buyer => {
+    for (program, code) in [("maple", "no_use"), ("stata", "unreachable_limit")] {
+      request = sizing_of([license(["matlab"], seats: 0), license([program])])
+      expect is_refused(buyer.post("/sizing", request), code)
+    }
+  })
+}
+
 type Department = physics | biology
 type Kind = checkout | checkin | refusal | restart
 
