@@ -443,19 +443,18 @@ fn license(programs: List<Text>, seats: Int? = none) -> AskedLicense {
   AskedLicense { programs, seats }
 }
 
-fn replay_of(
-  licenses: List<AskedLicense>,
-  from: Str = "2026-01-01T00:00:00Z",
-  to: Str = "2027-01-01T00:00:00Z",
-) -> Text {
+const year_start = "2026-01-01T00:00:00Z"
+const year_end = "2027-01-01T00:00:00Z"
+
+fn replay_of(licenses: List<AskedLicense>, from: Str = year_start, to: Str = year_end) -> Text {
   json.object().put("from", from).put("to", to).put("licenses", licenses).finish()
 }
 
 // This allows no refusals.
-fn sizing_of(licenses: List<AskedLicense>, year: Int = 2026) -> Text {
+fn sizing_of(licenses: List<AskedLicense>, from: Str = year_start, to: Str = year_end) -> Text {
   json.object()
-    .put("from", "{year}-01-01T00:00:00Z")
-    .put("to", "{year + 1}-01-01T00:00:00Z")
+    .put("from", from)
+    .put("to", to)
     .put("licenses", licenses)
     .put("max_refusals", 0)
     .finish()
@@ -518,7 +517,7 @@ test "a license with no use isn't sized, and only a buyer's good request is told
     physics = client("department", "physics")
     for request in [
       sizing_of([license(["MATLAB"])]),
-      sizing_of([license(["matlab"])], year: 2025),
+      sizing_of([license(["matlab"])], "2025-01-01T00:00:00Z", year_start),
     ] {
       refused = buyer.post("/sizing", request)
       expect is_refused(refused, "no_use")
@@ -745,6 +744,28 @@ test "for any log, a replay names just the listed programs that have no row of u
     (from, to) = asked.period()
     replayed = admin().post("/replay", replay_of(asked.licenses(), from, to))
     expect replayed.json_at("unused_programs") == json.encode(unused)
+  })
+}
+
+test "for any log, a sizing gets no_use just when none of its license's programs has a row of usage" (
+  lines: Lines,
+  asked: Question,
+) with scenarios {
+  set_time_limit(2m)
+  with_server(() => {
+    post_lines(lines)
+    used = asked.used_programs()
+    (from, to) = asked.period()
+    for open in 0..asked.bundles.size {
+      var licenses = asked.licenses()
+      licenses[open].seats = none
+      sized = admin().post("/sizing", sizing_of(licenses, from, to))
+      if licenses[open].programs.any(program => used.has(program)) {
+        expect sized.status() == 200 or is_refused(sized, "unreachable_limit")
+      } else {
+        expect is_refused(sized, "no_use")
+      }
+    }
   })
 }
 

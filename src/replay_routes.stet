@@ -88,6 +88,9 @@ fn sizing_report(wanted: Demand, licenses: [License], index: Size, limit: Limit)
   require index < licenses.size
   spec allowed = limit.allowed(wanted.attempt_count())
 
+  // A buyer is never given a count for a license that nobody used.
+  claim if result is not none { licenses[index].programs.any(it => wanted.has_use_of(it)) }
+
   // The replay that the buyer is shown is of the count that they're given, and meets their limit.
   claim if result is some(reply) {
     reply.replay.licenses[index].seats == reply.seats
