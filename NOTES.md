@@ -10,7 +10,6 @@
 - **Does an attempt that crosses from one period to the next belong to both?** Yes, as a session does, so twelve monthly counts can add up to more than the year's. The alternative counts it only where it began.
 - **What is a percentage a share of?** Of `attempts`, the refusals there would be with no seats at all. One person's sessions that start within the interval of each other are then one attempt, so a replay can have more refusals than attempts. The alternative counts every session, which allows more refusals.
 - **Which came first, if a restart begins a new log file in the same second as a checkout?** The one with the lower `line`. So a server has to keep its numbers rising within a second, or that session outlasts the restart.
-- **Should a sizing for a program that's in no log be refused?** It gets 0 seats, with 0 `attempts`, and so does a misspelled name.
 - **May IT remove events that were posted by mistake, or limit how many a server posts?** Neither is possible, so a faulty server can skew the reports for good, or fill the store.
 - **How large may a sizing be?** Its time grows with the seats times the sessions. With a million sessions, one that needs over about 4,000 seats may pass the 5 minutes and get 504.
 
@@ -22,6 +21,7 @@
 5. A department sees its own use and nobody else's.
 6. A log line that was accepted is never lost, changed or counted twice.
 7. A replay or a sizing names every listed program that had no use in the period, and no other.
+8. A buyer is never given a count for a license none of whose programs was used in the period.
 
 ## Other rules
 - Names have 1 to 200 bytes, and are compared exactly. A user's name means the same person on every server.
@@ -39,4 +39,6 @@
 - A frustrated attempt asks once, at its first try, after any checkouts at that moment. It stays for the median of the program's returned sessions in the period (or `unreturned_session_seconds`, if there are none), or until that person next asks for the program.
 - A percentage has two decimal places, and is rounded down to whole refusals.
 - One key runs at most three sizings and three reports or replays at once, and its others wait.
-- A sizing's limit covers the refusals of all its licenses together. If no count meets it, the reply is 422.
+- A sizing's limit covers the refusals of all its licenses together. If no count meets it, the reply is 422 `unreachable_limit`.
+- A sizing's `no_use` comes after the errors for a bad request or a caller who may not ask, and before `unreachable_limit`.
+- A license with a used program is sized at 0 seats if it needs none.

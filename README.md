@@ -46,7 +46,7 @@ Then see the year's use, who a bundle of one seat turns away (Bo and Cy), and ho
 | `GET /usage` | The same | Each program's sessions, people, most people at once and refusals. |
 | `GET /timeline` | The same | The most people at once in each `step`, which is `day` or `hour`. |
 | `POST /replay` | IT, buyers | Who the `licenses` would turn away. They're tried in the order given, so list a bundle after single programs. |
-| `POST /sizing` | IT, buyers | The smallest count for the one license that has no `seats`, and its replay. The limit is `max_refusals` or `max_refusal_percent`. |
+| `POST /sizing` | IT, buyers | The smallest count for the one license that has no `seats`, and its replay. The limit is `max_refusals` or `max_refusal_percent`. If none of that license's programs was used in the period, it gets 422 `no_use`. |
 
 The four reports take `from`, `to` and as many `program`s as fit in 32 KB of headers, and show a department only its own use. The two lists also take `offset` and `limit` (1,000, or up to 100,000).
 

@@ -206,6 +206,13 @@ pub spec fn Demand.has_use_of(self, program: Name) -> Bool {
   any ask in @asks { ask.attempt.program == program }
 }
 
+pub fn Demand.has_use_of_any(self, programs: [Name]) -> Bool {
+  claim result == programs.any(program => @has_use_of(program))
+
+  listed = Set.of(programs)
+  @asks.any(ask => listed.has(ask.attempt.program))
+}
+
 // Returns the programs that nobody asked for, each once, in the order in which they're first
 // listed.
 pub fn Demand.unused_among(self, programs: [Name]) -> List<Name> {

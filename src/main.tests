@@ -682,12 +682,15 @@ test "for any log, a sizing agrees with the replays that a buyer could ask for" 
       }
 
       seats[open] = none
+      unused = json.decode<List<Text>>(replays[0].json_at("unused_programs"))
       for limit in 0..3 {
         sized = buyer.post("/sizing", matlab_and_bundle(seats, `,"max_refusals":` + "{limit}"))
-        if replays.find_where(it => it.int_at("refusals") <= limit) is some(fewest) {
+        if ["matlab", "stata"][..open + 1].all(program => unused.has(program)) {
+          expect is_refused(sized, "no_use")
+        } else if replays.find_where(it => it.int_at("refusals") <= limit) is some(fewest) {
           expect sized.int_at("seats") == fewest and sized.json_at("replay") == replays[fewest].body
         } else {
-          expect sized.status() == 422
+          expect is_refused(sized, "unreachable_limit")
         }
       }
     }
@@ -807,8 +810,8 @@ fn set_up_department(name: Str) -> Customer {
     "/sizing",
     day_with("\"licenses\":[\{\"programs\":[\"{name}-program\"]}],\"max_refusals\":0"),
   )
-  two_licenses = `"licenses":[{"programs":["matlab"]},{"programs":["stata"],"seats":1}]`
-  _ = admin().post("/sizing", day_with(two_licenses + `,"max_refusal_percent":1`))
+  two_licenses = json.encode([license(["{name}-program"]), license(["stata"], seats: 1)])
+  _ = admin().post("/sizing", day_with("\"licenses\":{two_licenses},\"max_refusal_percent\":1"))
 
   spare = issue_key("department", name)
   revoke = admin().new_request("DELETE", "/keys/{spare.text_at("id")}", "")

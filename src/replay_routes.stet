@@ -88,11 +88,11 @@ fn sizing_report(wanted: Demand, licenses: [License], index: Size, limit: Limit)
   require index < licenses.size
   spec allowed = limit.allowed(wanted.attempt_count())
 
-  // A buyer is never given a count for a license that nobody used.
-  claim if result is not none { licenses[index].programs.any(it => wanted.has_use_of(it)) }
+  // A buyer is never given a count for a license that nobody used, and that's the only failure.
+  claim succeeds == licenses[index].programs.any(it => wanted.has_use_of(it))
 
   // The replay that the buyer is shown is of the count that they're given, and meets their limit.
-  claim if result is some(reply) {
+  claim if succeeds and result is some(reply) {
     reply.replay.licenses[index].seats == reply.seats
       and reply.replay.refusals <= reply.allowed_refusals
       and reply.allowed_refusals == allowed
@@ -101,10 +101,19 @@ fn sizing_report(wanted: Demand, licenses: [License], index: Size, limit: Limit)
 
   // A replay of any smaller count is over the limit. If they're given none, every count's is.
   claim every count: Size {
-    if count < (result?.seats else count + 1)
+    if succeeds
+        and count < (result?.seats else count + 1)
         and report(wanted, sizing.with_seats(licenses, index, count)) returns other {
       other.refusals > allowed
     }
+  }
+
+  if not wanted.has_use_of_any(licenses[index].programs) {
+    fail error.new(
+      422,
+      "None of that license's programs was used in the period. Names are compared exactly.",
+      code: "no_use",
+    )
   }
 
   allowed_refusals = limit.allowed(wanted.attempt_count())

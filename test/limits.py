@@ -12,6 +12,8 @@ def licenses(count, programs):
 
 
 def check_licenses():
+    [used] = licenses(1, 1)[0]["programs"]  # A license with no use isn't sized.
+    post_log("east", checkouts_and_returns([(START, START + 1, "ann", used)]))
     for count, programs, expected in [(200, 1_000, 200), (201, 1, 400), (1, 1_001, 400)]:
         given = licenses(count, programs)
         assert status("/replay", {**YEAR, "licenses": given}) == expected, (count, programs)
@@ -49,5 +51,5 @@ def check_reports():
 with server_until_killed() as server:
     check_batches()
     check_reports()
-    check_licenses()
     check_largest_list_of_programs(server)
+    check_licenses()
