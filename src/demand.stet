@@ -76,6 +76,8 @@ pub fn of(found: History, period: Period) -> Demand {
     }
   }
 
+  claim every program: Name { result.has_use_of(program) == found.has_use_of(program) }
+
   var asks = unordered_asks(found, period)
 
   // On a tie, a refusal comes first here, so that a checkout at the same moment ends it.
@@ -95,6 +97,10 @@ fn unordered_asks(found: History, period: Period) -> List<Ask> {
     if ask.was_refused {
       ask.stay.end == ask.usual_end(median_lengths(found.sessions), found.assumed)
     }
+  }
+
+  claim every program: Name {
+    (any ask in result { ask.attempt.program == program }) == found.has_use_of(program)
   }
 
   var asks = List<Ask>(), people = People()
@@ -121,6 +127,12 @@ fn unordered_asks(found: History, period: Period) -> List<Ask> {
     attempt = Attempt { user, department, program, first_try: start, last_try: start, tries: 1 }
     stay = Stay { person: people.number(user), start, end }
     asks.push(Ask { stay, attempt, was_refused: false })
+  }
+
+  prove every program: Name {
+    (any ask in asks { ask.attempt.program == program }) == found.has_use_of(program)
+  } by {
+    asks_show_use(asks, frustrated, found, period, program)
   }
 
   asks

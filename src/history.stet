@@ -23,6 +23,11 @@ pub fn History.attempts(self) -> List<Attempt> {
   attempts.fold(@refusals, @assumed.retry_interval)
 }
 
+pub spec fn History.has_use_of(self, program: Name) -> Bool {
+  (any session in @sessions { session.program == program })
+    or any refusal in @refusals { refusal.program == program }
+}
+
 // The part of the history that's asked for. With no `programs` or `department`, it has them all.
 pub data Selection { period: Period, programs: List<Name>, department: Text? }
 
@@ -72,6 +77,16 @@ pub spec fn History.is_selected_from(self, saved: Logs, wanted: Selection) -> Bo
     and keeps_ties(@sessions, ran, (a, b) => a.start.micros() < b.start.micros())
     and @refusals.sorted((a, b) => a.first_try.micros() < b.first_try.micros())
     and keeps_ties(@refusals, refused, (a, b) => a.first_try.micros() < b.first_try.micros())
+}
+
+// Some server's whole log has a session or a refusal of the program in the period.
+pub spec fn was_used(saved: Logs, assumed: Assumptions, period: Period, program: Name) -> Bool {
+  wanted = Selection { period, programs: [program], department: none }
+  any server in saved.servers() {
+    (any session in sessions.of_log(server, saved.whole_log(server), assumed.unreturned_length) {
+      wanted.has_session(session)
+    }) or any entry in saved.whole_log(server) { wanted.has_refusal(entry) }
+  }
 }
 
 pub fn gather(saved: Logs, assumed: Assumptions, wanted: Selection) -> History {

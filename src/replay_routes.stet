@@ -7,6 +7,7 @@ import ./access
 import ./attempts { Attempt }
 import ./demand { Demand }
 import ./events { Name, Period }
+import ./history
 import ./long_reads
 import ./plain_replay
 import ./replay { License }
@@ -135,8 +136,28 @@ fn demand_for(state: State, caller: SignedIn<Text>, period: Period, licenses: [L
     )
   }
 
+  // A listed program has an ask just if the logs show use of it in the period.
+  claim every name: Name {
+    if succeeds and licenses.any(it => it.programs.has(name)) {
+      result.has_use_of(name) == history.was_used(state.logs, state.assumptions, period, name)
+    }
+  }
+
   access.permit_replay(state, caller)
-  demand.of(access.visible_history(state, caller, period, covered_programs(licenses)), period)
+  programs = covered_programs(licenses)
+  found = access.visible_history(state, caller, period, programs)
+  prove every name in programs {
+    found.has_use_of(name) == history.was_used(state.logs, state.assumptions, period, name)
+  } by {
+    history.selection_shows_use(
+      found,
+      state.logs,
+      history.Selection { period, programs, department: none },
+      name,
+    )
+  }
+
+  demand.of(found, period)
 }
 
 fn covered_programs(licenses: [License]) -> List<Name> {

@@ -37,3 +37,34 @@ spec fn are_next_starts(starts: Map<(Int, Text), Moment>, asks: [Ask], from: Siz
       }
     }
 }
+
+spec fn Source.is_for(self, program: Name) -> Bool {
+  match self {
+    :ran(attempt, _) => attempt.program == program
+    :refused(attempt) => attempt.program == program
+  }
+}
+
+// Folding retries loses no program, so a program has an ask just if it was run or refused.
+proof fn asks_show_use(
+  asks: [Ask],
+  frustrated: [Attempt],
+  found: History,
+  period: Period,
+  program: Name,
+) {
+  require asks.map(ask => ask.source()) == sources(frustrated, found.sessions, period)
+  require attempts.is_folded_from(frustrated, found.refusals, found.assumed.retry_interval)
+  claim (any ask in asks { ask.attempt.program == program }) == found.has_use_of(program)
+
+  all = sources(frustrated, found.sessions, period)
+  prove asks.any(it => it.attempt.program == program)
+    == asks.map(ask => ask.source()).any(it => it.is_for(program))
+  prove asks.map(ask => ask.source()).any(it => it.is_for(program))
+    == all.any(it => it.is_for(program))
+  prove all.any(it => it.is_for(program))
+    == (frustrated.any(it => it.program == program)
+      or found.sessions.any(it => it.program == program))
+  prove frustrated.any(it => it.program == program)
+    == found.refusals.any(it => it.program == program)
+}

@@ -83,3 +83,31 @@ proof fn part_has_session(
     }
   }
 }
+
+// Leaving out other programs hides none of this one's use.
+pub proof fn selection_shows_use(found: History, saved: Logs, wanted: Selection, program: Name) {
+  require found.is_selected_from(saved, wanted)
+  require wanted.department is none, wanted.programs.has(program)
+  claim found.has_use_of(program) == was_used(saved, found.assumed, wanted.period, program)
+
+  own = Selection { period: wanted.period, programs: [program], department: none }
+  length = found.assumed.unreturned_length
+  ran = saved.servers().flat_map(server => wanted.sessions_on(saved, server, length))
+  refused = saved.servers().flat_map(server => wanted.refusals_in(saved.whole_log(server)))
+  prove found.sessions.any(it => it.program == program) == ran.any(it => it.program == program)
+  prove found.refusals.any(it => it.program == program) == refused.any(it => it.program == program)
+  prove ran.any(it => it.program == program) == any server in saved.servers() {
+    any session in sessions.of_log(server, saved.whole_log(server), length) {
+      own.has_session(session)
+    }
+  }
+
+  prove every server in saved.servers() {
+    wanted.refusals_in(saved.whole_log(server)).any(it => it.program == program)
+      == any entry in saved.whole_log(server) { own.has_refusal(entry) }
+  }
+
+  prove refused.any(it => it.program == program) == any server in saved.servers() {
+    any entry in saved.whole_log(server) { own.has_refusal(entry) }
+  }
+}
