@@ -57,14 +57,6 @@ proof fn asks_show_use(
   require attempts.is_folded_from(frustrated, found.refusals, found.assumed.retry_interval)
   claim (any ask in asks { ask.attempt.program == program }) == found.has_use_of(program)
 
-  all = sources(frustrated, found.sessions, period)
   prove asks.any(it => it.attempt.program == program)
     == asks.map(ask => ask.source()).any(it => it.is_for(program))
-  prove asks.map(ask => ask.source()).any(it => it.is_for(program))
-    == all.any(it => it.is_for(program))
-  prove all.any(it => it.is_for(program))
-    == (frustrated.any(it => it.program == program)
-      or found.sessions.any(it => it.program == program))
-  prove frustrated.any(it => it.program == program)
-    == found.refusals.any(it => it.program == program)
 }
