@@ -22,6 +22,8 @@ Issue a key to a license server, and post its log:
       {"at": "2026-03-02T10:00:00Z", "line": 5, "type": "return", "user": "ann", "program": "matlab"},
       {"at": "2026-03-02T11:00:00Z", "line": 6, "type": "restart"}]}'
 
+A license server has to keep its `line` numbers rising within a second, even across a restart that begins a new log file. Events with the same time are taken in the order of their lines, so otherwise a session from that second can outlast the restart.
+
 Then see the year's use, who a bundle of one seat turns away (Bo and Cy), and how many seats keep that to one refusal (two):
 
     curl '127.0.0.1:8080/usage?from=2026-01-01T00:00:00Z&to=2027-01-01T00:00:00Z' -H "Authorization: Bearer $ADMIN"
@@ -50,7 +52,13 @@ Then see the year's use, who a bundle of one seat turns away (Bo and Cy), and ho
 
 The four reports take `from`, `to` and as many `program`s as fit in 32 KB of headers, and show a department only its own use. The two lists also take `offset` and `limit` (1,000, or up to 100,000).
 
-With over two million events in a year, a report or a replay takes 1 to 3 seconds and up to 1 GB of memory. A sizing tries every count up to its answer, so it takes about 10 seconds for 600 seats, and up to 2 or 3 minutes for 2,400. Four sizings and four other requests run at once, which took 5 GB in all, and the rest wait. One request may take 4 GB, and 5 minutes including its wait.
+When you read the figures:
+
+- **Counts of refusals for adjoining periods can add up to more than the whole's.** An attempt that crosses from one period to the next belongs to both, as a session does.
+- **Getting a seat doesn't end an attempt.** If someone is refused, gets in, leaves and is refused again within the retry interval, that second need is missing from a replay, and a sizing may be too low for it.
+- **`max_refusal_percent` is a share of the replay's `attempts`,** which are the refusals there would be with no seats at all. One person's sessions of a program that start within the retry interval of each other are then one attempt, so a replay can have more refusals than attempts.
+
+With over two million events in a year, a report or a replay takes 1 to 3 seconds and up to 1 GB of memory. A sizing tries every count up to its answer, so it takes about 10 seconds for 600 seats, and up to 2 or 3 minutes for 2,400. Four sizings and four other requests run at once, which took 5 GB in all, and the rest wait. One request may take 4 GB, and 5 minutes including its wait. So a very large sizing may get 504. Its time grows with the seats times the sessions, and with a million sessions, one that needs over about 4,000 seats may not finish.
 
 ## What's proved
 
