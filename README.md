@@ -68,7 +68,7 @@ With over two million events in a year, a report or a replay takes 1 to 3 second
 - **Demand.** Each session and each frustrated attempt asks a replay for a seat once, in the order of time, and nothing else does. A session stays until its end. A refused person stays for the program's median session, or until they ask again. Which of two sessions that start together asks first is only tested.
 - **Replays.** At no moment does a license seat more people than it was given seats. Someone is turned away exactly when every license for their program is full of other people, and their retries count once. The reply lists just those attempts, and counts them by department. A license's `peak_in_use` is no lower than the most that it seated at once, and no higher than its seats. That it's exact is only tested.
 - **Sizing.** The replay that a buyer is shown is a full replay of the count that they're given, and meets their limit. A full replay of each smaller count fails it. They're told that no count is enough only if every count fails it.
-- **Unused programs.** `unused_programs` has just the listed programs that have no session and no refusal in the period, in any server's log. Each is there once, in the order in which the request first names them. A sizing gives no count if all of its license's programs are unused, and isn't refused for that if one was used. That `/usage` has rows for just the used programs, and the error's code and its place among the other errors, are only tested.
+- **Unused programs.** `unused_programs` has just the listed programs that have no session and no refusal in the period, in any server's log. Each is there once, in the order in which the request first names them. A sizing gives no count if all of its license's programs are unused, and isn't refused for that if one was used. Listing the servers, that `/usage` has rows for just the used programs, and the error's code and its place among the other errors are only tested.
 - **Departments.** A department's reports are made from all of its own sessions and refusals, and no others, and it's refused a replay or a sizing. Each of its four reports, or the error in place of one, is the same whatever other departments' people did. That has two limits:
   - A return names no department, so one person's checkouts of a program for two departments can change when each other's sessions end (NOTES.md).
   - The proof compares logs from the same license servers, in which the department's own events have the same line numbers. That it learns nothing when others' use adds a server or moves those numbers is only tested, and nothing hides how long a reply takes.
