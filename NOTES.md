@@ -7,11 +7,13 @@ None.
 1. A session with no return ends no later than its server's next restart, and is marked as estimated.
 2. A replay never has more seats in use than it was given.
 3. One person retrying within the set interval counts as a single refusal.
-4. The count that a buyer is given meets their refusal limit, and no smaller count does.
+4. The count that a sizing gives meets the buyer's limits, and no smaller count does.
 5. A department sees its own use and nobody else's.
 6. A log line that was accepted is never lost, changed or counted twice.
-7. A replay or a sizing names every listed program that had no use in the period, and no other.
-8. A buyer is never given a count for a license none of whose programs was used in the period.
+7. A replay, a sizing or a plan names every listed program that had no use in the period, and no other.
+8. A buyer is never given a count to buy for a license none of whose programs was used in the period. A plan only repeats the count of one that they own.
+9. No other mix of a buyer's offers that meets their limits is cheaper than their plan. With a budget, the plan is within it, and no other qualifying mix has fewer refusals.
+10. In a plan's or a sizing's replay, no department is over the limit that the buyer set for departments.
 
 ## Other rules
 - Names have 1 to 200 bytes, and are compared exactly. A user's name means the same person on every server.
@@ -33,7 +35,12 @@ None.
 - In a replay, a session that's already running asks for its seat at `from`, and nobody waits for a seat.
 - A frustrated attempt asks once, at its first try, after any checkouts at that moment. It stays for the median of the program's returned sessions in the period (or `unreturned_session_seconds`, if there are none), or until that person next asks for the program.
 - A percentage has two decimal places, and is rounded down to whole refusals.
-- One key runs at most three sizings and three reports or replays at once, and its others wait.
-- A sizing's limit covers the refusals of all its licenses together. If no count meets it, the reply is 422 `unreachable_limit`.
-- A sizing's `no_use` comes after the errors for a bad request or a caller who may not ask, and before `unreachable_limit`.
+- A department with no attempts is allowed no refusals by a department limit. It can still be refused, if one person asks for two departments within the retry interval.
+- One key runs at most three sizings or plans and three reports or replays at once, and its others wait.
+- A sizing's or a plan's limits cover the refusals of all its licenses together. If no count or mix qualifies, the reply is 422 `unreachable_limit`.
+- A sizing's or a plan's `no_use` comes after the errors for a bad request or a caller who may not ask, and before `unreachable_limit`.
 - A license with a used program is sized at 0 seats if it needs none.
+- A plan's `no_use` names the first license that has offers and no use, by its place in the request.
+- Plans that tie on both price and refusals are settled by fewer seats at the first license where they differ.
+- A plan's mixes are counted before any budget, with buying nothing as one choice for each license with offers. A request that also breaks a form is told of that, and not of `too_many_mixes`.
+- A plan that can't finish fails, and never gives its best mix so far.
