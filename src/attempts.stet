@@ -131,3 +131,16 @@ pub fn fold(refusals: [Attempt], retry_interval: Duration) -> List<Attempt> {
 
   folded.list
 }
+
+pub spec fn count_of(list: [Attempt], department: Text) -> Int {
+  list.count(attempt => attempt.department == department)
+}
+
+// A department with none is left out.
+pub fn count_by_department(list: [Attempt]) -> Map<Text, Int> {
+  claim every name: Text { (result.get(name) else 0) == count_of(list, name) }
+
+  var counts = Map<Text, Int>()
+  for attempt in list { counts.increment(attempt.department) }
+  counts
+}

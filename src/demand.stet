@@ -200,9 +200,9 @@ fn end_refused_stays_at_next_ask(edit asks: List<Ask>) {
   }
 }
 
-// How many refusals there would be with no seats at all. A rate of refusals is a share of this.
-pub fn Demand.attempt_count(self) -> Size {
-  claim result == attempts.without_retries(@asks.map(ask => ask.attempt), @retry_interval).size
+// Who would be turned away with no seats at all. A rate of refusals is a share of these.
+pub fn Demand.all_attempts(self) -> List<Attempt> {
+  claim attempts.is_folded_from(result, @asks.map(ask => ask.attempt), @retry_interval)
 
   var all = attempts.Attempts(@retry_interval)
   for done, ask in @asks {
@@ -211,7 +211,18 @@ pub fn Demand.attempt_count(self) -> Size {
     all.add(ask.attempt)
   }
 
-  all.list.size
+  all.list
+}
+
+pub fn Demand.attempt_count(self) -> Size {
+  claim result == attempts.without_retries(@asks.map(ask => ask.attempt), @retry_interval).size
+
+  @all_attempts().size
+}
+
+pub spec fn Demand.attempt_count_of(self, department: Text) -> Int {
+  firsts = attempts.without_retries(@asks.map(ask => ask.attempt), @retry_interval)
+  attempts.count_of(firsts, department)
 }
 
 pub spec fn Demand.has_use_of(self, program: Name) -> Bool {

@@ -542,6 +542,19 @@ test "a sizing says that a license has no use before it says that no count is en
   })
 }
 
+fn counts_at(reply: Reply, path: Str) -> Map<Text, Int> {
+  json.decode<Map<Text, Int>>(reply.json_at(path))
+}
+
+test "a replay counts each department's attempts, even if nobody is refused" with scenarios {
+  with_example_log(buyer => {
+    replayed = buyer.post("/replay", replay_of([license(["matlab", "stata"], seats: 3)]))
+    expect replayed.json_at("refusals_by_department") == `{}`
+    expect counts_at(replayed, "attempts_by_department")
+      == Map.of_pairs([("biology", 1), ("physics", 2)])
+  })
+}
+
 type Department = physics | biology
 type Kind = checkout | checkin | refusal | restart
 
@@ -666,6 +679,16 @@ fn matlab_and_bundle(seats: [Int?], limit: Str = "") -> Text {
 
   `{"from":"2026-03-02T09:10:00Z","to":"2026-03-02T09:35:00Z",`
     + "\"licenses\":[{licenses.join(",")}]{limit}}"
+}
+
+test "for any log, a department's attempts are its refusals with no seats" (lines: Lines)
+    with scenarios {
+  set_time_limit(2m)
+  with_server(() => {
+    post_lines(lines)
+    expect admin().post("/replay", matlab_and_bundle([1, 1])).json_at("attempts_by_department")
+      == admin().post("/replay", matlab_and_bundle([0, 0])).json_at("refusals_by_department")
+  })
 }
 
 test "for any log, a sizing agrees with the replays that a buyer could ask for" (lines: Lines)

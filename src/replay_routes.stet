@@ -175,6 +175,7 @@ data ReplayReply is Json {
   refusals: Int,
   unused_programs: List<Name>,
   licenses: List<LicenseReply>,
+  attempts_by_department: Map<Text, Int>,
   refusals_by_department: Map<Text, Int>,
   turned_away: List<Attempt>,
 }
@@ -186,6 +187,10 @@ fn report(wanted: Demand, licenses: [License]) -> ReplayReply {
   claim every name: Text {
     (result.refusals_by_department.get(name) else 0)
       == result.turned_away.count(attempt => attempt.department == name)
+  }
+
+  claim every name: Text {
+    (result.attempts_by_department.get(name) else 0) == wanted.attempt_count_of(name)
   }
 
   claim result.licenses.size == licenses.size and every index, shown in result.licenses {
@@ -203,17 +208,17 @@ fn report(wanted: Demand, licenses: [License]) -> ReplayReply {
   claim demand.are_in_first_order(result.unused_programs, licenses.flat_map(it => it.programs))
 
   outcome = replay.run(wanted, licenses)
-  var refusals_by_department = Map<Text, Int>()
-  for attempt in outcome.turned_away { refusals_by_department.increment(attempt.department) }
+  all_attempts = wanted.all_attempts()
   ReplayReply {
-    attempts: wanted.attempt_count(),
+    attempts: all_attempts.size,
     refusals: outcome.turned_away.size,
     unused_programs: wanted.unused_among(covered_programs(licenses)),
     licenses: List.filled_by(licenses.size, index => {
       License { programs, seats } = licenses[index]
       LicenseReply { programs, seats, peak_in_use: outcome.pools[index].peak }
     }),
-    refusals_by_department,
+    attempts_by_department: attempts.count_by_department(all_attempts),
+    refusals_by_department: attempts.count_by_department(outcome.turned_away),
     turned_away: outcome.turned_away,
   }
 }
