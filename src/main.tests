@@ -5,7 +5,7 @@ import server/access_test { Customer }
 import server/request_search
 import server/scenarios { Reply, TestClient, anonymous, as_user, kill, start }
 import server/two_worlds
-import ./samples { Minute, Program, User }
+import ./samples { Department, Minute, Program, User }
 
 const admin_token = "a-long-token-for-the-tests"
 
@@ -555,7 +555,39 @@ test "a replay counts each department's attempts, even if nobody is refused" wit
   })
 }
 
-type Department = physics | biology
+fn year_with(licenses: List<AskedLicense>, limits: Str) -> Text {
+  replay_of(licenses).trim_suffix("}") + ",{limits}}"
+}
+
+fn per_department(percent: Str) -> Text { `,"max_department_refusal_percent":` + percent }
+
+test "a sizing gives the smallest count that meets the department limit too" with scenarios {
+  with_example_log(buyer => {
+    licenses = [license(["matlab"], seats: 2), license(["stata"])]
+    for (limits, seats) in [("", 0), (per_department("100"), 0), (per_department("50"), 1)] {
+      sized = buyer.post("/sizing", year_with(licenses, `"max_refusals":1` + limits))
+      expect sized.int_at("seats") == seats and sized.int_at("allowed_refusals") == 1
+    }
+
+    no_matlab = [license(["matlab"], seats: 0), license(["stata"])]
+    unfair = year_with(no_matlab, `"max_refusals":3` + per_department("50"))
+    expect is_refused(buyer.post("/sizing", unfair), "unreachable_limit")
+  })
+}
+
+test "a sizing's department limit is a percentage, and doesn't replace the other" with scenarios {
+  with_example_log(buyer => {
+    for limits in [
+      `"max_department_refusal_percent":50`,
+      `"max_refusals":1` + per_department("-1"),
+      `"max_refusals":1` + per_department("100.01"),
+      `"max_refusals":1` + per_department("49.999"),
+    ] {
+      expect buyer.post("/sizing", year_with([license(["matlab"])], limits)).status() == 400
+    }
+  })
+}
+
 type Kind = checkout | checkin | refusal | restart
 
 data Line {

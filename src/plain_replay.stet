@@ -47,6 +47,11 @@ pub spec fn unseated(asks: [Ask], licenses: [License]) -> [Attempt] {
   unseated(earlier, licenses) + if has_room { [] } else { [last.attempt] }
 }
 
+// The first try of each attempt that's turned away.
+pub spec fn refused(asks: [Ask], licenses: [License], retry_interval: Duration) -> [Attempt] {
+  attempts.without_retries(unseated(asks, licenses), retry_interval)
+}
+
 pub spec fn refusal_count(asks: [Ask], licenses: [License], retry_interval: Duration) -> Int {
-  attempts.without_retries(unseated(asks, licenses), retry_interval).size
+  refused(asks, licenses, retry_interval).size
 }

@@ -8,10 +8,11 @@ import ./attempts { Attempt }
 import ./demand { Demand }
 import ./events { Name, Period }
 import ./history
+import ./limits { Allowance, Limit, Percent }
 import ./long_reads
 import ./plain_replay
 import ./replay { License }
-import ./sizing { Limit, Percent }
+import ./sizing
 import ./state { State }
 
 pub fn add_routes(edit router: http.Router<Text>) {
@@ -48,6 +49,7 @@ data SizingRequest is Json {
   licenses: OpenLicenses,
   max_refusals: Size?,
   max_refusal_percent: Percent?,
+  max_department_refusal_percent: Percent?,
 }
 
 fn SizingRequest.limit(self) -> Limit {
@@ -76,7 +78,8 @@ fn find_size(caller: SignedIn<Text>, request: Request, asked: SizingRequest) -> 
   licenses = asked.licenses.map(it => License { programs: it.programs, seats: it.seats else 0 })
   long_reads.run(request, :sizings, state => {
     wanted = demand_for(state, caller, period, licenses)
-    sized = sizing_report(wanted, licenses, index, limit) else fail error.new(
+    department_share = asked.max_department_refusal_percent
+    sized = sizing_report(wanted, licenses, index, limit, department_share) else fail error.new(
       422,
       "No count of that license meets the limit.",
       code: "unreachable_limit",
@@ -85,27 +88,34 @@ fn find_size(caller: SignedIn<Text>, request: Request, asked: SizingRequest) -> 
   })
 }
 
-fn sizing_report(wanted: Demand, licenses: [License], index: Size, limit: Limit) -> SizingReply? {
+fn sizing_report(
+  wanted: Demand,
+  licenses: [License],
+  index: Size,
+  limit: Limit,
+  department_share: Percent?,
+) -> SizingReply? {
   require index < licenses.size
   spec allowed = limit.allowed(wanted.attempt_count())
 
   // A buyer is never given a count for a license that nobody used, and that's the only failure.
   claim succeeds == licenses[index].programs.any(it => wanted.has_use_of(it))
 
-  // The replay that the buyer is shown is of the count that they're given, and meets their limit.
+  // The replay that the buyer is shown is of the count that they're given, and meets their limits.
   claim if succeeds and result is some(reply) {
     reply.replay.licenses[index].seats == reply.seats
       and reply.replay.refusals <= reply.allowed_refusals
       and reply.allowed_refusals == allowed
+      and reply.replay.is_fair(department_share)
       and identical(reply.replay, report(wanted, sizing.with_seats(licenses, index, reply.seats)))
   }
 
-  // A replay of any smaller count is over the limit. If they're given none, every count's is.
+  // A replay of any smaller count is over a limit. If they're given none, every count's is.
   claim every count: Size {
     if succeeds
         and count < (result?.seats else count + 1)
         and report(wanted, sizing.with_seats(licenses, index, count)) returns other {
-      other.refusals > allowed
+      other.refusals > allowed or not other.is_fair(department_share)
     }
   }
 
@@ -118,7 +128,8 @@ fn sizing_report(wanted: Demand, licenses: [License], index: Size, limit: Limit)
   }
 
   allowed_refusals = limit.allowed(wanted.attempt_count())
-  seats = try sizing.fewest_seats(wanted, licenses, index, allowed_refusals)
+  allowance = Allowance { refusals: allowed_refusals, department_share }
+  seats = try sizing.fewest_seats(wanted, licenses, index, allowance)
   SizingReply {
     seats,
     allowed_refusals,
@@ -178,6 +189,15 @@ data ReplayReply is Json {
   attempts_by_department: Map<Text, Int>,
   refusals_by_department: Map<Text, Int>,
   turned_away: List<Attempt>,
+}
+
+// By the figures that the buyer is shown, no department is over its share of its own attempts.
+spec fn ReplayReply.is_fair(self, department_share: Percent?) -> Bool {
+  share = department_share else return true
+  every name: Text {
+    (@refusals_by_department.get(name) else 0) * 10_000
+      <= (@attempts_by_department.get(name) else 0) * share.units
+  }
 }
 
 fn report(wanted: Demand, licenses: [License]) -> ReplayReply {

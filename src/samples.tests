@@ -3,21 +3,30 @@ import ./attempts { Attempt }
 import ./demand { Demand }
 import ./events { Name, Period }
 import ./history { Assumptions, History }
+import ./limits { Percent }
+import ./replay
 import ./sessions { Session }
 
 pub type Minute = Int where 0 <= it <= 40
 pub type User = ann | bo | cy | di
 pub type Program = matlab | stata
+pub type Department = physics | biology
 
 pub fn minute(number: Int) -> Moment { Moment.epoch() + 1m * number }
 
 pub fn minute_of(at: Moment) -> Int { (at - Moment.epoch()) / 1m }
 
-pub fn session(user: Name, start: Int, end: Int, program: Name = "matlab") -> Session {
+pub fn session(
+  user: Name,
+  start: Int,
+  end: Int,
+  program: Name = "matlab",
+  department: Name = "physics",
+) -> Session {
   Session {
     server: "north",
     user,
-    department: "physics",
+    department,
     program,
     start: minute(start),
     end: minute(end),
@@ -44,4 +53,29 @@ pub fn demand_of(ran: [Session], refusals: [Attempt]) -> Demand {
   }
 
   demand.of(found, Period { from: minute(0), to: minute(600) })
+}
+
+pub data Visit {
+  start: Minute,
+  length: Minute,
+  user: User,
+  program: Program,
+  department: Department,
+}
+
+pub fn demand_of_visits(visits: [Visit]) -> Demand {
+  ran = visits.map(it => {
+    session(it.user.name, it.start, it.start + it.length, it.program.name, it.department.name)
+  })
+
+  demand_of(ran.sorted_by(it => it.start), [])
+}
+
+// A plain model of the department limit. A replay with no licenses turns every attempt away.
+pub fn is_fair(refused: [Attempt], wanted: Demand, share: Percent) -> Bool {
+  attempted = replay.run(wanted, []).turned_away
+  Department.all.all(department => {
+    refused.count(it => it.department == department.name) * 10_000
+      <= attempted.count(it => it.department == department.name) * share.units
+  })
 }

@@ -1,38 +1,30 @@
-// Finds the smallest count of one license that meets a refusal limit.
+// Finds the smallest count of one license that meets a buyer's limits.
 part proofs/sizing
 
 import ./demand { Ask, Demand }
-import ./plain_replay { pools_after, refusal_count, unseated }
+import ./limits { Allowance }
+import ./plain_replay { pools_after, refused, unseated }
 import ./replay { License }
 import ./seats { people_at }
 import ./trials
-
-pub type Hundredths = Decimal(2)
-pub type Percent = Hundredths where 0 <= it <= 100
-
-pub type Limit = refusals(Size) | percent(Percent)
-
-// The most refusals that meet the limit.
-pub fn Limit.allowed(self, attempt_count: Size) -> Size {
-  claim if self is :refusals(count) { result == count }
-  claim if self is :percent(share) {
-    result * 10_000 <= attempt_count * share.units < (result + 1) * 10_000
-  }
-
-  match self {
-    :refusals(count) => count
-    :percent(share) => Int(i128(attempt_count) * share.units / 10_000)
-  }
-}
 
 pub spec fn resized(licenses: [License], index: Size, seats: Size) -> [License] {
   license = licenses.get(index) else return licenses
   licenses.with_item_at(index, License { ..license, seats })
 }
 
-// The refusals in a full replay, if `licenses[index]` has that many seats.
-pub spec fn refusals_with(wanted: Demand, licenses: [License], index: Size, seats: Size) -> Int {
-  refusal_count(wanted.asks, resized(licenses, index, seats), wanted.retry_interval)
+// Whether a full replay is within the allowance, if `licenses[index]` has that many seats.
+pub spec fn is_enough(
+  wanted: Demand,
+  licenses: [License],
+  index: Size,
+  seats: Size,
+  allowance: Allowance,
+) -> Bool {
+  allowance.permits(
+    refused(wanted.asks, resized(licenses, index, seats), wanted.retry_interval),
+    wanted,
+  )
 }
 
 pub fn with_seats(licenses: [License], index: Size, seats: Size) -> List<License> {
@@ -54,25 +46,28 @@ pub fn with_seats(licenses: [License], index: Size, seats: Size) -> List<License
 //
 // This tries each count in turn, and mustn't bisect, since one more seat can mean more refusals.
 // It can leave a bundle's seat free for a long session that then keeps many others out.
-pub fn fewest_seats(wanted: Demand, licenses: [License], index: Size, max_refusals: Size) -> Size? {
+pub fn fewest_seats(
+  wanted: Demand,
+  licenses: [License],
+  index: Size,
+  allowance: Allowance,
+) -> Size? {
   require index < licenses.size
 
   // Full replays of the smaller counts fail the limit, and if no count is found, they all do.
   claim every count: Size {
     if count <= (result else count) {
-      (refusals_with(wanted, licenses, index, count) <= max_refusals) == (result == count)
+      is_enough(wanted, licenses, index, count, allowance) == (result == count)
     }
   }
 
-  lookups = trials.Lookups(wanted.asks, licenses)
+  lookups = trials.Lookups(wanted, licenses, allowance.department_share)
   var count: Size = 0
   loop {
     // Every smaller count has failed.
-    invariant every fewer in 0..count {
-      refusals_with(wanted, licenses, index, fewer) > max_refusals
-    }
+    invariant every fewer in 0..count { not is_enough(wanted, licenses, index, fewer, allowance) }
 
-    trial = trials.run(wanted, lookups, with_seats(licenses, index, count), max_refusals)
+    trial = trials.run(wanted, lookups, with_seats(licenses, index, count), allowance)
 
     // A trial that stops early is over the limit, and so is the full replay.
     proof refusals_only_grow(
@@ -81,12 +76,12 @@ pub fn fewest_seats(wanted: Demand, licenses: [License], index: Size, max_refusa
       resized(licenses, index, count),
       wanted.retry_interval,
     )
-    if trial.refusals <= max_refusals { return count }
+    if trial.is_permitted { return count }
 
     // The license was never full, so more seats would change nothing.
     if trial.pools[index].peak < count {
       prove every more: Size {
-        if more >= count { refusals_with(wanted, licenses, index, more) > max_refusals }
+        if more >= count { not is_enough(wanted, licenses, index, more, allowance) }
       } by {
         spare_seats_change_nothing(wanted.asks[..trial.replayed], licenses, index, count, more)
         refusals_only_grow(

@@ -1,4 +1,5 @@
-import ./samples { Minute, Program, User, demand_of, session }
+import ./limits { Percent }
+import ./samples { Minute, Program, User, Visit, demand_of, session }
 
 const matlab = License { programs: ["matlab"], seats: 0 }
 const bundle = License { programs: ["matlab", "stata"], seats: 1 }
@@ -7,12 +8,9 @@ fn refusals(wanted: Demand, licenses: [License], index: Size, count: Size) -> In
   replay.run(wanted, with_seats(licenses, index, count)).turned_away.size
 }
 
-test "a percentage never rounds up to another refusal" {
-  expect Limit.percent(1).allowed(199) == 1 and Limit.percent(1).allowed(200) == 2
-  expect Limit.percent(0.01).allowed(9_999) == 0 and Limit.percent(100).allowed(7) == 7
+test "no demand needs no seats" {
+  expect fewest_seats(demand_of([], []), [matlab], 0, Allowance { refusals: 0 }) == 0
 }
-
-test "no demand needs no seats" { expect fewest_seats(demand_of([], []), [matlab], 0, 0) == 0 }
 
 test "the smallest count is found even if the next one up is worse" {
   // With no Matlab seat, Ann holds the bundle's, and Bo is turned away. With one, Bo gets it and
@@ -25,9 +23,9 @@ test "the smallest count is found even if the next one up is worse" {
   ]
   wanted = demand_of(ran, [])
   expect refusals(wanted, [matlab, bundle], 0, 1) == 2
-  expect fewest_seats(wanted, [matlab, bundle], 0, 1) == 0
-  expect fewest_seats(wanted, [matlab, bundle], 0, 0) is none
-  expect fewest_seats(wanted, [matlab, bundle], 1, 0) == 2
+  expect fewest_seats(wanted, [matlab, bundle], 0, Allowance { refusals: 1 }) == 0
+  expect fewest_seats(wanted, [matlab, bundle], 0, Allowance { refusals: 0 }) is none
+  expect fewest_seats(wanted, [matlab, bundle], 1, Allowance { refusals: 0 }) == 2
 }
 
 test "the search agrees with a full replay of every count" (
@@ -41,8 +39,34 @@ test "the search agrees with a full replay of every count" (
     by_count =
       List.filled_by(User.all.size + 2, count => refusals(wanted, [matlab, bundle], index, count))
     for limit in 0..6 {
-      expect fewest_seats(wanted, [matlab, bundle], index, limit)
+      expect fewest_seats(wanted, [matlab, bundle], index, Allowance { refusals: limit })
         == by_count.find_where(it => it <= limit)
+    }
+  }
+}
+
+test "a department with no attempts of its own is allowed no refusals" {
+  // With no seats, Ann's second session is a retry of her first, which was for physics.
+  ran = [session("ann", 0, 1), session("bo", 2, 9), session("ann", 3, 4, department: "biology")]
+  wanted = demand_of(ran, [])
+  expect fewest_seats(wanted, [matlab], 0, Allowance { refusals: 1 }) == 1
+  expect fewest_seats(wanted, [matlab], 0, Allowance { refusals: 1, department_share: 100 }) == 2
+}
+
+test "with a department limit, the search agrees with a full replay of every count" (
+  visits: List<Visit>,
+  share: Percent,
+) {
+  wanted = samples.demand_of_visits(visits)
+  for index in 0..2 {
+    by_count = List.filled_by(User.all.size + 2, count => {
+      replay.run(wanted, with_seats([matlab, bundle], index, count)).turned_away
+    })
+
+    for limit in [0, 2, 5, 1_000] {
+      allowance = Allowance { refusals: limit, department_share: share }
+      expect fewest_seats(wanted, [matlab, bundle], index, allowance)
+        == by_count.find_where(it => it.size <= limit and samples.is_fair(it, wanted, share))
     }
   }
 }

@@ -3,20 +3,38 @@
 import ./attempts { Attempt }
 import ./coverage { Covering }
 import ./demand { Ask, Demand }
+import ./limits { Allowance, Limit, Percent }
 import ./plain_replay { pools_after, refusal_count, unseated }
 import ./replay { License, Pool }
 
-// Each list has an item for each ask.
-pub data Lookups { covering: List<Covering>, askers: List<Size> }
+// Each list has an item for each ask. There are `quotas` only if departments have a limit.
+pub data Lookups { covering: List<Covering>, askers: List<Size>, quotas: List<Quota>? }
 
-pub fn Lookups.new(asks: [Ask], licenses: [License]) -> Lookups {
-  claim result.are_for(asks, licenses)
+// A department's number, and the most refusals that it may have.
+pub data Quota { department: Size, allowed: Size }
 
-  Lookups { covering: coverage.of(asks, licenses), askers: number_askers(asks) }
+pub fn Lookups.new(wanted: Demand, licenses: [License], department_share: Percent?) -> Lookups {
+  claim result.are_for(wanted, licenses, department_share)
+
+  Lookups {
+    covering: coverage.of(wanted.asks, licenses),
+    askers: number_askers(wanted.asks),
+    quotas: department_share.map(share => quotas_of(wanted, share)),
+  }
 }
 
-pub spec fn Lookups.are_for(self, asks: [Ask], licenses: [License]) -> Bool {
-  coverage.is_of(@covering, asks, licenses) and tells_askers_apart(@askers, asks)
+pub spec fn Lookups.are_for(
+  self,
+  wanted: Demand,
+  licenses: [License],
+  department_share: Percent?,
+) -> Bool {
+  coverage.is_of(@covering, wanted.asks, licenses)
+    and tells_askers_apart(@askers, wanted.asks)
+    and match department_share {
+      some(share) => @quotas is some(quotas) and are_quotas_of(quotas, wanted, share)
+      none => @quotas is none
+    }
 }
 
 spec fn tells_askers_apart(askers: [Size], asks: [Ask]) -> Bool {
@@ -48,14 +66,43 @@ fn number_askers(asks: [Ask]) -> List<Size> {
   askers
 }
 
-// `replayed` is how many of the asks it got through.
-pub data Trial { refusals: Size, pools: List<Pool>, replayed: ProofOnly<Size> }
+spec fn are_quotas_of(quotas: [Quota], wanted: Demand, share: Percent) -> Bool {
+  quotas.size == wanted.asks.size and every i, a in wanted.asks {
+    quotas[i].allowed == limits.share_of(wanted, a.attempt.department, share)
+      and every j, b in wanted.asks {
+        (quotas[i].department == quotas[j].department)
+          == (a.attempt.department == b.attempt.department)
+      }
+  }
+}
 
-// Stops as soon as there are more than `max_refusals`.
-pub fn run(wanted: Demand, lookups: Lookups, licenses: [License], max_refusals: Size) -> Trial {
-  proved require lookups.are_for(wanted.asks, licenses)
+// Numbers each department by the place of its first ask.
+fn quotas_of(wanted: Demand, share: Percent) -> List<Quota> {
+  claim are_quotas_of(result, wanted, share)
+
+  attempt_counts = attempts.count_by_department(wanted.all_attempts())
+  var quotas = List<Quota>(), first_ask = Map<Text, Size>()
+  for index, ask in wanted.asks {
+    name = ask.attempt.department
+    allowed = Limit.percent(share).allowed(attempt_counts.get(name) else 0)
+    quotas.push(Quota { department: first_ask.get_or_insert(name, index), allowed })
+  }
+
+  quotas
+}
+
+// `replayed` is how many of the asks it got through.
+pub data Trial { is_permitted: Bool, refusals: Size, pools: List<Pool>, replayed: ProofOnly<Size> }
+
+// Stops as soon as there are more refusals than the allowance permits.
+pub fn run(wanted: Demand, lookups: Lookups, licenses: [License], allowance: Allowance) -> Trial {
+  proved require lookups.are_for(wanted, licenses, allowance.department_share)
   claim result.replayed <= wanted.asks.size
-  claim result.replayed == wanted.asks.size or result.refusals > max_refusals
+  claim result.replayed == wanted.asks.size or not result.is_permitted
+  claim result.is_permitted == allowance.permits(
+    plain_replay.refused(wanted.asks[..result.replayed], licenses, wanted.retry_interval),
+    wanted,
+  )
   claim result.refusals
     == refusal_count(wanted.asks[..result.replayed], licenses, wanted.retry_interval)
   claim replay.plain_pools(result.pools) == pools_after(wanted.asks[..result.replayed], licenses)
@@ -63,6 +110,7 @@ pub fn run(wanted: Demand, lookups: Lookups, licenses: [License], max_refusals: 
 
   var pools = replay.empty_pools(licenses, wanted.from)
   var refusals: Size = 0, last_tries = Map<Size, Moment>()
+  var is_permitted = true, by_department = Map<Size, Int>()
   spec var replayed: Size = 0
   for done, ask in wanted.asks {
     invariant replayed == done
@@ -84,11 +132,20 @@ pub fn run(wanted: Demand, lookups: Lookups, licenses: [License], max_refusals: 
     last_try = last_tries.get(asker)
     is_retry = last_try is some(last) and ask.attempt.first_try - last <= wanted.retry_interval
     last_tries[asker] = max(last_try else ask.attempt.last_try, ask.attempt.last_try)
-    if not is_retry { refusals += 1 }
-    if refusals > max_refusals { break }
+    if is_retry { continue }
+
+    refusals += 1
+    is_permitted = refusals <= allowance.refusals
+    if lookups.quotas is some(quotas) {
+      edit own_refusals = by_department.get_or_insert(quotas[done].department, 0)
+      own_refusals += 1
+      if own_refusals > quotas[done].allowed { is_permitted = false }
+    }
+
+    if not is_permitted { break }
   }
 
-  Trial { refusals, pools, replayed: proof_only(replayed) }
+  Trial { is_permitted, refusals, pools, replayed: proof_only(replayed) }
 }
 
 // An ask's entry in `last_tries` tells whether it would be a retry of one of those refused.
