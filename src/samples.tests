@@ -4,6 +4,7 @@ import ./demand { Demand }
 import ./events { Name, Period }
 import ./history { Assumptions, History }
 import ./limits { Percent }
+import ./mixes { Candidate, Offer }
 import ./replay
 import ./sessions { Session }
 
@@ -78,4 +79,13 @@ pub fn is_fair(refused: [Attempt], wanted: Demand, share: Percent) -> Bool {
     refused.count(it => it.department == department.name) * 10_000
       <= attempted.count(it => it.department == department.name) * share.units
   })
+}
+
+pub fn owned(programs: List<Name>, seats: Size) -> Candidate {
+  Candidate { programs, supply: :owned(seats) }
+}
+
+// Each offer is a count and its price.
+pub fn offered(programs: List<Name>, offers: [(Int, Int)]) -> Candidate {
+  Candidate { programs, supply: :offered(offers.map(((seats, price)) => Offer { seats, price })) }
 }

@@ -1,0 +1,120 @@
+// Finds the best mix of a buyer's offers.
+import ./demand { Demand }
+import ./limits { Allowance, Percent }
+import ./mixes { Candidate, Offer, Price, is_mix_of, licenses_of }
+import ./plain_replay { refusal_count, refused }
+import ./replay { License }
+import ./seats
+import ./trials
+
+// The cheapest mix with at most so many refusals, or the fewest refusals for at most that price.
+pub type Goal = max_refusals(Size) | budget(Price)
+
+// `refusals` are those in a full replay of the mix.
+pub data Plan { mix: List<Offer>, price: Int, refusals: Size }
+
+pub spec fn Goal.accepts(self, price: Int, refusals: Int) -> Bool {
+  match self {
+    :max_refusals(most) => refusals <= most
+    :budget(most) => price <= most
+  }
+}
+
+pub spec fn refusals_of(mix: [Offer], wanted: Demand, candidates: [Candidate]) -> Int {
+  refusal_count(wanted.asks, licenses_of(mix, candidates), wanted.retry_interval)
+}
+
+// The mix is made of the offers, and a full replay of it meets the goal and any department limit.
+pub spec fn qualifies(
+  mix: [Offer],
+  wanted: Demand,
+  candidates: [Candidate],
+  goal: Goal,
+  department_share: Percent?,
+) -> Bool {
+  is_mix_of(mix, candidates)
+    and goal.accepts(mix.sum(it => it.price), refusals_of(mix, wanted, candidates))
+    and limits.is_fair(
+      refused(wanted.asks, licenses_of(mix, candidates), wanted.retry_interval),
+      wanted,
+      department_share,
+    )
+}
+
+// Lower is better.
+pub spec fn Goal.rank(self, mix: [Offer], refusals: Int) -> (Int, Int, [Size]) {
+  (price, counts) = (mix.sum(it => it.price), mix.map(it => it.seats))
+  match self {
+    :max_refusals(_) => (price, refusals, counts)
+    :budget(_) => (refusals, price, counts)
+  }
+}
+
+// Returns none if no mix qualifies.
+//
+// No mix's refusals can be told from another's, since more seats can mean more refusals (see
+// sizing.stet). So a mix is only passed over for its price.
+pub fn best(
+  wanted: Demand,
+  candidates: [Candidate],
+  goal: Goal,
+  department_share: Percent?,
+) -> Plan? {
+  claim if result is some(plan) {
+    qualifies(plan.mix, wanted, candidates, goal, department_share)
+      and plan.price == plan.mix.sum(it => it.price)
+      and plan.refusals == refusals_of(plan.mix, wanted, candidates)
+  }
+
+  claim every mix: List<Offer> {
+    if qualifies(mix, wanted, candidates, goal, department_share) {
+      result is some(plan)
+        and goal.rank(plan.mix, plan.refusals)
+          <= goal.rank(mix, refusals_of(mix, wanted, candidates))
+    }
+  }
+
+  var licenses = candidates.map(it => License { programs: it.programs, seats: 0 })
+  lookups = trials.Lookups(wanted, licenses, department_share)
+  var leader: Plan? = none
+
+  // The order is only for speed. With the cheapest first, the most mixes are passed over.
+  for mix in mixes.all(candidates).sorted_by(mix => price_of(mix)) {
+    price = price_of(mix)
+    most = goal.most_refusals(price, leader) else continue
+    for index, edit license in licenses { license.seats = mix[index].seats }
+    trial = trials.run(wanted, lookups, licenses, Allowance { refusals: most, department_share })
+    if not trial.is_permitted { continue }
+
+    plan = Plan { mix, price, refusals: trial.refusals }
+    if leader is some(other) and not goal.prefers(plan, other) { continue }
+    leader = plan
+  }
+
+  leader
+}
+
+fn price_of(mix: [Offer]) -> Int { mix.sum(it => Int(it.price)) }
+
+// With more refusals than this, a mix of that price wouldn't qualify, or would lose to the leader.
+// It's none if that's so whatever its refusals.
+fn Goal.most_refusals(self, price: Int, leader: Plan?) -> Size? {
+  match (self, leader) {
+    (:max_refusals(_), some(other)) if price > other.price => none
+    (:max_refusals(most), _) => most
+    (:budget(most), _) if price > most => none
+    (:budget(_), some(other)) if price > other.price => Size.of(other.refusals - 1)
+    (:budget(_), some(other)) => other.refusals
+    (:budget(_), none) => seats.unlimited
+  }
+}
+
+fn Goal.prefers(self, a: Plan, b: Plan) -> Bool {
+  if a.price == b.price and a.refusals == b.refusals { return a.counts() < b.counts() }
+  match self {
+    :max_refusals(_) => (a.price, a.refusals) < (b.price, b.refusals)
+    :budget(_) => (a.refusals, a.price) < (b.refusals, b.price)
+  }
+}
+
+pub fn Plan.counts(self) -> List<Size> { @mix.map(it => it.seats) }
