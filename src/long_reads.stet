@@ -1,5 +1,5 @@
-// A report, a replay or a sizing holds a copy of its period's logs, which may be millions of
-// events. So only a few run at once, and the rest wait their turn.
+// A report, a replay, a sizing or a plan holds a copy of its period's logs, which may be millions
+// of events. So only a few run at once, and the rest wait their turn.
 import error
 import server/http { Request, Response }
 import server/slots
@@ -14,7 +14,7 @@ expect cpu * 40 > time_limit
 
 pub const options = http.Options { time_limit, memory: 4 << 30, cpu }
 
-// A sizing can take minutes, so the others don't wait behind it.
+// Sizings and plans can take minutes, so they share a queue, and the others don't wait behind them.
 pub type Queue = reports | sizings
 
 const most_at_once = 4

@@ -223,6 +223,7 @@ test "a department can't tell what another's people did, even on a server that's
 
     sizing = day_with(`"licenses":[{"programs":["matlab"]}],"max_refusals":0`)
     expect physics.post("/sizing", sizing).status() == 403
+    expect physics.post("/plan", year_with([matlab_offers(2)], `"budget":100`)).status() == 403
     for report in ["sessions", "refusals", "usage", "timeline"] {
       for department in [physics, biology] {
         expect department.get("/{report}?{whole_day}").status() == 200
@@ -352,6 +353,7 @@ test "a revoked key can't post, read or replay" with scenarios {
 
     expect post_log(revoked, short_log).status() == 401
     expect revoked.post("/replay", matlab_seats(1)).status() == 401
+    expect revoked.post("/plan", year_with(quotes(), `"budget":0`)).status() == 401
     for path in ["settings", "sessions", "refusals", "usage", "timeline"] {
       expect revoked.get("/{path}?{whole_day}").status() == 401
     }
@@ -437,7 +439,13 @@ fn with_example_log(scene: fn(TestClient)) {
   })
 }
 
-data AskedLicense is json.Json { programs: List<Text>, seats: Int? }
+data AskedOffer { seats: Int, price: Int }
+
+data AskedLicense is json.Json {
+  programs: List<Text>,
+  seats: Int?,
+  offers: List<AskedOffer>? = none,
+}
 
 fn license(programs: List<Text>, seats: Int? = none) -> AskedLicense {
   AskedLicense { programs, seats }
@@ -585,6 +593,198 @@ test "a sizing's department limit is a percentage, and doesn't replace the other
     ] {
       expect buyer.post("/sizing", year_with([license(["matlab"])], limits)).status() == 400
     }
+  })
+}
+
+// Each offer is a count and its price.
+fn quoted(programs: List<Text>, offers: [(Int, Int)]) -> AskedLicense {
+  AskedLicense {
+    programs,
+    seats: none,
+    offers: offers.map(((seats, price)) => AskedOffer { seats, price }),
+  }
+}
+
+fn quotes() -> List<AskedLicense> {
+  [
+    quoted(["matlab"], [(1, 100), (2, 180)]),
+    quoted(["stata"], [(1, 60)]),
+    quoted(["matlab", "stata"], [(1, 110), (3, 250)]),
+  ]
+}
+
+fn quotes_with(index: Size, changed: AskedLicense) -> List<AskedLicense> {
+  var licenses = quotes()
+  licenses[index] = changed
+  licenses
+}
+
+// A plan's seats, price and refusals.
+fn summary(plan: Reply) -> Text {
+  "{plan.json_at("seats")} for {plan.int_at("price")}, refusing {plan.int_at("replay.refusals")}"
+}
+
+test "a plan is the cheapest mix that meets the limit" with scenarios {
+  with_example_log(buyer => {
+    strict = buyer.post("/plan", year_with(quotes(), `"max_refusals":0`))
+    expect summary(strict) == "[2,1,0] for 240, refusing 0"
+    expect strict.int_at("allowed_refusals") == 0
+    expect counts_at(strict, "replay.attempts_by_department")
+      == Map.of_pairs([("biology", 1), ("physics", 2)])
+    bought = [license(["matlab"], 2), license(["stata"], 1), license(["matlab", "stata"], 0)]
+    expect strict.json_at("replay") == buyer.post("/replay", replay_of(bought)).body
+
+    half = admin().post("/plan", year_with(quotes(), `"max_refusal_percent":50`))
+    expect summary(half) == "[1,1,0] for 160, refusing 1" and half.int_at("allowed_refusals") == 1
+    expect half.text_at("replay.turned_away.0.user") == "cy"
+  })
+}
+
+test "a plan costs more if the cheapest is unfair to a department" with scenarios {
+  with_example_log(buyer => {
+    for (limit, expected, by_department) in [
+      ("", "[0,1,0] for 60, refusing 2", `{"physics":2}`),
+      (per_department("50"), "[1,1,0] for 160, refusing 1", `{"physics":1}`),
+      (per_department("49.99"), "[2,1,0] for 240, refusing 0", `{}`),
+    ] {
+      plan = buyer.post("/plan", year_with(quotes(), `"max_refusals":2` + limit))
+      expect summary(plan) == expected
+      expect plan.json_at("replay.refusals_by_department") == by_department
+    }
+  })
+}
+
+test "a budget buys the fewest refusals" with scenarios {
+  with_example_log(buyer => {
+    for (budget, expected) in [
+      (160, "[1,1,0] for 160, refusing 1"),
+      (159, "[0,1,0] for 60, refusing 2"),
+      (0, "[0,0,0] for 0, refusing 3"),
+      (1_000_000_000_000, "[2,1,0] for 240, refusing 0"),
+    ] {
+      plan = buyer.post("/plan", year_with(quotes(), "\"budget\":{budget}"))
+      expect summary(plan) == expected and not plan.contains("allowed_refusals")
+    }
+
+    unfair = buyer.post("/plan", year_with(quotes(), `"budget":159` + per_department("50")))
+    expect is_refused(unfair, "unreachable_limit")
+  })
+}
+
+test "a tie goes to fewer refusals and then fewer seats, and owned seats are free" with scenarios {
+  with_example_log(buyer => {
+    cheaper_bundle = quotes_with(2, quoted(["matlab", "stata"], [(1, 110), (3, 240)]))
+    for (licenses, limit, expected) in [
+      (cheaper_bundle, 0, "[0,0,3] for 240, refusing 0"),
+      (quotes_with(0, quoted(["matlab"], [(1, 60), (2, 60)])), 2, "[2,0,0] for 60, refusing 1"),
+      (quotes_with(0, license(["matlab"], seats: 1)), 0, "[1,1,1] for 170, refusing 0"),
+    ] {
+      expect summary(buyer.post("/plan", year_with(licenses, "\"max_refusals\":{limit}")))
+        == expected
+    }
+  })
+}
+
+test "a plan says which license with offers has no use, but an owned one needs none"
+    with scenarios {
+  with_example_log(buyer => {
+    unused = quotes_with(1, quoted(["Stata"], [(1, 60)]))
+    for limits in [`"max_refusals":0`, `"budget":0` + per_department("0")] {
+      refused = buyer.post("/plan", year_with(unused, limits))
+      expect is_refused(refused, "no_use")
+      expect refused.text_at("message")
+        == "No program of license 2 (`licenses[1]`) was used in the period. Names are compared exactly."
+    }
+
+    owned = quotes_with(1, license(["Stata"], seats: 1))
+    plan = buyer.post("/plan", year_with(owned, `"max_refusals":0`))
+    expect summary(plan) == "[0,1,3] for 250, refusing 0"
+    expect plan.json_at("replay.unused_programs") == `["Stata"]`
+
+    for outsider in [client("department", "physics"), client("server", "north")] {
+      for licenses in [unused, owned] {
+        expect outsider.post("/plan", year_with(licenses, `"max_refusals":0`)).status() == 403
+      }
+    }
+  })
+}
+
+fn matlab_offers(count: Size) -> AskedLicense {
+  quoted(["matlab"], List.filled_by(count, index => (index + 1, 100)))
+}
+
+test "a plan may have 10,000 mixes, however few its budget allows" with scenarios {
+  with_example_log(buyer => {
+    var licenses = List.filled(4, matlab_offers(9))
+    expect buyer.post("/plan", year_with(licenses, `"budget":0`)).status() == 200
+
+    licenses[2] = matlab_offers(10)
+    for too_many in [licenses, List.filled(200, matlab_offers(100))] {
+      refused = buyer.post("/plan", year_with(too_many, `"budget":0`))
+      expect refused.status() == 400 and refused.text_at("error") == "too_many_mixes"
+    }
+  })
+}
+
+test "a plan that breaks the forms is refused" with scenarios {
+  with_example_log(buyer => {
+    for limits in [
+      `"budget":100,"max_refusals":0`,
+      `"budget":100,"max_refusal_percent":1`,
+      `"max_refusals":0,"max_refusal_percent":1`,
+      `"max_department_refusal_percent":50`,
+      `"budget":100` + per_department("101"),
+      `"budget":-1`,
+      `"budget":1.5`,
+      `"budget":1000000000001`,
+    ] {
+      expect buyer.post("/plan", year_with(quotes(), limits)).status() == 400
+    }
+
+    for licenses in [
+      quotes_with(0, AskedLicense { ..matlab_offers(1), seats: 1 }),
+      quotes_with(0, license(["matlab"])),
+      [license(["matlab"], seats: 1)],
+      quotes_with(0, matlab_offers(0)),
+      quotes_with(0, matlab_offers(101)),
+      quotes_with(0, quoted(["matlab"], [(2, 100), (1, 100), (2, 180)])),
+      quotes_with(0, quoted(["matlab"], [(0, 100)])),
+      quotes_with(0, quoted(["matlab"], [(1_000_000_001, 100)])),
+      quotes_with(0, quoted(["matlab"], [(1, -1)])),
+      quotes_with(0, quoted(["matlab"], [(1, 1_000_000_000_001)])),
+    ] {
+      expect buyer.post("/plan", year_with(licenses, `"max_refusals":0`)).status() == 400
+    }
+
+    fraction = year_with(quotes(), `"max_refusals":0`).replace(`"price":60`, `"price":1.5`)
+    expect buyer.post("/plan", fraction).status() == 400
+  })
+}
+
+test "the largest offers add up" with scenarios {
+  with_example_log(buyer => {
+    largest = [(1_000_000_000, 1_000_000_000_000)]
+    licenses = [quoted(["matlab"], largest), quoted(["stata"], largest)]
+    expect summary(buyer.post("/plan", year_with(licenses, `"max_refusals":0`)))
+      == "[1000000000,1000000000] for 2000000000000, refusing 0"
+  })
+}
+
+test "a plan doesn't buy a seat that would turn more people away" with scenarios {
+  with_server(() => {
+    _ = post_log(client("server", "north"), [
+      "09:00 checkout ann matlab physics",
+      "09:10 checkout bo stata physics",
+      "09:30 return ann matlab",
+      "10:00 checkout cy stata physics",
+      "10:30 return cy stata",
+      "11:00 checkout di stata physics",
+      "11:30 return di stata",
+      "17:00 return bo stata",
+    ])
+    licenses = [quoted(["matlab"], [(1, 100)]), license(["matlab", "stata"], seats: 1)]
+    expect summary(admin().post("/plan", year_with(licenses, `"budget":100`)))
+      == "[0,1] for 0, refusing 1"
   })
 }
 
@@ -752,6 +952,55 @@ test "for any log, a sizing agrees with the replays that a buyer could ask for" 
   })
 }
 
+data Priced { seats: Text, price: Int, replay: Reply }
+
+fn is_within_half(replay: Reply) -> Bool {
+  attempts = counts_at(replay, "attempts_by_department")
+  counts_at(replay, "refusals_by_department")
+    .all((department, count) => 2 * count <= (attempts.get(department) else 0))
+}
+
+test "for any log, a plan agrees with the replays that a buyer could ask for" (lines: Lines)
+    with scenarios {
+  set_time_limit(2m)
+  with_server(() => {
+    post_lines(lines)
+    buyer = client("buyer", "purchasing")
+    offers = [quoted(["matlab"], [(2, 3), (1, 2)]), quoted(["matlab", "stata"], [(1, 3), (2, 5)])]
+    var fair = List<Priced>()
+    for single, single_price in [0, 2, 3] {
+      for bundle, bundle_price in [0, 3, 5] {
+        bought = [license(["matlab"], single), license(["matlab", "stata"], bundle)]
+        replay = buyer.post("/replay", replay_of(bought))
+        if not is_within_half(replay) { continue }
+        fair.push(Priced {
+          seats: "[{single},{bundle}]",
+          price: single_price + bundle_price,
+          replay,
+        })
+      }
+    }
+
+    has_matlab = lines.any(it => it.program is :matlab and it.kind is :checkout | :refusal)
+    cheapest = fair
+      .filter(it => it.replay.int_at("refusals") <= 2)
+      .sorted_by(it => (it.price, it.replay.int_at("refusals")))
+    fewest =
+      fair.filter(it => it.price <= 5).sorted_by(it => (it.replay.int_at("refusals"), it.price))
+    for (aim, ranked) in [(`"max_refusals":2`, cheapest), (`"budget":5`, fewest)] {
+      plan = buyer.post("/plan", year_with(offers, aim + per_department("50")))
+      if not has_matlab {
+        expect is_refused(plan, "no_use")
+      } else if ranked.first() is some(best) {
+        expect plan.json_at("seats") == best.seats and plan.int_at("price") == best.price
+        expect plan.json_at("replay") == best.replay.body
+      } else {
+        expect is_refused(plan, "unreachable_limit")
+      }
+    }
+  })
+}
+
 // The generated logs only have the first two.
 table Spelling | text: Str {
   matlab       | "matlab"
@@ -867,6 +1116,13 @@ fn set_up_department(name: Str) -> Customer {
   )
   two_licenses = json.encode([license(["{name}-program"]), license(["stata"], seats: 1)])
   _ = admin().post("/sizing", day_with("\"licenses\":{two_licenses},\"max_refusal_percent\":1"))
+  offers = json.encode([
+    quoted(["{name}-program", "stata"], [(1, 60), (2, 100)]),
+    license(["stata"], seats: 1),
+  ])
+  for aim in [`"max_refusals":0`, `"max_refusal_percent":1`, `"budget":100`] {
+    _ = admin().post("/plan", day_with("\"licenses\":{offers},{aim}{per_department("50")}"))
+  }
 
   spare = issue_key("department", name)
   revoke = admin().new_request("DELETE", "/keys/{spare.text_at("id")}", "")
@@ -877,10 +1133,10 @@ fn set_up_department(name: Str) -> Customer {
     refused: [
       (server, "/* except /events /settings /healthz"),
       (department, "POST /events"),
-      (buyer, "POST PUT DELETE /* except /replay /sizing"),
+      (buyer, "POST PUT DELETE /* except /replay /sizing /plan"),
       (buyer, "/keys/*"),
     ],
-    staff_only: ["/keys/*", "PUT /settings", "POST /replay", "POST /sizing"],
+    staff_only: ["/keys/*", "PUT /settings", "POST /replay", "POST /sizing", "POST /plan"],
     leavers: [(bearer("{name}-spare", spare.text_at("key")), revoke)],
   }
 }

@@ -33,6 +33,20 @@ pub spec fn licenses_of(mix: [Offer], candidates: [Candidate]) -> [License] {
   })
 }
 
+pub fn to_licenses(mix: [Offer], candidates: [Candidate]) -> List<License> {
+  require mix.size == candidates.size
+  claim result == licenses_of(mix, candidates)
+
+  List.filled_by(mix.size, index => License {
+    programs: candidates[index].programs,
+    seats: mix[index].seats,
+  })
+}
+
+pub fn without_seats(candidates: [Candidate]) -> List<License> {
+  candidates.map(it => License { programs: it.programs, seats: 0 })
+}
+
 fn Supply.choices(self) -> List<Offer> {
   claim every taken: Offer { result.has(taken) == @allows(taken) }
 

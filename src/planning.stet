@@ -74,7 +74,7 @@ pub fn best(
     }
   }
 
-  var licenses = candidates.map(it => License { programs: it.programs, seats: 0 })
+  var licenses = mixes.without_seats(candidates)
   lookups = trials.Lookups(wanted, licenses, department_share)
   var leader: Plan? = none
 

@@ -1,4 +1,6 @@
 // Buyers and IT ask what would have happened with other licenses.
+part plan_route
+
 import error
 import json { Json }
 import server/http { Request, Response, SignedIn }
@@ -10,7 +12,9 @@ import ./events { Name, Period }
 import ./history
 import ./limits { Allowance, Limit, Percent }
 import ./long_reads
+import ./mixes { Candidate, Offer, Price, Supply }
 import ./plain_replay
+import ./planning { Goal }
 import ./replay { License }
 import ./sizing
 import ./state { State }
@@ -19,6 +23,7 @@ pub fn add_routes(edit router: http.Router<Text>) {
   router.with(http.Options { max_body: 16 << 20 }, group => {
     group.read("POST /replay", run_replay)
     group.read("POST /sizing", find_size)
+    group.read("POST /plan", find_plan)
   })
 }
 
