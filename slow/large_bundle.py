@@ -4,16 +4,13 @@
 Use is highest in the autumn, so most counts that are too small only fail near the end of the year.
 Run `stet build` first.
 """
-import os
 import pathlib
 import random
-import socket
 import sys
-import tempfile
 
 PROJECT = pathlib.Path(__file__).resolve().parent.parent
 sys.path.append(str(PROJECT / "test"))
-from service import DAY, START, YEAR, call, checkouts_and_returns, post_log, server_until_killed, timed
+from service import DAY, START, YEAR, call, checkouts_and_returns, own_server, post_log, timed
 
 PROGRAMS = [f"toolbox_{number:03}" for number in range(300)]
 
@@ -28,15 +25,10 @@ def sessions():
 
 
 def main():
-    with socket.create_server(("127.0.0.1", 0)) as free:
-        port = free.getsockname()[1]
-    os.environ.setdefault("PROGRAM", str(PROJECT / "tmp/main"))
-    with tempfile.TemporaryDirectory() as data:
-        os.environ.update(DATA=data, PORT=str(port), URL=f"http://127.0.0.1:{port}")
-        with server_until_killed():
-            post_log("north", checkouts_and_returns(sessions()))
-            sized = timed("/sizing", {**YEAR, "licenses": [{"programs": PROGRAMS}], "max_refusal_percent": 1})
-            fewer = call("/replay", {**YEAR, "licenses": [{"programs": PROGRAMS, "seats": sized["seats"] - 1}]})
+    with own_server():
+        post_log("north", checkouts_and_returns(sessions()))
+        sized = timed("/sizing", {**YEAR, "licenses": [{"programs": PROGRAMS}], "max_refusal_percent": 1})
+        fewer = call("/replay", {**YEAR, "licenses": [{"programs": PROGRAMS, "seats": sized["seats"] - 1}]})
     print(f"{sized['seats']} seats")
     assert sized["seats"] > 2_000
     assert sized["replay"]["refusals"] <= sized["allowed_refusals"] < fewer["refusals"]

@@ -3,6 +3,7 @@ import ./attempts { Attempt, Attempts }
 import ./coverage
 import ./demand { Ask, Demand }
 import ./events { Name }
+import ./holds { Holds }
 import ./plain_replay { PlainPool }
 import ./seats { Seats }
 
@@ -12,7 +13,7 @@ pub data License { programs: List<Name>, seats: Size }
 pub data Outcome { turned_away: List<Attempt>, pools: List<Pool> }
 
 // A license in a replay. `peak` is the most seats that it has had in use.
-pub data Pool { programs: List<Name>, seats: Seats, peak: Size = 0 }
+pub data Pool { programs: ProofOnly<List<Name>>, seats: Seats, peak: Size = 0 }
 
 // No license ever had more people seated than it has seats.
 spec fn stays_within(pools: [Pool], licenses: [License]) -> Bool {
@@ -84,23 +85,30 @@ pub fn run(wanted: Demand, licenses: [License]) -> Outcome {
   claim attempts.are_apart(result.turned_away, wanted.retry_interval)
 
   covering = coverage.of(wanted.asks, licenses)
-  var pools = empty_pools(licenses, wanted.from), turned_away = Attempts(wanted.retry_interval)
+  var pools = empty_pools(licenses, wanted.from), holds = Holds(wanted.from)
+  var turned_away = Attempts(wanted.retry_interval)
   for done, ask in wanted.asks {
     invariant accounts_for(wanted.asks[..done], pools, turned_away.list)
     invariant are_pools_of(pools, licenses) and peaks_cover(pools)
+    invariant are_holds_of(holds, plain_pools(pools))
     invariant plain_pools(pools) == plain_replay.pools_after(wanted.asks[..done], licenses)
     invariant turned_away.added == plain_replay.unseated(wanted.asks[..done], licenses)
     invariant every attempt in turned_away.added { found_no_free_seat(attempt, pools) }
 
     prove wanted.asks[..done + 1][..done] == wanted.asks[..done]
-    if not seat(edit pools, ask, covering[done]) { turned_away.add(ask.attempt) }
+    if not seat(edit pools, edit holds, ask, covering[done]) { turned_away.add(ask.attempt) }
   }
 
   Outcome { turned_away: turned_away.list, pools }
 }
 
 pub fn empty_pools(licenses: [License], from: Moment) -> List<Pool> {
-  licenses.map(it => Pool { programs: it.programs, seats: Seats(it.seats, from) })
+  licenses.map(license => empty_pool(license, from))
+}
+
+// A plan makes thousands of these, so the programs' names aren't copied.
+fn empty_pool(license: License, from: Moment) -> Pool {
+  Pool { programs: proof_only(license.programs), seats: Seats(license.seats, from) }
 }
 
 spec fn are_pools_for(covering: [Size], pools: [Pool], ask: Ask) -> Bool {
@@ -109,10 +117,22 @@ spec fn are_pools_for(covering: [Size], pools: [Pool], ask: Ask) -> Bool {
   }
 }
 
+// From now on, `holds` says just who has a seat in each pool.
+pub spec fn are_holds_of(holds: Holds, pools: [PlainPool]) -> Bool {
+  every index, pool in pools {
+    every person: Int, at: Moment {
+      if at >= holds.now {
+        holds.has(person, index, at) == seats.people_at(pool.seated, at).has(person)
+      }
+    }
+  }
+}
+
 // Returns false if there's no seat to be had.
-pub fn seat(edit pools: List<Pool>, ask: Ask, covering: [Size]) -> Bool {
-  proved require are_pools_for(covering, pools, ask)
+pub fn seat(edit pools: List<Pool>, edit holds: Holds, ask: Ask, covering: [Size]) -> Bool {
+  proved require are_pools_for(covering, pools, ask) and are_holds_of(holds, plain_pools(pools))
   claim carry_on(pools, old pools)
+  claim are_holds_of(holds, plain_pools(pools))
   claim if result { was_seated(pools, ask) }
   claim if peaks_cover(old pools) { peaks_cover(pools) }
   claim result == plain_pools(old pools).any(pool => pool.has_room_for(ask))
@@ -122,16 +142,17 @@ pub fn seat(edit pools: List<Pool>, ask: Ask, covering: [Size]) -> Bool {
     if found_no_free_seat(attempt, old pools) { found_no_free_seat(attempt, pools) }
   }
 
-  index = choose_pool(edit pools, ask, covering) else return false
+  index = choose_pool(edit pools, holds, ask, covering) else return false
   is_seated = pools[index].seats.admit(ask.stay)
   pools[index].peak = max(pools[index].peak, pools[index].seats.in_use())
+  holds.add(index, ask.stay)
   is_seated
 }
 
 // Of the pools that cover the program, chooses one where the person already holds a seat, or else
 // the first with a free one.
-fn choose_pool(edit pools: List<Pool>, ask: Ask, covering: [Size]) -> Size? {
-  proved require are_pools_for(covering, pools, ask)
+fn choose_pool(edit pools: List<Pool>, holds: Holds, ask: Ask, covering: [Size]) -> Size? {
+  proved require are_pools_for(covering, pools, ask) and are_holds_of(holds, plain_pools(pools))
   claim carry_on(pools, old pools)
   claim if result is some(index) {
     index < pools.size and pools[index].programs.has(ask.attempt.program)
@@ -140,26 +161,21 @@ fn choose_pool(edit pools: List<Pool>, ask: Ask, covering: [Size]) -> Size? {
   claim plain_pools(pools) == plain_pools(old pools)
   claim result == plain_replay.choice(plain_pools(old pools), ask)
 
+  if holds.first_among(covering, ask.stay) is some(index) { return index }
+
+  start = ask.stay.start
   spec plain = plain_pools(pools)
-  var first_free: Size? = none
   for done, index in covering {
     invariant plain_pools(pools) == plain and carry_on(pools, old pools)
-    invariant every earlier in covering[..done] { not plain[earlier].already_seats(ask) }
-    invariant every earlier in covering[..done] {
-      if plain[earlier].has_room_for(ask) { first_free is some(free) and free <= earlier }
-    }
-
-    invariant if first_free is some(free) {
-      covering[..done].has(free) and plain[free].has_room_for(ask)
-    }
+    invariant every earlier in covering[..done] { not plain[earlier].has_room_for(ask) }
 
     edit pool = pools[index]
-    pool.seats.advance(ask.stay.start)
-    if pool.seats.is_held_by(ask.stay.person) { return index }
-    if first_free is none and pool.seats.in_use() < pool.seats.count { first_free = index }
+    if pool.seats.is_surely_full(start) { continue }
+    pool.seats.advance(start)
+    if pool.seats.in_use() < pool.seats.count { return index }
   }
 
-  first_free
+  none
 }
 
 // They're the same licenses at a later time.

@@ -79,3 +79,15 @@ test "a replay agrees with a plain model" (
   expect refused(ran, licenses) == expected
   expect run(samples.demand_of(ran, []), licenses).pools.map(pool => Int(pool.peak)) == peaks
 }
+
+test "someone with seats of two licenses for a program uses the earlier license's" {
+  // Ann takes the second license's seat first. Her Matlab session then keeps the first one's.
+  ran = [
+    session("ann", 0, 10, "stata"),
+    session("ann", 1, 10, "sas"),
+    session("ann", 2, 30),
+    session("bo", 20, 21, "stata"),
+    session("cy", 22, 23, "sas"),
+  ]
+  expect refused(ran, [License { programs: ["matlab", "sas"], seats: 1 }, bundle(1)]) == ["cy 22"]
+}

@@ -30,6 +30,7 @@ pub const unlimited: Size = 1 << 56
 pub type Seats {
   pub readonly count: Size,
   pub readonly now: Moment,
+  full_until: Moment,  // No seat is free before this.
   held_until: Map<Int, Moment> = Map(),  // By person.
   ending: Heap<Stay> = Heap(),  // The stays that have a seat, soonest end first.
   pub readonly seated: ProofOnly<List<Stay>> = proof_only([]),  // Every stay that was admitted.
@@ -47,6 +48,9 @@ pub type Seats {
   claim every stay in @ending.items() { @seated.has(stay) }
   claim every stay in @seated { stay.start <= @now }
   claim is_heap(@ending.items(), ends_sooner)
+  claim every at: Moment {
+    if @now <= at < @full_until { people_at(@seated, at).size >= @count }
+  }
 
 // The people with a stay that covers this moment, each listed once.
 pub spec fn people_at(stays: [Stay], at: Moment) -> [Int] {
@@ -74,20 +78,29 @@ pub spec fn has_room(seated: [Stay], count: Int, stay: Stay) -> Bool {
   present.has(stay.person) or present.size < count
 }
 
-pub fn Seats.new(count: Size, now: Moment) -> Seats { Seats { count, now } }
+pub fn Seats.new(count: Size, now: Moment) -> Seats {
+  Seats { count, now, full_until: if count == 0 { now + forever } else { now } }
+}
 
 pub fn Seats.in_use(self) -> Size { @held_until.size }
 
-pub fn Seats.is_held_by(self, person: Int) -> Bool { @held_until.has(person) }
-
 fn ends_sooner(a: Stay, b: Stay) -> Bool { a.end < b.end }
+
+// This is much quicker than moving the time on to see. If it's false, the seats may still be full.
+pub fn Seats.is_surely_full(self, at: Moment) -> Bool {
+  claim if result { people_at(@seated, at).size >= @count }
+
+  @now <= at < @full_until
+}
 
 // Moves the time on, and frees the seats of those who have left.
 pub fn Seats.advance(edit self, to: Moment) {
   require to >= @now
   claim @now == to and @seated == old @seated
   claim @in_use() == people_at(@seated, to).size
-  claim every person: Int { @is_held_by(person) == people_at(@seated, to).has(person) }
+  claim every person: Int {
+    @held_until.has(person) == people_at(@seated, to).has(person)
+  }
 
   @now = to
   while @ending.peek() is some(stay) and stay.end <= to {
@@ -100,6 +113,7 @@ pub fn Seats.advance(edit self, to: Moment) {
   prove every person, until in @held_until { until > to and people_at(@seated, to).has(person) }
   proof pigeonhole(people_at(@seated, to), person => person, @held_until.keys())
   proof pigeonhole(@held_until.keys(), person => person, people_at(@seated, to))
+  if @held_until.size == @count and @ending.peek() is some(next) { @full_until = next.end }
 }
 
 // Returns false if the person has no seat, and none is free.

@@ -3,6 +3,7 @@
 import ./attempts { Attempt }
 import ./coverage { Covering }
 import ./demand { Ask, Demand }
+import ./holds { Holds }
 import ./limits { Allowance, Limit, Percent }
 import ./plain_replay { pools_after, refusal_count, unseated }
 import ./replay { License, Pool }
@@ -108,7 +109,7 @@ pub fn run(wanted: Demand, lookups: Lookups, licenses: [License], allowance: All
   claim replay.plain_pools(result.pools) == pools_after(wanted.asks[..result.replayed], licenses)
   claim replay.peaks_cover(result.pools)
 
-  var pools = replay.empty_pools(licenses, wanted.from)
+  var pools = replay.empty_pools(licenses, wanted.from), holds = Holds(wanted.from)
   var refusals: Size = 0, last_tries = Map<Size, Moment>()
   var is_permitted = true, by_department = Map<Size, Int>()
   spec var replayed: Size = 0
@@ -116,6 +117,7 @@ pub fn run(wanted: Demand, lookups: Lookups, licenses: [License], allowance: All
     invariant replayed == done
       and replay.peaks_cover(pools)
       and replay.are_pools_of(pools, licenses)
+    invariant replay.are_holds_of(holds, replay.plain_pools(pools))
     invariant replay.plain_pools(pools) == pools_after(wanted.asks[..done], licenses)
     invariant refusals == refusal_count(wanted.asks[..done], licenses, wanted.retry_interval)
     invariant finds_retries(
@@ -127,7 +129,7 @@ pub fn run(wanted: Demand, lookups: Lookups, licenses: [License], allowance: All
 
     prove wanted.asks[..done + 1][..done] == wanted.asks[..done]
     spec replayed = done + 1
-    if replay.seat(edit pools, ask, lookups.covering[done]) { continue }
+    if replay.seat(edit pools, edit holds, ask, lookups.covering[done]) { continue }
     asker = lookups.askers[done]
     last_try = last_tries.get(asker)
     is_retry = last_try is some(last) and ask.attempt.first_try - last <= wanted.retry_interval

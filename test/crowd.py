@@ -11,6 +11,7 @@ USAGE = (f"/usage?{QUERY}", None)
 LONG_READS = [(f"/{report}?{QUERY}", None) for report in ["sessions", "refusals", "usage", "timeline"]] + [
     ("/replay", {**YEAR, "licenses": [{**MATLAB, "seats": 10}]}),
     ("/sizing", {**YEAR, "licenses": [MATLAB], "max_refusals": 0}),
+    ("/plan", {**YEAR, "licenses": [{**MATLAB, "offers": [{"seats": 10, "price": 100}]}], "budget": 100}),
 ]
 
 

@@ -19,6 +19,8 @@ def check_licenses():
         assert status("/replay", {**YEAR, "licenses": given}) == expected, (count, programs)
         del given[0]["seats"]
         assert status("/sizing", {**YEAR, "licenses": given, "max_refusals": 0}) == expected, (count, programs)
+        given[0]["offers"] = [{"seats": seats, "price": seats} for seats in range(1, 101)]
+        assert status("/plan", {**YEAR, "licenses": given, "budget": 100}) == expected, (count, programs)
 
 
 def check_largest_list_of_programs(server):

@@ -2,7 +2,10 @@
 import contextlib
 import json
 import os
+import pathlib
+import socket
 import subprocess
+import tempfile
 import time
 import urllib.error
 import urllib.request
@@ -72,11 +75,23 @@ def server_until_killed():
             server.kill()
 
 
-def checkouts_and_returns(sessions):
+@contextlib.contextmanager
+def own_server():
+    """For the scripts in slow/, which aren't given a program, a port or a folder."""
+    with socket.create_server(("127.0.0.1", 0)) as free:
+        port = free.getsockname()[1]
+    os.environ.setdefault("PROGRAM", str(pathlib.Path(__file__).resolve().parent.parent / "tmp/main"))
+    with tempfile.TemporaryDirectory() as data:
+        os.environ.update(DATA=data, PORT=str(port), URL=f"http://127.0.0.1:{port}")
+        with server_until_killed():
+            yield
+
+
+def checkouts_and_returns(sessions, department_of=lambda user: "physics"):
     """Returns the log of these sessions, each of which is a start, an end, a person and a program."""
     events = []
     for start, end, user, program in sessions:
         seat = {"user": user, "program": program}
-        events.append({**seat, "at": timestamp(start), "type": "checkout", "department": "physics"})
+        events.append({**seat, "at": timestamp(start), "type": "checkout", "department": department_of(user)})
         events.append({**seat, "at": timestamp(end), "type": "return"})
     return [{**event, "line": line} for line, event in enumerate(events)]
