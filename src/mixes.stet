@@ -75,6 +75,12 @@ pub fn all(candidates: [Candidate]) -> List<List<Offer>> {
     invariant every mix: List<Offer> { mixes.has(mix) == is_mix_of(mix, candidates[..done]) }
 
     choices = candidate.supply.choices()
+    prove every mix: List<Offer> {
+      if is_mix_of(mix, candidates[..done + 1]) {
+        mixes.has(mix[..done]) and choices.has(mix[done]) and mix == mix[..done] + [mix[done]]
+      }
+    }
+
     mixes = mixes.flat_map(mix => choices.map(taken => mix + [taken]))
   }
 

@@ -1,4 +1,6 @@
 // What a replay means, for claims. This keeps every stay, and counts people afresh for each ask.
+part proofs/plain_replay
+
 import ./attempts { Attempt }
 import ./demand { Ask }
 import ./replay { License }

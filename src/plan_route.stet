@@ -80,12 +80,60 @@ fn find_plan(caller: SignedIn<Text>, request: Request, asked: PlanRequest) -> Re
   })
 }
 
+// By the figures that the buyer is shown, a mix of that price meets all that they asked for.
+spec fn ReplayReply.qualifies(self, price: Int, aim: Aim, department_share: Percent?) -> Bool {
+  @is_fair(department_share) and match aim {
+    :limit(:refusals(most)) => @refusals <= most
+    :limit(:percent(share)) => @refusals * 10_000 <= @attempts * share.units
+    :budget(most) => price <= most
+  }
+}
+
 fn plan_report(
   wanted: Demand,
   candidates: [Candidate],
   aim: Aim,
   department_share: Percent?,
 ) -> PlanReply? {
+  // A buyer is never told to buy a license that nobody used, and that's the only failure.
+  claim succeeds == every candidate in candidates {
+    candidate.supply is :owned(_) or candidate.programs.any(it => wanted.has_use_of(it))
+  }
+
+  // The price, the counts and the replay are those of one mix of the offers, which qualifies.
+  claim if succeeds and result is some(reply) {
+    reply.replay.qualifies(reply.price, aim, department_share) and any mix: List<Offer> {
+      mixes.is_mix_of(mix, candidates)
+        and reply.price == mix.sum(it => it.price)
+        and reply.seats == mix.map(it => it.seats)
+        and identical(reply.replay, report(wanted, mixes.to_licenses(mix, candidates)))
+    }
+  }
+
+  claim if succeeds and result is some(reply) {
+    match aim {
+      :limit(limit) => reply.allowed_refusals == limit.allowed(reply.replay.attempts)
+      :budget(_) => reply.allowed_refusals is none
+    }
+  }
+
+  // If the replay of any mix qualifies, there's a plan, and that mix is no better.
+  claim every mix: List<Offer> {
+    price = mix.sum(it => it.price)
+    counts = mix.map(it => it.seats)
+    if succeeds
+        and mixes.is_mix_of(mix, candidates)
+        and report(wanted, mixes.to_licenses(mix, candidates)) returns other
+        and other.qualifies(price, aim, department_share) {
+      result is some(reply) and match aim {
+        :limit(_) =>
+          (reply.price, reply.replay.refusals, reply.seats) <= (price, other.refusals, counts)
+        :budget(_) =>
+          (reply.replay.refusals, reply.price, reply.seats) <= (other.refusals, price, counts)
+      }
+    }
+  }
+
   for index, candidate in candidates {
     if candidate.supply is :offered(_) and not wanted.has_use_of_any(candidate.programs) {
       fail error.new(

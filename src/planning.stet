@@ -79,15 +79,49 @@ pub fn best(
   var leader: Plan? = none
 
   // The order is only for speed. With the cheapest first, the most mixes are passed over.
-  for mix in mixes.all(candidates).sorted_by(mix => price_of(mix)) {
+  by_price = mixes.all(candidates).sorted_by(mix => price_of(mix))
+  for done, mix in by_price {
+    invariant if leader is some(plan) {
+      qualifies(plan.mix, wanted, candidates, goal, department_share)
+        and plan.price == plan.mix.sum(it => it.price)
+        and plan.refusals == refusals_of(plan.mix, wanted, candidates)
+    }
+
+    invariant every earlier in by_price[..done] {
+      if qualifies(earlier, wanted, candidates, goal, department_share) {
+        leader is some(plan)
+          and goal.rank(plan.mix, plan.refusals)
+            <= goal.rank(earlier, refusals_of(earlier, wanted, candidates))
+      }
+    }
+
     price = price_of(mix)
     most = goal.most_refusals(price, leader) else continue
     for index, edit license in licenses { license.seats = mix[index].seats }
     trial = trials.run(wanted, lookups, licenses, Allowance { refusals: most, department_share })
+    prove licenses == licenses_of(mix, candidates)
+    proof plain_replay.refusals_only_grow(
+      wanted.asks, trial.replayed, licenses, wanted.retry_interval,
+    )
     if not trial.is_permitted { continue }
 
     plan = Plan { mix, price, refusals: trial.refusals }
     if leader is some(other) and not goal.prefers(plan, other) { continue }
+    prove every earlier in by_price[..done] {
+      if qualifies(earlier, wanted, candidates, goal, department_share) {
+        goal.rank(mix, plan.refusals)
+          <= goal.rank(earlier, refusals_of(earlier, wanted, candidates))
+      }
+    } by {
+      if leader is some(other) {
+        ranks_are_transitive(
+          goal.rank(mix, plan.refusals),
+          goal.rank(other.mix, other.refusals),
+          goal.rank(earlier, refusals_of(earlier, wanted, candidates)),
+        )
+      }
+    }
+
     leader = plan
   }
 
@@ -110,6 +144,9 @@ fn Goal.most_refusals(self, price: Int, leader: Plan?) -> Size? {
 }
 
 fn Goal.prefers(self, a: Plan, b: Plan) -> Bool {
+  proved require a.price == a.mix.sum(it => it.price) and b.price == b.mix.sum(it => it.price)
+  claim result == (@rank(a.mix, a.refusals) < @rank(b.mix, b.refusals))
+
   if a.price == b.price and a.refusals == b.refusals { return a.counts() < b.counts() }
   match self {
     :max_refusals(_) => (a.price, a.refusals) < (b.price, b.refusals)
@@ -118,3 +155,7 @@ fn Goal.prefers(self, a: Plan, b: Plan) -> Bool {
 }
 
 pub fn Plan.counts(self) -> List<Size> { @mix.map(it => it.seats) }
+
+proof fn ranks_are_transitive(a: (Int, Int, [Size]), b: (Int, Int, [Size]), c: (Int, Int, [Size])) {
+  claim if a < b and b <= c { a <= c }
+}

@@ -13,7 +13,7 @@ pub data License { programs: List<Name>, seats: Size }
 pub data Outcome { turned_away: List<Attempt>, pools: List<Pool> }
 
 // A license in a replay. `peak` is the most seats that it has had in use.
-pub data Pool { programs: ProofOnly<List<Name>>, seats: Seats, peak: Size = 0 }
+pub data Pool { license: ProofOnly<License>, seats: Seats, peak: Size = 0 }
 
 // No license ever had more people seated than it has seats.
 spec fn stays_within(pools: [Pool], licenses: [License]) -> Bool {
@@ -26,7 +26,7 @@ spec fn stays_within(pools: [Pool], licenses: [License]) -> Bool {
 
 pub spec fn are_pools_of(pools: [Pool], licenses: [License]) -> Bool {
   pools.size == licenses.size and every index, pool in pools {
-    pool.programs == licenses[index].programs
+    pool.license.programs == licenses[index].programs
       and pool.peak <= pool.seats.count
       and pool.seats.count == licenses[index].seats
   }
@@ -34,7 +34,7 @@ pub spec fn are_pools_of(pools: [Pool], licenses: [License]) -> Bool {
 
 spec fn was_seated(pools: [Pool], ask: Ask) -> Bool {
   any pool in pools {
-    pool.programs.has(ask.attempt.program) and pool.seats.seated.has(ask.stay)
+    pool.license.programs.has(ask.attempt.program) and pool.seats.seated.has(ask.stay)
   }
 }
 
@@ -56,7 +56,7 @@ pub spec fn Outcome.is_replay_of(self, wanted: Demand, licenses: [License]) -> B
 
 pub spec fn plain_pools(pools: [Pool]) -> [PlainPool] {
   pools.map(pool => PlainPool {
-    license: License { programs: pool.programs, seats: pool.seats.count },
+    license: License { programs: pool.license.programs, seats: pool.seats.count },
     seated: pool.seats.seated,
   })
 }
@@ -64,7 +64,7 @@ pub spec fn plain_pools(pools: [Pool]) -> [PlainPool] {
 // At its first try, every license for that program had all its seats in use.
 spec fn found_no_free_seat(attempt: Attempt, pools: [Pool]) -> Bool {
   every pool in pools {
-    if pool.programs.has(attempt.program) {
+    if pool.license.programs.has(attempt.program) {
       seats.people_at(pool.seats.seated, attempt.first_try).size >= pool.seats.count
     }
   }
@@ -108,12 +108,12 @@ pub fn empty_pools(licenses: [License], from: Moment) -> List<Pool> {
 
 // A plan makes thousands of these, so the programs' names aren't copied.
 fn empty_pool(license: License, from: Moment) -> Pool {
-  Pool { programs: proof_only(license.programs), seats: Seats(license.seats, from) }
+  Pool { license: proof_only(license), seats: Seats(license.seats, from) }
 }
 
 spec fn are_pools_for(covering: [Size], pools: [Pool], ask: Ask) -> Bool {
   coverage.is_in_order(covering, pools.size) and every index, pool in pools {
-    covering.has(index) == pool.programs.has(ask.attempt.program)
+    covering.has(index) == pool.license.programs.has(ask.attempt.program)
   }
 }
 
@@ -155,7 +155,7 @@ fn choose_pool(edit pools: List<Pool>, holds: Holds, ask: Ask, covering: [Size])
   proved require are_pools_for(covering, pools, ask) and are_holds_of(holds, plain_pools(pools))
   claim carry_on(pools, old pools)
   claim if result is some(index) {
-    index < pools.size and pools[index].programs.has(ask.attempt.program)
+    index < pools.size and pools[index].license.programs.has(ask.attempt.program)
   }
 
   claim plain_pools(pools) == plain_pools(old pools)
@@ -181,7 +181,7 @@ fn choose_pool(edit pools: List<Pool>, holds: Holds, ask: Ask, covering: [Size])
 // They're the same licenses at a later time.
 spec fn carry_on(pools: [Pool], earlier: [Pool]) -> Bool {
   pools.size == earlier.size and every index, pool in pools {
-    pool.programs == earlier[index].programs
+    pool.license.programs == earlier[index].license.programs
       and pool.seats.count == earlier[index].seats.count
       and pool.peak <= max(earlier[index].peak, pool.seats.count)
       and every stay in earlier[index].seats.seated { pool.seats.seated.has(stay) }

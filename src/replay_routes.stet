@@ -218,6 +218,11 @@ fn report(wanted: Demand, licenses: [License]) -> ReplayReply {
     (result.attempts_by_department.get(name) else 0) == wanted.attempt_count_of(name)
   }
 
+  spec refused = plain_replay.refused(wanted.asks, licenses, wanted.retry_interval)
+  claim every name: Text {
+    (result.refusals_by_department.get(name) else 0) == attempts.count_of(refused, name)
+  }
+
   claim result.licenses.size == licenses.size and every index, shown in result.licenses {
     shown.programs == licenses[index].programs
       and shown.seats == licenses[index].seats

@@ -113,7 +113,18 @@ pub fn Seats.advance(edit self, to: Moment) {
   prove every person, until in @held_until { until > to and people_at(@seated, to).has(person) }
   proof pigeonhole(people_at(@seated, to), person => person, @held_until.keys())
   proof pigeonhole(@held_until.keys(), person => person, people_at(@seated, to))
-  if @held_until.size == @count and @ending.peek() is some(next) { @full_until = next.end }
+  if @held_until.size == @count and @ending.peek() is some(next) {
+    prove every _, until in @held_until { until >= next.end }
+    prove every at: Moment {
+      if to <= at < next.end { people_at(@seated, at).size >= @count }
+    } by {
+      if to <= at < next.end {
+        pigeonhole(@held_until.keys(), person => person, people_at(@seated, at))
+      }
+    }
+
+    @full_until = next.end
+  }
 }
 
 // Returns false if the person has no seat, and none is free.

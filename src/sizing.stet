@@ -3,7 +3,7 @@ part proofs/sizing
 
 import ./demand { Ask, Demand }
 import ./limits { Allowance }
-import ./plain_replay { pools_after, refused, unseated }
+import ./plain_replay { pools_after, refusals_only_grow, refused, unseated }
 import ./replay { License }
 import ./seats { people_at }
 import ./trials

@@ -5,7 +5,7 @@ import ./coverage { Covering }
 import ./demand { Ask, Demand }
 import ./holds { Holds }
 import ./limits { Allowance, Limit, Percent }
-import ./plain_replay { pools_after, refusal_count, unseated }
+import ./plain_replay { pools_after, refusal_count, refused, unseated }
 import ./replay { License, Pool }
 
 // Each list has an item for each ask. There are `quotas` only if departments have a limit.
@@ -82,8 +82,22 @@ fn quotas_of(wanted: Demand, share: Percent) -> List<Quota> {
   claim are_quotas_of(result, wanted, share)
 
   attempt_counts = attempts.count_by_department(wanted.all_attempts())
+  prove every name: Text {
+    (attempt_counts.get(name) else 0) == wanted.attempt_count_of(name)
+  }
+
   var quotas = List<Quota>(), first_ask = Map<Text, Size>()
   for index, ask in wanted.asks {
+    invariant quotas.size == index
+    invariant every name, first in first_ask {
+      first < index and name == wanted.asks[first].attempt.department
+    }
+
+    invariant every i in 0..index {
+      first_ask.get(wanted.asks[i].attempt.department) == quotas[i].department
+        and quotas[i].allowed == limits.share_of(wanted, wanted.asks[i].attempt.department, share)
+    }
+
     name = ask.attempt.department
     allowed = Limit.percent(share).allowed(attempt_counts.get(name) else 0)
     quotas.push(Quota { department: first_ask.get_or_insert(name, index), allowed })
@@ -101,7 +115,7 @@ pub fn run(wanted: Demand, lookups: Lookups, licenses: [License], allowance: All
   claim result.replayed <= wanted.asks.size
   claim result.replayed == wanted.asks.size or not result.is_permitted
   claim result.is_permitted == allowance.permits(
-    plain_replay.refused(wanted.asks[..result.replayed], licenses, wanted.retry_interval),
+    refused(wanted.asks[..result.replayed], licenses, wanted.retry_interval),
     wanted,
   )
   claim result.refusals
@@ -126,6 +140,17 @@ pub fn run(wanted: Demand, lookups: Lookups, licenses: [License], allowance: All
       wanted,
       unseated(wanted.asks[..done], licenses),
     )
+
+    invariant is_permitted
+      and allowance.permits(refused(wanted.asks[..done], licenses, wanted.retry_interval), wanted)
+    invariant if lookups.quotas is some(quotas) {
+      counts_departments(
+        by_department,
+        quotas,
+        wanted.asks,
+        refused(wanted.asks[..done], licenses, wanted.retry_interval),
+      )
+    }
 
     prove wanted.asks[..done + 1][..done] == wanted.asks[..done]
     spec replayed = done + 1
@@ -155,11 +180,23 @@ spec fn finds_retries(
   last_tries: Map<Size, Moment>,
   askers: [Size],
   wanted: Demand,
-  refused: [Attempt],
+  turned_away: [Attempt],
 ) -> Bool {
   askers.size == wanted.asks.size and every index, ask in wanted.asks {
-    attempts.retries_any(refused, ask.attempt, wanted.retry_interval)
+    attempts.retries_any(turned_away, ask.attempt, wanted.retry_interval)
       == (last_tries.get(askers[index]) is some(last)
         and ask.attempt.first_try - last <= wanted.retry_interval)
+  }
+}
+
+spec fn counts_departments(
+  counts: Map<Size, Int>,
+  quotas: [Quota],
+  asks: [Ask],
+  turned_away: [Attempt],
+) -> Bool {
+  quotas.size == asks.size and every index, ask in asks {
+    (counts.get(quotas[index].department) else 0)
+      == attempts.count_of(turned_away, ask.attempt.department)
   }
 }

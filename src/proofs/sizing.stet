@@ -1,23 +1,5 @@
 part of sizing
 
-import ../attempts
-
-// So a replay that's over the limit partway through would be over it at the end.
-proof fn refusals_only_grow(asks: [Ask], done: Int, licenses: [License], interval: Duration) {
-  require 0 <= done <= asks.size
-
-  spec (so_far, all) =
-    (refused(asks[..done], licenses, interval), refused(asks, licenses, interval))
-  claim so_far.size <= all.size
-  claim every name: Text {
-    attempts.count_of(so_far, name) <= attempts.count_of(all, name)
-  }
-
-  if done < asks.size {
-    refusals_only_grow(asks[..asks.size - 1], done, licenses, interval)
-  }
-}
-
 // If a license is never full, a replay with more of its seats goes the same way.
 proof fn spare_seats_change_nothing(
   asks: [Ask],
