@@ -85,8 +85,8 @@ pub fn run(wanted: Demand, licenses: [License]) -> Outcome {
   claim attempts.are_apart(result.turned_away, wanted.retry_interval)
 
   covering = coverage.of(wanted.asks, licenses)
-  var pools = empty_pools(licenses, wanted.from), holds = Holds(wanted.from)
-  var turned_away = Attempts(wanted.retry_interval)
+  var pools = empty_pools(licenses, wanted.from), turned_away = Attempts(wanted.retry_interval)
+  var holds: Holds? = none  // They'd save little in a single replay.
   for done, ask in wanted.asks {
     invariant accounts_for(wanted.asks[..done], pools, turned_away.list)
     invariant are_pools_of(pools, licenses) and peaks_cover(pools)
@@ -117,8 +117,9 @@ spec fn are_pools_for(covering: [Size], pools: [Pool], ask: Ask) -> Bool {
   }
 }
 
-// From now on, `holds` says just who has a seat in each pool.
-pub spec fn are_holds_of(holds: Holds, pools: [PlainPool]) -> Bool {
+// From now on, any holds that are kept say just who has a seat in each pool.
+pub spec fn are_holds_of(kept: Holds?, pools: [PlainPool]) -> Bool {
+  holds = kept else return true
   every index, pool in pools {
     every person: Int, at: Moment {
       if at >= holds.now {
@@ -129,7 +130,7 @@ pub spec fn are_holds_of(holds: Holds, pools: [PlainPool]) -> Bool {
 }
 
 // Returns false if there's no seat to be had.
-pub fn seat(edit pools: List<Pool>, edit holds: Holds, ask: Ask, covering: [Size]) -> Bool {
+pub fn seat(edit pools: List<Pool>, edit holds: Holds?, ask: Ask, covering: [Size]) -> Bool {
   proved require are_pools_for(covering, pools, ask) and are_holds_of(holds, plain_pools(pools))
   claim carry_on(pools, old pools)
   claim are_holds_of(holds, plain_pools(pools))
@@ -145,13 +146,13 @@ pub fn seat(edit pools: List<Pool>, edit holds: Holds, ask: Ask, covering: [Size
   index = choose_pool(edit pools, holds, ask, covering) else return false
   is_seated = pools[index].seats.admit(ask.stay)
   pools[index].peak = max(pools[index].peak, pools[index].seats.in_use())
-  holds.add(index, ask.stay)
+  if edit holds is some(kept) { kept.add(index, ask.stay) }
   is_seated
 }
 
 // Of the pools that cover the program, chooses one where the person already holds a seat, or else
 // the first with a free one.
-fn choose_pool(edit pools: List<Pool>, holds: Holds, ask: Ask, covering: [Size]) -> Size? {
+fn choose_pool(edit pools: List<Pool>, holds: Holds?, ask: Ask, covering: [Size]) -> Size? {
   proved require are_pools_for(covering, pools, ask) and are_holds_of(holds, plain_pools(pools))
   claim carry_on(pools, old pools)
   claim if result is some(index) {
@@ -161,7 +162,7 @@ fn choose_pool(edit pools: List<Pool>, holds: Holds, ask: Ask, covering: [Size])
   claim plain_pools(pools) == plain_pools(old pools)
   claim result == plain_replay.choice(plain_pools(old pools), ask)
 
-  if holds.first_among(covering, ask.stay) is some(index) { return index }
+  if held_pool(pools, holds, ask, covering) is some(index) { return index }
 
   start = ask.stay.start
   spec plain = plain_pools(pools)
@@ -173,6 +174,23 @@ fn choose_pool(edit pools: List<Pool>, holds: Holds, ask: Ask, covering: [Size])
     if pool.seats.is_surely_full(start) { continue }
     pool.seats.advance(start)
     if pool.seats.in_use() < pool.seats.count { return index }
+  }
+
+  none
+}
+
+// Of the pools that cover the program, finds the first where the person already holds a seat.
+fn held_pool(pools: [Pool], holds: Holds?, ask: Ask, covering: [Size]) -> Size? {
+  proved require are_pools_for(covering, pools, ask) and are_holds_of(holds, plain_pools(pools))
+  claim result == plain_pools(pools).find_where(pool => pool.already_seats(ask))
+
+  if holds is some(kept) { return kept.first_among(covering, ask.stay) }
+  for done, index in covering {
+    invariant every earlier in covering[..done] {
+      not plain_pools(pools)[earlier].already_seats(ask)
+    }
+
+    if pools[index].seats.is_held_by(ask.stay.person, ask.stay.start) { return index }
   }
 
   none

@@ -84,6 +84,13 @@ pub fn Seats.new(count: Size, now: Moment) -> Seats {
 
 pub fn Seats.in_use(self) -> Size { @held_until.size }
 
+pub fn Seats.is_held_by(self, person: Int, at: Moment) -> Bool {
+  require at >= @now
+  claim result == people_at(@seated, at).has(person)
+
+  @held_until.get(person) is some(until) and at < until
+}
+
 fn ends_sooner(a: Stay, b: Stay) -> Bool { a.end < b.end }
 
 // This is much quicker than moving the time on to see. If it's false, the seats may still be full.

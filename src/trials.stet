@@ -9,7 +9,15 @@ import ./plain_replay { pools_after, refusal_count, refused, unseated }
 import ./replay { License, Pool }
 
 // Each list has an item for each ask. There are `quotas` only if departments have a limit.
-pub data Lookups { covering: List<Covering>, askers: List<Size>, quotas: List<Quota>? }
+pub data Lookups {
+  covering: List<Covering>,
+  askers: List<Size>,
+  quotas: List<Quota>?,
+  keeps_holds: Bool,
+}
+
+// With this many licenses for a program, asking each about a person is quicker than keeping holds.
+const few_licenses = 8
 
 // A department's number, and the most refusals that it may have.
 pub data Quota { department: Size, allowed: Size }
@@ -17,8 +25,10 @@ pub data Quota { department: Size, allowed: Size }
 pub fn Lookups.new(wanted: Demand, licenses: [License], department_share: Percent?) -> Lookups {
   claim result.are_for(wanted, licenses, department_share)
 
+  covering = coverage.of(wanted.asks, licenses)
   Lookups {
-    covering: coverage.of(wanted.asks, licenses),
+    keeps_holds: covering.any(places => places.size > few_licenses),
+    covering,
     askers: number_askers(wanted.asks),
     quotas: department_share.map(share => quotas_of(wanted, share)),
   }
@@ -123,7 +133,8 @@ pub fn run(wanted: Demand, lookups: Lookups, licenses: [License], allowance: All
   claim replay.plain_pools(result.pools) == pools_after(wanted.asks[..result.replayed], licenses)
   claim replay.peaks_cover(result.pools)
 
-  var pools = replay.empty_pools(licenses, wanted.from), holds = Holds(wanted.from)
+  var pools = replay.empty_pools(licenses, wanted.from)
+  var holds: Holds? = if lookups.keeps_holds { Holds(wanted.from) } else { none }
   var refusals: Size = 0, last_tries = Map<Size, Moment>()
   var is_permitted = true, by_department = Map<Size, Int>()
   spec var replayed: Size = 0
