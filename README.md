@@ -34,7 +34,19 @@ Then see the year's use, who a bundle of one seat turns away (Bo and Cy), and ho
       "from": "2026-01-01T00:00:00Z", "to": "2027-01-01T00:00:00Z",
       "licenses": [{"programs": ["matlab", "stata"]}], "max_refusals": 1}'
 
-**Read `unused_programs` before you trust a count.** Every replay has it, including the one in a sizing's reply. It lists the licenses' programs that had no session and no refusal in the period, so that `/usage` has no row for them, each once and in the order of the request. A session that's already running at `from` is use, even if it's estimated. Names are compared exactly, and a misspelled name looks the same as a program that nobody ran, so check each against `/usage`. With `Stata` for `stata`, the sizing above gives one seat, and `["Stata"]` is the only sign of it.
+With quotes in hand, ask for the cheapest mix that has at most two refusals, and refuses no department more than half of its attempts:
+
+    curl 127.0.0.1:8080/plan -H "Authorization: Bearer $ADMIN" --json '{
+      "from": "2026-01-01T00:00:00Z", "to": "2027-01-01T00:00:00Z",
+      "licenses": [
+        {"programs": ["matlab"], "offers": [{"seats": 1, "price": 100}, {"seats": 2, "price": 180}]},
+        {"programs": ["stata"], "offers": [{"seats": 1, "price": 60}]},
+        {"programs": ["matlab", "stata"], "offers": [{"seats": 1, "price": 110}, {"seats": 3, "price": 250}]}],
+      "max_refusals": 2, "max_department_refusal_percent": 50}'
+
+The reply is `{"price":160,"seats":[1,1,0],"allowed_refusals":2,"replay":{…}}`, which turns Cy away. Without the department limit, it's one seat of Stata for 60, and all of physics is refused.
+
+**Read `unused_programs` before you trust a count.** Every replay has it, including the one in a sizing's or a plan's reply. It lists the licenses' programs that had no session and no refusal in the period, so that `/usage` has no row for them, each once and in the order of the request. A session that's already running at `from` is use, even if it's estimated. Names are compared exactly, and a misspelled name looks the same as a program that nobody ran, so check each against `/usage`. With `Stata` for `stata`, the sizing above gives one seat, and `["Stata"]` is the only sign of it.
 
 ## Routes
 
@@ -49,6 +61,9 @@ Then see the year's use, who a bundle of one seat turns away (Bo and Cy), and ho
 | `GET /timeline` | The same | The most people at once in each `step`, which is `day` or `hour`. |
 | `POST /replay` | IT, buyers | Who the `licenses` would turn away. They're tried in the order given, so list a bundle after single programs. |
 | `POST /sizing` | IT, buyers | The smallest count for the one license that has no `seats`, and its replay. The limit is `max_refusals` or `max_refusal_percent`. If none of that license's programs was used in the period, it gets 422 `no_use`. |
+| `POST /plan` | IT, buyers | The best mix of the licenses' `offers`, with its `price`, every license's `seats`, and its replay. See Plans, below. |
+
+A sizing or a plan may add `max_department_refusal_percent`. Each department's refusals must then also be at most that share of its own attempts, rounded down. Every replay has those as `attempts_by_department`, beside `refusals_by_department`.
 
 The four reports take `from`, `to` and as many `program`s as fit in 32 KB of headers, and show a department only its own use. The two lists also take `offset` and `limit` (1,000, or up to 100,000).
 
@@ -60,16 +75,30 @@ When you read the figures:
 
 With over two million events in a year, a report or a replay takes 1 to 3 seconds and up to 1 GB of memory. A sizing tries every count up to its answer, so it takes about 10 seconds for 600 seats, and up to 2 or 3 minutes for 2,400. Four sizings and four other requests run at once, which took 5 GB in all, and the rest wait. One request may take 4 GB, and 5 minutes including its wait. So a very large sizing may get 504. Its time grows with the seats times the sessions, and with a million sessions, one that needs over about 4,000 seats may not finish.
 
+## Plans
+
+Each license has either `seats`, which you own and which cost nothing, or 1 to 100 `offers`, and at least one has offers. An offer has 1 to 1,000,000,000 `seats`, unlike the license's other offers, and a whole `price` for all of them, from 0 to 1,000,000,000,000. A mix takes one offer or nothing for each license with offers. Give one of these:
+
+- `max_refusals` or `max_refusal_percent`, for the cheapest mix that meets it. A tie goes to fewer refusals.
+- `budget`, for the mix with the fewest refusals that costs at most that. A tie goes to the cheaper, and the reply has no `allowed_refusals`.
+
+If no mix qualifies, it gets 422 `unreachable_limit`. Before that, a license with offers whose programs are all unused gets 422 `no_use`. A plan buys and saves nothing.
+
+**Only the listed offers are compared.** A plan never tries a count between two offers, two offers of one license together, or another order of the licenses. It may buy seats that it doesn't need, since a larger offer may be cheaper, and it may leave money unspent, since more seats can mean more refusals.
+
+**A plan may have up to 10,000 mixes,** and gets 400 `too_many_mixes` past that, whatever its budget. To count them, add one to each license's number of offers, and multiply those. Its time grows with the mixes times the sessions. With 5,000 mixes over 75,000 sessions, it usually takes seconds, and a little over a minute if every mix has to be replayed to the end. That becomes about 4 minutes if there are also nearly 200 full licenses for the same programs. So a plan whose mixes times sessions are over about a billion may not finish. It counts as one of the four sizings, and has their time and memory. If it runs out of time it gets 504, and never its best mix so far.
+
 ## What's proved
 
 - **Sessions.** Each checkout gives exactly one session. It ends at the return that closes it, by the rule in NOTES.md, and no return ends two. A session is marked as estimated exactly when it has no return, and then lasts the set time or until its server's next restart, whichever is sooner.
 - **Periods.** A request reads only part of each log, but gets the same sessions and refusals as the whole log has for that period and those programs. Listing the servers that have posted is only tested.
 - **Retries.** A refusal starts a new attempt exactly when that person has none at that program within the interval, and the attempts' tries add up to the refusals. Each attempt's own number of tries, and the time of its last, are only tested.
 - **Demand.** Each session and each frustrated attempt asks a replay for a seat once, in the order of time, and nothing else does. A session stays until its end. A refused person stays for the program's median session, or until they ask again. Which of two sessions that start together asks first is only tested.
-- **Replays.** At no moment does a license seat more people than it was given seats. Someone is turned away exactly when every license for their program is full of other people, and their retries count once. The reply lists just those attempts, and counts them by department. A license's `peak_in_use` is no lower than the most that it seated at once, and no higher than its seats. That it's exact is only tested.
-- **Sizing.** The replay that a buyer is shown is a full replay of the count that they're given, and meets their limit. A full replay of each smaller count fails it. They're told that no count is enough only if every count fails it.
+- **Replays.** At no moment does a license seat more people than it was given seats. Someone is turned away exactly when every license for their program is full of other people, and their retries count once. The reply lists just those attempts, and counts them by department. `attempts_by_department` counts the attempts that all of the demand folds into, and that it equals a replay with no seats is only tested. A license's `peak_in_use` is no lower than the most that it seated at once, and no higher than its seats. That it's exact is only tested.
+- **Sizing.** The replay that a buyer is shown is a full replay of the count that they're given, and meets their limit and any department limit. A full replay of each smaller count fails one of them. They're told that no count is enough only if every count does.
+- **Plans.** A plan's price, counts and replay are those of one mix of the offers, which meets the limit or is within the budget, and puts no department over its limit. No other such mix is cheaper, or with a budget has fewer refusals, and ties go by the rules above and in NOTES.md. A buyer is told that no mix qualifies only if none does, and gets no plan if a license with offers has no use. Counting the mixes, which license `no_use` names, and what happens when time runs out are only tested.
 - **Unused programs.** `unused_programs` has just the listed programs that have no session and no refusal in the period, in any server's log. Each is there once, in the order in which the request first names them. A sizing gives no count if all of its license's programs are unused, and isn't refused for that if one was used. Listing the servers, that `/usage` has rows for just the used programs, and the error's code and its place among the other errors are only tested.
-- **Departments.** A department's reports are made from all of its own sessions and refusals, and no others, and it's refused a replay or a sizing. Each of its four reports, or the error in place of one, is the same whatever other departments' people did. That has two limits:
+- **Departments.** A department's reports are made from all of its own sessions and refusals, and no others, and it's refused a replay, a sizing or a plan. Each of its four reports, or the error in place of one, is the same whatever other departments' people did. That has two limits:
   - A return names no department, so one person's checkouts of a program for two departments can change when each other's sessions end (NOTES.md).
   - The proof compares logs from the same license servers, in which the department's own events have the same line numbers. That it learns nothing when others' use adds a server or moves those numbers is only tested, and nothing hides how long a reply takes.
 - **Stored data.** No route changes or removes an event, only a license server adds to its log, and only IT changes keys and settings. Those rules are also checked as each change is saved. An accepted batch leaves all of its events in the log, and adds no others.
