@@ -1,4 +1,6 @@
 // Finds the best mix of a buyer's offers.
+part proofs/planning
+
 import ./demand { Demand }
 import ./limits { Allowance, Percent }
 import ./mixes { Candidate, Offer, Price, is_mix_of, licenses_of }
@@ -155,7 +157,3 @@ fn Goal.prefers(self, a: Plan, b: Plan) -> Bool {
 }
 
 pub fn Plan.counts(self) -> List<Size> { @mix.map(it => it.seats) }
-
-proof fn ranks_are_transitive(a: (Int, Int, [Size]), b: (Int, Int, [Size]), c: (Int, Int, [Size])) {
-  claim if a < b and b <= c { a <= c }
-}
