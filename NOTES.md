@@ -1,7 +1,7 @@
 # Notes
 
 ## Open questions
-None.
+- **May a department's reports use a median of other departments' sessions?** The ticket for `"median"` takes it over all of a program's returned sessions, but that would break rule 5. If biology has the only returned session in a period, physics could read its exact length from an estimated end, and find when it ran by trying other periods. So a department's median is of its own sessions, on all servers, and it may see another end for a session than IT and buyers do. Making them agree would take an exception to rule 5.
 
 ## Rules that must always hold
 1. A session with no return ends no later than its server's next restart, and is marked as estimated.
@@ -14,6 +14,7 @@ None.
 8. A buyer is never given a count to buy for a license none of whose programs was used in the period. A plan only repeats the count of one that they own.
 9. No other mix of a buyer's offers that meets their limits is cheaper than their plan. With a budget, the plan is within it, and no other qualifying mix has fewer refusals.
 10. In a plan's or a sizing's replay, no department is over the limit that the buyer set for departments.
+11. `unreturned_session_rule` never changes a session that has a return.
 
 ## Other rules
 - Names have 1 to 200 bytes, and are compared exactly. A user's name means the same person on every server.
@@ -21,7 +22,10 @@ None.
 - Nobody can remove events that were posted by mistake, and a server has no quota. So a faulty server can skew the reports for good, or fill the store.
 - A return closes the latest open checkout on its server with the same user, program and handle. If there's none since the last restart, it's ignored.
 - A return names no department. So if one person has a program out for two departments at once, with no handles, the ends of one department's sessions can depend on their use for the other.
-- A session with no return lasts `unreturned_session_seconds`, or until its server's next restart if that's sooner.
+- A session with no return lasts `unreturned_session_seconds`, or its program's median if `unreturned_session_rule` is `"median"` and there is one. It ends at its server's next restart if that's sooner.
+- A program's median is of the whole lengths of its returned sessions in the period that the caller may see, on all servers. Of two in the middle, it's the longer. One session is enough, and the median may be 0, or longer than `unreturned_session_seconds`.
+- Whether a session with no return reaches into a period goes by the length that it's given for that period.
+- A `PUT /settings` that leaves out `unreturned_session_rule` keeps it. A null gets 400, like any other value but `"fixed"` and `"median"`.
 - A session that's still running looks like one with no return, so its estimated end may be in the future.
 - A change of settings applies to logs that were already posted.
 - A period includes `from` but not `to`. A timeline's steps are counted from `from`, a day is 24 hours, and there are at most 100,000.
