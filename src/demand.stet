@@ -4,6 +4,7 @@ part proofs/demand
 import ./attempts { Attempt }
 import ./events { Name, Period }
 import ./history { Assumptions, History, Length }
+import ./medians { median_lengths }
 import ./seats { People, Stay }
 import ./sessions { Session }
 
@@ -136,40 +137,6 @@ fn unordered_asks(found: History, period: Period) -> List<Ask> {
   }
 
   asks
-}
-
-// By program, of the sessions that were returned. Of two in the middle, this takes the longer.
-fn median_lengths(all: [Session]) -> Map<Text, Duration> {
-  claim every program: Text {
-    own = returned_lengths(all, program)
-    if result.get(program) is some(length) { is_median(own, length) } else { own.is_empty() }
-  }
-
-  var lengths = Map<Text, List<Duration>>()
-  for done, session in all {
-    invariant every program: Text {
-      (lengths.get(program) else []) == returned_lengths(all[..done], program)
-    }
-
-    if session.is_estimated { continue }
-    lengths.get_or_insert(session.program, []).push(session.end - session.start)
-  }
-
-  Map.of_pairs(lengths.map((program, own) => (program, median(own))))
-}
-
-fn median(lengths: [Duration]) -> Duration {
-  claim is_median(lengths, result)
-
-  lengths.sorted()[lengths.size / 2]
-}
-
-spec fn returned_lengths(all: [Session], program: Text) -> [Duration] {
-  all.filter(it => it.program == program and not it.is_estimated).map(it => it.end - it.start)
-}
-
-spec fn is_median(lengths: [Duration], middle: Duration) -> Bool {
-  lengths.count(it => it < middle) <= lengths.size / 2 < lengths.count(it => it <= middle)
 }
 
 // From the time that a refused person asks for the program again, the log says what they wanted.
