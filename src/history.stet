@@ -4,12 +4,16 @@ part proofs/history
 import ./attempts { Attempt }
 import ./events { Entry, Name, Period, SeatRequest }
 import ./logs { Logs }
-import ./sessions { Session }
+import ./sessions { Lengths, Session }
 
 pub type Length = Duration where it >= 0s
 
 // What the logs can't say.
 pub data Assumptions { retry_interval: Length = 10m, unreturned_length: Length = 8h }
+
+pub fn Assumptions.fixed_lengths(self) -> Lengths {
+  Lengths { by_program: Map(), otherwise: @unreturned_length }
+}
 
 pub data History {
   assumed: Assumptions,
@@ -53,8 +57,8 @@ spec fn Selection.has_use(self, program: Name, department: Name) -> Bool {
 }
 
 // The selected sessions of a server's whole log.
-pub spec fn Selection.sessions_on(self, saved: Logs, server: Text, length: Duration) -> [Session] {
-  sessions.of_log(server, saved.whole_log(server), length).filter(session => @has_session(session))
+pub spec fn Selection.sessions_on(self, saved: Logs, server: Text, lengths: Lengths) -> [Session] {
+  sessions.of_log(server, saved.whole_log(server), lengths).filter(session => @has_session(session))
 }
 
 pub spec fn Selection.refusals_in(self, log: [Entry]) -> [Attempt] {
@@ -71,7 +75,7 @@ spec fn tries_of(entry: Entry) -> [Attempt] {
 // It has just what's selected from the servers' whole logs. Ties are in the order of those.
 pub spec fn History.is_selected_from(self, saved: Logs, wanted: Selection) -> Bool {
   ran = saved.servers()
-    .flat_map(server => wanted.sessions_on(saved, server, @assumed.unreturned_length))
+    .flat_map(server => wanted.sessions_on(saved, server, @assumed.fixed_lengths()))
   refused = saved.servers().flat_map(server => wanted.refusals_in(saved.whole_log(server)))
   @sessions.sorted((a, b) => a.start.micros() < b.start.micros())
     and keeps_ties(@sessions, ran, (a, b) => a.start.micros() < b.start.micros())
@@ -83,7 +87,7 @@ pub spec fn History.is_selected_from(self, saved: Logs, wanted: Selection) -> Bo
 pub spec fn was_used(saved: Logs, assumed: Assumptions, period: Period, program: Name) -> Bool {
   wanted = Selection { period, programs: [program], department: none }
   any server in saved.servers() {
-    (any session in sessions.of_log(server, saved.whole_log(server), assumed.unreturned_length) {
+    (any session in sessions.of_log(server, saved.whole_log(server), assumed.fixed_lengths()) {
       wanted.has_session(session)
     }) or any entry in saved.whole_log(server) { wanted.has_refusal(entry) }
   }
@@ -94,17 +98,18 @@ pub fn gather(saved: Logs, assumed: Assumptions, wanted: Selection) -> History {
   claim every session in result.sessions { wanted.has_session(session) }
   claim every refusal in result.refusals { wanted.has_try(refusal) }
 
+  lengths = assumed.fixed_lengths()
   var found = History { assumed, sessions: [], refusals: [] }
   servers = saved.servers()
   for done, server in servers {
     invariant every session in found.sessions { wanted.has_session(session) }
     invariant every refusal in found.refusals { wanted.has_try(refusal) }
     invariant found.sessions
-      == servers[..done].flat_map(it => wanted.sessions_on(saved, it, assumed.unreturned_length))
+      == servers[..done].flat_map(it => wanted.sessions_on(saved, it, lengths))
     invariant found.refusals
       == servers[..done].flat_map(it => wanted.refusals_in(saved.whole_log(it)))
 
-    found.add_server(saved, server, wanted)
+    found.add_server(saved, server, wanted, lengths)
   }
 
   found.sessions.sort_by_int(session => session.start.micros())
@@ -112,13 +117,13 @@ pub fn gather(saved: Logs, assumed: Assumptions, wanted: Selection) -> History {
   found
 }
 
-fn History.add_server(edit self, saved: Logs, server: Str, wanted: Selection) {
-  claim @sessions == old @sessions + wanted.sessions_on(saved, server, @assumed.unreturned_length)
+fn History.add_server(edit self, saved: Logs, server: Str, wanted: Selection, lengths: Lengths) {
+  claim @sessions == old @sessions + wanted.sessions_on(saved, server, lengths)
   claim @refusals == old @refusals + wanted.refusals_in(saved.whole_log(server))
 
   log = saved.entries_around(server, wanted.period, wanted.programs)
-  proof part_has_selection(server, log, saved.whole_log(server), @assumed.unreturned_length, wanted)
-  var rebuilt = sessions.rebuild(server, log, @assumed.unreturned_length)
+  proof part_has_selection(server, log, saved.whole_log(server), lengths, wanted)
+  var rebuilt = sessions.rebuild(server, log, lengths)
   proof filter_same(
     rebuilt,
     session => wanted.keeps(session),

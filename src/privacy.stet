@@ -9,7 +9,7 @@ import ./events { Entry, Name, Period }
 import ./history { History, Selection }
 import ./logs { Logs }
 import ./reports
-import ./sessions
+import ./sessions { Lengths }
 import ./state { State }
 
 // Every report, with its query. Add a case for each new one.

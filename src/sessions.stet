@@ -14,6 +14,11 @@ pub data Session {
   is_estimated: Bool,
 }
 
+// How long a session with no return is taken to last.
+pub data Lengths { by_program: Map<Text, Duration>, otherwise: Duration }
+
+pub fn Lengths.of(self, program: Name) -> Duration { @by_program.get(program) else @otherwise }
+
 // The session is that of a checkout, and ends by every restart that follows it. Unless it's marked
 // as estimated, a return of that seat ended it.
 spec fn is_true_to(log: [Entry], session: Session) -> Bool {
@@ -64,10 +69,10 @@ pub spec fn first_restart(log: [Entry]) -> Moment? {
 }
 
 // The session that an entry begins, if it's a checkout, given the entries after it.
-pub spec fn begun_by(server: Text, entry: Entry, later: [Entry], length: Duration) -> [Session] {
+pub spec fn begun_by(server: Text, entry: Entry, later: [Entry], lengths: Lengths) -> [Session] {
   :checkout(request) = entry.event else return []
   returned = closing_return(later, matching_return(request), 0)
-  usual_end = entry.at + length
+  usual_end = entry.at + lengths.of(request.program)
   [
     Session {
       server,
@@ -82,22 +87,22 @@ pub spec fn begun_by(server: Text, entry: Entry, later: [Entry], length: Duratio
 }
 
 // A log's sessions, found by a search forward from each checkout.
-pub spec fn of_log(server: Text, log: [Entry], length: Duration) -> [Session] {
+pub spec fn of_log(server: Text, log: [Entry], lengths: Lengths) -> [Session] {
   first = log.first() else return []
-  begun_by(server, first, log[1..], length) + of_log(server, log[1..], length)
+  begun_by(server, first, log[1..], lengths) + of_log(server, log[1..], lengths)
 }
 
 // Returns a session for each checkout, in the log's order, which has to be the order of time.
 //
 // A return closes the latest open checkout that it matches, so that one lost return doesn't
 // lengthen the person's other sessions. A restart closes them all. A checkout with no return is
-// taken to last for `unreturned_length`, unless the server restarts sooner.
-pub fn rebuild(server: Str, log: [Entry], unreturned_length: Duration) -> List<Session> {
-  require unreturned_length >= 0s
+// taken to last for its program's length, unless the server restarts sooner.
+pub fn rebuild(server: Str, log: [Entry], lengths: Lengths) -> List<Session> {
+  require lengths.otherwise >= 0s and lengths.by_program.all((_, length) => length >= 0s)
   require every i in 1..log.size { log[i - 1].at <= log[i].at }
   claim result.size == log.count(entry => entry.event is :checkout(_))
   claim every session in result { is_true_to(log, session) }
-  claim result == of_log(server, log, unreturned_length)
+  claim result == of_log(server, log, lengths)
 
   // This reads backward, so that it already knows how a session ends when it meets the checkout.
   var found = List<Session>(), next_restart: Moment? = none
@@ -118,7 +123,7 @@ pub fn rebuild(server: Str, log: [Entry], unreturned_length: Duration) -> List<S
       }
     }
 
-    invariant found.reversed() == of_log(server, log[index..], unreturned_length)
+    invariant found.reversed() == of_log(server, log[index..], lengths)
     invariant are_unclaimed(later_returns, log[index..])
     invariant next_restart == first_restart(log[index..])
 
@@ -140,12 +145,11 @@ pub fn rebuild(server: Str, log: [Entry], unreturned_length: Duration) -> List<S
           department: request.department,
           program: request.program,
           start: entry.at,
-          end: returned else estimated_end(entry.at, unreturned_length, next_restart),
+          end: returned else estimated_end(entry.at, lengths.of(request.program), next_restart),
           is_estimated: returned is none,
         })
 
-        prove begun_by(server, entry, log[index + 1..], unreturned_length)
-          == [found[found.size - 1]]
+        prove begun_by(server, entry, log[index + 1..], lengths) == [found[found.size - 1]]
         prove is_session_of(log, index, found[found.size - 1])
       }
       :refusal(_) => {}

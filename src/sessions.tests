@@ -11,9 +11,10 @@ fn checkin(at: Int, user: Name = "ann", program: Name = "matlab", handle: Name? 
 
 fn restart(at: Int) -> Entry { Entry { at: minute(at), line: 0, event: :restart } }
 
-// Shows each session's minutes, with a ? if it's estimated. An unreturned one lasts 20 minutes.
-fn spans(log: [Entry]) -> Text {
-  rebuild("north", log, 20m)
+// Shows each session's minutes, with a ? if it's estimated. An unreturned one lasts 20 minutes,
+// unless its program is listed.
+fn spans(log: [Entry], listed: [(Text, Duration)] = []) -> Text {
+  rebuild("north", log, Lengths { by_program: Map.of_pairs(listed), otherwise: 20m })
     .map(it => "{minute_of(it.start)}-{minute_of(it.end)}{if it.is_estimated { "?" } else { "" }}")
     .join(" ")
 }
@@ -30,6 +31,18 @@ test "a session with no return is estimated, and ends by the next restart" {
   expect spans([checkout(0), restart(30)]) == "0-20?"
   expect spans([checkout(0), restart(7), checkin(8)]) == "0-7?"
   expect spans([checkout(5), restart(5), checkout(5)]) == "5-5? 5-25?"
+}
+
+test "a program's own length is for its sessions with no return, and yields to a restart too" {
+  log = [
+    checkout(0),
+    checkout(1, program: "stata"),
+    checkout(2, "bo"),
+    checkin(9, "bo"),
+    restart(30),
+  ]
+  expect spans(log, [("matlab", 5m)]) == "0-5? 1-21? 2-9"
+  expect spans(log, [("matlab", 0m), ("stata", 1h)]) == "0-0? 1-30? 2-9"
 }
 
 test "a return closes the latest checkout, unless a handle says which" {

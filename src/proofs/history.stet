@@ -5,12 +5,12 @@ proof fn part_has_selection(
   server: Text,
   part: [Entry],
   log: [Entry],
-  length: Duration,
+  lengths: Lengths,
   wanted: Selection,
 ) {
   require events.are_in_order(log), logs.is_part_around(part, log, wanted.period, wanted.programs)
-  claim sessions.of_log(server, part, length).filter(session => wanted.has_session(session))
-    == sessions.of_log(server, log, length).filter(session => wanted.has_session(session))
+  claim sessions.of_log(server, part, lengths).filter(session => wanted.has_session(session))
+    == sessions.of_log(server, log, lengths).filter(session => wanted.has_session(session))
   claim wanted.refusals_in(part) == wanted.refusals_in(log)
 
   same_entries(part, log, _ => true, entry => part.has(entry))
@@ -20,18 +20,18 @@ proof fn part_has_selection(
       server,
       log,
       index,
-      length,
+      lengths,
       entry => part.has(entry),
       session => wanted.has_session(session),
     )
   } by {
-    part_has_session(server, part, log, index, length, wanted)
+    part_has_session(server, part, log, index, lengths, wanted)
   }
 
   sessions.filter_keeps_sessions(
     server,
     log,
-    length,
+    lengths,
     entry => part.has(entry),
     session => wanted.has_session(session),
   )
@@ -58,7 +58,7 @@ proof fn part_has_session(
   part: [Entry],
   log: [Entry],
   index: Int,
-  length: Duration,
+  lengths: Lengths,
   wanted: Selection,
 ) {
   require events.are_in_order(log), logs.is_part_around(part, log, wanted.period, wanted.programs)
@@ -67,7 +67,7 @@ proof fn part_has_session(
     server,
     log,
     index,
-    length,
+    lengths,
     entry => part.has(entry),
     session => wanted.has_session(session),
   )
@@ -91,13 +91,13 @@ pub proof fn selection_shows_use(found: History, saved: Logs, wanted: Selection,
   claim found.has_use_of(program) == was_used(saved, found.assumed, wanted.period, program)
 
   own = Selection { period: wanted.period, programs: [program], department: none }
-  length = found.assumed.unreturned_length
-  ran = saved.servers().flat_map(server => wanted.sessions_on(saved, server, length))
+  lengths = found.assumed.fixed_lengths()
+  ran = saved.servers().flat_map(server => wanted.sessions_on(saved, server, lengths))
   refused = saved.servers().flat_map(server => wanted.refusals_in(saved.whole_log(server)))
   prove found.sessions.any(it => it.program == program) == ran.any(it => it.program == program)
   prove found.refusals.any(it => it.program == program) == refused.any(it => it.program == program)
   prove ran.any(it => it.program == program) == any server in saved.servers() {
-    any session in sessions.of_log(server, saved.whole_log(server), length) {
+    any session in sessions.of_log(server, saved.whole_log(server), lengths) {
       own.has_session(session)
     }
   }

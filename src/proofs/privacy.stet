@@ -3,14 +3,14 @@ part of privacy
 proof fn own_part_is_enough(
   server: Text,
   log: [Entry],
-  length: Duration,
+  lengths: Lengths,
   wanted: Selection,
   department: Text,
 ) {
   require wanted.department == department
-  claim sessions.of_log(server, own_part(log, department), length)
+  claim sessions.of_log(server, own_part(log, department), lengths)
       .filter(session => wanted.has_session(session))
-    == sessions.of_log(server, log, length).filter(session => wanted.has_session(session))
+    == sessions.of_log(server, log, lengths).filter(session => wanted.has_session(session))
   claim wanted.refusals_in(own_part(log, department)) == wanted.refusals_in(log)
 
   prove every index in 0..log.size {
@@ -18,7 +18,7 @@ proof fn own_part_is_enough(
       server,
       log,
       index,
-      length,
+      lengths,
       entry => is_own(entry, log, department),
       session => wanted.has_session(session),
     )
@@ -36,7 +36,7 @@ proof fn own_part_is_enough(
   sessions.filter_keeps_sessions(
     server,
     log,
-    length,
+    lengths,
     entry => is_own(entry, log, department),
     session => wanted.has_session(session),
   )
@@ -62,17 +62,17 @@ proof fn histories_agree(
     of_a.assumed == of_b.assumed
   claim identical(of_a, of_b)
 
-  length = of_a.assumed.unreturned_length
+  lengths = of_a.assumed.fixed_lengths()
   prove every server in a.servers() {
-    wanted.sessions_on(a, server, length) == wanted.sessions_on(b, server, length)
+    wanted.sessions_on(a, server, lengths) == wanted.sessions_on(b, server, lengths)
       and wanted.refusals_in(a.whole_log(server)) == wanted.refusals_in(b.whole_log(server))
   } by {
-    own_part_is_enough(server, a.whole_log(server), length, wanted, own)
-    own_part_is_enough(server, b.whole_log(server), length, wanted, own)
+    own_part_is_enough(server, a.whole_log(server), lengths, wanted, own)
+    own_part_is_enough(server, b.whole_log(server), lengths, wanted, own)
   }
 
-  ran = a.servers().flat_map(server => wanted.sessions_on(a, server, length))
-  prove ran == b.servers().flat_map(server => wanted.sessions_on(b, server, length))
+  ran = a.servers().flat_map(server => wanted.sessions_on(a, server, lengths))
+  prove ran == b.servers().flat_map(server => wanted.sessions_on(b, server, lengths))
   stable_sorts_agree(
     of_a.sessions,
     of_b.sessions,

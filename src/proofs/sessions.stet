@@ -93,45 +93,45 @@ pub spec fn keeps_session(
   server: Text,
   log: [Entry],
   index: Int,
-  length: Duration,
+  lengths: Lengths,
   keep: fn(Entry) -> Bool,
   shown: fn(Session) -> Bool,
 ) -> Bool {
   entry = log.get(index) else return true
   later = log[index + 1..]
-  kept = if keep(entry) { begun_by(server, entry, later.filter(keep), length) } else { [] }
-  kept.filter(shown) == begun_by(server, entry, later, length).filter(shown)
+  kept = if keep(entry) { begun_by(server, entry, later.filter(keep), lengths) } else { [] }
+  kept.filter(shown) == begun_by(server, entry, later, lengths).filter(shown)
 }
 
 pub proof fn filter_keeps_sessions(
   server: Text,
   log: [Entry],
-  length: Duration,
+  lengths: Lengths,
   keep: fn(Entry) -> Bool,
   shown: fn(Session) -> Bool,
 ) {
-  require every index in 0..log.size { keeps_session(server, log, index, length, keep, shown) }
-  claim of_log(server, log.filter(keep), length).filter(shown)
-    == of_log(server, log, length).filter(shown)
+  require every index in 0..log.size { keeps_session(server, log, index, lengths, keep, shown) }
+  claim of_log(server, log.filter(keep), lengths).filter(shown)
+    == of_log(server, log, lengths).filter(shown)
 
   if log.first() is some(first) {
     later = log[1..]
     prove every index in 0..later.size {
-      keeps_session(server, later, index, length, keep, shown)
+      keeps_session(server, later, index, lengths, keep, shown)
     } by {
-      prove keeps_session(server, log, index + 1, length, keep, shown)
+      prove keeps_session(server, log, index + 1, lengths, keep, shown)
       prove later[index + 1..] == log[index + 2..]
     }
 
-    filter_keeps_sessions(server, later, length, keep, shown)
-    prove keeps_session(server, log, 0, length, keep, shown)
+    filter_keeps_sessions(server, later, lengths, keep, shown)
+    prove keeps_session(server, log, 0, lengths, keep, shown)
     filter_join([first], later, keep)
     prove log.filter(keep)
       == if keep(first) { [first] + later.filter(keep) } else { later.filter(keep) }
-    filter_join(begun_by(server, first, later, length), of_log(server, later, length), shown)
+    filter_join(begun_by(server, first, later, lengths), of_log(server, later, lengths), shown)
     filter_join(
-      begun_by(server, first, later.filter(keep), length),
-      of_log(server, later.filter(keep), length),
+      begun_by(server, first, later.filter(keep), lengths),
+      of_log(server, later.filter(keep), lengths),
       shown,
     )
   }
