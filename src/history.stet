@@ -4,12 +4,20 @@ part proofs/history
 import ./attempts { Attempt }
 import ./events { Entry, Name, Period, SeatRequest }
 import ./logs { Logs }
+import ./medians { median_lengths }
 import ./sessions { Lengths, Session }
 
 pub type Length = Duration where it >= 0s
 
+// Whether a session with no return is given `unreturned_length`, or its program's median.
+pub type UnreturnedRule = fixed | median
+
 // What the logs can't say.
-pub data Assumptions { retry_interval: Length = 10m, unreturned_length: Length = 8h }
+pub data Assumptions {
+  retry_interval: Length = 10m,
+  unreturned_length: Length = 8h,
+  unreturned_rule: UnreturnedRule = :fixed,
+}
 
 pub fn Assumptions.fixed_lengths(self) -> Lengths {
   Lengths { by_program: Map(), otherwise: @unreturned_length }
@@ -98,7 +106,17 @@ pub fn gather(saved: Logs, assumed: Assumptions, wanted: Selection) -> History {
   claim every session in result.sessions { wanted.has_session(session) }
   claim every refusal in result.refusals { wanted.has_try(refusal) }
 
-  lengths = assumed.fixed_lengths()
+  var lengths = assumed.fixed_lengths()
+  if assumed.unreturned_rule is :median {
+    // The medians decide which sessions reach into the period, so they take a read of their own.
+    // It has the same selection, or a department could learn how long others' sessions were.
+    lengths.by_program = median_lengths(gather_with(saved, assumed, wanted, lengths).sessions)
+  }
+
+  gather_with(saved, assumed, wanted, lengths)
+}
+
+fn gather_with(saved: Logs, assumed: Assumptions, wanted: Selection, lengths: Lengths) -> History {
   var found = History { assumed, sessions: [], refusals: [] }
   servers = saved.servers()
   for done, server in servers {
