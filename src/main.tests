@@ -3,7 +3,7 @@ import json
 import tasks
 import server/access_test { Customer }
 import server/request_search
-import server/scenarios { Reply, TestClient, anonymous, as_user, kill, start }
+import server/scenarios { Reply, TestClient, anonymous, as_user, kill, send_sigterm, start }
 import server/two_worlds
 import ./samples { Department, Minute, Program, User }
 
@@ -262,7 +262,7 @@ test "IT's settings are saved, and apply to logs that were already posted" with 
     expect admin().put("/settings", wanted).status() == 200
     kill()
     start([])
-    expect admin().get("/settings").body == wanted
+    expect admin().get("/settings").body == settings_of("fixed", retry: 119, unreturned: 3600)
     expect admin().get("/refusals?{whole_day}").int_at("total") == 2
     expect admin().get("/sessions?{whole_day}").text_at("sessions.0.end")
       == "2026-03-02T10:00:00.000Z"
@@ -788,6 +788,191 @@ test "a plan doesn't buy a seat that would turn more people away" with scenarios
   })
 }
 
+// Matlab's returned sessions take 10, 30 and 120 minutes. Ed's and Di's returns were lost.
+const lost_returns: List<Str> = [
+  "08:00 checkout ann matlab physics",
+  "08:10 return ann matlab",
+  "09:00 checkout bo matlab physics",
+  "09:00 checkout ed stata physics",
+  "09:30 return bo matlab",
+  "10:00 checkout di matlab physics",
+  "12:00 checkout cy matlab physics",
+  "14:00 return cy matlab",
+]
+
+fn with_lost_returns(scene: fn()) {
+  with_server(() => {
+    expect post_log(client("server", "north"), lost_returns).status() == 200
+    scene()
+  })
+}
+
+fn settings_of(rule: Str?, retry: Int = 600, unreturned: Int = 28_800) -> Text {
+  others =
+    json.object().put("retry_interval_seconds", retry).put("unreturned_session_seconds", unreturned)
+  if rule is some(name) {
+    others.put("unreturned_session_rule", name).finish()
+  } else {
+    others.finish()
+  }
+}
+
+fn set_rule(rule: Str, unreturned: Int = 28_800) {
+  wanted = settings_of(rule, unreturned: unreturned)
+  expect admin().put("/settings", wanted).body == wanted
+}
+
+const whole_year = "from={year_start}&to={year_end}"
+
+// Each session's user and the time of day at which it ends, with a ? if that's estimated.
+fn ends(caller: TestClient, period: Str = whole_year) -> Text {
+  json.decode<List<Listed>>(caller.get("/sessions?{period}").json_at("sessions"))
+    .map(it => "{it.user} {"{it.end}"[11..16]}{if it.is_estimated { "?" } else { "" }}")
+    .join(", ")
+}
+
+fn matlab_peak(caller: TestClient) -> Int {
+  peak = caller.get("/usage?{whole_year}").int_at("programs.0.peak_people")
+  expect caller.get("/timeline?{whole_day}&program=matlab").int_at("peaks.0.people") == peak
+  peak
+}
+
+const fixed_ends = "ann 08:10, bo 09:30, ed 17:00?, di 18:00?, cy 14:00"
+
+test "at first, every session with no return is given the same length" with scenarios {
+  with_lost_returns(() => {
+    expect admin().get("/settings").body == settings_of("fixed")
+    expect ends(admin()) == fixed_ends and matlab_peak(admin()) == 2
+  })
+}
+
+test "a session with no return lasts its program's median, or the set time if there's none"
+    with scenarios {
+  with_lost_returns(() => {
+    caller = if each(true, false) { admin() } else { client("department", "physics") }
+    set_rule("median")
+    expect ends(caller) == "ann 08:10, bo 09:30, ed 17:00?, di 10:30?, cy 14:00"
+    expect matlab_peak(caller) == 1
+
+    set_rule("median", unreturned: 600)
+    expect ends(caller) == "ann 08:10, bo 09:30, ed 09:10?, di 10:30?, cy 14:00"
+  })
+}
+
+test "the median holds for replays, sizings and plans" with scenarios {
+  with_lost_returns(() => {
+    buyer = client("buyer", "purchasing")
+    offers = [quoted(["matlab"], [(1, 100), (2, 180)])]
+    for (rule, turned_away, seats, price) in [("fixed", "cy", 2, 180), ("median", "", 1, 100)] {
+      set_rule(rule)
+      replayed = buyer.post("/replay", replay_of([license(["matlab"], seats: 1)]))
+      expect List
+          .filled_by(replayed.int_at("refusals"), at => replayed.text_at("turned_away.{at}.user"))
+          .join(" ")
+        == turned_away
+      expect buyer.post("/sizing", sizing_of([license(["matlab"])])).int_at("seats") == seats
+      expect buyer.post("/plan", year_with(offers, `"max_refusals":0`)).int_at("price") == price
+    }
+  })
+}
+
+test "the median is of all servers' sessions, and of two in the middle it's the longer"
+    with scenarios {
+  with_lost_returns(() => {
+    fay = ["15:00 checkout fay matlab physics", "16:00 return fay matlab"]
+    expect post_log(client("server", "south"), fay).status() == 200
+    set_rule("median")
+    for caller in [admin(), client("department", "physics")] {
+      expect ends(caller) == "ann 08:10, bo 09:30, ed 17:00?, di 11:00?, cy 14:00, fay 16:00"
+    }
+  })
+}
+
+test "the median is of the whole of each session in the period" with scenarios {
+  with_lost_returns(() => {
+    set_rule("median")
+    expect ends(admin(), between("10:15", "13:00")) == "ed 17:00?, di 12:00?, cy 14:00"
+    expect ends(admin(), between("10:15", "11:00")) == "ed 17:00?, di 18:00?"
+    expect ends(admin(), between("13:00", "20:00")) == "ed 17:00?, cy 14:00"
+  })
+}
+
+test "a long median takes a session into a period that the set time wouldn't, but not past a restart"
+    with scenarios {
+  with_lost_returns(() => {
+    set_rule("median", unreturned: 600)
+    expect ends(admin(), between("11:00", "13:00")) == "di 12:00?, cy 14:00"
+
+    expect post_log(client("server", "north"), ["11:30 restart"]).status() == 200
+    expect ends(admin(), between("11:00", "13:00")) == "di 11:30?, cy 14:00"
+  })
+}
+
+test "a department's median gives away nothing about another's sessions" with scenarios {
+  with_lost_returns(() => {
+    set_rule("median")
+    physics = client("department", "physics")
+    before = ends(physics)
+    _ = post_log(client("server", "south"), [
+      "15:00 checkout fay matlab biology",
+      "15:00 checkout gus stata biology",
+      "15:07 return gus stata",
+      "16:00 return fay matlab",
+    ])
+    expect ends(physics) == before
+    expect ends(client("buyer", "purchasing"))
+      == "ann 08:10, bo 09:30, ed 09:07?, di 11:00?, cy 14:00, fay 16:00, gus 15:07"
+  })
+}
+
+test "the rule is kept if it's left out, outlasts a stop, and can be set back" with scenarios {
+  with_lost_returns(() => {
+    set_rule("median")
+    expect admin().put("/settings", settings_of(none)).body == settings_of("median")
+    if each(true, false) { send_sigterm() } else { kill() }
+    start([])
+    expect admin().get("/settings").body == settings_of("median")
+
+    set_rule("fixed")
+    expect admin().get("/settings").body == settings_of("fixed")
+    expect ends(admin()) == fixed_ends and matlab_peak(admin()) == 2
+  })
+}
+
+test "a change that leaves the rule out doesn't undo one that sets it at the same time"
+    with scenarios {
+  with_server(() => {
+    changes = [settings_of(none), settings_of("median"), settings_of(none)]
+    replies =
+      simulate(only: [], () => tasks.map_index(3, i => admin().put("/settings", changes[i])))
+    expect replies.all(reply => reply.status() == 200)
+    expect admin().get("/settings").body == settings_of("median")
+  })
+}
+
+test "a bad or forbidden change of the rule changes nothing" with scenarios {
+  with_lost_returns(() => {
+    for bad in [
+      `"mean"`,
+      `"Median"`,
+      `""`,
+      `null`,
+      `1`,
+      `true`,
+      `["median"]`,
+      `{"median":[]}`,
+      `{"median":null}`,
+    ] {
+      wanted = settings_of("median", retry: 60).replace(`"median"`, bad)
+      expect admin().put("/settings", wanted).status() == 400
+    }
+
+    expect admin().put("/settings", `{"unreturned_session_rule":"median"}`).status() == 400
+    expect client("buyer", "purchasing").put("/settings", settings_of("median")).status() == 403
+    expect admin().get("/settings").body == settings_of("fixed")
+  })
+}
+
 type Kind = checkout | checkin | refusal | restart
 
 data Line {
@@ -1092,6 +1277,25 @@ test "events at the ends of the calendar don't break the reports" with scenarios
     expect ["sessions", "refusals"].sum(list => admin().get("/{list}?{all_time}").int_at("total"))
       == 1
     expect admin().get("/usage?{all_time}").int_at("programs.size") == 1
+  })
+}
+
+test "a median as long as the calendar doesn't break the reports" with scenarios {
+  with_server(() => {
+    events = [
+      `{"at":"0000-01-01T00:00:00Z","line":0,"type":"checkout","user":"ann","department":"physics","program":"matlab"}`,
+      `{"at":"9999-12-31T23:59:58Z","line":1,"type":"return","user":"ann","program":"matlab"}`,
+      `{"at":"9999-12-31T23:59:58Z","line":2,"type":"checkout","user":"bo","department":"physics","program":"matlab"}`,
+    ]
+    posted = client("server", "north").post("/events", "\{\"events\":[{events.join(",")}]}")
+    expect posted.status() == 200
+    set_rule("median")
+
+    (from, to) = ("0000-01-01T00:00:00Z", "9999-12-31T23:59:59Z")
+    expect admin().get("/sessions?from={from}&to={to}").text_at("sessions.1.end")
+      == "+019999-12-31T23:59:56.000Z"
+    expect admin().get("/usage?from={from}&to={to}").int_at("programs.0.peak_people") == 1
+    expect admin().post("/sizing", sizing_of([license(["matlab"])], from, to)).int_at("seats") == 1
   })
 }
 

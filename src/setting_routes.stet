@@ -2,7 +2,7 @@
 import json { Json }
 import server/http { Request, Response, SignedIn, Staff }
 import server/verbs { Verbs }
-import ./history { Assumptions }
+import ./history { Assumptions, UnreturnedRule }
 import ./state { database }
 
 pub fn add_routes(edit router: http.Router<Text>) {
@@ -12,23 +12,33 @@ pub fn add_routes(edit router: http.Router<Text>) {
 
 type UpToAYear = Int where 0 <= it <= 366 * 24 * 3600
 
-data Settings is Json { retry_interval_seconds: UpToAYear, unreturned_session_seconds: UpToAYear }
+// A reply always has the rule, but a request may leave it out, to keep it as it is.
+data Settings {
+  retry_interval_seconds: UpToAYear,
+  unreturned_session_seconds: UpToAYear,
+  unreturned_session_rule: UnreturnedRule?,
+}
 
-fn show(_: SignedIn<Text>) -> Settings {
-  saved = database.state().assumptions
+Settings is Json { null_is_none = false }
+
+fn Settings.of(saved: Assumptions) -> Settings {
   Settings {
     retry_interval_seconds: saved.retry_interval.seconds(),
     unreturned_session_seconds: saved.unreturned_length.seconds(),
+    unreturned_session_rule: saved.unreturned_rule,
   }
 }
+
+fn show(_: SignedIn<Text>) -> Settings { Settings.of(database.state().assumptions) }
 
 fn change(caller: Staff<Text>, request: Request, wanted: Settings) -> Response {
   database.write(request, caller, (state, _) => {
     state.assumptions = Assumptions {
       retry_interval: Duration.from_seconds(wanted.retry_interval_seconds),
       unreturned_length: Duration.from_seconds(wanted.unreturned_session_seconds),
+      unreturned_rule: wanted.unreturned_session_rule else state.assumptions.unreturned_rule,
     }
 
-    http.json_of(200, wanted)
+    http.json_of(200, Settings.of(state.assumptions))
   })
 }

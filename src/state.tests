@@ -33,4 +33,5 @@ test "only a license server adds to its log" {
 
 test "only IT changes the settings" {
   expect not server_may(state => state.assumptions.retry_interval = 1m)
+  expect not server_may(state => state.assumptions.unreturned_rule = :median)
 }
