@@ -5,6 +5,7 @@ import server/access_test { Customer }
 import server/request_search
 import server/scenarios { Reply, TestClient, anonymous, as_user, kill, send_sigterm, start }
 import server/two_worlds
+import ./history { UnreturnedRule }
 import ./samples { Department, Minute, Program, User }
 
 const admin_token = "a-long-token-for-the-tests"
@@ -995,8 +996,8 @@ fn Line.text(self) -> Text {
 }
 
 // Posts the lines as they come, which isn't the order of time, with settings that suit 40 minutes.
-fn post_lines(lines: [Line]) {
-  short = `{"retry_interval_seconds":180,"unreturned_session_seconds":900}`
+fn post_lines(lines: [Line], rule: UnreturnedRule) {
+  short = settings_of(rule.name, retry: 180, unreturned: 900)
   expect admin().put("/settings", short).status() == 200
   for (name, is_north) in [("north", true), ("south", false)] {
     own = lines.filter(line => line.is_north == is_north).map(line => line.text())
@@ -1018,10 +1019,11 @@ fn most_at_once(listed: [Listed]) -> Int {
     else 0
 }
 
-test "for any log, each caller's usage agrees with their lists" (lines: Lines) with scenarios {
+test "for any log, each caller's usage agrees with their lists" (lines: Lines, rule: UnreturnedRule)
+    with scenarios {
   set_time_limit(2m)
   with_server(() => {
-    post_lines(lines)
+    post_lines(lines, rule)
     period = between("09:10", "09:35")
     for caller in [admin(), client("department", "physics")] {
       usage = caller.get("/usage?{period}")
@@ -1052,10 +1054,10 @@ test "for any log, each caller's usage agrees with their lists" (lines: Lines) w
   })
 }
 
-fn reports_for_physics(lines: [Line]) -> List<Text> {
+fn reports_for_physics(lines: [Line], rule: UnreturnedRule) -> List<Text> {
   var replies = List<Text>()
   with_server(() => {
-    post_lines(lines)
+    post_lines(lines, rule)
     physics = client("department", "physics")
     for report in ["sessions", "refusals", "usage", "timeline"] {
       reply = physics.get("/{report}?{between("09:10", "09:35")}")
@@ -1069,8 +1071,10 @@ fn reports_for_physics(lines: [Line]) -> List<Text> {
 
 // The proof in privacy.stet compares logs in which a department's lines have the same numbers.
 // Here they change, as they would in a real log, and a server may drop out.
-test "for any log, a department's reports are the same without the others' lines" (drawn: Lines)
-    with scenarios {
+test "for any log, a department's reports are the same without the others' lines" (
+  drawn: Lines,
+  rule: UnreturnedRule,
+) with scenarios {
   set_time_limit(2m)
 
   // Each person checks out for one department, but may be refused for either.
@@ -1080,7 +1084,7 @@ test "for any log, a department's reports are the same without the others' lines
   })
 
   own = lines.filter(line => line.kind is :restart or line.department is :physics)
-  expect reports_for_physics(lines) == reports_for_physics(own)
+  expect reports_for_physics(lines, rule) == reports_for_physics(own, rule)
 }
 
 // A request about 09:10 to 09:35, with a Matlab license and then a bundle.
@@ -1098,21 +1102,25 @@ fn matlab_and_bundle(seats: [Int?], limit: Str = "") -> Text {
     + "\"licenses\":[{licenses.join(",")}]{limit}}"
 }
 
-test "for any log, a department's attempts are its refusals with no seats" (lines: Lines)
-    with scenarios {
+test "for any log, a department's attempts are its refusals with no seats" (
+  lines: Lines,
+  rule: UnreturnedRule,
+) with scenarios {
   set_time_limit(2m)
   with_server(() => {
-    post_lines(lines)
+    post_lines(lines, rule)
     expect admin().post("/replay", matlab_and_bundle([1, 1])).json_at("attempts_by_department")
       == admin().post("/replay", matlab_and_bundle([0, 0])).json_at("refusals_by_department")
   })
 }
 
-test "for any log, a sizing agrees with the replays that a buyer could ask for" (lines: Lines)
-    with scenarios {
+test "for any log, a sizing agrees with the replays that a buyer could ask for" (
+  lines: Lines,
+  rule: UnreturnedRule,
+) with scenarios {
   set_time_limit(2m)
   with_server(() => {
-    post_lines(lines)
+    post_lines(lines, rule)
     buyer = client("buyer", "purchasing")
     for open in 0..2 {
       var seats: List<Int?> = [1, 1], replays = List<Reply>()
@@ -1145,11 +1153,13 @@ fn is_within_half(replay: Reply) -> Bool {
     .all((department, count) => 2 * count <= (attempts.get(department) else 0))
 }
 
-test "for any log, a plan agrees with the replays that a buyer could ask for" (lines: Lines)
-    with scenarios {
+test "for any log, a plan agrees with the replays that a buyer could ask for" (
+  lines: Lines,
+  rule: UnreturnedRule,
+) with scenarios {
   set_time_limit(2m)
   with_server(() => {
-    post_lines(lines)
+    post_lines(lines, rule)
     buyer = client("buyer", "purchasing")
     offers = [quoted(["matlab"], [(2, 3), (1, 2)]), quoted(["matlab", "stata"], [(1, 3), (2, 5)])]
     var fair = List<Priced>()
@@ -1221,10 +1231,11 @@ fn Question.used_programs(self) -> List<Text> {
 test "for any log, a replay names just the listed programs that have no row of usage" (
   lines: Lines,
   asked: Question,
+  rule: UnreturnedRule,
 ) with scenarios {
   set_time_limit(2m)
   with_server(() => {
-    post_lines(lines)
+    post_lines(lines, rule)
     used = asked.used_programs()
     var unused = List<Text>()
     for listed in asked.licenses() {
@@ -1242,10 +1253,11 @@ test "for any log, a replay names just the listed programs that have no row of u
 test "for any log, a sizing gets no_use just when none of its license's programs has a row of usage" (
   lines: Lines,
   asked: Question,
+  rule: UnreturnedRule,
 ) with scenarios {
   set_time_limit(2m)
   with_server(() => {
-    post_lines(lines)
+    post_lines(lines, rule)
     used = asked.used_programs()
     (from, to) = asked.period()
     for open in 0..asked.bundles.size {
