@@ -20,10 +20,10 @@ def timestamp(at):
     return time.strftime("%Y-%m-%dT%H:%M:%SZ", time.gmtime(at))
 
 
-def call(path, body=None, key=ADMIN):
+def call(path, body=None, key=ADMIN, method=None):
     data = None if body is None else json.dumps(body).encode()
     headers = {"authorization": f"Bearer {key}", "content-type": "application/json"}
-    request = urllib.request.Request(os.environ["URL"] + path, data, headers)
+    request = urllib.request.Request(os.environ["URL"] + path, data, headers, method=method)
     with urllib.request.build_opener(urllib.request.ProxyHandler({})).open(request) as reply:
         return json.load(reply)
 
