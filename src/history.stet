@@ -4,7 +4,7 @@ part proofs/history
 import ./attempts { Attempt }
 import ./events { Entry, Name, Period, SeatRequest }
 import ./logs { Logs }
-import ./medians { median_lengths }
+import ./medians { is_median, median_lengths, returned_lengths }
 import ./sessions { Lengths, Session }
 
 pub type Length = Duration where it >= 0s
@@ -69,6 +69,23 @@ pub spec fn Selection.sessions_on(self, saved: Logs, server: Text, lengths: Leng
   sessions.of_log(server, saved.whole_log(server), lengths).filter(session => @has_session(session))
 }
 
+pub spec fn Selection.sessions_in(self, saved: Logs, lengths: Lengths) -> [Session] {
+  saved.servers().flat_map(server => @sessions_on(saved, server, lengths))
+}
+
+// Under the median rule, a program has the median of its selected sessions that were returned. If
+// there are none, or under the fixed rule, it has the set length.
+pub spec fn Selection.calls_for(self, saved: Logs, assumed: Assumptions, lengths: Lengths) -> Bool {
+  every program: Name {
+    returned = returned_lengths(@sessions_in(saved, assumed.fixed_lengths()), program)
+    if assumed.unreturned_rule is :median and not returned.is_empty() {
+      is_median(returned, lengths.of(program))
+    } else {
+      lengths.of(program) == assumed.unreturned_length
+    }
+  }
+}
+
 pub spec fn Selection.refusals_in(self, log: [Entry]) -> [Attempt] {
   claim every refusal in result { @has_try(refusal) }
 
@@ -80,10 +97,21 @@ spec fn tries_of(entry: Entry) -> [Attempt] {
   [Attempt { user, department, program, first_try: entry.at, last_try: entry.at, tries: 1 }]
 }
 
-// It has just what's selected from the servers' whole logs. Ties are in the order of those.
+// It has just what's selected from the servers' whole logs, with the lengths that its rule gives.
 pub spec fn History.is_selected_from(self, saved: Logs, wanted: Selection) -> Bool {
-  ran = saved.servers()
-    .flat_map(server => wanted.sessions_on(saved, server, @assumed.fixed_lengths()))
+  any lengths: Lengths {
+    wanted.calls_for(saved, @assumed, lengths) and @is_selected_with(saved, wanted, lengths)
+  }
+}
+
+// Ties are in the order of the logs.
+pub spec fn History.is_selected_with(
+  self,
+  saved: Logs,
+  wanted: Selection,
+  lengths: Lengths,
+) -> Bool {
+  ran = wanted.sessions_in(saved, lengths)
   refused = saved.servers().flat_map(server => wanted.refusals_in(saved.whole_log(server)))
   @sessions.sorted((a, b) => a.start.micros() < b.start.micros())
     and keeps_ties(@sessions, ran, (a, b) => a.start.micros() < b.start.micros())
@@ -91,7 +119,8 @@ pub spec fn History.is_selected_from(self, saved: Logs, wanted: Selection) -> Bo
     and keeps_ties(@refusals, refused, (a, b) => a.first_try.micros() < b.first_try.micros())
 }
 
-// Some server's whole log has a session or a refusal of the program in the period.
+// Some server's whole log has a session or a refusal of the program in the period. That's the same
+// under either rule, since a program that has a median has a returned session there.
 pub spec fn was_used(saved: Logs, assumed: Assumptions, period: Period, program: Name) -> Bool {
   wanted = Selection { period, programs: [program], department: none }
   any server in saved.servers() {
@@ -110,13 +139,57 @@ pub fn gather(saved: Logs, assumed: Assumptions, wanted: Selection) -> History {
   if assumed.unreturned_rule is :median {
     // The medians decide which sessions reach into the period, so they take a read of their own.
     // It has the same selection, or a department could learn how long others' sessions were.
-    lengths.by_program = median_lengths(gather_with(saved, assumed, wanted, lengths).sessions)
+    first_read = gather_with(saved, assumed, wanted, lengths)
+    prove every program: Name {
+      is_permutation(
+        returned_lengths(first_read.sessions, program),
+        returned_lengths(wanted.sessions_in(saved, lengths), program),
+      )
+    } by {
+      order_changes_no_length(first_read.sessions, wanted.sessions_in(saved, lengths), program)
+    }
+
+    lengths.by_program = median_lengths(first_read.sessions)
   }
 
+  prove wanted.calls_for(saved, assumed, lengths)
   gather_with(saved, assumed, wanted, lengths)
 }
 
+// No setting adds, removes or changes a session that has a return.
+pub proof fn settings_change_no_returned_session(
+  saved: Logs,
+  wanted: Selection,
+  a: History,
+  b: History,
+) {
+  require a.is_selected_from(saved, wanted), b.is_selected_from(saved, wanted)
+  claim is_permutation(
+    a.sessions.filter(it => not it.is_estimated),
+    b.sessions.filter(it => not it.is_estimated),
+  )
+
+  prove every of_a: Lengths {
+    every of_b: Lengths {
+      if a.is_selected_with(saved, wanted, of_a) and b.is_selected_with(saved, wanted, of_b) {
+        is_permutation(
+          a.sessions.filter(it => not it.is_estimated),
+          b.sessions.filter(it => not it.is_estimated),
+        )
+      }
+    }
+  } by {
+    selections_share(saved, saved.servers(), wanted, of_a, of_b, it => not it.is_estimated)
+    permutation_filter(a.sessions, wanted.sessions_in(saved, of_a), it => not it.is_estimated)
+    permutation_filter(b.sessions, wanted.sessions_in(saved, of_b), it => not it.is_estimated)
+  }
+}
+
 fn gather_with(saved: Logs, assumed: Assumptions, wanted: Selection, lengths: Lengths) -> History {
+  claim result.assumed == assumed and result.is_selected_with(saved, wanted, lengths)
+  claim every session in result.sessions { wanted.has_session(session) }
+  claim every refusal in result.refusals { wanted.has_try(refusal) }
+
   var found = History { assumed, sessions: [], refusals: [] }
   servers = saved.servers()
   for done, server in servers {

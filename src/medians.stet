@@ -27,10 +27,10 @@ fn median(lengths: [Duration]) -> Duration {
   lengths.sorted()[lengths.size / 2]
 }
 
-spec fn returned_lengths(all: [Session], program: Text) -> [Duration] {
+pub spec fn returned_lengths(all: [Session], program: Text) -> [Duration] {
   all.filter(it => it.program == program and not it.is_estimated).map(it => it.end - it.start)
 }
 
-spec fn is_median(lengths: [Duration], middle: Duration) -> Bool {
+pub spec fn is_median(lengths: [Duration], middle: Duration) -> Bool {
   lengths.count(it => it < middle) <= lengths.size / 2 < lengths.count(it => it <= middle)
 }

@@ -6,8 +6,9 @@ import error
 import server/http { SignedIn }
 import ./access
 import ./events { Entry, Name, Period }
-import ./history { History, Selection }
+import ./history { Assumptions, History, Selection }
 import ./logs { Logs }
+import ./medians
 import ./reports
 import ./sessions { Lengths }
 import ./state { State }

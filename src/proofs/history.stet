@@ -84,6 +84,86 @@ proof fn part_has_session(
   }
 }
 
+proof fn order_changes_no_length(a: [Session], b: [Session], program: Name) {
+  require is_permutation(a, b)
+  claim is_permutation(returned_lengths(a, program), returned_lengths(b, program))
+
+  permutation_filter(a, b, it => it.program == program and not it.is_estimated)
+  permutation_map(
+    a.filter(it => it.program == program and not it.is_estimated),
+    b.filter(it => it.program == program and not it.is_estimated),
+    it => it.end - it.start,
+  )
+}
+
+// Of the sessions to which two sets of lengths make no difference, the same are selected.
+pub proof fn selections_share(
+  saved: Logs,
+  servers: [Text],
+  wanted: Selection,
+  a: Lengths,
+  b: Lengths,
+  keep: fn(Session) -> Bool,
+) {
+  require every session: Session {
+    if keep(session) and session.is_estimated { a.of(session.program) == b.of(session.program) }
+  }
+
+  claim servers.flat_map(server => wanted.sessions_on(saved, server, a)).filter(keep)
+    == servers.flat_map(server => wanted.sessions_on(saved, server, b)).filter(keep)
+
+  if servers.last() is some(last) {
+    earlier = servers[..servers.size - 1]
+    selections_share(saved, earlier, wanted, a, b, keep)
+    sessions.logs_share(
+      last,
+      saved.whole_log(last),
+      a,
+      b,
+      session => wanted.has_session(session),
+      keep,
+    )
+    filter_join(
+      earlier.flat_map(server => wanted.sessions_on(saved, server, a)),
+      wanted.sessions_on(saved, last, a),
+      keep,
+    )
+    filter_join(
+      earlier.flat_map(server => wanted.sessions_on(saved, server, b)),
+      wanted.sessions_on(saved, last, b),
+      keep,
+    )
+  }
+}
+
+// A program that has a median has a returned session, and any other has the set length.
+proof fn medians_change_no_use(
+  saved: Logs,
+  assumed: Assumptions,
+  wanted: Selection,
+  lengths: Lengths,
+  program: Name,
+) {
+  require wanted.calls_for(saved, assumed, lengths)
+  claim wanted.sessions_in(saved, lengths).any(it => it.program == program)
+    == wanted.sessions_in(saved, assumed.fixed_lengths()).any(it => it.program == program)
+
+  fixed = assumed.fixed_lengths()
+  if lengths.of(program) == fixed.of(program) {
+    selections_share(saved, saved.servers(), wanted, lengths, fixed, it => it.program == program)
+  } else {
+    prove not returned_lengths(wanted.sessions_in(saved, fixed), program).is_empty()
+    selections_share(
+      saved,
+      saved.servers(),
+      wanted,
+      lengths,
+      fixed,
+      it => it.program == program and not it.is_estimated,
+    )
+  }
+}
+
 // Leaving out other programs hides none of this one's use.
 pub proof fn selection_shows_use(found: History, saved: Logs, wanted: Selection, program: Name) {
   require found.is_selected_from(saved, wanted)
@@ -91,23 +171,54 @@ pub proof fn selection_shows_use(found: History, saved: Logs, wanted: Selection,
   claim found.has_use_of(program) == was_used(saved, found.assumed, wanted.period, program)
 
   own = Selection { period: wanted.period, programs: [program], department: none }
-  lengths = found.assumed.fixed_lengths()
-  ran = saved.servers().flat_map(server => wanted.sessions_on(saved, server, lengths))
+  ran = wanted.sessions_in(saved, found.assumed.fixed_lengths())
   refused = saved.servers().flat_map(server => wanted.refusals_in(saved.whole_log(server)))
+  prove every lengths: Lengths {
+    if wanted.calls_for(saved, found.assumed, lengths)
+        and found.is_selected_with(saved, wanted, lengths) {
+      found.sessions.any(it => it.program == program) == ran.any(it => it.program == program)
+    }
+  } by {
+    medians_change_no_use(saved, found.assumed, wanted, lengths, program)
+  }
+
   prove found.sessions.any(it => it.program == program) == ran.any(it => it.program == program)
   prove found.refusals.any(it => it.program == program) == refused.any(it => it.program == program)
-  prove ran.any(it => it.program == program) == any server in saved.servers() {
-    any session in sessions.of_log(server, saved.whole_log(server), lengths) {
-      own.has_session(session)
-    }
+  sessions_show_use(saved, wanted, own, found.assumed.fixed_lengths(), program)
+  refusals_show_use(saved, wanted, own, program)
+}
+
+proof fn sessions_show_use(
+  saved: Logs,
+  wanted: Selection,
+  own: Selection,
+  lengths: Lengths,
+  program: Name,
+) {
+  require every session: Session {
+    own.has_session(session) == (wanted.has_session(session) and session.program == program)
   }
+
+  claim wanted.sessions_in(saved, lengths).any(it => it.program == program)
+    == any server in saved.servers() {
+      any session in sessions.of_log(server, saved.whole_log(server), lengths) {
+        own.has_session(session)
+      }
+    }
+}
+
+proof fn refusals_show_use(saved: Logs, wanted: Selection, own: Selection, program: Name) {
+  require wanted.department is none, wanted.programs.has(program)
+  require own == Selection { period: wanted.period, programs: [program], department: none }
+  claim saved.servers()
+      .flat_map(server => wanted.refusals_in(saved.whole_log(server)))
+      .any(it => it.program == program)
+    == any server in saved.servers() {
+      any entry in saved.whole_log(server) { own.has_refusal(entry) }
+    }
 
   prove every server in saved.servers() {
     wanted.refusals_in(saved.whole_log(server)).any(it => it.program == program)
       == any entry in saved.whole_log(server) { own.has_refusal(entry) }
-  }
-
-  prove refused.any(it => it.program == program) == any server in saved.servers() {
-    any entry in saved.whole_log(server) { own.has_refusal(entry) }
   }
 }

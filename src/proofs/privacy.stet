@@ -62,7 +62,44 @@ proof fn histories_agree(
     of_a.assumed == of_b.assumed
   claim identical(of_a, of_b)
 
-  lengths = of_a.assumed.fixed_lengths()
+  prove every for_a: Lengths {
+    every for_b: Lengths {
+      if wanted.calls_for(a, of_a.assumed, for_a)
+          and of_a.is_selected_with(a, wanted, for_a)
+          and wanted.calls_for(b, of_a.assumed, for_b)
+          and of_b.is_selected_with(b, wanted, for_b) {
+        identical(of_a, of_b)
+      }
+    }
+  } by {
+    selections_agree(a, b, wanted, own, of_a.assumed.fixed_lengths())
+    lengths_agree(a, b, wanted, of_a.assumed, for_a, for_b)
+    selections_agree(a, b, wanted, own, for_a)
+    ran = wanted.sessions_in(a, for_a)
+    prove ran == wanted.sessions_in(b, for_b)
+    stable_sorts_agree(
+      of_a.sessions,
+      of_b.sessions,
+      ran,
+      (x, y) => x.start.micros() < y.start.micros(),
+    )
+
+    refused = a.servers().flat_map(server => wanted.refusals_in(a.whole_log(server)))
+    stable_sorts_agree(
+      of_a.refusals,
+      of_b.refusals,
+      refused,
+      (x, y) => x.first_try.micros() < y.first_try.micros(),
+    )
+  }
+}
+
+proof fn selections_agree(a: Logs, b: Logs, wanted: Selection, own: Text, lengths: Lengths) {
+  require wanted.department == own, agree_for(a, b, own)
+  claim wanted.sessions_in(a, lengths) == wanted.sessions_in(b, lengths)
+  claim a.servers().flat_map(server => wanted.refusals_in(a.whole_log(server)))
+    == b.servers().flat_map(server => wanted.refusals_in(b.whole_log(server)))
+
   prove every server in a.servers() {
     wanted.sessions_on(a, server, lengths) == wanted.sessions_on(b, server, lengths)
       and wanted.refusals_in(a.whole_log(server)) == wanted.refusals_in(b.whole_log(server))
@@ -70,22 +107,30 @@ proof fn histories_agree(
     own_part_is_enough(server, a.whole_log(server), lengths, wanted, own)
     own_part_is_enough(server, b.whole_log(server), lengths, wanted, own)
   }
+}
 
-  ran = a.servers().flat_map(server => wanted.sessions_on(a, server, lengths))
-  prove ran == b.servers().flat_map(server => wanted.sessions_on(b, server, lengths))
-  stable_sorts_agree(
-    of_a.sessions,
-    of_b.sessions,
-    ran,
-    (x, y) => x.start.micros() < y.start.micros(),
-  )
+// A department's medians are of its own sessions, so they're the same in both.
+proof fn lengths_agree(
+  a: Logs,
+  b: Logs,
+  wanted: Selection,
+  assumed: Assumptions,
+  for_a: Lengths,
+  for_b: Lengths,
+) {
+  require wanted.calls_for(a, assumed, for_a), wanted.calls_for(b, assumed, for_b)
+  require wanted.sessions_in(a, assumed.fixed_lengths())
+    == wanted.sessions_in(b, assumed.fixed_lengths())
+  claim wanted.sessions_in(b, for_a) == wanted.sessions_in(b, for_b)
 
-  refused = a.servers().flat_map(server => wanted.refusals_in(a.whole_log(server)))
-  prove refused == b.servers().flat_map(server => wanted.refusals_in(b.whole_log(server)))
-  stable_sorts_agree(
-    of_a.refusals,
-    of_b.refusals,
-    refused,
-    (x, y) => x.first_try.micros() < y.first_try.micros(),
-  )
+  prove every program: Name { for_a.of(program) == for_b.of(program) } by {
+    returned = medians.returned_lengths(wanted.sessions_in(a, assumed.fixed_lengths()), program)
+    one_median(returned, for_a.of(program), for_b.of(program))
+  }
+
+  history.selections_share(b, b.servers(), wanted, for_a, for_b, _ => true)
+}
+
+proof fn one_median(lengths: [Duration], a: Duration, b: Duration) {
+  claim if medians.is_median(lengths, a) and medians.is_median(lengths, b) { a == b }
 }

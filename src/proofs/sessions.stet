@@ -149,3 +149,39 @@ pub proof fn restart_limits_end(later: [Entry], seat: SeatReturn, newer: Int, re
     restart_limits_end(later[1..], seat, newer + 1, restart)
   }
 }
+
+// Lengths only matter to a session with no return, and only its own program's does.
+pub proof fn logs_share(
+  server: Text,
+  log: [Entry],
+  a: Lengths,
+  b: Lengths,
+  shown: fn(Session) -> Bool,
+  keep: fn(Session) -> Bool,
+) {
+  require every session: Session {
+    if keep(session) and session.is_estimated { a.of(session.program) == b.of(session.program) }
+  }
+
+  claim of_log(server, log, a).filter(shown).filter(keep)
+    == of_log(server, log, b).filter(shown).filter(keep)
+
+  if log.first() is some(first) {
+    later = log[1..]
+    logs_share(server, later, a, b, shown, keep)
+    prove begun_by(server, first, later, a).filter(shown).filter(keep)
+      == begun_by(server, first, later, b).filter(shown).filter(keep)
+    filter_join(begun_by(server, first, later, a), of_log(server, later, a), shown)
+    filter_join(begun_by(server, first, later, b), of_log(server, later, b), shown)
+    filter_join(
+      begun_by(server, first, later, a).filter(shown),
+      of_log(server, later, a).filter(shown),
+      keep,
+    )
+    filter_join(
+      begun_by(server, first, later, b).filter(shown),
+      of_log(server, later, b).filter(shown),
+      keep,
+    )
+  }
+}
