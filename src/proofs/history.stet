@@ -87,13 +87,6 @@ proof fn part_has_session(
 proof fn order_changes_no_length(a: [Session], b: [Session], program: Name) {
   require is_permutation(a, b)
   claim is_permutation(returned_lengths(a, program), returned_lengths(b, program))
-
-  permutation_filter(a, b, it => it.program == program and not it.is_estimated)
-  permutation_map(
-    a.filter(it => it.program == program and not it.is_estimated),
-    b.filter(it => it.program == program and not it.is_estimated),
-    it => it.end - it.start,
-  )
 }
 
 // Of the sessions to which two sets of lengths make no difference, the same are selected.
@@ -121,16 +114,6 @@ pub proof fn selections_share(
       a,
       b,
       session => wanted.has_session(session),
-      keep,
-    )
-    filter_join(
-      earlier.flat_map(server => wanted.sessions_on(saved, server, a)),
-      wanted.sessions_on(saved, last, a),
-      keep,
-    )
-    filter_join(
-      earlier.flat_map(server => wanted.sessions_on(saved, server, b)),
-      wanted.sessions_on(saved, last, b),
       keep,
     )
   }
@@ -182,7 +165,6 @@ pub proof fn selection_shows_use(found: History, saved: Logs, wanted: Selection,
     medians_change_no_use(saved, found.assumed, wanted, lengths, program)
   }
 
-  prove found.sessions.any(it => it.program == program) == ran.any(it => it.program == program)
   prove found.refusals.any(it => it.program == program) == refused.any(it => it.program == program)
   sessions_show_use(saved, wanted, own, found.assumed.fixed_lengths(), program)
   refusals_show_use(saved, wanted, own, program)

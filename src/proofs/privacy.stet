@@ -76,7 +76,6 @@ proof fn histories_agree(
     lengths_agree(a, b, wanted, of_a.assumed, for_a, for_b)
     selections_agree(a, b, wanted, own, for_a)
     ran = wanted.sessions_in(a, for_a)
-    prove ran == wanted.sessions_in(b, for_b)
     stable_sorts_agree(
       of_a.sessions,
       of_b.sessions,
