@@ -53,7 +53,7 @@ The reply is `{"price":160,"seats":[1,1,0],"allowed_refusals":2,"replay":{…}}`
 | Route | Who | What it does |
 |-|-|-|
 | `POST /keys`, `GET /keys`, `DELETE /keys/:id` | IT | Issues, lists and revokes keys. A `role` is `server`, `department` or `buyer`. A department's `name` is the one in the logs. |
-| `GET /settings`, `PUT /settings` | Any key reads, IT sets | `retry_interval_seconds` (at first 600) and `unreturned_session_seconds` (28800). |
+| `GET /settings`, `PUT /settings` | Any key reads, IT sets | `retry_interval_seconds` (at first 600), `unreturned_session_seconds` (28800) and `unreturned_session_rule` (`"fixed"`). A `PUT` needs the first two, and keeps the rule if it's left out. See Sessions with no return, below. |
 | `POST /events` | License servers | Saves up to 10,000 events, in up to 16 MB. An event is known by its `at` and `line`, so it's safe to post it again, or out of order. `line` also orders the events that have the same time. A checkout and its return may share a `handle`, and a return has no `department`. |
 | `GET /sessions` | IT, buyers, departments | The rebuilt sessions. |
 | `GET /refusals` | The same | The frustrated attempts, each with its number of tries. |
@@ -75,6 +75,21 @@ When you read the figures:
 
 With over two million events in a year, a report or a replay takes 1 to 3 seconds and up to 1 GB of memory. A sizing tries every count up to its answer, so it takes about 10 seconds for 600 seats, and up to 2 or 3 minutes for 2,400. Four sizings and four other requests run at once, which took 5 GB in all, and the rest wait. One request may take 4 GB, and 5 minutes including its wait. So a very large sizing may get 504. Its time grows with the seats times the sessions, and with a million sessions, one that needs over about 4,000 seats may not finish.
 
+## Sessions with no return
+
+With `"unreturned_session_rule": "fixed"`, each is given `unreturned_session_seconds`. With `"median"`, it's given the median length of its program's returned sessions in the period, on all servers, or `unreturned_session_seconds` if there are none. Either way, it ends by its server's next restart. The rule holds for reports, replays, sizings and plans.
+
+    curl -X PUT 127.0.0.1:8080/settings -H "Authorization: Bearer $ADMIN" --json '{
+      "retry_interval_seconds": 600, "unreturned_session_seconds": 28800, "unreturned_session_rule": "median"}'
+
+**Choose `"median"` if returns get lost from ordinary sessions,** and no one length suits all of your programs. `estimated_sessions` in `/usage` shows how many have no return. In a simulated year with a tenth of them lost, `"fixed"` asked for 52 seats and `"median"` for 44, where 43 were enough. Keep `"fixed"` if the sessions with no return tend to be the long ones, such as jobs that run until a restart or are still running, since the median would then buy too few.
+
+With `"median"`:
+
+- **A session's end can differ from one period to another,** because each period has its own median. A short period has few returned sessions to go by, or none. So it may even list a session that a longer period shows as already over. Size on a long period.
+- **A department's median is of its own sessions,** since it may not learn about others'. So it can see another end for a session than IT and buyers do.
+- **A request reads the logs twice,** so a report or a replay takes about twice as long, in the same memory. A sizing or a plan takes those few seconds more.
+
 ## Plans
 
 Each license has either `seats`, which you own and which cost nothing, or 1 to 100 `offers`, and at least one has offers. An offer has 1 to 1,000,000,000 `seats`, unlike the license's other offers, and a whole `price` for all of them, from 0 to 1,000,000,000,000. A mix takes one offer or nothing for each license with offers. Give one of these:
@@ -90,16 +105,16 @@ If no mix qualifies, it gets 422 `unreachable_limit`. Before that, a license wit
 
 ## What's proved
 
-- **Sessions.** Each checkout gives exactly one session. It ends at the return that closes it, by the rule in NOTES.md, and no return ends two. A session is marked as estimated exactly when it has no return, and then lasts the set time or until its server's next restart, whichever is sooner.
+- **Sessions.** Each checkout gives exactly one session. It ends at the return that closes it, by the rule in NOTES.md, and no return ends two. A session is marked as estimated exactly when it has no return, and then lasts the time that the rule gives it or until its server's next restart, whichever is sooner. With `"fixed"`, that's the set time. With `"median"`, it's the median of the program's returned sessions in the period that the caller may see, or the set time if there are none. No setting adds, removes or changes a session that has a return. Setting and showing the rule are only tested.
 - **Periods.** A request reads only part of each log, but gets the same sessions and refusals as the whole log has for that period and those programs. Listing the servers that have posted is only tested.
 - **Retries.** A refusal starts a new attempt exactly when that person has none at that program within the interval, and the attempts' tries add up to the refusals. Each attempt's own number of tries, and the time of its last, are only tested.
 - **Demand.** Each session and each frustrated attempt asks a replay for a seat once, in the order of time, and nothing else does. A session stays until its end. A refused person stays for the program's median session, or until they ask again. Which of two sessions that start together asks first is only tested.
 - **Replays.** At no moment does a license seat more people than it was given seats. Someone is turned away exactly when every license for their program is full of other people, and their retries count once. The reply lists just those attempts, and counts them by department. `attempts_by_department` counts the attempts that all of the demand folds into, and that it equals a replay with no seats is only tested. A license's `peak_in_use` is no lower than the most that it seated at once, and no higher than its seats. That it's exact is only tested.
 - **Sizing.** The replay that a buyer is shown is a full replay of the count that they're given, and meets their limit and any department limit. A full replay of each smaller count fails one of them. They're told that no count is enough only if every count does.
 - **Plans.** A plan's price, counts and replay are those of one mix of the offers, which meets the limit or is within the budget, and puts no department over its limit. No other such mix is cheaper, or with a budget has fewer refusals, and ties go by the rules above and in NOTES.md. A buyer is told that no mix qualifies only if none does, and gets no plan if a license with offers has no use. Counting the mixes, which license `no_use` names, and what happens when time runs out are only tested.
-- **Unused programs.** `unused_programs` has just the listed programs that have no session and no refusal in the period, in any server's log. Each is there once, in the order in which the request first names them. A sizing gives no count if all of its license's programs are unused, and isn't refused for that if one was used. Listing the servers, that `/usage` has rows for just the used programs, and the error's code and its place among the other errors are only tested.
+- **Unused programs.** `unused_programs` has just the listed programs that have no session and no refusal in the period, in any server's log, and they're the same under either rule. Each is there once, in the order in which the request first names them. A sizing gives no count if all of its license's programs are unused, and isn't refused for that if one was used. Listing the servers, that `/usage` has rows for just the used programs, and the error's code and its place among the other errors are only tested.
 - **Departments.** A department's reports are made from all of its own sessions and refusals, and no others, and it's refused a replay, a sizing or a plan. Each of its four reports, or the error in place of one, is the same whatever other departments' people did. That has two limits:
-  - A return names no department, so one person's checkouts of a program for two departments can change when each other's sessions end (NOTES.md).
+  - A return names no department, so one person's checkouts of a program for two departments can change when each other's sessions end (NOTES.md), and so each department's median.
   - The proof compares logs from the same license servers, in which the department's own events have the same line numbers. That it learns nothing when others' use adds a server or moves those numbers is only tested, and nothing hides how long a reply takes.
 - **Stored data.** No route changes or removes an event, only a license server adds to its log, and only IT changes keys and settings. Those rules are also checked as each change is saved. An accepted batch leaves all of its events in the log, and adds no others.
 
