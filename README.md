@@ -105,17 +105,29 @@ If no mix qualifies, it gets 422 `unreachable_limit`. Before that, a license wit
 
 ## What's proved
 
-- **Sessions.** Each checkout gives exactly one session. It ends at the return that closes it, by the rule in NOTES.md, and no return ends two. A session is marked as estimated exactly when it has no return, and then lasts the time that the rule gives it or until its server's next restart, whichever is sooner. With `"fixed"`, that's the set time. With `"median"`, it's the median of the program's returned sessions in the period that the caller may see, or the set time if there are none. No setting adds, removes or changes a session that has a return. Setting and showing the rule are only tested.
-- **Periods.** A request reads only part of each log, but gets the same sessions and refusals as the whole log has for that period and those programs. Listing the servers that have posted is only tested.
-- **Retries.** A refusal starts a new attempt exactly when that person has none at that program within the interval, and the attempts' tries add up to the refusals. Each attempt's own number of tries, and the time of its last, are only tested.
-- **Demand.** Each session and each frustrated attempt asks a replay for a seat once, in the order of time, and nothing else does. A session stays until its end. A refused person stays for the program's median session, or until they ask again. Which of two sessions that start together asks first is only tested.
-- **Replays.** At no moment does a license seat more people than it was given seats. Someone is turned away exactly when every license for their program is full of other people, and their retries count once. The reply lists just those attempts, and counts them by department. `attempts_by_department` counts the attempts that all of the demand folds into, and that it equals a replay with no seats is only tested. A license's `peak_in_use` is no lower than the most that it seated at once, and no higher than its seats. That it's exact is only tested.
-- **Sizing.** The replay that a buyer is shown is a full replay of the count that they're given, and meets their limit and any department limit. A full replay of each smaller count fails one of them. They're told that no count is enough only if every count does.
-- **Plans.** A plan's price, counts and replay are those of one mix of the offers, which meets the limit or is within the budget, and puts no department over its limit. No other such mix is cheaper, or with a budget has fewer refusals, and ties go by the rules above and in NOTES.md. A buyer is told that no mix qualifies only if none does, and gets no plan if a license with offers has no use. Counting the mixes, which license `no_use` names, and what happens when time runs out are only tested.
-- **Unused programs.** `unused_programs` has just the listed programs that have no session and no refusal in the period, in any server's log, and they're the same under either rule. Each is there once, in the order in which the request first names them. A sizing gives no count if all of its license's programs are unused, and isn't refused for that if one was used. Listing the servers, that `/usage` has rows for just the used programs, and the error's code and its place among the other errors are only tested.
-- **Departments.** A department's reports are made from all of its own sessions and refusals, and no others, and it's refused a replay, a sizing or a plan. Each of its four reports, or the error in place of one, is the same whatever other departments' people did. That has two limits:
-  - A return names no department, so one person's checkouts of a program for two departments can change when each other's sessions end (NOTES.md), and so each department's median.
-  - The proof compares logs from the same license servers, in which the department's own events have the same line numbers. That it learns nothing when others' use adds a server or moves those numbers is only tested, and nothing hides how long a reply takes.
-- **Stored data.** No route changes or removes an event, only a license server adds to its log, and only IT changes keys and settings. Those rules are also checked as each change is saved. An accepted batch leaves all of its events in the log, and adds no others.
+The proofs show that the answers follow from the logs by the rules here and in NOTES.md. They can't show that an estimated length is what really happened.
 
-The proofs take the store's word for what its tables do, and are about requests that finish without a panic. They stop at the handlers, which are trusted to pass on the real caller and request. Signing in, reading a request, writing its JSON, the figures in `/usage` and `/timeline`, that a refused batch saves nothing, and what survives a crash are only tested.
+- **Sessions.** Each checkout gives exactly one session. It ends at the return that closes it, by the rule in NOTES.md, and no return ends two. No setting adds, removes or changes a session that has a return.
+- **Sessions with no return.** These, and no others, are marked as estimated. Each lasts the time that `"fixed"` or `"median"` gives it, as described above, or until its server's next restart if that's sooner.
+- **Periods.** A request gets just the sessions and refusals that the whole logs have for its period and programs.
+- **Retries.** A refusal starts a new attempt exactly when that person wasn't refused that program within the retry interval before it. The attempts' tries add up to the number of refusals. Each attempt's own number of tries, and the time of its last, are only tested.
+- **Who asks for a seat.** In a replay, each session and each frustrated attempt asks once, in the order of time, and nothing else does. A session stays until its end. A refused person stays for the program's median session (or `unreturned_session_seconds` if there's none), or until they ask again if that's sooner. Which of two sessions that start together asks first is only tested.
+- **Replays.** A license never seats more people at once than it has seats. Someone is turned away exactly when every license for their program is full of other people, and their retries count once. The reply lists just those attempts, and counts them by department.
+- **A replay's other figures.** `attempts` and `attempts_by_department` count everyone who asks, with retries counted once. A license's `peak_in_use` is no lower than the most that it seated at once, and no higher than its seats. That the attempts equal the refusals with no seats, and that the peak is exact, are only tested.
+- **Sizing.** A buyer is shown a full replay of the count that they're given, and it meets their limit and any department limit. Every smaller count breaks one of those limits. They're told that no count is enough only if none is.
+- **Plans.** A plan's price, counts and replay are those of one mix of the offers. That mix qualifies: it meets the limit or is within the budget, and puts no department over its limit. No other qualifying mix is cheaper or, with a budget, has fewer refusals. Ties go by the rules above and in NOTES.md. A buyer is told that no mix qualifies only if none does. The limit of 10,000 mixes is only tested.
+- **Unused programs.** `unused_programs` has just the listed programs with no session and no refusal in the period, each once and in the order of the request. It's the same under `"fixed"` and `"median"`. A sizing or a plan is refused for lack of use exactly when a license to be bought has only unused programs. The error's code, the license that it names and its place among the other errors are only tested.
+- **Departments.** A department's `/sessions` and `/refusals` list all of its own and no others, and it's refused a replay, a sizing or a plan. What other departments' people did changes nothing in any of its four reports. That has three limits:
+  - A return names no department. So if one person has a program out for two departments, each one's sessions can change when the other's end (NOTES.md), and so change its median.
+  - If others' use adds a license server, or shifts the line numbers of the department's events, it's only tested that the reports stay the same.
+  - Others' use can make a department's report slow, or make it run out of time or memory.
+- **Stored data.** No route changes or removes an event, only a license server adds to its own log, and only IT changes keys and settings. Those rules are also checked as each change is saved. An accepted batch leaves all of its events in the log, and adds no others.
+
+All of this is proved of requests that finish. It isn't proved that one will, and it may run out of time or memory, or panic. The proofs also trust the store, and trust each route to pass on the real caller and request.
+
+These are only tested:
+
+- Finding all the servers that have posted, which every report, replay, sizing and plan relies on.
+- The rows and figures of `/usage` and `/timeline`.
+- Signing in, reading a request, writing its reply as JSON, and setting and showing the settings.
+- That a refused batch saves nothing, what survives a crash, and what happens when a plan runs out of time.
