@@ -1,14 +1,14 @@
 # Notes
 
 ## Open questions
-- **May a department's reports use a median of other departments' sessions?** The ticket for `"median"` takes it over all of a program's returned sessions, but that would break rule 5. If biology has the only returned session in a period, physics could read its exact length from an estimated end, and find when it ran by trying other periods. So a department's median is of its own sessions, on all servers, and it may see another end for a session than IT and buyers do. Making them agree would take an exception to rule 5.
+None.
 
 ## Rules that must always hold
 1. A session with no return ends no later than its server's next restart, and is marked as estimated.
 2. A replay never has more seats in use than it was given.
 3. One person retrying within the set interval counts as a single refusal.
 4. The count that a sizing gives meets the buyer's limits, and no smaller count does.
-5. A department sees its own use and nobody else's.
+5. A department sees its own use and nobody else's. That has no exception, so its medians are of its own sessions.
 6. A log line that was accepted is never lost, changed or counted twice.
 7. A replay, a sizing or a plan names every listed program that had no use in the period, and no other.
 8. A buyer is never given a count to buy for a license none of whose programs was used in the period. A plan only repeats the count of one that they own.
