@@ -1,6 +1,7 @@
 // These tests run the real server on a simulated network, disk and clock.
 import json
 import tasks
+import time
 import server/access_test { Customer }
 import server/request_search
 import server/scenarios { Reply, TestClient, anonymous, as_user, kill, send_sigterm, start }
@@ -56,12 +57,14 @@ test "a key survives a crash, is shown only once, and works until it's revoked" 
   })
 }
 
-// Posts a log of 2 March 2026, whose lines are like "09:00 checkout ann matlab physics".
+// Posts a log of 2 March 2026, whose lines are like "09:00 checkout ann matlab physics". A time
+// may also be given in full.
 fn post_log(server: TestClient, lines: [Str]) -> Reply {
   var events = List<Text>()
   for number, line in lines {
     words = line.words().list()
-    var event = json.object().put("at", "2026-03-02T{words[0]}:00Z").put("line", number)
+    at = if words[0].ends_with("Z") { copy words[0] } else { "2026-03-02T{words[0]}:00Z" }
+    var event = json.object().put("at", at).put("line", number)
     for index, word in words[1..] {
       event = event.put(["type", "user", "program", "department"][index], word)
     }
@@ -971,6 +974,59 @@ test "a bad or forbidden change of the rule changes nothing" with scenarios {
     expect admin().put("/settings", `{"unreturned_session_rule":"median"}`).status() == 400
     expect client("buyer", "purchasing").put("/settings", settings_of("median")).status() == 403
     expect admin().get("/settings").body == settings_of("fixed")
+  })
+}
+
+fn post_to_north(lines: [Text]) {
+  expect post_log(client("server", "north"), lines.map(line => line[..])).status() == 200
+}
+
+fn session_lines(
+  user: Str,
+  start: Moment,
+  length: Duration,
+  program: Str = "matlab",
+) -> List<Text> {
+  ["{start} checkout {user} {program} physics", "{start + length} return {user} {program}"]
+}
+
+fn moment(text: Str) -> Moment { time.parse(text) else panic("not a time") }
+
+// Ten sessions, 20 minutes apart.
+fn monitor_log(length: Duration) -> List<Text> {
+  List
+    .filled_by(10, probe => moment("2026-03-02T01:00:00Z") + 20m * probe)
+    .flat_map(start => session_lines("monitor", start, length))
+}
+
+fn matlab_count() -> Int {
+  admin().post("/sizing", sizing_of([license(["matlab"])])).int_at("seats")
+}
+
+test "a monitor's sessions are use, but don't shorten a refused person's stay" with scenarios {
+  (length, seats) = each((0s, 21), (1s, 21), (9s, 21), (9_999ms, 21), (10s, 2))
+  with_server(() => {
+    ann = session_lines("ann", moment("2026-03-02T09:00:00Z"), 3h)
+    refused = List.filled_by(20, at => "09:{10 + at} refusal user{at} matlab physics")
+    post_to_north(ann + refused + monitor_log(length))
+    expect matlab_count() == seats
+
+    used = admin().get("/usage?{whole_year}")
+    expect used.int_at("programs.0.sessions") == 11 and used.int_at("programs.0.people") == 2
+  })
+}
+
+test "a monitor's sessions don't shorten those with no return" with scenarios {
+  with_server(() => {
+    set_rule("median")
+    post_to_north(
+      monitor_log(0s) + List.filled_by(4, at => "09:0{at} checkout user{at} matlab physics")
+    )
+    caller = if each(true, false) { admin() } else { client("department", "physics") }
+    expect ends(caller).contains("user0 17:00?") and matlab_count() == 4
+
+    post_to_north(session_lines("ed", moment("2026-03-02T02:00:00Z"), 30m))
+    expect ends(caller).contains("user0 09:30?")
   })
 }
 
