@@ -1201,6 +1201,26 @@ test "for any log, a sizing agrees with the replays that a buyer could ask for" 
   })
 }
 
+type ShortMs = Int where 0 <= it < 10_000
+
+// The monitor runs at night, so it takes nobody's seat.
+test "for any log, a monitor changes nobody else's sessions, and not who is turned away" (
+  lines: Lines,
+  rule: UnreturnedRule,
+  length: ShortMs,
+) with scenarios {
+  set_time_limit(2m)
+  with_server(() => {
+    post_lines(lines, rule)
+    request = replay_of([license(["matlab", "stata"], seats: 1)])
+    (listed, replayed) = (ends(admin()), admin().post("/replay", request))
+    post_to_north(monitor_log(1ms * length))
+    expect ends(admin()).ends_with(listed)
+    expect admin().post("/replay", request).json_at("turned_away")
+      == replayed.json_at("turned_away")
+  })
+}
+
 data Priced { seats: Text, price: Int, replay: Reply }
 
 fn is_within_half(replay: Reply) -> Bool {

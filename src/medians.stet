@@ -21,6 +21,12 @@ pub fn median_lengths(all: [Session]) -> Map<Text, Duration> {
   Map.of_pairs(lengths.map((program, own) => (program, median(own))))
 }
 
+// Sessions of under 10 seconds change no median, however many are added or taken away.
+pub proof fn short_sessions_change_no_median(a: [Session], b: [Session], program: Text) {
+  require a.filter(it => it.end - it.start >= 10s) == b.filter(it => it.end - it.start >= 10s)
+  claim median_lengths(a).get(program) == median_lengths(b).get(program)
+}
+
 fn median(lengths: [Duration]) -> Duration {
   claim is_median(lengths, result)
 
