@@ -15,6 +15,7 @@ None.
 9. No other mix of a buyer's offers that meets their limits is cheaper than their plan. With a budget, the plan is within it, and no other qualifying mix has fewer refusals.
 10. In a plan's or a sizing's replay, no department is over the limit that the buyer set for departments.
 11. `unreturned_session_rule` never changes a session that has a return.
+12. A session shorter than 10 seconds never changes a median.
 
 ## Other rules
 - Names have 1 to 200 bytes, and are compared exactly. A user's name means the same person on every server.
@@ -23,7 +24,7 @@ None.
 - A return closes the latest open checkout on its server with the same user, program and handle. If there's none since the last restart, it's ignored.
 - A return names no department. So if one person has a program out for two departments at once, with no handles, the ends of one department's sessions can depend on their use for the other.
 - A session with no return lasts `unreturned_session_seconds`, or its program's median if `unreturned_session_rule` is `"median"` and there is one. It ends at its server's next restart if that's sooner.
-- A program's median is of the whole lengths of its returned sessions in the period that the caller may see, on all servers. Of two in the middle, it's the longer. One session is enough, and the median may be 0, or longer than `unreturned_session_seconds`.
+- A program's median is of the whole lengths of its returned sessions of 10 seconds or more in the period that the caller may see, on all servers. Of two in the middle, it's the longer. One session is enough, and the median may be longer than `unreturned_session_seconds`.
 - Whether a session with no return reaches into a period goes by the length that it's given for that period.
 - A `PUT /settings` that leaves out `unreturned_session_rule` keeps it. A null gets 400, like any other value but `"fixed"` and `"median"`.
 - A session that's still running looks like one with no return, so its estimated end may be in the future.
@@ -37,7 +38,7 @@ None.
 - A replay leaves out programs that none of its licenses covers. It takes up to 200 licenses, of up to 1,000 programs each, in up to 16 MB.
 - In a replay, someone who holds a seat of a license for the program uses that seat, even if an earlier license has a free one.
 - In a replay, a session that's already running asks for its seat at `from`, and nobody waits for a seat.
-- A frustrated attempt asks once, at its first try, after any checkouts at that moment. It stays for the median of the program's returned sessions in the period (or `unreturned_session_seconds`, if there are none), or until that person next asks for the program.
+- A frustrated attempt asks once, at its first try, after any checkouts at that moment. It stays for the program's median (or `unreturned_session_seconds`, if it has none), or until that person next asks for the program.
 - A percentage has two decimal places, and is rounded down to whole refusals.
 - A department with no attempts is allowed no refusals by a department limit. It can still be refused, if one person asks for two departments within the retry interval.
 - One key runs at most three sizings or plans and three reports or replays at once, and its others wait.

@@ -71,13 +71,14 @@ When you read the figures:
 
 - **Counts of refusals for adjoining periods can add up to more than the whole's.** An attempt that crosses from one period to the next belongs to both, as a session does.
 - **Getting a seat doesn't end an attempt.** If someone is refused, gets in, leaves and is refused again within the retry interval, that second need is missing from a replay, and a sizing may be too low for it.
+- **A slow monitor can make a sizing too low.** A refused person is taken to stay for the program's median session. Sessions shorter than 10 seconds are left out of every median, though they still appear in reports, count as use and need a seat. A monitor that holds its seat for 10 seconds or more still lowers the median, both for refused people and, under `"median"`, for sessions with no return.
 - **`max_refusal_percent` is a share of the replay's `attempts`,** which are the refusals there would be with no seats at all. One person's sessions of a program that start within the retry interval of each other are then one attempt, so a replay can have more refusals than attempts.
 
 With over two million events in a year, a report or a replay takes 1 to 3 seconds and up to 1 GB of memory. A sizing tries every count up to its answer, so it takes about 10 seconds for 600 seats, and up to 2 or 3 minutes for 2,400. Four sizings and four other requests run at once, which took 5 GB in all, and the rest wait. One request may take 4 GB, and 5 minutes including its wait. So a very large sizing may get 504. Its time grows with the seats times the sessions, and with a million sessions, one that needs over about 4,000 seats may not finish.
 
 ## Sessions with no return
 
-With `"unreturned_session_rule": "fixed"`, each is given `unreturned_session_seconds`. With `"median"`, it's given the median length of its program's returned sessions in the period, on all servers, or `unreturned_session_seconds` if there are none. Either way, it ends by its server's next restart. The rule holds for reports, replays, sizings and plans.
+With `"unreturned_session_rule": "fixed"`, each is given `unreturned_session_seconds`. With `"median"`, it's given the median length of its program's returned sessions of 10 seconds or more in the period, on all servers, or `unreturned_session_seconds` if there are none. Either way, it ends by its server's next restart. The rule holds for reports, replays, sizings and plans.
 
     curl -X PUT 127.0.0.1:8080/settings -H "Authorization: Bearer $ADMIN" --json '{
       "retry_interval_seconds": 600, "unreturned_session_seconds": 28800, "unreturned_session_rule": "median"}'
@@ -109,6 +110,7 @@ The proofs show that the answers follow from the logs by the rules here and in N
 
 - **Sessions.** Each checkout gives exactly one session. It ends at the return that closes it, by the rule in NOTES.md, and no return ends two. No setting adds, removes or changes a session that has a return.
 - **Sessions with no return.** These, and no others, are marked as estimated. Each lasts the time that `"fixed"` or `"median"` gives it, as described above, or until its server's next restart if that's sooner.
+- **Medians.** A session shorter than 10 seconds never changes one.
 - **Periods.** A request gets just the sessions and refusals that the whole logs have for its period and programs.
 - **Retries.** A refusal starts a new attempt exactly when that person wasn't refused that program within the retry interval before it. The attempts' tries add up to the number of refusals. Each attempt's own number of tries, and the time of its last, are only tested.
 - **Who asks for a seat.** In a replay, each session and each frustrated attempt asks once, in the order of time, and nothing else does. A session stays until its end. A refused person stays for the program's median session (or `unreturned_session_seconds` if there's none), or until they ask again if that's sooner. Which of two sessions that start together asks first is only tested.

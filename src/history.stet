@@ -4,7 +4,7 @@ part proofs/history
 import ./attempts { Attempt }
 import ./events { Entry, Name, Period, SeatRequest }
 import ./logs { Logs }
-import ./medians { is_median, median_lengths, returned_lengths }
+import ./medians { is_median, median_lengths, counted_lengths }
 import ./sessions { Lengths, Session }
 
 pub type Length = Duration where it >= 0s
@@ -73,11 +73,11 @@ pub spec fn Selection.sessions_in(self, saved: Logs, lengths: Lengths) -> [Sessi
   saved.servers().flat_map(server => @sessions_on(saved, server, lengths))
 }
 
-// Under the median rule, a program has the median of its selected sessions that were returned. If
-// there are none, or under the fixed rule, it has the set length.
+// Under the median rule, a program has the median of its selected sessions that count toward one.
+// If there are none, or under the fixed rule, it has the set length.
 pub spec fn Selection.calls_for(self, saved: Logs, assumed: Assumptions, lengths: Lengths) -> Bool {
   every program: Name {
-    returned = returned_lengths(@sessions_in(saved, assumed.fixed_lengths()), program)
+    returned = counted_lengths(@sessions_in(saved, assumed.fixed_lengths()), program)
     if assumed.unreturned_rule is :median and not returned.is_empty() {
       is_median(returned, lengths.of(program))
     } else {
@@ -142,8 +142,8 @@ pub fn gather(saved: Logs, assumed: Assumptions, wanted: Selection) -> History {
     first_read = gather_with(saved, assumed, wanted, lengths)
     prove every program: Name {
       is_permutation(
-        returned_lengths(first_read.sessions, program),
-        returned_lengths(wanted.sessions_in(saved, lengths), program),
+        counted_lengths(first_read.sessions, program),
+        counted_lengths(wanted.sessions_in(saved, lengths), program),
       )
     } by {
       order_changes_no_length(first_read.sessions, wanted.sessions_in(saved, lengths), program)

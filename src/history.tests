@@ -83,7 +83,7 @@ test "a history agrees with a plain model of either rule" (
   few_restarts = restarts.first_items(2)  // With more, hardly any session would be returned.
   returned = visits
     .map(visit => visit.session(few_restarts, 0m))
-    .filter(it => not it.is_estimated and asked.shows(it))
+    .filter(it => not it.is_estimated and it.end - it.start >= 10s and asked.shows(it))
   expected = visits.sorted_by(it => (it.start, it.server.name)).map(visit => {
     own = returned.filter(it => it.program == visit.program.name).map(it => it.end - it.start)
     var middle = own.sorted()

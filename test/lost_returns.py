@@ -56,7 +56,8 @@ def main():
     lost = {user for _, _, user, _ in sessions[::10]}
     medians = {
         name: statistics.median_high(
-            end - start for start, end, user, program in sessions if program == name and user not in lost
+            end - start for start, end, user, program in sessions
+            if program == name and user not in lost and end - start >= 10
         )
         for name in USUAL_LENGTHS
     }

@@ -86,7 +86,7 @@ proof fn part_has_session(
 
 proof fn order_changes_no_length(a: [Session], b: [Session], program: Name) {
   require is_permutation(a, b)
-  claim is_permutation(returned_lengths(a, program), returned_lengths(b, program))
+  claim is_permutation(counted_lengths(a, program), counted_lengths(b, program))
 }
 
 // Of the sessions to which two sets of lengths make no difference, the same are selected.
@@ -135,7 +135,7 @@ proof fn medians_change_no_use(
   if lengths.of(program) == fixed.of(program) {
     selections_share(saved, saved.servers(), wanted, lengths, fixed, it => it.program == program)
   } else {
-    prove not returned_lengths(wanted.sessions_in(saved, fixed), program).is_empty()
+    prove not counted_lengths(wanted.sessions_in(saved, fixed), program).is_empty()
     selections_share(
       saved,
       saved.servers(),

@@ -123,13 +123,9 @@ proof fn lengths_agree(
   claim wanted.sessions_in(b, for_a) == wanted.sessions_in(b, for_b)
 
   prove every program: Name { for_a.of(program) == for_b.of(program) } by {
-    returned = medians.returned_lengths(wanted.sessions_in(a, assumed.fixed_lengths()), program)
-    one_median(returned, for_a.of(program), for_b.of(program))
+    returned = medians.counted_lengths(wanted.sessions_in(a, assumed.fixed_lengths()), program)
+    medians.one_median(returned, for_a.of(program), for_b.of(program))
   }
 
   history.selections_share(b, b.servers(), wanted, for_a, for_b, _ => true)
-}
-
-proof fn one_median(lengths: [Duration], a: Duration, b: Duration) {
-  claim if medians.is_median(lengths, a) and medians.is_median(lengths, b) { a == b }
 }
