@@ -1030,6 +1030,55 @@ test "a monitor's sessions don't shorten those with no return" with scenarios {
   })
 }
 
+// Ann has 1,000 sessions of Matlab, and Bo has 10 of Stata.
+fn with_rare_stata(scene: fn()) {
+  with_server(() => {
+    starts = List.filled_by(1_000, index => moment(year_start) + 2h * index)
+    post_to_north(
+      starts.flat_map(start => session_lines("ann", start, 1h))
+        + starts[..10].flat_map(start => session_lines("bo", start, 1h, "stata"))
+    )
+    scene()
+  })
+}
+
+test "a sizing's percentage also holds for the programs of the license that's sized"
+    with scenarios {
+  with_rare_stata(() => {
+    licenses = [license(["matlab"], seats: 5), license(["stata"])]
+    sized = admin().post("/sizing", year_with(licenses, `"max_refusal_percent":1`))
+    expect sized.int_at("seats") == 1 and sized.int_at("allowed_refusals") == 10
+    expect sized.int_at("replay.refusals") == 0 and sized.int_at("replay.attempts") == 1_010
+
+    for (limit, seats) in [
+      (`"max_refusal_percent":99.99`, 1),
+      (`"max_refusal_percent":100`, 0),
+      (`"max_refusals":10`, 0),
+    ] {
+      expect admin().post("/sizing", year_with(licenses, limit)).int_at("seats") == seats
+    }
+
+    no_matlab =
+      year_with([license(["matlab"], seats: 0), license(["stata"])], `"max_refusal_percent":1`)
+    expect is_refused(admin().post("/sizing", no_matlab), "unreachable_limit")
+  })
+}
+
+test "a plan's percentage also holds for the programs that have offers, taken together"
+    with scenarios {
+  with_rare_stata(() => {
+    (owned, offered) = (license(["matlab"], seats: 5), quoted(["matlab"], [(1, 100)]))
+    for (matlab, aim, expected) in [
+      (owned, `"max_refusal_percent":1`, "[5,1] for 60, refusing 0"),
+      (owned, `"budget":0`, "[5,0] for 0, refusing 10"),
+      (offered, `"max_refusal_percent":1`, "[1,0] for 100, refusing 10"),
+    ] {
+      request = year_with([matlab, quoted(["stata"], [(1, 60)])], aim)
+      expect summary(admin().post("/plan", request)) == expected
+    }
+  })
+}
+
 type Kind = checkout | checkin | refusal | restart
 
 data Line {
