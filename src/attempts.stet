@@ -136,6 +136,10 @@ pub spec fn count_of(list: [Attempt], department: Text) -> Int {
   list.count(attempt => attempt.department == department)
 }
 
+pub spec fn count_for(list: [Attempt], programs: [Name]) -> Int {
+  list.count(attempt => programs.has(attempt.program))
+}
+
 // A department with none is left out.
 pub fn count_by_department(list: [Attempt]) -> Map<Text, Int> {
   claim every name: Text { (result.get(name) else 0) == count_of(list, name) }

@@ -192,6 +192,11 @@ pub spec fn Demand.attempt_count_of(self, department: Text) -> Int {
   attempts.count_of(firsts, department)
 }
 
+pub spec fn Demand.attempt_count_for(self, programs: [Name]) -> Int {
+  firsts = attempts.without_retries(@asks.map(ask => ask.attempt), @retry_interval)
+  attempts.count_for(firsts, programs)
+}
+
 pub spec fn Demand.has_use_of(self, program: Name) -> Bool {
   any ask in @asks { ask.attempt.program == program }
 }

@@ -1250,6 +1250,47 @@ test "for any log, a sizing agrees with the replays that a buyer could ask for" 
   })
 }
 
+data TurnedAway is json.Json { program: Text }
+
+fn refusals_for(replay: Reply, programs: [Text]) -> Int {
+  json.decode<List<TurnedAway>>(replay.json_at("turned_away")).count(it => programs.has(it.program))
+}
+
+type OwnedSeats = Int where 0 <= it <= 3
+
+test "for any log, a percentage buys the fewest seats that meet it both in all and for that program" (
+  lines: Lines,
+  owned: OwnedSeats,
+) with scenarios {
+  set_time_limit(2m)
+  with_server(() => {
+    post_lines(lines, :fixed)
+    matlab = license(["matlab"], owned)
+    no_seats = admin().post("/replay", replay_of([license(["matlab", "stata"], 0)]))
+    if refusals_for(no_seats, ["stata"]) == 0 { return }
+    replays = List.filled_by(User.all.size + 1, count => {
+      admin().post("/replay", replay_of([matlab, license(["stata"], count)]))
+    })
+
+    offers = quoted(["stata"], List.filled_by(User.all.size, index => (index + 1, index + 1)))
+    for percent in [20, 50, 99] {
+      limit = "\"max_refusal_percent\":{percent}"
+      sized = admin().post("/sizing", year_with([matlab, license(["stata"])], limit))
+      plan = admin().post("/plan", year_with([matlab, offers], limit))
+      groups: List<List<Text>> = [["stata"], ["matlab", "stata"]]
+      fewest = replays.find_where(replay => groups.all(programs => {
+        refusals_for(replay, programs) * 100 <= refusals_for(no_seats, programs) * percent
+      }))
+
+      if fewest is some(count) {
+        expect sized.int_at("seats") == count and plan.int_at("seats.1") == count
+      } else {
+        expect is_refused(sized, "unreachable_limit") and is_refused(plan, "unreachable_limit")
+      }
+    }
+  })
+}
+
 type ShortMs = Int where 0 <= it < 10_000
 
 // The monitor runs at night, so it takes nobody's seat.

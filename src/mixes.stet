@@ -47,6 +47,14 @@ pub fn without_seats(candidates: [Candidate]) -> List<License> {
   candidates.map(it => License { programs: it.programs, seats: 0 })
 }
 
+pub fn offered_programs(candidates: [Candidate]) -> List<Name> {
+  claim every name: Name {
+    result.has(name) == candidates.any(it => it.supply is :offered(_) and it.programs.has(name))
+  }
+
+  candidates.filter(it => it.supply is :offered(_)).flat_map(it => it.programs)
+}
+
 fn Supply.choices(self) -> List<Offer> {
   claim every taken: Offer { result.has(taken) == @allows(taken) }
 

@@ -117,6 +117,10 @@ fn plan_report(
     }
   }
 
+  claim if succeeds and result is some(reply) and aim is :limit(limit) {
+    reply.replay.serves(mixes.offered_programs(candidates), limit, wanted)
+  }
+
   // If the replay of any mix qualifies, there's a plan, and that mix is no better.
   claim every mix: List<Offer> {
     price = mix.sum(it => it.price)

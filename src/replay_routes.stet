@@ -115,6 +115,10 @@ fn sizing_report(
       and identical(reply.replay, report(wanted, sizing.with_seats(licenses, index, reply.seats)))
   }
 
+  claim if succeeds and result is some(reply) {
+    reply.replay.serves(licenses[index].programs, limit, wanted)
+  }
+
   // A replay of any smaller count is over a limit. If they're given none, every count's is.
   claim every count: Size {
     if succeeds
@@ -203,6 +207,14 @@ spec fn ReplayReply.is_fair(self, department_share: Percent?) -> Bool {
     (@refusals_by_department.get(name) else 0) * 10_000
       <= (@attempts_by_department.get(name) else 0) * share.units
   }
+}
+
+// Under a percentage, the programs being bought aren't refused more than that of their own
+// attempts.
+spec fn ReplayReply.serves(self, bought: [Name], limit: Limit, wanted: Demand) -> Bool {
+  :percent(share) = limit else return true
+  attempts.count_for(@turned_away, bought) * 10_000
+    <= wanted.attempt_count_for(bought) * share.units
 }
 
 fn report(wanted: Demand, licenses: [License]) -> ReplayReply {
