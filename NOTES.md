@@ -16,6 +16,7 @@ None.
 10. In a plan's or a sizing's replay, no department is over the limit that the buyer set for departments.
 11. `unreturned_session_rule` never changes a session that has a return.
 12. A session shorter than 10 seconds never changes a median.
+13. The programs being bought are never refused more than `max_refusal_percent` of their own attempts.
 
 ## Other rules
 - Names have 1 to 200 bytes, and are compared exactly. A user's name means the same person on every server.
@@ -42,7 +43,8 @@ None.
 - A percentage has two decimal places, and is rounded down to whole refusals.
 - A department with no attempts is allowed no refusals by a department limit. It can still be refused, if one person asks for two departments within the retry interval.
 - One key runs at most three sizings or plans and three reports or replays at once, and its others wait.
-- A sizing's or a plan's limits cover the refusals of all its licenses together. If no count or mix qualifies, the reply is 422 `unreachable_limit`.
+- A sizing's or a plan's limits cover the refusals of all its licenses together, and `max_refusal_percent` also covers the programs being bought. A program is being bought if the sized license or one with offers lists it, even if an owned license lists it too.
+- If no count or mix qualifies, the reply is 422 `unreachable_limit`.
 - A sizing's or a plan's `no_use` comes after the errors for a bad request or a caller who may not ask, and before `unreachable_limit`.
 - A license with a used program is sized at 0 seats if it needs none.
 - A plan's `no_use` names the first license that has offers and no use, by its place in the request.

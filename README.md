@@ -63,6 +63,8 @@ The reply is `{"price":160,"seats":[1,1,0],"allowed_refusals":2,"replay":{…}}`
 | `POST /sizing` | IT, buyers | The smallest count for the one license that has no `seats`, and its replay. The limit is `max_refusals` or `max_refusal_percent`. If none of that license's programs was used in the period, it gets 422 `no_use`. |
 | `POST /plan` | IT, buyers | The best mix of the licenses' `offers`, with its `price`, every license's `seats`, and its replay. See Plans, below. |
 
+`max_refusal_percent` holds twice: for all of the request's programs, and for those being bought, taken together. Those are the programs of the license being sized, or of all the licenses with offers, and their refusals may be at most that share of their own attempts, rounded down. `allowed_refusals` gives the first limit. **A rare program that's bought with a busy one can still go without,** since they share the second. To protect it, size it by itself.
+
 A sizing or a plan may add `max_department_refusal_percent`. Each department's refusals must then also be at most that share of its own attempts, rounded down. Every replay has those as `attempts_by_department`, beside `refusals_by_department`.
 
 The four reports take `from`, `to` and as many `program`s as fit in 32 KB of headers, and show a department only its own use. The two lists also take `offset` and `limit` (1,000, or up to 100,000).
@@ -116,8 +118,8 @@ The proofs show that the answers follow from the logs by the rules here and in N
 - **Who asks for a seat.** In a replay, each session and each frustrated attempt asks once, in the order of time, and nothing else does. A session stays until its end. A refused person stays for the program's median session (or `unreturned_session_seconds` if there's none), or until they ask again if that's sooner. Which of two sessions that start together asks first is only tested.
 - **Replays.** A license never seats more people at once than it has seats. Someone is turned away exactly when every license for their program is full of other people, and their retries count once. The reply lists just those attempts, and counts them by department.
 - **A replay's other figures.** `attempts` and `attempts_by_department` count everyone who asks, with retries counted once. A license's `peak_in_use` is no lower than the most that it seated at once, and no higher than its seats. That the attempts equal the refusals with no seats, and that the peak is exact, are only tested.
-- **Sizing.** A buyer is shown a full replay of the count that they're given, and it meets their limit and any department limit. Every smaller count breaks one of those limits. They're told that no count is enough only if none is.
-- **Plans.** A plan's price, counts and replay are those of one mix of the offers. That mix qualifies: it meets the limit or is within the budget, and puts no department over its limit. No other qualifying mix is cheaper or, with a budget, has fewer refusals. Ties go by the rules above and in NOTES.md. A buyer is told that no mix qualifies only if none does. The limit of 10,000 mixes is only tested.
+- **Sizing.** A buyer is shown a full replay of the count that they're given, and it meets their limit and any department limit. A percentage is met both in all and by the programs being bought. Every smaller count breaks one of those limits. They're told that no count is enough only if none is.
+- **Plans.** A plan's price, counts and replay are those of one mix of the offers. That mix qualifies: it meets the limit (a percentage both in all and for the programs with offers) or is within the budget, and puts no department over its limit. No other qualifying mix is cheaper or, with a budget, has fewer refusals. Ties go by the rules above and in NOTES.md. A buyer is told that no mix qualifies only if none does. The limit of 10,000 mixes is only tested.
 - **Unused programs.** `unused_programs` has just the listed programs with no session and no refusal in the period, each once and in the order of the request. It's the same under `"fixed"` and `"median"`. A sizing or a plan is refused for lack of use exactly when a license to be bought has only unused programs. The error's code, the license that it names and its place among the other errors are only tested.
 - **Departments.** A department's `/sessions` and `/refusals` list all of its own and no others, and it's refused a replay, a sizing or a plan. What other departments' people did changes nothing in any of its four reports. That has three limits:
   - A return names no department. So if one person has a program out for two departments, each one's sessions can change when the other's end (NOTES.md), and so change its median.

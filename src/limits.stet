@@ -1,6 +1,7 @@
-// How many refusals a buyer accepts, in all and in each department.
+// How many refusals a buyer accepts: in all, in each department, and for the programs being bought.
 import ./attempts { Attempt }
 import ./demand { Demand }
+import ./events { Name }
 
 pub type Hundredths = Decimal(2)
 pub type Percent = Hundredths where 0 <= it <= 100
@@ -25,14 +26,36 @@ test "a percentage never rounds up to another refusal" {
   expect Limit.percent(0.01).allowed(9_999) == 0 and Limit.percent(100).allowed(7) == 7
 }
 
-// `refusals` is for all departments together, and `department_share` is of each one's own attempts.
-pub data Allowance { refusals: Size, department_share: Percent? = none }
+// The programs being bought, which are limited together.
+pub data Purchase { programs: List<Name>, share: Percent }
 
-pub spec fn Allowance.permits(self, refused: [Attempt], wanted: Demand) -> Bool {
-  refused.size <= @refusals and is_fair(refused, wanted, @department_share)
+// A percentage holds for what's being bought too, or a busy owned license would hide its refusals.
+pub fn Limit.on_purchase(self, programs: [Name]) -> Purchase? {
+  if self is :percent(share) { Purchase { programs, share } } else { none }
 }
 
-pub spec fn is_fair(refused: [Attempt], wanted: Demand, department_share: Percent?) -> Bool {
+// Limits on parts of the demand. Each is a share of that part's own attempts.
+pub data Shares { department: Percent? = none, purchase: Purchase? = none }
+
+// `refusals` is for all of the demand together.
+pub data Allowance { refusals: Size, shares: Shares = Shares {} }
+
+pub spec fn Allowance.permits(self, refused: [Attempt], wanted: Demand) -> Bool {
+  refused.size <= @refusals and @shares.permit(refused, wanted)
+}
+
+pub spec fn Shares.permit(self, refused: [Attempt], wanted: Demand) -> Bool {
+  is_fair(refused, wanted, @department)
+    and if @purchase is some(bought) {
+      attempts.count_for(refused, bought.programs) <= bought.allowed(wanted)
+    }
+}
+
+pub spec fn Purchase.allowed(self, wanted: Demand) -> Int {
+  wanted.attempt_count_for(@programs) * @share.units / 10_000
+}
+
+spec fn is_fair(refused: [Attempt], wanted: Demand, department_share: Percent?) -> Bool {
   share = department_share else return true
   every name: Text {
     attempts.count_of(refused, name) <= share_of(wanted, name, share)

@@ -3,6 +3,7 @@ part proofs/plain_replay
 
 import ./attempts { Attempt }
 import ./demand { Ask }
+import ./events { Name }
 import ./replay { License }
 import ./seats { Stay }
 

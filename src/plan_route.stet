@@ -128,7 +128,10 @@ fn plan_report(
     if succeeds
         and mixes.is_mix_of(mix, candidates)
         and report(wanted, mixes.to_licenses(mix, candidates)) returns other
-        and other.qualifies(price, aim, department_share) {
+        and other.qualifies(price, aim, department_share)
+        and (if aim is :limit(limit) {
+          other.serves(mixes.offered_programs(candidates), limit, wanted)
+        }) {
       result is some(reply) and match aim {
         :limit(_) =>
           (reply.price, reply.replay.refusals, reply.seats) <= (price, other.refusals, counts)
@@ -153,7 +156,10 @@ fn plan_report(
     :budget(price) => :budget(price)
   }
 
-  plan = try planning.best(wanted, candidates, goal, department_share)
+  bought = mixes.offered_programs(candidates)
+  purchase = if aim is :limit(limit) { limit.on_purchase(bought) } else { none }
+  plan =
+    try planning.best(wanted, candidates, goal, Shares { department: department_share, purchase })
   PlanReply {
     price: plan.price,
     seats: plan.counts(),

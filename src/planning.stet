@@ -2,7 +2,7 @@
 part proofs/planning
 
 import ./demand { Demand }
-import ./limits { Allowance, Percent }
+import ./limits { Allowance, Shares }
 import ./mixes { Candidate, Offer, Price, is_mix_of, licenses_of }
 import ./plain_replay { refusal_count, refused }
 import ./replay { License }
@@ -26,20 +26,19 @@ pub spec fn refusals_of(mix: [Offer], wanted: Demand, candidates: [Candidate]) -
   refusal_count(wanted.asks, licenses_of(mix, candidates), wanted.retry_interval)
 }
 
-// The mix is made of the offers, and a full replay of it meets the goal and any department limit.
+// The mix is made of the offers, and a full replay of it meets the goal and any shares.
 pub spec fn qualifies(
   mix: [Offer],
   wanted: Demand,
   candidates: [Candidate],
   goal: Goal,
-  department_share: Percent?,
+  shares: Shares,
 ) -> Bool {
   is_mix_of(mix, candidates)
     and goal.accepts(mix.sum(it => it.price), refusals_of(mix, wanted, candidates))
-    and limits.is_fair(
+    and shares.permit(
       refused(wanted.asks, licenses_of(mix, candidates), wanted.retry_interval),
       wanted,
-      department_share,
     )
 }
 
@@ -56,20 +55,15 @@ pub spec fn Goal.rank(self, mix: [Offer], refusals: Int) -> (Int, Int, [Size]) {
 //
 // No mix's refusals can be told from another's, since more seats can mean more refusals (see
 // sizing.stet). So a mix is only passed over for its price.
-pub fn best(
-  wanted: Demand,
-  candidates: [Candidate],
-  goal: Goal,
-  department_share: Percent?,
-) -> Plan? {
+pub fn best(wanted: Demand, candidates: [Candidate], goal: Goal, shares: Shares) -> Plan? {
   claim if result is some(plan) {
-    qualifies(plan.mix, wanted, candidates, goal, department_share)
+    qualifies(plan.mix, wanted, candidates, goal, shares)
       and plan.price == plan.mix.sum(it => it.price)
       and plan.refusals == refusals_of(plan.mix, wanted, candidates)
   }
 
   claim every mix: List<Offer> {
-    if qualifies(mix, wanted, candidates, goal, department_share) {
+    if qualifies(mix, wanted, candidates, goal, shares) {
       result is some(plan)
         and goal.rank(plan.mix, plan.refusals)
           <= goal.rank(mix, refusals_of(mix, wanted, candidates))
@@ -77,20 +71,20 @@ pub fn best(
   }
 
   var licenses = mixes.without_seats(candidates)
-  lookups = trials.Lookups(wanted, licenses, department_share)
-  var leader: Plan? = none
+  lookups = trials.Lookups(wanted, licenses, shares)
+  var leader: Plan? = none, allowance = Allowance { refusals: 0, shares }
 
   // The order is only for speed. With the cheapest first, the most mixes are passed over.
   by_price = mixes.all(candidates).sorted_by(mix => price_of(mix))
   for done, mix in by_price {
     invariant if leader is some(plan) {
-      qualifies(plan.mix, wanted, candidates, goal, department_share)
+      qualifies(plan.mix, wanted, candidates, goal, shares)
         and plan.price == plan.mix.sum(it => it.price)
         and plan.refusals == refusals_of(plan.mix, wanted, candidates)
     }
 
     invariant every earlier in by_price[..done] {
-      if qualifies(earlier, wanted, candidates, goal, department_share) {
+      if qualifies(earlier, wanted, candidates, goal, shares) {
         leader is some(plan)
           and goal.rank(plan.mix, plan.refusals)
             <= goal.rank(earlier, refusals_of(earlier, wanted, candidates))
@@ -98,9 +92,9 @@ pub fn best(
     }
 
     price = price_of(mix)
-    most = goal.most_refusals(price, leader) else continue
+    allowance.refusals = goal.most_refusals(price, leader) else continue
     for index, edit license in licenses { license.seats = mix[index].seats }
-    trial = trials.run(wanted, lookups, licenses, Allowance { refusals: most, department_share })
+    trial = trials.run(wanted, lookups, licenses, allowance)
     prove licenses == licenses_of(mix, candidates)
     proof plain_replay.refusals_only_grow(
       wanted.asks, trial.replayed, licenses, wanted.retry_interval,
@@ -110,7 +104,7 @@ pub fn best(
     plan = Plan { mix, price, refusals: trial.refusals }
     if leader is some(other) and not goal.prefers(plan, other) { continue }
     prove every earlier in by_price[..done] {
-      if qualifies(earlier, wanted, candidates, goal, department_share) {
+      if qualifies(earlier, wanted, candidates, goal, shares) {
         goal.rank(mix, plan.refusals)
           <= goal.rank(earlier, refusals_of(earlier, wanted, candidates))
       }

@@ -9,7 +9,7 @@ test "a seat that the budget allows isn't bought if it turns more people away" {
     session("di", 120, 150, "stata"),
   ]
   candidates = [offered(["matlab"], [(1, each(0, 100))]), owned(["matlab", "stata"], 1)]
-  plan = best(demand_of(ran, []), candidates, :budget(100), none)
+  plan = best(demand_of(ran, []), candidates, :budget(100), Shares {})
   expect plan is some(it) and it.counts() == [0, 1] and it.price == 0 and it.refusals == 1
 }
 
@@ -18,7 +18,7 @@ test "a larger offer is taken if it's cheaper, and a smaller one if they cost th
   goal: Goal = each(:max_refusals(0), :budget(100))
   for (price_of_nine, seats) in [(49, 9), (50, 2)] {
     candidates = [offered(["matlab"], [(9, price_of_nine), (2, 50), (1, 60)])]
-    expect best(wanted, candidates, goal, none)?.counts() == [seats]
+    expect best(wanted, candidates, goal, Shares {})?.counts() == [seats]
   }
 }
 
@@ -52,7 +52,7 @@ fn Drawn.price_of(self, count: Int) -> Int? {
 data Judged { counts: List<Size>, price: Int, refusals: Int, is_fair: Bool }
 
 // Replays each mix in full, in the order of their counts.
-fn judge_all(wanted: Demand, drawn: [Drawn; 3], share: Percent) -> List<Judged> {
+fn judge_all(wanted: Demand, drawn: [Drawn; 3], share: limits.Percent) -> List<Judged> {
   var judged = List<Judged>()
   for number in 0..64 {
     counts: List<Size> = [number / 16, number / 4 % 4, number % 4]
@@ -70,7 +70,7 @@ fn judge_all(wanted: Demand, drawn: [Drawn; 3], share: Percent) -> List<Judged> 
 test "the search agrees with a full replay of every mix" (
   visits: List<Visit>,
   drawn: [Drawn; 3],
-  share: Percent,
+  share: limits.Percent,
 ) {
   set_time_limit(2m)
   wanted = samples.demand_of_visits(visits)
@@ -83,7 +83,7 @@ test "the search agrees with a full replay of every mix" (
       cheapest = fair.filter(it => it.refusals <= most).sorted_by(it => (it.price, it.refusals))
       fewest = fair.filter(it => it.price <= most).sorted_by(it => (it.refusals, it.price))
       for (goal, ranked) in [(Goal.max_refusals(most), cheapest), (Goal.budget(most), fewest)] {
-        plan = best(wanted, candidates, goal, department_share)
+        plan = best(wanted, candidates, goal, Shares { department: department_share })
         expect plan.map(it => (it.counts(), it.price, Int(it.refusals)))
           == ranked.first().map(it => (it.counts, it.price, it.refusals))
       }

@@ -10,7 +10,7 @@ import ./attempts { Attempt }
 import ./demand { Demand }
 import ./events { Name, Period }
 import ./history
-import ./limits { Allowance, Limit, Percent }
+import ./limits { Allowance, Limit, Percent, Shares }
 import ./long_reads
 import ./mixes { Candidate, Offer, Price, Supply }
 import ./plain_replay
@@ -124,7 +124,9 @@ fn sizing_report(
     if succeeds
         and count < (result?.seats else count + 1)
         and report(wanted, sizing.with_seats(licenses, index, count)) returns other {
-      other.refusals > allowed or not other.is_fair(department_share)
+      other.refusals > allowed
+        or not other.is_fair(department_share)
+        or not other.serves(licenses[index].programs, limit, wanted)
     }
   }
 
@@ -137,7 +139,9 @@ fn sizing_report(
   }
 
   allowed_refusals = limit.allowed(wanted.attempt_count())
-  allowance = Allowance { refusals: allowed_refusals, department_share }
+  purchase = limit.on_purchase(licenses[index].programs)
+  shares = Shares { department: department_share, purchase }
+  allowance = Allowance { refusals: allowed_refusals, shares }
   seats = try sizing.fewest_seats(wanted, licenses, index, allowance)
   SizingReply {
     seats,
@@ -233,6 +237,10 @@ fn report(wanted: Demand, licenses: [License]) -> ReplayReply {
   spec refused = plain_replay.refused(wanted.asks, licenses, wanted.retry_interval)
   claim every name: Text {
     (result.refusals_by_department.get(name) else 0) == attempts.count_of(refused, name)
+  }
+
+  claim every programs: List<Name> {
+    attempts.count_for(result.turned_away, programs) == attempts.count_for(refused, programs)
   }
 
   claim result.licenses.size == licenses.size and every index, shown in result.licenses {

@@ -61,7 +61,7 @@ pub fn fewest_seats(
     }
   }
 
-  lookups = trials.Lookups(wanted, licenses, allowance.department_share)
+  lookups = trials.Lookups(wanted, licenses, allowance.shares)
   var count: Size = 0
   loop {
     // Every smaller count has failed.

@@ -1,4 +1,4 @@
-import ./limits { Percent }
+import ./limits { Percent, Shares }
 import ./samples { Minute, Program, User, Visit, demand_of, session }
 
 const matlab = License { programs: ["matlab"], seats: 0 }
@@ -50,7 +50,10 @@ test "a department with no attempts of its own is allowed no refusals" {
   ran = [session("ann", 0, 1), session("bo", 2, 9), session("ann", 3, 4, department: "biology")]
   wanted = demand_of(ran, [])
   expect fewest_seats(wanted, [matlab], 0, Allowance { refusals: 1 }) == 1
-  expect fewest_seats(wanted, [matlab], 0, Allowance { refusals: 1, department_share: 100 }) == 2
+  expect fewest_seats(wanted, [matlab], 0, Allowance {
+    refusals: 1,
+    shares: Shares { department: 100 },
+  }) == 2
 }
 
 test "with a department limit, the search agrees with a full replay of every count" (
@@ -64,7 +67,7 @@ test "with a department limit, the search agrees with a full replay of every cou
     })
 
     for limit in [0, 2, 5, 1_000] {
-      allowance = Allowance { refusals: limit, department_share: share }
+      allowance = Allowance { refusals: limit, shares: Shares { department: share } }
       expect fewest_seats(wanted, [matlab, bundle], index, allowance)
         == by_count.find_where(it => it.size <= limit and samples.is_fair(it, wanted, share))
     }

@@ -4,7 +4,7 @@ import ./attempts { Attempt }
 import ./coverage { Covering }
 import ./demand { Ask, Demand }
 import ./holds { Holds }
-import ./limits { Allowance, Limit, Percent }
+import ./limits { Allowance, Limit, Percent, Purchase, Shares }
 import ./plain_replay { pools_after, refusal_count, refused, unseated }
 import ./replay { License, Pool }
 
@@ -13,6 +13,7 @@ pub data Lookups {
   covering: List<Covering>,
   askers: List<Size>,
   quotas: List<Quota>?,
+  purchase: PurchaseQuota?,
   keeps_holds: Bool,
 }
 
@@ -22,29 +23,32 @@ const few_licenses = 8
 // A department's number, and the most refusals that it may have.
 pub data Quota { department: Size, allowed: Size }
 
-pub fn Lookups.new(wanted: Demand, licenses: [License], department_share: Percent?) -> Lookups {
-  claim result.are_for(wanted, licenses, department_share)
+// Whether each ask is for a program that's being bought, and the most refusals that those may have.
+pub data PurchaseQuota { is_bought: List<Bool>, allowed: Size }
+
+pub fn Lookups.new(wanted: Demand, licenses: [License], shares: Shares) -> Lookups {
+  claim result.are_for(wanted, licenses, shares)
 
   covering = coverage.of(wanted.asks, licenses)
   Lookups {
     keeps_holds: covering.any(places => places.size > few_licenses),
     covering,
     askers: number_askers(wanted.asks),
-    quotas: department_share.map(share => quotas_of(wanted, share)),
+    quotas: shares.department.map(share => quotas_of(wanted, share)),
+    purchase: shares.purchase.map(bought => PurchaseQuota(wanted, bought)),
   }
 }
 
-pub spec fn Lookups.are_for(
-  self,
-  wanted: Demand,
-  licenses: [License],
-  department_share: Percent?,
-) -> Bool {
+pub spec fn Lookups.are_for(self, wanted: Demand, licenses: [License], shares: Shares) -> Bool {
   coverage.is_of(@covering, wanted.asks, licenses)
     and tells_askers_apart(@askers, wanted.asks)
-    and match department_share {
+    and match shares.department {
       some(share) => @quotas is some(quotas) and are_quotas_of(quotas, wanted, share)
       none => @quotas is none
+    }
+    and match shares.purchase {
+      some(bought) => @purchase is some(quota) and quota.is_for(wanted, bought)
+      none => @purchase is none
     }
 }
 
@@ -116,12 +120,29 @@ fn quotas_of(wanted: Demand, share: Percent) -> List<Quota> {
   quotas
 }
 
+spec fn PurchaseQuota.is_for(self, wanted: Demand, bought: Purchase) -> Bool {
+  @allowed == bought.allowed(wanted)
+    and @is_bought == wanted.asks.map(ask => bought.programs.has(ask.attempt.program))
+}
+
+fn PurchaseQuota.new(wanted: Demand, bought: Purchase) -> PurchaseQuota {
+  claim result.is_for(wanted, bought)
+
+  programs = Set.of(bought.programs)
+  attempt_count = wanted.all_attempts().count(attempt => programs.has(attempt.program))
+  prove attempt_count == wanted.attempt_count_for(bought.programs)
+  PurchaseQuota {
+    is_bought: wanted.asks.map(ask => programs.has(ask.attempt.program)),
+    allowed: Limit.percent(bought.share).allowed(attempt_count),
+  }
+}
+
 // `replayed` is how many of the asks it got through.
 pub data Trial { is_permitted: Bool, refusals: Size, pools: List<Pool>, replayed: ProofOnly<Size> }
 
 // Stops as soon as there are more refusals than the allowance permits.
 pub fn run(wanted: Demand, lookups: Lookups, licenses: [License], allowance: Allowance) -> Trial {
-  proved require lookups.are_for(wanted, licenses, allowance.department_share)
+  proved require lookups.are_for(wanted, licenses, allowance.shares)
   claim result.replayed <= wanted.asks.size
   claim result.replayed == wanted.asks.size or not result.is_permitted
   claim result.is_permitted == allowance.permits(
@@ -136,7 +157,7 @@ pub fn run(wanted: Demand, lookups: Lookups, licenses: [License], allowance: All
   var pools = replay.empty_pools(licenses, wanted.from)
   var holds: Holds? = if lookups.keeps_holds { Holds(wanted.from) } else { none }
   var refusals: Size = 0, last_tries = Map<Size, Moment>()
-  var is_permitted = true, by_department = Map<Size, Int>()
+  var is_permitted = true, by_department = Map<Size, Int>(), of_purchase = 0
   spec var replayed: Size = 0
   for done, ask in wanted.asks {
     invariant replayed == done
@@ -163,6 +184,13 @@ pub fn run(wanted: Demand, lookups: Lookups, licenses: [License], allowance: All
       )
     }
 
+    invariant if allowance.shares.purchase is some(bought) {
+      of_purchase == attempts.count_for(
+        refused(wanted.asks[..done], licenses, wanted.retry_interval),
+        bought.programs,
+      )
+    }
+
     prove wanted.asks[..done + 1][..done] == wanted.asks[..done]
     spec replayed = done + 1
     if replay.seat(edit pools, edit holds, ask, lookups.covering[done]) { continue }
@@ -178,6 +206,11 @@ pub fn run(wanted: Demand, lookups: Lookups, licenses: [License], allowance: All
       edit own_refusals = by_department.get_or_insert(quotas[done].department, 0)
       own_refusals += 1
       if own_refusals > quotas[done].allowed { is_permitted = false }
+    }
+
+    if lookups.purchase is some(quota) and quota.is_bought[done] {
+      of_purchase += 1
+      if of_purchase > quota.allowed { is_permitted = false }
     }
 
     if not is_permitted { break }

@@ -6,7 +6,8 @@ fn with_empty_licenses(licenses: [License]) -> List<License> {
 }
 
 fn expect_same_as_replay(wanted: Demand, licenses: [License]) {
-  trial = run(wanted, Lookups(wanted, licenses, none), licenses, Allowance { refusals: 1 << 40 })
+  trial =
+    run(wanted, Lookups(wanted, licenses, Shares {}), licenses, Allowance { refusals: 1 << 40 })
   full = replay.run(wanted, licenses)
   expect trial.refusals == full.turned_away.size
   expect trial.pools.map(it => it.peak) == full.pools.map(it => it.peak)

@@ -11,6 +11,10 @@ pub proof fn refusals_only_grow(asks: [Ask], done: Int, licenses: [License], int
     attempts.count_of(so_far, name) <= attempts.count_of(all, name)
   }
 
+  claim every programs: List<Name> {
+    attempts.count_for(so_far, programs) <= attempts.count_for(all, programs)
+  }
+
   if done < asks.size {
     refusals_only_grow(asks[..asks.size - 1], done, licenses, interval)
   }
