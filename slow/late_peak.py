@@ -1,0 +1,30 @@
+#!/usr/bin/env python3
+"""Sizes over 2,000 seats from 1.1 million sessions, whose busy weeks are in December.
+
+Run `stet build` first.
+"""
+import pathlib
+import sys
+import time
+
+sys.path.append(str(pathlib.Path(__file__).resolve().parent.parent / "test"))
+from seasons import DECEMBER, busy_year, check_one_fewer_is_too_few, eight_owned
+from service import QUERY, YEAR, call, own_server, post_log, timed
+
+MOST_SECONDS = 180
+LICENSES = eight_owned() + [{"programs": ["matlab"]}]
+
+
+def size(limit):
+    began = time.monotonic()
+    sized = timed("/sizing", {**YEAR, "licenses": LICENSES, **limit})
+    assert time.monotonic() - began < MOST_SECONDS
+    check_one_fewer_is_too_few(LICENSES, sized)
+    return sized["seats"]
+
+
+with own_server():
+    post_log("north", busy_year(1_100_000, DECEMBER))
+    peak = call(f"/usage?{QUERY}")["programs"][0]["peak_people"]
+    assert size({"max_refusals": 0}) == peak - 40 > 2_000
+    assert size({"max_refusal_percent": 1}) < peak - 40
