@@ -76,7 +76,17 @@ When you read the figures:
 - **A slow monitor can make a sizing too low.** A refused person is taken to stay for the program's median session. Sessions shorter than 10 seconds are left out of every median, though they still appear in reports, count as use and need a seat. A monitor that holds its seat for 10 seconds or more still lowers the median, both for refused people and, under `"median"`, for sessions with no return.
 - **`max_refusal_percent` is a share of the replay's `attempts`,** which are the refusals there would be with no seats at all. One person's sessions of a program that start within the retry interval of each other are then one attempt, so a replay can have more refusals than attempts.
 
-With over two million events in a year, a report or a replay takes 1 to 3 seconds and up to 1 GB of memory. A sizing tries every count up to its answer, so it takes about 10 seconds for 600 seats, and up to 2 or 3 minutes for 2,400. Four sizings and four other requests run at once, which took 5 GB in all, and the rest wait. One request may take 4 GB, and 5 minutes including its wait. So a very large sizing may get 504. Its time grows with the seats times the sessions, and with a million sessions, one that needs over about 4,000 seats may not finish.
+With over two million events in a year, a report or a replay takes 1 to 3 seconds and up to 1 GB of memory. Four sizings and four other requests run at once, which took 5 GB in all, and the rest wait. One request may take 4 GB, and 5 minutes including its wait. Past that time, it gets 504.
+
+A sizing tries every count up to its answer, each from the moment that it's first full until it's over the limit. These times are for 1.1 million sessions by 30,000 people, with two busy weeks anywhere in the year, and up to eight small owned licenses:
+
+| Limit | About 600 seats refuse nobody | About 2,300 do |
+|-|-|-|
+| No refusals | up to 10 seconds | up to 10 seconds |
+| 1% | up to 15 seconds | up to 45 seconds |
+| 10% | up to 20 seconds | up to 2 or 3 minutes |
+
+A sizing is slowest when most counts fill early in the period but only pass the limit late, as with a limit of 1%, one very busy day in January and a busy December. Its time then grows with the seats times the sessions: about 45 seconds for 500 seats, and 4 minutes for 2,000. One like that with over about 2,500 seats may not finish.
 
 ## Sessions with no return
 

@@ -58,3 +58,10 @@ pub spec fn refused(asks: [Ask], licenses: [License], retry_interval: Duration) 
 pub spec fn refusal_count(asks: [Ask], licenses: [License], retry_interval: Duration) -> Int {
   refused(asks, licenses, retry_interval).size
 }
+
+// Under both lists of licenses, each ask gets a seat of the same license, or none.
+pub spec fn go_alike(asks: [Ask], a: [License], b: [License]) -> Bool {
+  a.size == b.size
+    and (every at, pool in pools_after(asks, a) { pool.seated == pools_after(asks, b)[at].seated })
+    and unseated(asks, a) == unseated(asks, b)
+}

@@ -94,11 +94,9 @@ pub fn best(wanted: Demand, candidates: [Candidate], goal: Goal, shares: Shares)
     price = price_of(mix)
     allowance.refusals = goal.most_refusals(price, leader) else continue
     for index, edit license in licenses { license.seats = mix[index].seats }
-    trial = trials.run(wanted, lookups, licenses, allowance)
     prove licenses == licenses_of(mix, candidates)
-    proof plain_replay.refusals_only_grow(
-      wanted.asks, trial.replayed, licenses, wanted.retry_interval,
-    )
+    var trial = trials.Trial(wanted, lookups, licenses)
+    trial.finish(wanted, lookups, allowance)
     if not trial.is_permitted { continue }
 
     plan = Plan { mix, price, refusals: trial.refusals }

@@ -1,4 +1,5 @@
 import ./events { Name }
+import ./limits { Percent }
 import ./samples { Program, Visit, demand_of, offered, owned, session }
 
 test "a seat that the budget allows isn't bought if it turns more people away" {
@@ -52,7 +53,7 @@ fn Drawn.price_of(self, count: Int) -> Int? {
 data Judged { counts: List<Size>, price: Int, refusals: Int, is_fair: Bool }
 
 // Replays each mix in full, in the order of their counts.
-fn judge_all(wanted: Demand, drawn: [Drawn; 3], share: limits.Percent) -> List<Judged> {
+fn judge_all(wanted: Demand, drawn: [Drawn; 3], share: Percent) -> List<Judged> {
   var judged = List<Judged>()
   for number in 0..64 {
     counts: List<Size> = [number / 16, number / 4 % 4, number % 4]
@@ -70,7 +71,7 @@ fn judge_all(wanted: Demand, drawn: [Drawn; 3], share: limits.Percent) -> List<J
 test "the search agrees with a full replay of every mix" (
   visits: List<Visit>,
   drawn: [Drawn; 3],
-  share: limits.Percent,
+  share: Percent,
 ) {
   set_time_limit(2m)
   wanted = samples.demand_of_visits(visits)

@@ -82,6 +82,13 @@ pub fn Seats.new(count: Size, now: Moment) -> Seats {
   Seats { count, now, full_until: if count == 0 { now + forever } else { now } }
 }
 
+pub fn Seats.add_seat(edit self) {
+  claim @count == old @count + 1 and @seated == old @seated
+
+  @count += 1
+  @full_until = @now
+}
+
 pub fn Seats.in_use(self) -> Size { @held_until.size }
 
 pub fn Seats.is_held_by(self, person: Int, at: Moment) -> Bool {

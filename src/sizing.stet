@@ -3,7 +3,7 @@ part proofs/sizing
 
 import ./demand { Ask, Demand }
 import ./limits { Allowance }
-import ./plain_replay { pools_after, refusals_only_grow, refused, unseated }
+import ./plain_replay { go_alike, pools_after, refusals_only_grow, refused, unseated }
 import ./replay { License }
 import ./seats { people_at }
 import ./trials
@@ -63,38 +63,37 @@ pub fn fewest_seats(
 
   lookups = trials.Lookups(wanted, licenses, allowance.shares)
   var count: Size = 0
+
+  // Until the license is first full, more seats would change nothing. So all the larger counts
+  // share that part of the replay, and it's only run once.
+  var opening = trials.Trial(wanted, lookups, with_seats(licenses, index, 0))
   loop {
     // Every smaller count has failed.
     invariant every fewer in 0..count { not is_enough(wanted, licenses, index, fewer, allowance) }
+    invariant opening.licenses == resized(licenses, index, count)
+    invariant opening.is_true_to(wanted, lookups, allowance)
+    invariant more_change_nothing(wanted.asks[..opening.replayed], licenses, index, count)
 
-    trial = trials.run(wanted, lookups, with_seats(licenses, index, count), allowance)
+    while not opening.is_over(wanted) and opening.pools[index].peak < count {
+      invariant opening.licenses == resized(licenses, index, count)
+      invariant opening.is_true_to(wanted, lookups, allowance)
+      invariant more_change_nothing(wanted.asks[..opening.replayed], licenses, index, count)
 
-    // A trial that stops early is over the limit, and so is the full replay.
-    proof refusals_only_grow(
-      wanted.asks,
-      trial.replayed,
-      resized(licenses, index, count),
-      wanted.retry_interval,
-    )
-    if trial.is_permitted { return count }
+      proof spare_seats_change_nothing(wanted.asks, opening.replayed, licenses, index, count)
+      opening.step(wanted, lookups, allowance)
+    }
 
-    // The license was never full, so more seats would change nothing.
-    if trial.pools[index].peak < count {
-      prove every more: Size {
-        if more >= count { not is_enough(wanted, licenses, index, more, allowance) }
-      } by {
-        spare_seats_change_nothing(wanted.asks[..trial.replayed], licenses, index, count, more)
-        refusals_only_grow(
-          wanted.asks,
-          trial.replayed,
-          resized(licenses, index, more),
-          wanted.retry_interval,
-        )
-      }
-
+    if not opening.is_permitted {
+      proof more_seats_fail_too(wanted, opening.replayed, licenses, index, count, allowance)
       return none
     }
 
+    var trial = copy opening
+    trial.finish(wanted, lookups, allowance)
+    if trial.is_permitted { return count }
+
     count += 1
+    proof next_count_goes_alike(wanted.asks[..opening.replayed], licenses, index, count - 1)
+    opening.add_seat(index)
   }
 }

@@ -5,8 +5,9 @@ import ./coverage { Covering }
 import ./demand { Ask, Demand }
 import ./holds { Holds }
 import ./limits { Allowance, Limit, Percent, Purchase, Shares }
-import ./plain_replay { pools_after, refusal_count, refused, unseated }
+import ./plain_replay { pools_after, refused, unseated }
 import ./replay { License, Pool }
+import ./sizing
 
 // Each list has an item for each ask. There are `quotas` only if departments have a limit.
 pub data Lookups {
@@ -137,86 +138,121 @@ fn PurchaseQuota.new(wanted: Demand, bought: Purchase) -> PurchaseQuota {
   }
 }
 
-// `replayed` is how many of the asks it got through.
-pub data Trial { is_permitted: Bool, refusals: Size, pools: List<Pool>, replayed: ProofOnly<Size> }
+// A replay that's under way. It ends as soon as there are more refusals than are permitted.
+pub type Trial {
+  pub readonly licenses: ProofOnly<List<License>>,
+  pub readonly replayed: Size = 0,  // How many of the asks it has got through.
+  pub readonly is_permitted: Bool = true,
+  pub readonly refusals: Size = 0,
+  pub readonly pools: List<Pool>,
+  holds: Holds?,
+  last_tries: Map<Size, Moment> = Map(),
+  by_department: Map<Size, Int> = Map(),
+  of_purchase: Int = 0,
+}
 
-// Stops as soon as there are more refusals than the allowance permits.
-pub fn run(wanted: Demand, lookups: Lookups, licenses: [License], allowance: Allowance) -> Trial {
-  proved require lookups.are_for(wanted, licenses, allowance.shares)
-  claim result.replayed <= wanted.asks.size
-  claim result.replayed == wanted.asks.size or not result.is_permitted
-  claim result.is_permitted == allowance.permits(
-    refused(wanted.asks[..result.replayed], licenses, wanted.retry_interval),
-    wanted,
-  )
-  claim result.refusals
-    == refusal_count(wanted.asks[..result.replayed], licenses, wanted.retry_interval)
-  claim replay.plain_pools(result.pools) == pools_after(wanted.asks[..result.replayed], licenses)
-  claim replay.peaks_cover(result.pools)
-
-  var pools = replay.empty_pools(licenses, wanted.from)
-  var holds: Holds? = if lookups.keeps_holds { Holds(wanted.from) } else { none }
-  var refusals: Size = 0, last_tries = Map<Size, Moment>()
-  var is_permitted = true, by_department = Map<Size, Int>(), of_purchase = 0
-  spec var replayed: Size = 0
-  for done, ask in wanted.asks {
-    invariant replayed == done
-      and replay.peaks_cover(pools)
-      and replay.are_pools_of(pools, licenses)
-    invariant replay.are_holds_of(holds, replay.plain_pools(pools))
-    invariant replay.plain_pools(pools) == pools_after(wanted.asks[..done], licenses)
-    invariant refusals == refusal_count(wanted.asks[..done], licenses, wanted.retry_interval)
-    invariant finds_retries(
-      last_tries,
-      lookups.askers,
-      wanted,
-      unseated(wanted.asks[..done], licenses),
-    )
-
-    invariant is_permitted
-      and allowance.permits(refused(wanted.asks[..done], licenses, wanted.retry_interval), wanted)
-    invariant if lookups.quotas is some(quotas) {
-      counts_departments(
-        by_department,
-        quotas,
-        wanted.asks,
-        refused(wanted.asks[..done], licenses, wanted.retry_interval),
-      )
+// It's where a plain replay of its licenses would be, after as many asks.
+pub spec fn Trial.is_true_to(self, wanted: Demand, lookups: Lookups, allowance: Allowance) -> Bool {
+  if @replayed > wanted.asks.size { return false }
+  done = wanted.asks[..@replayed]
+  turned_away = refused(done, @licenses, wanted.retry_interval)
+  lookups.are_for(wanted, @licenses, allowance.shares)
+    and @is_permitted == allowance.permits(turned_away, wanted)
+    and @refusals == turned_away.size
+    and replay.plain_pools(@pools) == pools_after(done, @licenses)
+    and replay.peaks_cover(@pools)
+    and replay.are_pools_of(@pools, @licenses)
+    and replay.are_holds_of(@holds, replay.plain_pools(@pools))
+    and finds_retries(@last_tries, lookups.askers, wanted, unseated(done, @licenses))
+    and (if lookups.quotas is some(quotas) {
+      counts_departments(@by_department, quotas, wanted.asks, turned_away)
+    })
+    and if allowance.shares.purchase is some(bought) {
+      @of_purchase == attempts.count_for(turned_away, bought.programs)
     }
+}
 
-    invariant if allowance.shares.purchase is some(bought) {
-      of_purchase == attempts.count_for(
-        refused(wanted.asks[..done], licenses, wanted.retry_interval),
-        bought.programs,
-      )
+pub fn Trial.new(wanted: Demand, lookups: Lookups, licenses: [License]) -> Trial {
+  claim result.replayed == 0 and result.licenses == licenses
+  claim every allowance: Allowance {
+    if lookups.are_for(wanted, licenses, allowance.shares) {
+      result.is_true_to(wanted, lookups, allowance)
     }
-
-    prove wanted.asks[..done + 1][..done] == wanted.asks[..done]
-    spec replayed = done + 1
-    if replay.seat(edit pools, edit holds, ask, lookups.covering[done]) { continue }
-    asker = lookups.askers[done]
-    last_try = last_tries.get(asker)
-    is_retry = last_try is some(last) and ask.attempt.first_try - last <= wanted.retry_interval
-    last_tries[asker] = max(last_try else ask.attempt.last_try, ask.attempt.last_try)
-    if is_retry { continue }
-
-    refusals += 1
-    is_permitted = refusals <= allowance.refusals
-    if lookups.quotas is some(quotas) {
-      edit own_refusals = by_department.get_or_insert(quotas[done].department, 0)
-      own_refusals += 1
-      if own_refusals > quotas[done].allowed { is_permitted = false }
-    }
-
-    if lookups.purchase is some(quota) and quota.is_bought[done] {
-      of_purchase += 1
-      if of_purchase > quota.allowed { is_permitted = false }
-    }
-
-    if not is_permitted { break }
   }
 
-  Trial { is_permitted, refusals, pools, replayed: proof_only(replayed) }
+  Trial {
+    licenses: proof_only(licenses),
+    pools: replay.empty_pools(licenses, wanted.from),
+    holds: if lookups.keeps_holds { Holds(wanted.from) } else { none },
+  }
+}
+
+pub fn Trial.is_over(self, wanted: Demand) -> Bool {
+  @replayed == wanted.asks.size or not @is_permitted
+}
+
+// Replays the next ask.
+pub fn Trial.step(edit self, wanted: Demand, lookups: Lookups, allowance: Allowance) {
+  proved require @is_true_to(wanted, lookups, allowance) and not @is_over(wanted)
+  claim @is_true_to(wanted, lookups, allowance)
+  claim @replayed == old @replayed + 1 and @licenses == old @licenses
+
+  done = @replayed
+  ask = wanted.asks[done]
+  prove wanted.asks[..done + 1][..done] == wanted.asks[..done]
+  @replayed += 1
+  if replay.seat(edit @pools, edit @holds, ask, lookups.covering[done]) { return }
+  asker = lookups.askers[done]
+  last_try = @last_tries.get(asker)
+  is_retry = last_try is some(last) and ask.attempt.first_try - last <= wanted.retry_interval
+  @last_tries[asker] = max(last_try else ask.attempt.last_try, ask.attempt.last_try)
+  if is_retry { return }
+
+  @refusals += 1
+  @is_permitted = @refusals <= allowance.refusals
+  if lookups.quotas is some(quotas) {
+    edit own_refusals = @by_department.get_or_insert(quotas[done].department, 0)
+    own_refusals += 1
+    if own_refusals > quotas[done].allowed { @is_permitted = false }
+  }
+
+  if lookups.purchase is some(quota) and quota.is_bought[done] {
+    @of_purchase += 1
+    if @of_purchase > quota.allowed { @is_permitted = false }
+  }
+}
+
+// Runs the trial to its end, and so tells whether a full replay is within the allowance.
+pub fn Trial.finish(edit self, wanted: Demand, lookups: Lookups, allowance: Allowance) {
+  proved require @is_true_to(wanted, lookups, allowance)
+  spec turned_away = refused(wanted.asks, old @licenses, wanted.retry_interval)
+  claim @is_permitted == allowance.permits(turned_away, wanted)
+  claim if @is_permitted { @refusals == turned_away.size }
+
+  while not @is_over(wanted) {
+    invariant @is_true_to(wanted, lookups, allowance) and @licenses == old @licenses
+
+    @step(wanted, lookups, allowance)
+  }
+
+  // A trial that stops early is over the limit, and so is the full replay.
+  proof plain_replay.refusals_only_grow(wanted.asks, @replayed, @licenses, wanted.retry_interval)
+}
+
+// It's still a true replay if the seat would have made no difference so far.
+pub fn Trial.add_seat(edit self, index: Size) {
+  proved require index < @licenses.size and replay.are_pools_of(@pools, @licenses)
+  claim @replayed == old @replayed
+  claim @licenses == sizing.resized(old @licenses, index, (old @licenses)[index].seats + 1)
+  claim every wanted: Demand, lookups: Lookups, allowance: Allowance {
+    if (old self).is_true_to(wanted, lookups, allowance)
+        and plain_replay.go_alike(wanted.asks[..@replayed], old @licenses, @licenses) {
+      @is_true_to(wanted, lookups, allowance)
+    }
+  }
+
+  @pools[index].seats.add_seat()
+  @licenses = proof_only(sizing.resized(@licenses, index, @pools[index].seats.count))
 }
 
 // An ask's entry in `last_tries` tells whether it would be a retry of one of those refused.

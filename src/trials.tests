@@ -6,8 +6,9 @@ fn with_empty_licenses(licenses: [License]) -> List<License> {
 }
 
 fn expect_same_as_replay(wanted: Demand, licenses: [License]) {
-  trial =
-    run(wanted, Lookups(wanted, licenses, Shares {}), licenses, Allowance { refusals: 1 << 40 })
+  lookups = Lookups(wanted, licenses, Shares {})
+  var trial = Trial(wanted, lookups, licenses)
+  trial.finish(wanted, lookups, Allowance { refusals: 1 << 40 })
   full = replay.run(wanted, licenses)
   expect trial.refusals == full.turned_away.size
   expect trial.pools.map(it => it.peak) == full.pools.map(it => it.peak)

@@ -7,7 +7,6 @@ does with them in January, whatever the machine's speed.
 from seasons import DECEMBER, JANUARY, busy_year, check_one_fewer_is_too_few, eight_owned
 from service import YEAR, cost, post_log, server_until_killed
 
-MOST_TIMES_SLOWER = 4
 WEEKS = {"january": JANUARY, "july": (190, 197), "december": DECEMBER, "apart": (120, 357)}
 
 
@@ -17,24 +16,25 @@ def ticks(server, licenses, limit):
     return used
 
 
+def requests(program):
+    """Yields licenses, and how many times as much they may cost as in January."""
+    sized, owned = [{"programs": [program]}], eight_owned(program)
+    yield sized, 4
+    yield owned + sized, 4
+    # Here the 40 counts just below the usual use are soon full, but refuse nobody until the busy weeks.
+    yield sized + owned, 8
+
+
 def main():
-    ticks_of = {}
     with server_until_killed() as server:
         for season, weeks in WEEKS.items():  # Each season has a program of its own.
             post_log(season, busy_year(60_000, weeks, season, longest=48 * 3600))
-        for season in WEEKS:
-            sized, owned = [{"programs": [season]}], eight_owned(season)
-            ticks_of[season] = [
-                ticks(server, licenses, limit)
-                for licenses in [sized, owned + sized, sized + owned]
-                for limit in [{"max_refusals": 0}, {"max_refusal_percent": 1}]
-            ]
-    ratios = {
-        season: round(max(own / early for own, early in zip(used, ticks_of["january"])), 1)
-        for season, used in ticks_of.items()
-    }
-    print(ratios)
-    assert max(ratios.values()) <= MOST_TIMES_SLOWER, ticks_of
+        for limit in [{"max_refusals": 0}, {"max_refusal_percent": 1}]:
+            in_january = [ticks(server, licenses, limit) for licenses, _ in requests("january")]
+            for season in WEEKS.keys() - {"january"}:
+                for (licenses, most_times), early in zip(requests(season), in_january):
+                    used = ticks(server, licenses, limit)
+                    assert used <= most_times * early, (licenses, limit, used, early)
 
 
 main()

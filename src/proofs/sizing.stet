@@ -1,38 +1,76 @@
 part of sizing
 
-// If a license is never full, a replay with more of its seats goes the same way.
+spec fn more_change_nothing(asks: [Ask], licenses: [License], index: Size, count: Size) -> Bool {
+  every more: Size {
+    if more >= count {
+      go_alike(asks, resized(licenses, index, count), resized(licenses, index, more))
+    }
+  }
+}
+
+// If a license has never been full, the next ask goes the same way with more of its seats.
 proof fn spare_seats_change_nothing(
   asks: [Ask],
+  done: Size,
   licenses: [License],
   index: Size,
   count: Size,
-  more: Size,
 ) {
-  require index < licenses.size, count <= more
+  require index < licenses.size, done < asks.size
+  require more_change_nothing(asks[..done], licenses, index, count)
   require every at: Moment {
-    people_at(pools_after(asks, resized(licenses, index, count))[index].seated, at).size < count
+    people_at(pools_after(asks[..done], resized(licenses, index, count))[index].seated, at).size
+      < count
   }
 
-  spec small = resized(licenses, index, count)
-  spec large = resized(licenses, index, more)
-  claim every at, pool in pools_after(asks, small) {
-    pool.seated == pools_after(asks, large)[at].seated
-  }
+  claim more_change_nothing(asks[..done + 1], licenses, index, count)
 
-  claim unseated(asks, small) == unseated(asks, large)
-
-  if asks.last() is some(last) {
-    earlier = asks[..asks.size - 1]
-
-    spare_seats_change_nothing(earlier, licenses, index, count, more)
+  (earlier, next, small) = (asks[..done], asks[done], resized(licenses, index, count))
+  prove asks[..done + 1][..done] == earlier
+  prove every more: Size {
+    if more >= count {
+      go_alike(asks[..done + 1], small, resized(licenses, index, more))
+    }
+  } by {
+    large = resized(licenses, index, more)
+    prove go_alike(earlier, small, large)
 
     // Both replays have seated the same stays, and that license has a free seat in each.
     prove every at, pool in pools_after(earlier, small) {
-      pool.has_room_for(last) == pools_after(earlier, large)[at].has_room_for(last)
-        and pool.already_seats(last) == pools_after(earlier, large)[at].already_seats(last)
+      pool.has_room_for(next) == pools_after(earlier, large)[at].has_room_for(next)
+        and pool.already_seats(next) == pools_after(earlier, large)[at].already_seats(next)
     }
 
-    prove plain_replay.choice(pools_after(earlier, small), last)
-      == plain_replay.choice(pools_after(earlier, large), last)
+    prove plain_replay.choice(pools_after(earlier, small), next)
+      == plain_replay.choice(pools_after(earlier, large), next)
+  }
+}
+
+proof fn next_count_goes_alike(asks: [Ask], licenses: [License], index: Size, count: Size) {
+  require index < licenses.size, count < seats.unlimited
+  require more_change_nothing(asks, licenses, index, count)
+  claim go_alike(asks, resized(licenses, index, count), resized(licenses, index, count + 1))
+  claim more_change_nothing(asks, licenses, index, count + 1)
+}
+
+proof fn more_seats_fail_too(
+  wanted: Demand,
+  done: Size,
+  licenses: [License],
+  index: Size,
+  count: Size,
+  allowance: Allowance,
+) {
+  require index < licenses.size, done <= wanted.asks.size
+  require more_change_nothing(wanted.asks[..done], licenses, index, count)
+  require not allowance.permits(
+    refused(wanted.asks[..done], resized(licenses, index, count), wanted.retry_interval),
+    wanted,
+  )
+
+  claim every more: Size {
+    if more >= count { not is_enough(wanted, licenses, index, more, allowance) }
+  } by {
+    refusals_only_grow(wanted.asks, done, resized(licenses, index, more), wanted.retry_interval)
   }
 }
