@@ -183,6 +183,16 @@ test "a period has the whole of each session that overlaps it" with scenarios {
   })
 }
 
+test "a period has the whole of a session that began and ended years away" with scenarios {
+  with_server(() => {
+    post_to_north(["09:00 checkout ann matlab physics", "2030-03-02T09:00:00Z return ann matlab"])
+    listed = admin().get("/sessions?from=2028-06-01T00:00:00Z&to=2028-06-01T01:00:00Z")
+    expect listed.int_at("total") == 1 and listed.json_at("sessions.0.is_estimated") == "false"
+    expect listed.text_at("sessions.0.start") == "2026-03-02T09:00:00.000Z"
+    expect listed.text_at("sessions.0.end") == "2030-03-02T09:00:00.000Z"
+  })
+}
+
 test "a department sees its own sessions, a buyer all, and a server none" with scenarios {
   with_server(() => {
     north = client("server", "north")
