@@ -1,3 +1,4 @@
+import tasks
 import ./events { Event, SeatReturn }
 import ./samples { Department, Minute, Program, User, minute }
 
@@ -94,4 +95,45 @@ test "a history agrees with a plain model of either rule" (
   assumed = Assumptions { unreturned_length: 15m, unreturned_rule: rule }
   found = gather(logs_of(visits, few_restarts), assumed, asked.selection())
   expect found.sessions == expected.filter(it => asked.shows(it))
+}
+
+// A visit or a refusal every minute, with no restart. A copy of it would take many megabytes.
+fn long_log(has_handles: Bool, loses_returns: Bool) -> Logs {
+  var saved = Logs()
+  for number in 0..30_000 {
+    (user, program, line) = ("user{number % 100}", "matlab", 2 * number)
+    handle: Name? = if has_handles { "{number}" } else { none }
+    request = SeatRequest { user, department: "physics", program, handle }
+    if number % 3 == 0 {
+      _ = saved.add("north", Entry { at: minute(number), line, event: :refusal(request) })
+      continue
+    }
+
+    _ = saved.add("north", Entry { at: minute(number), line, event: :checkout(request) })
+    if loses_returns and number % 3 == 1 { continue }
+    event = Event.checkin(SeatReturn { user, program, handle })
+    _ = saved.add("north", Entry { at: minute(number + 60), line: line + 1, event })
+  }
+
+  saved
+}
+
+test "an hour's history takes little memory, however long the log around it" {
+  set_time_limit(2m)
+  saved = long_log(has_handles: each(true, false), loses_returns: each(true, false))
+  for from in [-1_000, 0, 15_000, 29_990, 40_000] {
+    for rule in UnreturnedRule.all {
+      department: Text? = if from == 15_000 { "biology" } else { none }
+      period = Period { from: minute(from), to: minute(from + 60) }
+      found = tasks.isolated(limits: tasks.Limits { memory: 512 << 10 }, () => {
+        gather(
+          saved,
+          Assumptions { unreturned_rule: rule },
+          Selection { period, programs: [], department },
+        )
+      })
+
+      expect found.sessions.is_empty() == (from is not 0 | 29_990)
+    }
+  }
 }
