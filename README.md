@@ -78,6 +78,8 @@ When you read the figures:
 
 With over two million events in a year, a report or a replay takes 1 to 3 seconds and up to 1 GB of memory. Four sizings and four other requests run at once, which took 5 GB in all, and the rest wait. One request may take 4 GB, and 5 minutes including its wait. Past that time, it gets 504.
 
+**Requests take longer as the logs grow,** if a server seldom restarts. Each reads that server's log from its last restart before the period to its first one after it, which adds about a second for every two million events. That takes no more memory, except a few hundred bytes for each return that has no checkout. With four such years and no restart, a report of an hour or a year takes about 4 seconds.
+
 A sizing tries every count up to its answer, each from the moment that it's first full until it's over the limit. These times are for 1.1 million sessions by 30,000 people, with two busy weeks anywhere in the year, and up to eight small owned licenses:
 
 | Limit | About 600 seats refuse nobody | About 2,300 do |

@@ -7,7 +7,7 @@ limits src/main.stet
   // `including` lets an operator link a subfolder to another disk, which they name in MORE_DATA.
   may edit ($DATA or data) including $MORE_DATA
   // A route reads the logs only through src/access, which knows what its caller may see.
-  only src/history may use src/logs.Logs.entries_around
+  only src/history may use src/logs.Logs.read_around
   only src/access may use src/history.gather
   // A read of the logs takes much memory, so it waits its turn.
   only src/long_reads, src/key_routes may use saved_state.Database.read

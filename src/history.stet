@@ -5,7 +5,7 @@ import ./attempts { Attempt }
 import ./events { Entry, Name, Period, SeatRequest }
 import ./logs { Logs }
 import ./medians { is_median, median_lengths, counted_lengths }
-import ./sessions { Lengths, Session }
+import ./sessions { Lengths, Rebuilder, Session }
 
 pub type Length = Duration where it >= 0s
 
@@ -212,25 +212,63 @@ fn History.add_server(edit self, saved: Logs, server: Str, wanted: Selection, le
   claim @sessions == old @sessions + wanted.sessions_on(saved, server, lengths)
   claim @refusals == old @refusals + wanted.refusals_in(saved.whole_log(server))
 
-  log = saved.entries_around(server, wanted.period, wanted.programs)
-  proof part_has_selection(server, log, saved.whole_log(server), lengths, wanted)
-  var rebuilt = sessions.rebuild(server, log, lengths)
-  proof filter_same(
-    rebuilt,
-    session => wanted.keeps(session),
-    session => wanted.has_session(session),
-  )
-  rebuilt.retain(session => wanted.keeps(session))
-  @sessions.append(rebuilt)
-  for done, entry in log {
-    invariant @refusals == old @refusals + wanted.refusals_in(log[..done])
+  var excerpt = Excerpt { server, wanted, lengths }
+  saved.read_around(server, wanted.period, wanted.programs, edit excerpt)
+  proof part_has_selection(server, excerpt.read(), saved.whole_log(server), lengths, wanted)
+  proof part_has_its_programs(server, excerpt.read(), lengths, wanted)
+  Excerpt { sessions: ran, refusals: refused, .. } = take excerpt
+  @sessions.append(latest_last(ran))
+  @refusals.append(latest_last(refused))
+}
 
-    if entry.event is :refusal(request)
-        and wanted.period.has(entry.at)
-        and wanted.covers(request.department) {
-      @refusals.push(single_try(request, entry.at))
-    }
+// What's kept of one server's log as it's read backward: just what's in the period, and of the
+// department, with the latest first.
+pub type Excerpt {
+  server: Str,
+  wanted: read Selection,
+  lengths: read Lengths,
+  rebuilder: Rebuilder = Rebuilder(),
+  sessions: List<Session> = [],
+  refusals: List<Attempt> = [],
+}
+  claim @sessions.reversed()
+    == sessions.of_log(@server, @rebuilder.later, @lengths).filter(it => @wanted.keeps(it))
+  claim @refusals.reversed()
+    == @rebuilder.later.filter(it => @wanted.keeps_refusal(it)).flat_map(it => tries_of(it))
+
+pub spec fn Excerpt.read(self) -> [Entry] { @rebuilder.later }
+
+pub spec fn Excerpt.has_terms_of(self, other: Excerpt) -> Bool {
+  @server == other.server
+    and identical(@wanted, other.wanted)
+    and identical(@lengths, other.lengths)
+}
+
+pub fn Excerpt.add_earlier(edit self, entry: Entry) {
+  claim @read() == [entry] + (old self).read() and @has_terms_of(old self)
+
+  spec later = @rebuilder.later
+  if @rebuilder.add_earlier(@server, entry, @lengths) is some(session) and @wanted.keeps(session) {
+    @sessions.push(session)
   }
+
+  if @wanted.keeps_refusal(entry) and entry.event is :refusal(request) {
+    @refusals.push(single_try(request, entry.at))
+  }
+
+  prove @rebuilder.later[1..] == later
+  proof filter_join(
+    sessions.begun_by(@server, entry, later, @lengths),
+    sessions.of_log(@server, later, @lengths),
+    it => @wanted.keeps(it),
+  )
+  proof filter_join([entry], later, it => @wanted.keeps_refusal(it))
+}
+
+// Unlike `reversed`, this copies nothing.
+fn latest_last<T>(take items: List<T>) -> List<T> {
+  items.reverse()
+  items
 }
 
 fn single_try(request: SeatRequest, at: Moment) -> Attempt {
@@ -244,6 +282,10 @@ fn Selection.covers(self, department: Str) -> Bool {
 
 fn Selection.keeps(self, session: Session) -> Bool {
   overlaps(session, @period) and @covers(session.department)
+}
+
+fn Selection.keeps_refusal(self, entry: Entry) -> Bool {
+  entry.event is :refusal(request) and @period.has(entry.at) and @covers(request.department)
 }
 
 fn overlaps(session: Session, period: Period) -> Bool {

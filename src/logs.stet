@@ -4,6 +4,7 @@ part proofs/logs
 
 import server/store
 import ./events { Entry, Event, Name, Period }
+import ./history { Excerpt }
 
 // A server, a time and a line. With the time in it, line numbers may start again in a new log file.
 type EntryKey = (Text, Moment, Int)
@@ -67,29 +68,39 @@ pub fn Logs.servers(self) -> List<Text> {
   found
 }
 
-// Returns a server's log from its last restart before the period to its first one after it. No
-// session outlasts a restart, so that has both ends of every session that overlaps the period.
-// With no `programs`, it has them all.
-pub fn Logs.entries_around(self, server: Str, period: Period, programs: [Name]) -> List<Entry> {
-  claim is_part_around(result, @whole_log(server), period, programs)
+// Reads a server's log into the excerpt, backward from its first restart after the period to its
+// last one before it. No session outlasts a restart, so that has both ends of every session that
+// overlaps the period. It may be many years long, so it's never copied. With no `programs`, it
+// reads them all.
+pub fn Logs.read_around(
+  self,
+  server: Str,
+  period: Period,
+  programs: [Name],
+  edit excerpt: Excerpt,
+) {
+  proved require excerpt.read().is_empty()
+  claim is_part_around(excerpt.read(), @whole_log(server), period, programs)
+  claim excerpt.has_terms_of(old excerpt)
 
-  var rows = @entries.all().under(server), found = List<Entry>()
-  spec var start: Entry? = none
-  if @last_restart(server, period.from) is some(restart) {
-    rows = rows.from(restart)
-    spec start = Entry { at: restart.1, line: restart.2, event: :restart }
+  var rows = @entries.all().under(server)
+  spec var end: Entry? = none
+  if @next_restart(server, period.to) is some(restart) {
+    rows = rows.through(restart)
+    spec end = Entry { at: restart.1, line: restart.2, event: :restart }
     prove every key: EntryKey {
       if key.0 == restart.0 {
-        prefix_of(restart).follows(key)
-          == (key.1 < restart.1 or key.1 == restart.1 and key.2 < restart.2)
+        (prefix_of(restart).follows(key) or prefix_of(restart).covers(key))
+          == (key.1 < restart.1 or key.1 == restart.1 and key.2 <= restart.2)
       }
     } by {
       keys_follow_entries(restart, key)
     }
   }
 
+  rows = rows.reversed()
   spec walked = rows.rows_left()
-  prove if start is some(first) { @has(server, first) and first.at < period.from }
+  prove if end is some(last) { @has(server, last) and last.at >= period.to }
   prove every key: EntryKey {
     if walked.get(key) is some(event) { key.0 == server and @entries.row(key) == event }
   }
@@ -97,40 +108,43 @@ pub fn Logs.entries_around(self, server: Str, period: Period, programs: [Name]) 
   prove every entry: Entry {
     if @has(server, entry) {
       (walked.get((server, entry.at, entry.line)) is none)
-        == (start is some(first) and entry.is_before(first))
+        == (end is some(last) and last.is_before(entry))
     }
   }
 
   wanted = Set.of(programs)  // A replay may name 200,000.
   for row in take rows {
-    invariant events.are_in_order(found)
-    invariant if start is some(first) {
-      if found.is_empty() {
-        _rest.rows_left().get((server, first.at, first.line)) is not none
+    invariant excerpt.has_terms_of(old excerpt) and events.are_in_order(excerpt.read())
+    invariant every entry in excerpt.read() {
+      @has(server, entry) and concerns(entry.event, programs)
+    }
+
+    invariant if end is some(last) {
+      if excerpt.read().is_empty() {
+        _rest.rows_left().get((server, last.at, last.line)) is not none
       } else {
-        found[0] == first
+        excerpt.read().last() == last
       }
     }
 
-    invariant has_passed_rows(found, walked, _rest.rows_left(), server, programs)
+    invariant has_passed_rows(excerpt.read(), walked, _rest.rows_left(), server, programs)
 
     (_, at, line) = row.key()
     event = row.value()
-    if is_wanted(event, wanted) { found.push(Entry { at, line, event }) }
-    if event is :restart and at >= period.to { break }
+    is_first = event is :restart and at < period.from
+    if is_wanted(event, wanted) { excerpt.add_earlier(Entry { at, line, event }) }
+    if is_first { break }
   }
-
-  found
 }
 
-fn Logs.last_restart(self, server: Str, before: Moment) -> EntryKey? {
+fn Logs.next_restart(self, server: Str, from: Moment) -> EntryKey? {
   claim if result is some(key) {
-    key.0 == server and key.1 < before and @entries.row(key) == :restart
+    key.0 == server and key.1 >= from and @entries.row(key) == :restart
   }
 
-  restarts = @entries.all_by(it => it.restarts).under(server).before((server, before))
-  [last] = restarts.reversed().limit(1).keys() else return none
-  last
+  restarts = @entries.all_by(it => it.restarts).under(server).from((server, from))
+  [next] = restarts.limit(1).keys() else return none
+  next
 }
 
 // The part has the log's entries about those programs, in order, and is only cut off at restarts

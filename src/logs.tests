@@ -23,13 +23,3 @@ test "each server that has posted is listed once" (posted: List<(SimilarName, Mi
 
   expect saved.servers() == Set.of(posted.map(it => similar_names[it.0])).keys().sorted()
 }
-
-test "no more of a log is read than from one restart to another" {
-  var saved = Logs()
-  for line, at in [-9, -5, -5, 0, 5, 10, 10, 15] {
-    _ = saved.add("north", Entry { at: minute(at), line, event: :restart })
-  }
-
-  part = saved.entries_around("north", Period { from: minute(0), to: minute(10) }, [])
-  expect part.map(entry => entry.line) == [2, 3, 4, 5]
-}

@@ -92,72 +92,71 @@ pub spec fn of_log(server: Text, log: [Entry], lengths: Lengths) -> [Session] {
   begun_by(server, first, log[1..], lengths) + of_log(server, log[1..], lengths)
 }
 
-// Returns a session for each checkout, in the log's order, which has to be the order of time.
+// Reads a log backward, so that it already knows how a session ends when it meets the checkout. It
+// only keeps the returns that are waiting for theirs, so a log of any length takes little memory.
+pub type Rebuilder {
+  next_restart: Moment? = none,
+  later_returns: Map<SeatReturn, List<Moment>> = Map(),
+  pub readonly later: ProofOnly<List<Entry>> = proof_only([]),  // What it has read.
+}
+  claim are_unclaimed(@later_returns, @later)
+  claim @next_restart == first_restart(@later)
+
+pub fn Rebuilder.new() -> Rebuilder { Rebuilder {} }
+
+// Takes the entry just before those that it has read, and returns its session if it's a checkout.
 //
 // A return closes the latest open checkout that it matches, so that one lost return doesn't
 // lengthen the person's other sessions. A restart closes them all. A checkout with no return is
 // taken to last for its program's length, unless the server restarts sooner.
-pub fn rebuild(server: Str, log: [Entry], lengths: Lengths) -> List<Session> {
-  require lengths.otherwise >= 0s and lengths.by_program.all((_, length) => length >= 0s)
-  require every i in 1..log.size { log[i - 1].at <= log[i].at }
-  claim result.size == log.count(entry => entry.event is :checkout(_))
-  claim every session in result { is_true_to(log, session) }
-  claim result == of_log(server, log, lengths)
+pub fn Rebuilder.add_earlier(edit self, server: Str, entry: Entry, lengths: Lengths) -> Session? {
+  claim @later == [entry] + old @later
+  claim begun_by(server, entry, old @later, lengths)
+    == if result is some(session) { [session] } else { [] }
 
-  // This reads backward, so that it already knows how a session ends when it meets the checkout.
-  var found = List<Session>(), next_restart: Moment? = none
-  var later_returns = Map<SeatReturn, List<Moment>>()
-  for index, entry in reverse log {
-    invariant found.size == log[index..].count(it => it.event is :checkout(_))
-    invariant every session in found { is_true_to(log, session) }
-    invariant every later in index..log.size {
-      if log[later].event is :restart { next_restart is some(restart) and restart <= log[later].at }
+  spec later = @later
+  @later = proof_only([entry] + later)
+  prove @later[1..] == later
+  match entry.event {
+    :restart => {
+      @next_restart = entry.at
+      @later_returns.clear()
     }
-
-    invariant if next_restart is some(restart) { index < log.size and log[index].at <= restart }
-    invariant every seat, times in later_returns {
-      every at in times {
-        is_returned(log, index, seat, at)
-          and index < log.size
-          and log[index].at <= at <= (next_restart else at)
+    :checkin(seat) => @later_returns.get_or_insert(seat, []).push(entry.at)
+    :checkout(request) => {
+      returned = take_nearest(edit @later_returns, matching_return(request))
+      proof older_checkout_is_closed_later(later, matching_return(request), 0)
+      prove returned == closing_return(later, matching_return(request), 0)?.at
+      return Session {
+        server,
+        user: request.user,
+        department: request.department,
+        program: request.program,
+        start: entry.at,
+        end: returned else estimated_end(entry.at, lengths.of(request.program), @next_restart),
+        is_estimated: returned is none,
       }
     }
-
-    invariant found.reversed() == of_log(server, log[index..], lengths)
-    invariant are_unclaimed(later_returns, log[index..])
-    invariant next_restart == first_restart(log[index..])
-
-    prove log[index..][1..] == log[index + 1..]
-
-    match entry.event {
-      :restart => {
-        next_restart = entry.at
-        later_returns.clear()
-      }
-      :checkin(seat) => later_returns.get_or_insert(seat, []).push(entry.at)
-      :checkout(request) => {
-        returned = take_nearest(edit later_returns, matching_return(request))
-        proof older_checkout_is_closed_later(log[index + 1..], matching_return(request), 0)
-        prove returned == closing_return(log[index + 1..], matching_return(request), 0)?.at
-        found.push(Session {
-          server,
-          user: request.user,
-          department: request.department,
-          program: request.program,
-          start: entry.at,
-          end: returned else estimated_end(entry.at, lengths.of(request.program), next_restart),
-          is_estimated: returned is none,
-        })
-
-        prove begun_by(server, entry, log[index + 1..], lengths) == [found[found.size - 1]]
-        prove is_session_of(log, index, found[found.size - 1])
-      }
-      :refusal(_) => {}
-    }
+    :refusal(_) => {}
   }
 
-  found.reverse()
-  found
+  none
+}
+
+// Each checkout gives one session, which ends by every restart that follows it.
+pub proof fn sessions_are_true_to_log(server: Text, log: [Entry], lengths: Lengths) {
+  require every program: Name { lengths.of(program) >= 0s }
+  require every i in 1..log.size { log[i - 1].at <= log[i].at }
+  claim of_log(server, log, lengths).size == log.count(entry => entry.event is :checkout(_))
+  claim every session in of_log(server, log, lengths) { is_true_to(log, session) }
+
+  if not log.is_empty() {
+    sessions_are_true_to_log(server, log[1..], lengths)
+    first_session_is_true(server, log, lengths)
+    prove every session in of_log(server, log[1..], lengths) { is_true_to(log, session) } by {
+      stays_true(log, session)
+    }
+  }
 }
 
 // A saved log has no two entries with the same time and line.
@@ -212,7 +211,9 @@ pub fn matching_return(request: SeatRequest) -> SeatReturn {
 
 fn take_nearest(edit later_returns: Map<SeatReturn, List<Moment>>, seat: SeatReturn) -> Moment? {
   edit times = later_returns.get(seat) else return none
-  times.pop()
+  nearest = times.pop()
+  if times.is_empty() { later_returns.swap_remove(seat) }
+  nearest
 }
 
 fn estimated_end(start: Moment, length: Duration, next_restart: Moment?) -> Moment {

@@ -14,7 +14,11 @@ fn restart(at: Int) -> Entry { Entry { at: minute(at), line: 0, event: :restart 
 // Shows each session's minutes, with a ? if it's estimated. An unreturned one lasts 20 minutes,
 // unless its program is listed.
 fn spans(log: [Entry], listed: [(Text, Duration)] = []) -> Text {
-  rebuild("north", log, Lengths { by_program: Map.of_pairs(listed), otherwise: 20m })
+  lengths = Lengths { by_program: Map.of_pairs(listed), otherwise: 20m }
+  var rebuilder = Rebuilder()
+  log.reversed()
+    .filter_map(entry => rebuilder.add_earlier("north", entry, lengths))
+    .reversed()
     .map(it => "{minute_of(it.start)}-{minute_of(it.end)}{if it.is_estimated { "?" } else { "" }}")
     .join(" ")
 }

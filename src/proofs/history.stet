@@ -38,6 +38,25 @@ proof fn part_has_selection(
   same_entries(part, log, entry => wanted.has_refusal(entry), entry => wanted.has_refusal(entry))
 }
 
+// Other programs' entries aren't read, so an excerpt needn't test for them.
+proof fn part_has_its_programs(server: Text, part: [Entry], lengths: Lengths, wanted: Selection) {
+  require every entry in part { logs.concerns(entry.event, wanted.programs) }
+  claim sessions.of_log(server, part, lengths).filter(it => wanted.keeps(it))
+    == sessions.of_log(server, part, lengths).filter(it => wanted.has_session(it))
+  claim part.filter(it => wanted.keeps_refusal(it)) == part.filter(it => wanted.has_refusal(it))
+
+  prove every session in sessions.of_log(server, part, lengths) {
+    wanted.programs.is_empty() or wanted.programs.has(session.program)
+  }
+
+  filter_same(
+    sessions.of_log(server, part, lengths),
+    it => wanted.keeps(it),
+    it => wanted.has_session(it),
+  )
+  filter_same(part, it => wanted.keeps_refusal(it), it => wanted.has_refusal(it))
+}
+
 proof fn same_entries(a: [Entry], b: [Entry], of_a: fn(Entry) -> Bool, of_b: fn(Entry) -> Bool) {
   require events.are_in_order(a), events.are_in_order(b)
   require every entry in a {

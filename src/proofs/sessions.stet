@@ -185,3 +185,43 @@ pub proof fn logs_share(
     )
   }
 }
+
+proof fn first_session_is_true(server: Text, log: [Entry], lengths: Lengths) {
+  require every program: Name { lengths.of(program) >= 0s }
+  require not log.is_empty(), every i in 1..log.size { log[i - 1].at <= log[i].at }
+  claim every session in begun_by(server, log[0], log[1..], lengths) {
+    is_session_of(log, 0, session)
+  }
+
+  if log[0].event is :checkout(request) {
+    ends_by_each_restart(log[1..], matching_return(request), 0, log[0].at)
+  }
+}
+
+proof fn ends_by_each_restart(later: [Entry], seat: SeatReturn, newer: Int, start: Moment) {
+  require every i in 1..later.size { later[i - 1].at <= later[i].at }
+  require every entry in later { start <= entry.at }
+  claim if first_restart(later) is some(first) { start <= first }
+  claim every entry in later {
+    if entry.event is :restart {
+      first_restart(later) is some(first)
+        and first <= entry.at
+        and (closing_return(later, seat, newer)?.at else entry.at) <= entry.at
+    }
+  }
+
+  if later.first() is some(next) and next.event is not :restart {
+    ends_by_each_restart(later[1..], seat, newer - 1, start)
+    ends_by_each_restart(later[1..], seat, newer, start)
+    ends_by_each_restart(later[1..], seat, newer + 1, start)
+  }
+}
+
+proof fn stays_true(log: [Entry], session: Session) {
+  require not log.is_empty(), is_true_to(log[1..], session)
+  claim is_true_to(log, session)
+
+  prove every index in 0..log.size - 1 {
+    if is_session_of(log[1..], index, session) { is_session_of(log, index + 1, session) }
+  }
+}
