@@ -80,12 +80,22 @@ def check_long_replies():
     assert sized["replay"] == replay
 
 
+def refusals_for(replay, programs):
+    return sum(attempt["program"] in programs for attempt in replay["turned_away"])
+
+
 def check_sizing(programs, others, percent):
-    licenses = [{"programs": programs}] + others
-    sized = timed("/sizing", {**YEAR, "licenses": licenses, "max_refusal_percent": percent})
-    assert sized["replay"]["refusals"] <= sized["allowed_refusals"]
-    licenses[0]["seats"] = sized["seats"] - 1
-    assert call("/replay", {**YEAR, "licenses": licenses})["refusals"] > sized["allowed_refusals"]
+    """The percentage holds for all the programs, and for those being bought."""
+    bought = {"programs": programs}
+    sized = timed("/sizing", {**YEAR, "licenses": [bought] + others, "max_refusal_percent": percent})
+    own_attempts = call("/replay", {**YEAR, "licenses": [{**bought, "seats": 0}]})["attempts"]
+
+    def meets_limits(replay):
+        return (replay["refusals"] <= sized["allowed_refusals"]
+                and refusals_for(replay, programs) <= own_attempts * percent // 100)
+
+    assert meets_limits(sized["replay"])
+    assert not meets_limits(call("/replay", {**YEAR, "licenses": [{**bought, "seats": sized["seats"] - 1}] + others}))
 
 
 def main():
