@@ -1089,6 +1089,29 @@ test "a plan's percentage also holds for the programs that have offers, taken to
   })
 }
 
+fn is_unknown(reply: Reply, name: Str) -> Bool {
+  reply.status() == 400
+    and reply.text_at("error") == "unknown_name"
+    and reply.text_at("field") == name
+}
+
+test "a report refuses a filter that it doesn't take" with scenarios {
+  with_server(() => {
+    nine = moment("2026-03-02T09:00:00Z")
+    post_to_north(session_lines("ann", nine, 1h) + session_lines("bo", nine, 1h, "stata"))
+    expect admin().get("/timeline?{whole_day}&step=day&program=matlab").int_at("peaks.0.people")
+      == 1
+    for report in ["sessions", "refusals", "usage", "timeline"] {
+      expect is_unknown(admin().get("/{report}?{whole_day}&programs=matlab"), "programs")
+    }
+
+    expect is_unknown(admin().get("/usage?{whole_day}&step=day"), "step")
+    expect is_unknown(admin().get("/timeline?{whole_day}&limit=1"), "limit")
+    page = admin().get("/sessions?{whole_day}&program=matlab&program=stata&offset=1&limit=1")
+    expect page.status() == 200 and page.text_at("sessions.0.user") == "bo"
+  })
+}
+
 type Kind = checkout | checkin | refusal | restart
 
 data Line {
