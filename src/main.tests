@@ -1112,6 +1112,50 @@ test "a report refuses a filter that it doesn't take" with scenarios {
   })
 }
 
+// Each report's parameters besides `from` and `to`, by README.md.
+table Report | takes: Str {
+  sessions   | "program offset limit"
+  refusals   | "program offset limit"
+  usage      | "program"
+  timeline   | "program step"
+}
+
+table Parameter | value: Str {
+  program       | "matlab"
+  offset        | "1"
+  limit         | "1"
+  step          | "hour"
+}
+
+type Suffix = Text where it.size <= 20
+
+test "each report takes just its own parameters, and names any other" (
+  report: Report,
+  suffix: Suffix,
+) with scenarios {
+  set_time_limit(2m)
+  with_server(() => {
+    for parameter in Parameter.all {
+      for name in [parameter.name + suffix, copy parameter.name, parameter.name.upper_ascii()] {
+        given = "{name.percent_encode()}={parameter.value}"
+        for query in ["{whole_day}&{given}", "{given}&{whole_day}&"] {
+          reply = admin().get("/{report.name}?{query}")
+          if report.takes.words().has(name) {
+            expect reply.status() == 200
+          } else {
+            expect is_unknown(reply, name)
+          }
+        }
+      }
+    }
+
+    // As in a sizing, a misspelled name is reported ahead of the one that's then missing.
+    expect is_unknown(admin().get("/{report.name}?{whole_day.replace("from", "form")}"), "form")
+    expect is_unknown(admin().get("/{report.name}?{whole_day}&matlab"), "matlab")
+    expect admin().get("/{report.name}?{whole_day}&%70rogram=matlab").status() == 200
+  })
+}
+
 type Kind = checkout | checkin | refusal | restart
 
 data Line {
