@@ -30,6 +30,7 @@ None.
 - A `PUT /settings` that leaves out `unreturned_session_rule` keeps it. A null gets 400, like any other value but `"fixed"` and `"median"`.
 - A session that's still running looks like one with no return, so its estimated end may be in the future.
 - A change of settings applies to logs that were already posted.
+- A report's `unknown_name` names the first unknown parameter, and comes before any other fault in its query. Other routes ignore a query.
 - A period includes `from` but not `to`. A timeline's steps are counted from `from`, a day is 24 hours, and there are at most 100,000.
 - A seat counts people, so one person's overlapping sessions share one, even for two programs of a bundle. A vendor that counts running copies needs more seats than this service says.
 - A seat is free at the moment of its return. A session that ends as it starts still needs one.

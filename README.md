@@ -67,7 +67,7 @@ The reply is `{"price":160,"seats":[1,1,0],"allowed_refusals":2,"replay":{…}}`
 
 A sizing or a plan may add `max_department_refusal_percent`. Each department's refusals must then also be at most that share of its own attempts, rounded down. Every replay has those as `attempts_by_department`, beside `refusals_by_department`.
 
-The four reports take `from`, `to` and as many `program`s as fit in 32 KB of headers, and show a department only its own use. The two lists also take `offset` and `limit` (1,000, or up to 100,000).
+The four reports take `from`, `to` and as many `program`s as fit in 32 KB of headers, and show a department only its own use. The two lists also take `offset` and `limit` (1,000, or up to 100,000), and `/timeline` takes `step`. Any other parameter gets 400 `unknown_name`, with its name in `field`, as an unknown name in a JSON body does.
 
 When you read the figures:
 

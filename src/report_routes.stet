@@ -1,6 +1,9 @@
 // Each handler only passes its inputs to reports.stet, which the proof in privacy.stet covers, so
 // put any new logic there.
-import server/http { Request, Response, SignedIn }
+import error
+import format
+import url
+import server/http { Later, Request, Response, SignedIn }
 import server/verbs { Verbs }
 import ./long_reads
 import ./reports { ListQuery, TimelineQuery, UsageQuery }
@@ -12,7 +15,23 @@ pub fn add_routes(edit router: http.Router<Text>) {
   router.read("GET /timeline", show_timeline)
 }
 
-fn list_sessions(caller: SignedIn<Text>, request: Request, query: ListQuery) -> Response {
+const parameters_of<T: http.Query>: List<Str> = format.names_of<T, http.InQuery>()
+
+// The library skips a parameter that it doesn't know, so a misspelled filter would go unnoticed.
+fn read_strictly<T: http.Query + http.Input>(request: Request, given: Later<T>) -> T {
+  (_, query) = request.target().cut('?')
+  for parameter in url.parse_query(query else "") {
+    if not parameters_of<T>.has(parameter.name) {
+      unknown = error.bad_request("isn't a known parameter", code: "unknown_name")
+      fail error.with_field(unknown, parameter.name)
+    }
+  }
+
+  given.read()
+}
+
+fn list_sessions(caller: SignedIn<Text>, request: Request, given: Later<ListQuery>) -> Response {
+  query = read_strictly(request, given)
   long_reads.run(
     request,
     :reports,
@@ -20,7 +39,8 @@ fn list_sessions(caller: SignedIn<Text>, request: Request, query: ListQuery) -> 
   )
 }
 
-fn list_refusals(caller: SignedIn<Text>, request: Request, query: ListQuery) -> Response {
+fn list_refusals(caller: SignedIn<Text>, request: Request, given: Later<ListQuery>) -> Response {
+  query = read_strictly(request, given)
   long_reads.run(
     request,
     :reports,
@@ -28,7 +48,8 @@ fn list_refusals(caller: SignedIn<Text>, request: Request, query: ListQuery) -> 
   )
 }
 
-fn show_usage(caller: SignedIn<Text>, request: Request, query: UsageQuery) -> Response {
+fn show_usage(caller: SignedIn<Text>, request: Request, given: Later<UsageQuery>) -> Response {
+  query = read_strictly(request, given)
   long_reads.run(
     request,
     :reports,
@@ -36,7 +57,12 @@ fn show_usage(caller: SignedIn<Text>, request: Request, query: UsageQuery) -> Re
   )
 }
 
-fn show_timeline(caller: SignedIn<Text>, request: Request, query: TimelineQuery) -> Response {
+fn show_timeline(
+  caller: SignedIn<Text>,
+  request: Request,
+  given: Later<TimelineQuery>,
+) -> Response {
+  query = read_strictly(request, given)
   long_reads.run(
     request,
     :reports,
