@@ -34,6 +34,7 @@ pub proof fn short_sessions_change_no_median(a: [Session], b: [Session], program
     of_a.get(program) == of_b.get(program)
   }
 
+  // Both lists have the same lengths that count, and those have only one median.
   only_long_sessions_count(a, program)
   only_long_sessions_count(b, program)
   if median_lengths(a) returns of_a and median_lengths(b) returns of_b {

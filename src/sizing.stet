@@ -75,10 +75,6 @@ pub fn fewest_seats(
     invariant more_change_nothing(wanted.asks[..opening.replayed], licenses, index, count)
 
     while not opening.is_over(wanted) and opening.pools[index].peak < count {
-      invariant opening.licenses == resized(licenses, index, count)
-      invariant opening.is_true_to(wanted, lookups, allowance)
-      invariant more_change_nothing(wanted.asks[..opening.replayed], licenses, index, count)
-
       proof spare_seats_change_nothing(wanted.asks, opening.replayed, licenses, index, count)
       opening.step(wanted, lookups, allowance)
     }

@@ -45,10 +45,6 @@ proof fn part_has_its_programs(server: Text, part: [Entry], lengths: Lengths, wa
     == sessions.of_log(server, part, lengths).filter(it => wanted.has_session(it))
   claim part.filter(it => wanted.keeps_refusal(it)) == part.filter(it => wanted.has_refusal(it))
 
-  prove every session in sessions.of_log(server, part, lengths) {
-    wanted.programs.is_empty() or wanted.programs.has(session.program)
-  }
-
   filter_same(
     sessions.of_log(server, part, lengths),
     it => wanted.keeps(it),

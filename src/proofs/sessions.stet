@@ -220,8 +220,4 @@ proof fn ends_by_each_restart(later: [Entry], seat: SeatReturn, newer: Int, star
 proof fn stays_true(log: [Entry], session: Session) {
   require not log.is_empty(), is_true_to(log[1..], session)
   claim is_true_to(log, session)
-
-  prove every index in 0..log.size - 1 {
-    if is_session_of(log[1..], index, session) { is_session_of(log, index + 1, session) }
-  }
 }

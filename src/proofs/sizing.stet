@@ -26,14 +26,12 @@ proof fn spare_seats_change_nothing(
   claim more_change_nothing(asks[..done + 1], licenses, index, count)
 
   (earlier, next, small) = (asks[..done], asks[done], resized(licenses, index, count))
-  prove asks[..done + 1][..done] == earlier
   prove every more: Size {
     if more >= count {
       go_alike(asks[..done + 1], small, resized(licenses, index, more))
     }
   } by {
     large = resized(licenses, index, more)
-    prove go_alike(earlier, small, large)
 
     // Both replays have seated the same stays, and that license has a free seat in each.
     prove every at, pool in pools_after(earlier, small) {
