@@ -76,9 +76,9 @@ When you read the figures:
 - **A slow monitor can make a sizing too low.** A refused person is taken to stay for the program's median session. Sessions shorter than 10 seconds are left out of every median, though they still appear in reports, count as use and need a seat. A monitor that holds its seat for 10 seconds or more still lowers the median, both for refused people and, under `"median"`, for sessions with no return.
 - **`max_refusal_percent` is a share of the replay's `attempts`,** which are the refusals there would be with no seats at all. One person's sessions of a program that start within the retry interval of each other are then one attempt, so a replay can have more refusals than attempts.
 
-With over two million events in a year, a report or a replay takes 1 to 3 seconds and up to 1 GB of memory. Four sizings and four other requests run at once, which took 5 GB in all, and the rest wait. One request may take 4 GB, and 5 minutes including its wait. Past that time, it gets 504.
+With over two million events in a year, a report or a replay takes 1 to 3 seconds (about 5 with 200 licenses) and up to 1 GB of memory. Four sizings and four other requests run at once, which took 5 GB in all, and the rest wait. One request may take 4 GB, and 5 minutes including its wait. Past that time, it gets 504.
 
-**Requests take longer as the logs grow,** if a server seldom restarts. Each reads that server's log from its last restart before the period to its first one after it, which adds about a second for every two million events. That takes no more memory, except a few hundred bytes for each return that has no checkout. With four such years and no restart, a report of an hour or a year takes about 4 seconds.
+**Requests take longer as the logs grow,** if a server seldom restarts. Each reads that server's log from its last restart before the period to its first one after it, which adds about a second for every two million events. That takes no more memory, except a few hundred bytes for each return that has no checkout. With four such years and no restart, a report of an hour or a sizing of a year takes 3 to 6 seconds.
 
 A sizing tries every count up to its answer, each from the moment that it's first full until it's over the limit. These times are for 1.1 million sessions by 30,000 people, with two busy weeks anywhere in the year, and up to eight small owned licenses:
 
@@ -116,7 +116,7 @@ If no mix qualifies, it gets 422 `unreachable_limit`. Before that, a license wit
 
 **Only the listed offers are compared.** A plan never tries a count between two offers, two offers of one license together, or another order of the licenses. It may buy seats that it doesn't need, since a larger offer may be cheaper, and it may leave money unspent, since more seats can mean more refusals.
 
-**A plan may have up to 10,000 mixes,** and gets 400 `too_many_mixes` past that, whatever its budget. To count them, add one to each license's number of offers, and multiply those. Its time grows with the mixes times the sessions. With 5,000 mixes over 75,000 sessions, it usually takes seconds, and a little over a minute if every mix has to be replayed to the end. That becomes about 4 minutes if there are also nearly 200 full licenses for the same programs. So a plan whose mixes times sessions are over about a billion may not finish. It counts as one of the four sizings, and has their time and memory. If it runs out of time it gets 504, and never its best mix so far.
+**A plan may have up to 10,000 mixes,** and gets 400 `too_many_mixes` past that, whatever its budget. To count them, add one to each license's number of offers, and multiply those. Its time grows with the mixes times the sessions. With 5,000 mixes over 75,000 sessions, it usually takes seconds, and a little over a minute if every mix has to be replayed to the end. That becomes 2 to 4 minutes if there are also nearly 200 full licenses for the same programs. So a plan whose mixes times sessions are over about a billion may not finish. It counts as one of the four sizings, and has their time and memory. If it runs out of time it gets 504, and never its best mix so far.
 
 ## What's proved
 
@@ -145,5 +145,6 @@ These are only tested:
 
 - Finding all the servers that have posted, which every report, replay, sizing and plan relies on.
 - The rows and figures of `/usage` and `/timeline`.
-- Signing in, reading a request, writing its reply as JSON, and setting and showing the settings.
+- That a request's memory doesn't grow with the years around its period, and how long a sizing takes.
+- Signing in, reading a request (including a report's unknown parameters), writing its reply as JSON, and setting and showing the settings.
 - That a refused batch saves nothing, what survives a crash, and what happens when a plan runs out of time.
