@@ -7,16 +7,12 @@ None.
 1. A session with no return ends no later than its server's next restart, and is marked as estimated.
 2. A replay never has more seats in use than it was given.
 3. One person retrying within the set interval counts as a single refusal.
-4. The count that a sizing gives meets the buyer's limits, and no smaller count does.
+4. A sizing or a plan meets all of the buyer's limits: the one on refusals or the budget, any limit for each department, and `max_refusal_percent` for the programs being bought. No smaller count meets them all, and no other mix that does is cheaper or, with a budget, has fewer refusals.
 5. A department sees its own use and nobody else's. That has no exception, so its medians are of its own sessions.
 6. A log line that was accepted is never lost, changed or counted twice.
-7. A replay, a sizing or a plan names every listed program that had no use in the period, and no other.
-8. A buyer is never given a count to buy for a license none of whose programs was used in the period. A plan only repeats the count of one that they own.
-9. No other mix of a buyer's offers that meets their limits is cheaper than their plan. With a budget, the plan is within it, and no other qualifying mix has fewer refusals.
-10. In a plan's or a sizing's replay, no department is over the limit that the buyer set for departments.
-11. `unreturned_session_rule` never changes a session that has a return.
-12. A session shorter than 10 seconds never changes a median.
-13. The programs being bought are never refused more than `max_refusal_percent` of their own attempts.
+7. A replay, a sizing or a plan names every listed program that had no use in the period, and no other. A buyer is never given a count to buy for a license that has only such programs, though a plan repeats the count of one that they own.
+8. `unreturned_session_rule` never changes a session that has a return.
+9. A session shorter than 10 seconds never changes a median.
 
 ## Other rules
 - Names have 1 to 200 bytes, and are compared exactly. A user's name means the same person on every server.
