@@ -129,9 +129,20 @@ test "whatever fails, an acknowledged batch is kept, and none is half saved" wit
   })
 }
 
-fn between(from: Str, to: Str) -> Text { "from=2026-03-02T{from}:00Z&to=2026-03-02T{to}:00Z" }
+// A request's period, as it's written.
+data Span { from: Text, to: Text }
 
-const whole_day = "from=2026-03-02T00:00:00Z&to=2026-03-03T00:00:00Z"
+fn Span.query(self) -> Text { "from={@from}&to={@to}" }
+
+const day = Span { from: "2026-03-02T00:00:00Z", to: "2026-03-03T00:00:00Z" }
+const year = Span { from: "2026-01-01T00:00:00Z", to: "2027-01-01T00:00:00Z" }
+const whole_day = day.query()
+const whole_year = year.query()
+
+// Part of that day, between times like "09:00".
+fn between(from: Str, to: Str) -> Span {
+  Span { from: "2026-03-02T{from}:00Z", to: "2026-03-02T{to}:00Z" }
+}
 
 test "a session is estimated until its return arrives, and ends at its own server's restart"
     with scenarios {
@@ -167,7 +178,7 @@ test "a period has the whole of each session that overlaps it" with scenarios {
     ])
     _ = post_log(client("server", "north2"), ["09:30 checkout di stata biology", "14:00 restart"])
 
-    path = "/sessions?{between("09:00", "10:00")}"
+    path = "/sessions?{between("09:00", "10:00").query()}"
     listed = admin().get(path)
     expect listed.int_at("total") == 2
     expect listed.text_at("sessions.0.start") == "2026-03-02T08:00:00.000Z"
@@ -179,7 +190,7 @@ test "a period has the whole of each session that overlaps it" with scenarios {
     expect admin().get("{path}&limit=1").int_at("sessions.size") == 1
     expect admin().get("{path}&offset=1").text_at("sessions.0.user") == "di"
     expect admin().get("{path}&offset=9").int_at("sessions.size") == 0
-    expect admin().get("/sessions?{between("09:00", "09:00")}").status() == 400
+    expect admin().get("/sessions?{between("09:00", "09:00").query()}").status() == 400
   })
 }
 
@@ -217,7 +228,7 @@ test "retries are folded across servers, and a department sees only its own" wit
 
     listed = admin().get("/refusals?{whole_day}")
     expect listed.int_at("total") == 2 and listed.int_at("refusals.0.tries") == 3
-    expect admin().get("/refusals?{between("08:00", "09:01")}").int_at("total") == 1
+    expect admin().get("/refusals?{between("08:00", "09:01").query()}").int_at("total") == 1
 
     own = client("department", "biology").get("/refusals?{whole_day}")
     expect own.int_at("total") == 1 and own.text_at("refusals.0.user") == "bo"
@@ -235,9 +246,9 @@ test "a department can't tell what another's people did, even on a server that's
       post_log(east, ["09:00 refusal bo matlab biology", "09:00 checkout bo matlab biology"])
     })
 
-    sizing = day_with(`"licenses":[{"programs":["matlab"]}],"max_refusals":0`)
+    sizing = body([matlab()], no_refusals, day)
     expect physics.post("/sizing", sizing).status() == 403
-    expect physics.post("/plan", year_with([matlab_offers(2)], `"budget":100`)).status() == 403
+    expect physics.post("/plan", body([matlab_offers(2)], `"budget":100`)).status() == 403
     for report in ["sessions", "refusals", "usage", "timeline"] {
       for department in [physics, biology] {
         expect department.get("/{report}?{whole_day}").status() == 200
@@ -316,7 +327,7 @@ test "usage and its timeline count people at once, and a department's count its 
         .put("refusals", 1)
         .finish()
 
-    hourly = "/timeline?{between("08:00", "12:00")}&program=matlab&step=hour"
+    hourly = "/timeline?{between("08:00", "12:00").query()}&program=matlab&step=hour"
     timeline = admin().get(hourly)
     expect List.filled_by(4, hour => timeline.int_at("peaks.{hour}.people")) == [0, 2, 1, 0]
     expect admin().get("/timeline?from=0001-01-01T00:00:00Z&to=9999-01-01T00:00:00Z").status()
@@ -328,33 +339,24 @@ test "usage and its timeline count people at once, and a department's count its 
   })
 }
 
-// A request about the whole day, with these other members.
-fn day_with(members: Str) -> Text {
-  `{"from":"2026-03-02T00:00:00Z","to":"2026-03-03T00:00:00Z",` + members + "}"
-}
-
-fn matlab_seats(count: Int) -> Text {
-  day_with(`"licenses":[{"programs":["matlab"],"seats":COUNT}]`.replace("COUNT", "{count}"))
-}
-
 test "a replay with the real count repeats the day, and others change who is turned away"
     with scenarios {
   with_server(() => {
     _ = post_log(client("server", "north"), busy_morning)
     buyer = client("buyer", "purchasing")
-    real = buyer.post("/replay", matlab_seats(2))
+    real = buyer.post("/replay", body([matlab(seats: 2)], period: day))
     expect real.json_at("turned_away")
       == buyer.get("/refusals?{whole_day}&program=matlab").json_at("refusals")
     expect real.int_at("attempts") == 3 and real.int_at("refusals") == 1
 
-    fewer = buyer.post("/replay", matlab_seats(1))
+    fewer = buyer.post("/replay", body([matlab(seats: 1)], period: day))
     expect fewer.json_at("refusals_by_department") == `{"biology":1,"physics":1}`
     expect fewer.text_at("turned_away.1.user") == "cy" and fewer.int_at("turned_away.1.tries") == 3
 
-    more = buyer.post("/replay", matlab_seats(9))
+    more = buyer.post("/replay", body([matlab(seats: 9)], period: day))
     expect more.int_at("refusals") == 0 and more.int_at("licenses.0.peak_in_use") == 3
-    expect buyer.post("/replay", matlab_seats(-1)).status() == 400
-    expect buyer.post("/replay", day_with(`"licenses":[]`)).status() == 400
+    expect buyer.post("/replay", body([matlab(seats: -1)], period: day)).status() == 400
+    expect buyer.post("/replay", body([], period: day)).status() == 400
   })
 }
 
@@ -366,8 +368,8 @@ test "a revoked key can't post, read or replay" with scenarios {
     _ = admin().delete("/keys/{issued.text_at("id")}")
 
     expect post_log(revoked, short_log).status() == 401
-    expect revoked.post("/replay", matlab_seats(1)).status() == 401
-    expect revoked.post("/plan", year_with(quotes(), `"budget":0`)).status() == 401
+    expect revoked.post("/replay", body([matlab(seats: 1)], period: day)).status() == 401
+    expect revoked.post("/plan", body(quotes(), `"budget":0`)).status() == 401
     for path in ["settings", "sessions", "refusals", "usage", "timeline"] {
       expect revoked.get("/{path}?{whole_day}").status() == 401
     }
@@ -376,9 +378,11 @@ test "a revoked key can't post, read or replay" with scenarios {
 
 test "only buyers and IT replay" with scenarios {
   with_server(() => {
-    expect client(each("department", "server"), "other").post("/replay", matlab_seats(1)).status()
+    expect client(each("department", "server"), "other")
+        .post("/replay", body([matlab(seats: 1)], period: day))
+        .status()
       == 403
-    expect admin().post("/replay", matlab_seats(1)).status() == 200
+    expect admin().post("/replay", body([matlab(seats: 1)], period: day)).status() == 200
   })
 }
 
@@ -386,7 +390,6 @@ test "a buyer gets the smallest count that meets their limit" with scenarios {
   with_server(() => {
     _ = post_log(client("server", "north"), busy_morning)
     buyer = client("buyer", "purchasing")
-    matlab = `"licenses":[{"programs":["matlab"]}],`
     for (limit, seats, refusals) in [
       (`"max_refusals":0`, 3, 0),
       (`"max_refusals":1`, 2, 1),
@@ -394,30 +397,27 @@ test "a buyer gets the smallest count that meets their limit" with scenarios {
       (`"max_refusal_percent":33.34`, 2, 1),
       (`"max_refusal_percent":100`, 0, 3),
     ] {
-      sized = buyer.post("/sizing", day_with(matlab + limit))
+      sized = buyer.post("/sizing", body([matlab()], limit, day))
       expect sized.int_at("seats") == seats and sized.int_at("replay.refusals") == refusals
     }
 
     physics = client("department", "physics")
-    expect physics.post("/sizing", day_with(matlab + `"max_refusals":0`)).status() == 403
+    expect physics.post("/sizing", body([matlab()], no_refusals, day)).status() == 403
   })
 }
 
 test "a sizing that's unclear or can't be met is refused" with scenarios {
   with_server(() => {
     _ = post_log(client("server", "north"), busy_morning)
-    for (members, status) in [
-      (`"licenses":[{"programs":["matlab"]}]`, 400),
-      (`"licenses":[{"programs":["matlab"]}],"max_refusals":1,"max_refusal_percent":1`, 400),
-      (`"licenses":[{"programs":["matlab"]}],"max_refusal_percent":101`, 400),
-      (`"licenses":[{"programs":["matlab"],"seats":1}],"max_refusals":1`, 400),
-      (`"licenses":[{"programs":["matlab"]},{"programs":["stata"]}],"max_refusals":1`, 400),
-      (
-        `"licenses":[{"programs":["matlab"]},{"programs":["stata"],"seats":0}],"max_refusals":0`,
-        422,
-      ),
+    for (licenses, limits, status) in [
+      ([matlab()][..], "", 400),
+      ([matlab()][..], `"max_refusals":1,"max_refusal_percent":1`, 400),
+      ([matlab()][..], `"max_refusal_percent":101`, 400),
+      ([matlab(seats: 1)][..], `"max_refusals":1`, 400),
+      ([matlab(), license(["stata"])][..], `"max_refusals":1`, 400),
+      ([matlab(), license(["stata"], seats: 0)][..], no_refusals, 422),
     ] {
-      expect admin().post("/sizing", day_with(members)).status() == status
+      expect admin().post("/sizing", body(licenses, limits, day)).status() == status
     }
   })
 }
@@ -426,12 +426,10 @@ test "a replay or a sizing may have 200 licenses of 30 programs each" with scena
   with_server(() => {
     _ = post_log(client("server", "north"), busy_morning)
     programs = List.filled_by(29, number => "toolbox_{number}") + ["matlab"]
-    open = json.object().put("programs", programs).finish()
-    empty = json.object().put("programs", programs).put("seats", 0).finish()
-    others = List.filled(199, empty).join(",")
-    replayed = admin().post("/replay", day_with("\"licenses\":[{others},{empty}]"))
+    others = List.filled(199, license(programs, seats: 0))
+    replayed = admin().post("/replay", body(others + [license(programs, seats: 0)], period: day))
     expect replayed.status() == 200 and replayed.int_at("refusals") == 3
-    sized = admin().post("/sizing", day_with("\"licenses\":[{others},{open}],\"max_refusals\":0"))
+    sized = admin().post("/sizing", body(others + [license(programs)], no_refusals, day))
     expect sized.status() == 200 and sized.int_at("seats") == 3
   })
 }
@@ -465,31 +463,25 @@ fn license(programs: List<Text>, seats: Int? = none) -> AskedLicense {
   AskedLicense { programs, seats }
 }
 
-const year_start = "2026-01-01T00:00:00Z"
-const year_end = "2027-01-01T00:00:00Z"
+fn matlab(seats: Int? = none) -> AskedLicense { license(["matlab"], seats) }
 
-fn replay_of(licenses: List<AskedLicense>, from: Str = year_start, to: Str = year_end) -> Text {
-  json.object().put("from", from).put("to", to).put("licenses", licenses).finish()
+// The body of a replay, a sizing or a plan. `limits` are JSON members, as text so that a test can
+// get them wrong.
+fn body(licenses: [AskedLicense], limits: Str = "", period: Span = year) -> Text {
+  members = "\"from\":\"{period.from}\",\"to\":\"{period.to}\",\"licenses\":{json.encode(licenses)}"
+  if limits.is_empty() { "\{{members}}" } else { "\{{members},{limits}}" }
 }
 
-// This allows no refusals.
-fn sizing_of(licenses: List<AskedLicense>, from: Str = year_start, to: Str = year_end) -> Text {
-  json.object()
-    .put("from", from)
-    .put("to", to)
-    .put("licenses", licenses)
-    .put("max_refusals", 0)
-    .finish()
-}
+const no_refusals = `"max_refusals":0`
 
 test "a sizing names a misspelled program, which adds no seats" with scenarios {
   with_example_log(buyer => {
     for (licenses, seats, unused) in [
       ([license(["matlab", "stata"])][..], 3, `[]`),
       ([license(["matlab", "Stata"])][..], 2, `["Stata"]`),
-      ([license(["matlab"], seats: 2), license(["matlab", "maple"])][..], 0, `["maple"]`),
+      ([matlab(seats: 2), license(["matlab", "maple"])][..], 0, `["maple"]`),
     ] {
-      sized = buyer.post("/sizing", sizing_of(licenses))
+      sized = buyer.post("/sizing", body(licenses, no_refusals))
       expect sized.int_at("seats") == seats and sized.json_at("replay.unused_programs") == unused
     }
   })
@@ -498,7 +490,7 @@ test "a sizing names a misspelled program, which adds no seats" with scenarios {
 test "a replay names each unused program once, in the order of the request" with scenarios {
   with_example_log(buyer => {
     licenses = [license(["spss", "matlab"], seats: 1), license(["R", "spss"], seats: 1)]
-    replayed = buyer.post("/replay", replay_of(licenses))
+    replayed = buyer.post("/replay", body(licenses))
     expect replayed.int_at("attempts") == 2 and replayed.int_at("refusals") == 1
     expect replayed.json_at("unused_programs") == `["spss","R"]`
   })
@@ -511,7 +503,7 @@ test "an estimated session is use for as long as it runs" with scenarios {
       ("10:30", 1, `["matlab"]`),
       ("11:00", 0, `["matlab","stata"]`),
     ] {
-      request = replay_of(bundle, "2026-03-02T{from}:00Z", "2026-03-02T12:00:00Z")
+      request = body(bundle, period: between(from, "12:00"))
       replayed = buyer.post("/replay", request)
       expect replayed.status() == 200 and replayed.int_at("attempts") == attempts
       expect replayed.json_at("unused_programs") == unused
@@ -524,7 +516,7 @@ test "a program that was only refused is used" with scenarios {
     refusal = `{"at":"2026-03-02T12:00:00Z","line":7,"type":"refusal",`
       + `"user":"di","department":"biology","program":"sas"}`
     expect client("server", "north").post("/events", "\{\"events\":[{refusal}]}").status() == 200
-    sized = buyer.post("/sizing", sizing_of([license(["sas"])]))
+    sized = buyer.post("/sizing", body([license(["sas"])], no_refusals))
     expect sized.int_at("seats") == 1 and sized.json_at("replay.unused_programs") == `[]`
   })
 }
@@ -537,19 +529,18 @@ test "a license with no use isn't sized, and only a buyer's good request is told
     with scenarios {
   with_example_log(buyer => {
     physics = client("department", "physics")
-    for request in [
-      sizing_of([license(["MATLAB"])]),
-      sizing_of([license(["matlab"])], "2025-01-01T00:00:00Z", year_start),
-    ] {
+    last_year = Span { from: "2025-01-01T00:00:00Z", to: year.from }
+    for (unused, period) in [(license(["MATLAB"]), year), (matlab(), last_year)] {
+      request = body([unused], no_refusals, period)
       refused = buyer.post("/sizing", request)
       expect is_refused(refused, "no_use")
       expect refused.text_at("message")
         == "None of that license's programs was used in the period. Names are compared exactly."
       expect physics.post("/sizing", request).status() == 403
-      expect buyer.post("/sizing", request.replace(`,"max_refusals":0`, "")).status() == 400
+      expect buyer.post("/sizing", body([unused], period: period)).status() == 400
     }
 
-    two_open = sizing_of([license(["MATLAB"]), license(["maple"])])
+    two_open = body([license(["MATLAB"]), license(["maple"])], no_refusals)
     expect buyer.post("/sizing", two_open).status() == 400
   })
 }
@@ -558,7 +549,7 @@ test "a sizing says that a license has no use before it says that no count is en
     with scenarios {
   with_example_log(buyer => {
     for (program, code) in [("maple", "no_use"), ("stata", "unreachable_limit")] {
-      request = sizing_of([license(["matlab"], seats: 0), license([program])])
+      request = body([matlab(seats: 0), license([program])], no_refusals)
       expect is_refused(buyer.post("/sizing", request), code)
     }
   })
@@ -570,29 +561,25 @@ fn counts_at(reply: Reply, path: Str) -> Map<Text, Int> {
 
 test "a replay counts each department's attempts, even if nobody is refused" with scenarios {
   with_example_log(buyer => {
-    replayed = buyer.post("/replay", replay_of([license(["matlab", "stata"], seats: 3)]))
+    replayed = buyer.post("/replay", body([license(["matlab", "stata"], seats: 3)]))
     expect replayed.json_at("refusals_by_department") == `{}`
     expect counts_at(replayed, "attempts_by_department")
       == Map.of_pairs([("biology", 1), ("physics", 2)])
   })
 }
 
-fn year_with(licenses: List<AskedLicense>, limits: Str) -> Text {
-  replay_of(licenses).trim_suffix("}") + ",{limits}}"
-}
-
 fn per_department(percent: Str) -> Text { `,"max_department_refusal_percent":` + percent }
 
 test "a sizing gives the smallest count that meets the department limit too" with scenarios {
   with_example_log(buyer => {
-    licenses = [license(["matlab"], seats: 2), license(["stata"])]
+    licenses = [matlab(seats: 2), license(["stata"])]
     for (limits, seats) in [("", 0), (per_department("100"), 0), (per_department("50"), 1)] {
-      sized = buyer.post("/sizing", year_with(licenses, `"max_refusals":1` + limits))
+      sized = buyer.post("/sizing", body(licenses, `"max_refusals":1` + limits))
       expect sized.int_at("seats") == seats and sized.int_at("allowed_refusals") == 1
     }
 
-    no_matlab = [license(["matlab"], seats: 0), license(["stata"])]
-    unfair = year_with(no_matlab, `"max_refusals":3` + per_department("50"))
+    no_matlab = [matlab(seats: 0), license(["stata"])]
+    unfair = body(no_matlab, `"max_refusals":3` + per_department("50"))
     expect is_refused(buyer.post("/sizing", unfair), "unreachable_limit")
   })
 }
@@ -605,7 +592,7 @@ test "a sizing's department limit is a percentage, and doesn't replace the other
       `"max_refusals":1` + per_department("100.01"),
       `"max_refusals":1` + per_department("49.999"),
     ] {
-      expect buyer.post("/sizing", year_with([license(["matlab"])], limits)).status() == 400
+      expect buyer.post("/sizing", body([matlab()], limits)).status() == 400
     }
   })
 }
@@ -640,15 +627,15 @@ fn summary(plan: Reply) -> Text {
 
 test "a plan is the cheapest mix that meets the limit" with scenarios {
   with_example_log(buyer => {
-    strict = buyer.post("/plan", year_with(quotes(), `"max_refusals":0`))
+    strict = buyer.post("/plan", body(quotes(), no_refusals))
     expect summary(strict) == "[2,1,0] for 240, refusing 0"
     expect strict.int_at("allowed_refusals") == 0
     expect counts_at(strict, "replay.attempts_by_department")
       == Map.of_pairs([("biology", 1), ("physics", 2)])
-    bought = [license(["matlab"], 2), license(["stata"], 1), license(["matlab", "stata"], 0)]
-    expect strict.json_at("replay") == buyer.post("/replay", replay_of(bought)).body
+    bought = [matlab(seats: 2), license(["stata"], 1), license(["matlab", "stata"], 0)]
+    expect strict.json_at("replay") == buyer.post("/replay", body(bought)).body
 
-    half = admin().post("/plan", year_with(quotes(), `"max_refusal_percent":50`))
+    half = admin().post("/plan", body(quotes(), `"max_refusal_percent":50`))
     expect summary(half) == "[1,1,0] for 160, refusing 1" and half.int_at("allowed_refusals") == 1
     expect half.text_at("replay.turned_away.0.user") == "cy"
   })
@@ -661,7 +648,7 @@ test "a plan costs more if the cheapest is unfair to a department" with scenario
       (per_department("50"), "[1,1,0] for 160, refusing 1", `{"physics":1}`),
       (per_department("49.99"), "[2,1,0] for 240, refusing 0", `{}`),
     ] {
-      plan = buyer.post("/plan", year_with(quotes(), `"max_refusals":2` + limit))
+      plan = buyer.post("/plan", body(quotes(), `"max_refusals":2` + limit))
       expect summary(plan) == expected
       expect plan.json_at("replay.refusals_by_department") == by_department
     }
@@ -676,11 +663,11 @@ test "a budget buys the fewest refusals" with scenarios {
       (0, "[0,0,0] for 0, refusing 3"),
       (1_000_000_000_000, "[2,1,0] for 240, refusing 0"),
     ] {
-      plan = buyer.post("/plan", year_with(quotes(), "\"budget\":{budget}"))
+      plan = buyer.post("/plan", body(quotes(), "\"budget\":{budget}"))
       expect summary(plan) == expected and not plan.contains("allowed_refusals")
     }
 
-    unfair = buyer.post("/plan", year_with(quotes(), `"budget":159` + per_department("50")))
+    unfair = buyer.post("/plan", body(quotes(), `"budget":159` + per_department("50")))
     expect is_refused(unfair, "unreachable_limit")
   })
 }
@@ -691,10 +678,9 @@ test "a tie goes to fewer refusals and then fewer seats, and owned seats are fre
     for (licenses, limit, expected) in [
       (cheaper_bundle, 0, "[0,0,3] for 240, refusing 0"),
       (quotes_with(0, quoted(["matlab"], [(1, 60), (2, 60)])), 2, "[2,0,0] for 60, refusing 1"),
-      (quotes_with(0, license(["matlab"], seats: 1)), 0, "[1,1,1] for 170, refusing 0"),
+      (quotes_with(0, matlab(seats: 1)), 0, "[1,1,1] for 170, refusing 0"),
     ] {
-      expect summary(buyer.post("/plan", year_with(licenses, "\"max_refusals\":{limit}")))
-        == expected
+      expect summary(buyer.post("/plan", body(licenses, "\"max_refusals\":{limit}"))) == expected
     }
   })
 }
@@ -703,21 +689,21 @@ test "a plan says which license with offers has no use, but an owned one needs n
     with scenarios {
   with_example_log(buyer => {
     unused = quotes_with(1, quoted(["Stata"], [(1, 60)]))
-    for limits in [`"max_refusals":0`, `"budget":0` + per_department("0")] {
-      refused = buyer.post("/plan", year_with(unused, limits))
+    for limits in [no_refusals, `"budget":0` + per_department("0")] {
+      refused = buyer.post("/plan", body(unused, limits))
       expect is_refused(refused, "no_use")
       expect refused.text_at("message")
         == "No program of license 2 (`licenses[1]`) was used in the period. Names are compared exactly."
     }
 
     owned = quotes_with(1, license(["Stata"], seats: 1))
-    plan = buyer.post("/plan", year_with(owned, `"max_refusals":0`))
+    plan = buyer.post("/plan", body(owned, no_refusals))
     expect summary(plan) == "[0,1,3] for 250, refusing 0"
     expect plan.json_at("replay.unused_programs") == `["Stata"]`
 
     for outsider in [client("department", "physics"), client("server", "north")] {
       for licenses in [unused, owned] {
-        expect outsider.post("/plan", year_with(licenses, `"max_refusals":0`)).status() == 403
+        expect outsider.post("/plan", body(licenses, no_refusals)).status() == 403
       }
     }
   })
@@ -730,11 +716,11 @@ fn matlab_offers(count: Size) -> AskedLicense {
 test "a plan may have 10,000 mixes, however few its budget allows" with scenarios {
   with_example_log(buyer => {
     var licenses = List.filled(4, matlab_offers(9))
-    expect buyer.post("/plan", year_with(licenses, `"budget":0`)).status() == 200
+    expect buyer.post("/plan", body(licenses, `"budget":0`)).status() == 200
 
     licenses[2] = matlab_offers(10)
     for too_many in [licenses, List.filled(200, matlab_offers(100))] {
-      refused = buyer.post("/plan", year_with(too_many, `"budget":0`))
+      refused = buyer.post("/plan", body(too_many, `"budget":0`))
       expect refused.status() == 400 and refused.text_at("error") == "too_many_mixes"
     }
   })
@@ -752,13 +738,13 @@ test "a plan that breaks the forms is refused" with scenarios {
       `"budget":1.5`,
       `"budget":1000000000001`,
     ] {
-      expect buyer.post("/plan", year_with(quotes(), limits)).status() == 400
+      expect buyer.post("/plan", body(quotes(), limits)).status() == 400
     }
 
     for licenses in [
       quotes_with(0, AskedLicense { ..matlab_offers(1), seats: 1 }),
-      quotes_with(0, license(["matlab"])),
-      [license(["matlab"], seats: 1)],
+      quotes_with(0, matlab()),
+      [matlab(seats: 1)],
       quotes_with(0, matlab_offers(0)),
       quotes_with(0, matlab_offers(101)),
       quotes_with(0, quoted(["matlab"], [(2, 100), (1, 100), (2, 180)])),
@@ -767,10 +753,10 @@ test "a plan that breaks the forms is refused" with scenarios {
       quotes_with(0, quoted(["matlab"], [(1, -1)])),
       quotes_with(0, quoted(["matlab"], [(1, 1_000_000_000_001)])),
     ] {
-      expect buyer.post("/plan", year_with(licenses, `"max_refusals":0`)).status() == 400
+      expect buyer.post("/plan", body(licenses, no_refusals)).status() == 400
     }
 
-    fraction = year_with(quotes(), `"max_refusals":0`).replace(`"price":60`, `"price":1.5`)
+    fraction = body(quotes(), no_refusals).replace(`"price":60`, `"price":1.5`)
     expect buyer.post("/plan", fraction).status() == 400
   })
 }
@@ -779,7 +765,7 @@ test "the largest offers add up" with scenarios {
   with_example_log(buyer => {
     largest = [(1_000_000_000, 1_000_000_000_000)]
     licenses = [quoted(["matlab"], largest), quoted(["stata"], largest)]
-    expect summary(buyer.post("/plan", year_with(licenses, `"max_refusals":0`)))
+    expect summary(buyer.post("/plan", body(licenses, no_refusals)))
       == "[1000000000,1000000000] for 2000000000000, refusing 0"
   })
 }
@@ -797,7 +783,7 @@ test "a plan doesn't buy a seat that would turn more people away" with scenarios
       "17:00 return bo stata",
     ])
     licenses = [quoted(["matlab"], [(1, 100)]), license(["matlab", "stata"], seats: 1)]
-    expect summary(admin().post("/plan", year_with(licenses, `"budget":100`)))
+    expect summary(admin().post("/plan", body(licenses, `"budget":100`)))
       == "[0,1] for 0, refusing 1"
   })
 }
@@ -836,11 +822,9 @@ fn set_rule(rule: Str, unreturned: Int = 28_800) {
   expect admin().put("/settings", wanted).body == wanted
 }
 
-const whole_year = "from={year_start}&to={year_end}"
-
 // Each session's user and the time of day at which it ends, with a ? if that's estimated.
-fn ends(caller: TestClient, period: Str = whole_year) -> Text {
-  json.decode<List<Listed>>(caller.get("/sessions?{period}").json_at("sessions"))
+fn ends(caller: TestClient, period: Span = year) -> Text {
+  json.decode<List<Listed>>(caller.get("/sessions?{period.query()}").json_at("sessions"))
     .map(it => "{it.user} {"{it.end}"[11..16]}{if it.is_estimated { "?" } else { "" }}")
     .join(", ")
 }
@@ -879,13 +863,13 @@ test "the median holds for replays, sizings and plans" with scenarios {
     offers = [quoted(["matlab"], [(1, 100), (2, 180)])]
     for (rule, turned_away, seats, price) in [("fixed", "cy", 2, 180), ("median", "", 1, 100)] {
       set_rule(rule)
-      replayed = buyer.post("/replay", replay_of([license(["matlab"], seats: 1)]))
+      replayed = buyer.post("/replay", body([matlab(seats: 1)]))
       expect List
           .filled_by(replayed.int_at("refusals"), at => replayed.text_at("turned_away.{at}.user"))
           .join(" ")
         == turned_away
-      expect buyer.post("/sizing", sizing_of([license(["matlab"])])).int_at("seats") == seats
-      expect buyer.post("/plan", year_with(offers, `"max_refusals":0`)).int_at("price") == price
+      expect buyer.post("/sizing", body([matlab()], no_refusals)).int_at("seats") == seats
+      expect buyer.post("/plan", body(offers, no_refusals)).int_at("price") == price
     }
   })
 }
@@ -1010,7 +994,7 @@ fn monitor_log(length: Duration) -> List<Text> {
 }
 
 fn matlab_count() -> Int {
-  admin().post("/sizing", sizing_of([license(["matlab"])])).int_at("seats")
+  admin().post("/sizing", body([matlab()], no_refusals)).int_at("seats")
 }
 
 test "a monitor's sessions are use, but don't shorten a refused person's stay" with scenarios {
@@ -1043,7 +1027,7 @@ test "a monitor's sessions don't shorten those with no return" with scenarios {
 // Ann has 1,000 sessions of Matlab, and Bo has 10 of Stata.
 fn with_rare_stata(scene: fn()) {
   with_server(() => {
-    starts = List.filled_by(1_000, index => moment(year_start) + 2h * index)
+    starts = List.filled_by(1_000, index => moment(year.from) + 2h * index)
     post_to_north(
       starts.flat_map(start => session_lines("ann", start, 1h))
         + starts[..10].flat_map(start => session_lines("bo", start, 1h, "stata"))
@@ -1055,8 +1039,8 @@ fn with_rare_stata(scene: fn()) {
 test "a sizing's percentage also holds for the programs of the license that's sized"
     with scenarios {
   with_rare_stata(() => {
-    licenses = [license(["matlab"], seats: 5), license(["stata"])]
-    sized = admin().post("/sizing", year_with(licenses, `"max_refusal_percent":1`))
+    licenses = [matlab(seats: 5), license(["stata"])]
+    sized = admin().post("/sizing", body(licenses, `"max_refusal_percent":1`))
     expect sized.int_at("seats") == 1 and sized.int_at("allowed_refusals") == 10
     expect sized.int_at("replay.refusals") == 0 and sized.int_at("replay.attempts") == 1_010
 
@@ -1065,11 +1049,10 @@ test "a sizing's percentage also holds for the programs of the license that's si
       (`"max_refusal_percent":100`, 0),
       (`"max_refusals":10`, 0),
     ] {
-      expect admin().post("/sizing", year_with(licenses, limit)).int_at("seats") == seats
+      expect admin().post("/sizing", body(licenses, limit)).int_at("seats") == seats
     }
 
-    no_matlab =
-      year_with([license(["matlab"], seats: 0), license(["stata"])], `"max_refusal_percent":1`)
+    no_matlab = body([matlab(seats: 0), license(["stata"])], `"max_refusal_percent":1`)
     expect is_refused(admin().post("/sizing", no_matlab), "unreachable_limit")
   })
 }
@@ -1077,13 +1060,13 @@ test "a sizing's percentage also holds for the programs of the license that's si
 test "a plan's percentage also holds for the programs that have offers, taken together"
     with scenarios {
   with_rare_stata(() => {
-    (owned, offered) = (license(["matlab"], seats: 5), quoted(["matlab"], [(1, 100)]))
-    for (matlab, aim, expected) in [
+    (owned, offered) = (matlab(seats: 5), quoted(["matlab"], [(1, 100)]))
+    for (first, aim, expected) in [
       (owned, `"max_refusal_percent":1`, "[5,1] for 60, refusing 0"),
       (owned, `"budget":0`, "[5,0] for 0, refusing 10"),
       (offered, `"max_refusal_percent":1`, "[1,0] for 100, refusing 10"),
     ] {
-      request = year_with([matlab, quoted(["stata"], [(1, 60)])], aim)
+      request = body([first, quoted(["stata"], [(1, 60)])], aim)
       expect summary(admin().post("/plan", request)) == expected
     }
   })
@@ -1169,6 +1152,9 @@ data Line {
 
 type Lines = List<Line> where it.size <= 30
 
+// Lines fall before, in and after this period.
+const middle = between("09:10", "09:35")
+
 fn Line.text(self) -> Text {
   "09:{@at.zero_pad(2)} " + match @kind {
     :restart => "restart"
@@ -1206,7 +1192,7 @@ test "for any log, each caller's usage agrees with their lists" (lines: Lines, r
   set_time_limit(2m)
   with_server(() => {
     post_lines(lines, rule)
-    period = between("09:10", "09:35")
+    period = middle.query()
     for caller in [admin(), client("department", "physics")] {
       usage = caller.get("/usage?{period}")
       var row = 0
@@ -1242,7 +1228,7 @@ fn reports_for_physics(lines: [Line], rule: UnreturnedRule) -> List<Text> {
     post_lines(lines, rule)
     physics = client("department", "physics")
     for report in ["sessions", "refusals", "usage", "timeline"] {
-      reply = physics.get("/{report}?{between("09:10", "09:35")}")
+      reply = physics.get("/{report}?{middle.query()}")
       expect reply.status() == 200
       replies.push(reply.body)
     }
@@ -1269,19 +1255,8 @@ test "for any log, a department's reports are the same without the others' lines
   expect reports_for_physics(lines, rule) == reports_for_physics(own, rule)
 }
 
-// A request about 09:10 to 09:35, with a Matlab license and then a bundle.
-fn matlab_and_bundle(seats: [Int?], limit: Str = "") -> Text {
-  licenses = List.filled_by(2, index => {
-    license = json.object().put("programs", ["matlab", "stata"][..index + 1])
-    if seats[index] is some(count) {
-      license.put("seats", count).finish()
-    } else {
-      license.finish()
-    }
-  })
-
-  `{"from":"2026-03-02T09:10:00Z","to":"2026-03-02T09:35:00Z",`
-    + "\"licenses\":[{licenses.join(",")}]{limit}}"
+fn matlab_and_bundle(seats: [Int?]) -> List<AskedLicense> {
+  [license(["matlab"], seats[0]), license(["matlab", "stata"], seats[1])]
 }
 
 test "for any log, a department's attempts are its refusals with no seats" (
@@ -1291,8 +1266,12 @@ test "for any log, a department's attempts are its refusals with no seats" (
   set_time_limit(2m)
   with_server(() => {
     post_lines(lines, rule)
-    expect admin().post("/replay", matlab_and_bundle([1, 1])).json_at("attempts_by_department")
-      == admin().post("/replay", matlab_and_bundle([0, 0])).json_at("refusals_by_department")
+    expect admin()
+        .post("/replay", body(matlab_and_bundle([1, 1]), period: middle))
+        .json_at("attempts_by_department")
+      == admin()
+        .post("/replay", body(matlab_and_bundle([0, 0]), period: middle))
+        .json_at("refusals_by_department")
   })
 }
 
@@ -1308,13 +1287,14 @@ test "for any log, a sizing agrees with the replays that a buyer could ask for" 
       var seats: List<Int?> = [1, 1], replays = List<Reply>()
       for count in 0..=User.all.size {
         seats[open] = count
-        replays.push(buyer.post("/replay", matlab_and_bundle(seats)))
+        replays.push(buyer.post("/replay", body(matlab_and_bundle(seats), period: middle)))
       }
 
       seats[open] = none
       unused = json.decode<List<Text>>(replays[0].json_at("unused_programs"))
       for limit in 0..3 {
-        sized = buyer.post("/sizing", matlab_and_bundle(seats, `,"max_refusals":` + "{limit}"))
+        sized =
+          buyer.post("/sizing", body(matlab_and_bundle(seats), "\"max_refusals\":{limit}", middle))
         if ["matlab", "stata"][..open + 1].all(program => unused.has(program)) {
           expect is_refused(sized, "no_use")
         } else if replays.find_where(it => it.int_at("refusals") <= limit) is some(fewest) {
@@ -1342,18 +1322,17 @@ test "for any log, a percentage buys the fewest seats that meet it both in all a
   set_time_limit(2m)
   with_server(() => {
     post_lines(lines, :fixed)
-    matlab = license(["matlab"], owned)
-    no_seats = admin().post("/replay", replay_of([license(["matlab", "stata"], 0)]))
+    no_seats = admin().post("/replay", body([license(["matlab", "stata"], 0)]))
     if refusals_for(no_seats, ["stata"]) == 0 { return }
     replays = List.filled_by(User.all.size + 1, count => {
-      admin().post("/replay", replay_of([matlab, license(["stata"], count)]))
+      admin().post("/replay", body([matlab(owned), license(["stata"], count)]))
     })
 
     offers = quoted(["stata"], List.filled_by(User.all.size, index => (index + 1, index + 1)))
     for percent in [20, 50, 99] {
       limit = "\"max_refusal_percent\":{percent}"
-      sized = admin().post("/sizing", year_with([matlab, license(["stata"])], limit))
-      plan = admin().post("/plan", year_with([matlab, offers], limit))
+      sized = admin().post("/sizing", body([matlab(owned), license(["stata"])], limit))
+      plan = admin().post("/plan", body([matlab(owned), offers], limit))
       groups: List<List<Text>> = [["stata"], ["matlab", "stata"]]
       fewest = replays.find_where(replay => groups.all(programs => {
         refusals_for(replay, programs) * 100 <= refusals_for(no_seats, programs) * percent
@@ -1379,7 +1358,7 @@ test "for any log, a monitor changes nobody else's sessions, and not who is turn
   set_time_limit(2m)
   with_server(() => {
     post_lines(lines, rule)
-    request = replay_of([license(["matlab", "stata"], seats: 1)])
+    request = body([license(["matlab", "stata"], seats: 1)])
     (listed, replayed) = (ends(admin()), admin().post("/replay", request))
     post_to_north(monitor_log(1ms * length))
     expect ends(admin()).ends_with(listed)
@@ -1408,8 +1387,8 @@ test "for any log, a plan agrees with the replays that a buyer could ask for" (
     var fair = List<Priced>()
     for single, single_price in [0, 2, 3] {
       for bundle, bundle_price in [0, 3, 5] {
-        bought = [license(["matlab"], single), license(["matlab", "stata"], bundle)]
-        replay = buyer.post("/replay", replay_of(bought))
+        bought = [matlab(single), license(["matlab", "stata"], bundle)]
+        replay = buyer.post("/replay", body(bought))
         if not is_within_half(replay) { continue }
         fair.push(Priced {
           seats: "[{single},{bundle}]",
@@ -1426,7 +1405,7 @@ test "for any log, a plan agrees with the replays that a buyer could ask for" (
     fewest =
       fair.filter(it => it.price <= 5).sorted_by(it => (it.replay.int_at("refusals"), it.price))
     for (aim, ranked) in [(`"max_refusals":2`, cheapest), (`"budget":5`, fewest)] {
-      plan = buyer.post("/plan", year_with(offers, aim + per_department("50")))
+      plan = buyer.post("/plan", body(offers, aim + per_department("50")))
       if not has_matlab {
         expect is_refused(plan, "no_use")
       } else if ranked.first() is some(best) {
@@ -1454,8 +1433,8 @@ type PeriodLength = Int where 1 <= it <= 19
 
 data Question { from: Minute, length: PeriodLength, bundles: Bundles }
 
-fn Question.period(self) -> (Text, Text) {
-  ("2026-03-02T09:{@from.zero_pad(2)}:00Z", "2026-03-02T09:{(@from + @length).zero_pad(2)}:00Z")
+fn Question.period(self) -> Span {
+  between("09:{@from.zero_pad(2)}", "09:{(@from + @length).zero_pad(2)}")
 }
 
 fn Question.licenses(self) -> List<AskedLicense> {
@@ -1466,8 +1445,7 @@ data UsageRow is json.Json { program: Text }
 
 // The programs that have a row in the usage of the question's period.
 fn Question.used_programs(self) -> List<Text> {
-  (from, to) = @period()
-  rows = admin().get("/usage?from={from}&to={to}").json_at("programs")
+  rows = admin().get("/usage?{@period().query()}").json_at("programs")
   json.decode<List<UsageRow>>(rows).map(row => row.program)
 }
 
@@ -1487,8 +1465,7 @@ test "for any log, a replay names just the listed programs that have no row of u
       }
     }
 
-    (from, to) = asked.period()
-    replayed = admin().post("/replay", replay_of(asked.licenses(), from, to))
+    replayed = admin().post("/replay", body(asked.licenses(), period: asked.period()))
     expect replayed.json_at("unused_programs") == json.encode(unused)
   })
 }
@@ -1502,11 +1479,10 @@ test "for any log, a sizing gets no_use just when none of its license's programs
   with_server(() => {
     post_lines(lines, rule)
     used = asked.used_programs()
-    (from, to) = asked.period()
     for open in 0..asked.bundles.size {
       var licenses = asked.licenses()
       licenses[open].seats = none
-      sized = admin().post("/sizing", sizing_of(licenses, from, to))
+      sized = admin().post("/sizing", body(licenses, no_refusals, asked.period()))
       if licenses[open].programs.any(program => used.has(program)) {
         expect sized.status() == 200 or is_refused(sized, "unreachable_limit")
       } else {
@@ -1515,6 +1491,8 @@ test "for any log, a sizing gets no_use just when none of its license's programs
     }
   })
 }
+
+const all_time = Span { from: "0000-01-01T00:00:00Z", to: "9999-12-31T23:59:59Z" }
 
 test "events at the ends of the calendar don't break the reports" with scenarios {
   with_server(() => {
@@ -1528,10 +1506,10 @@ test "events at the ends of the calendar don't break the reports" with scenarios
       .finish()
     expect client("server", "north").post("/events", "\{\"events\":[{event}]}").status() == 200
 
-    all_time = "from=0000-01-01T00:00:00Z&to=9999-12-31T23:59:59Z"
-    expect ["sessions", "refusals"].sum(list => admin().get("/{list}?{all_time}").int_at("total"))
-      == 1
-    expect admin().get("/usage?{all_time}").int_at("programs.size") == 1
+    expect ["sessions", "refusals"].sum(
+      list => admin().get("/{list}?{all_time.query()}").int_at("total")
+    ) == 1
+    expect admin().get("/usage?{all_time.query()}").int_at("programs.size") == 1
   })
 }
 
@@ -1546,11 +1524,10 @@ test "a median as long as the calendar doesn't break the reports" with scenarios
     expect posted.status() == 200
     set_rule("median")
 
-    (from, to) = ("0000-01-01T00:00:00Z", "9999-12-31T23:59:59Z")
-    expect admin().get("/sessions?from={from}&to={to}").text_at("sessions.1.end")
+    expect admin().get("/sessions?{all_time.query()}").text_at("sessions.1.end")
       == "+019999-12-31T23:59:56.000Z"
-    expect admin().get("/usage?from={from}&to={to}").int_at("programs.0.peak_people") == 1
-    expect admin().post("/sizing", sizing_of([license(["matlab"])], from, to)).int_at("seats") == 1
+    expect admin().get("/usage?{all_time.query()}").int_at("programs.0.peak_people") == 1
+    expect admin().post("/sizing", body([matlab()], no_refusals, all_time)).int_at("seats") == 1
   })
 }
 
@@ -1568,19 +1545,14 @@ fn set_up_department(name: Str) -> Customer {
     expect department.get("/{report}?{whole_day}").status() == 200
   }
 
-  _ = admin().post("/replay", matlab_seats(1))
-  _ = admin().post(
-    "/sizing",
-    day_with("\"licenses\":[\{\"programs\":[\"{name}-program\"]}],\"max_refusals\":0"),
-  )
-  two_licenses = json.encode([license(["{name}-program"]), license(["stata"], seats: 1)])
-  _ = admin().post("/sizing", day_with("\"licenses\":{two_licenses},\"max_refusal_percent\":1"))
-  offers = json.encode([
-    quoted(["{name}-program", "stata"], [(1, 60), (2, 100)]),
-    license(["stata"], seats: 1),
-  ])
-  for aim in [`"max_refusals":0`, `"max_refusal_percent":1`, `"budget":100`] {
-    _ = admin().post("/plan", day_with("\"licenses\":{offers},{aim}{per_department("50")}"))
+  _ = admin().post("/replay", body([matlab(seats: 1)], period: day))
+  own = license(["{name}-program"])
+  _ = admin().post("/sizing", body([own], no_refusals, day))
+  stata = license(["stata"], seats: 1)
+  _ = admin().post("/sizing", body([own, stata], `"max_refusal_percent":1`, day))
+  offers = quoted(["{name}-program", "stata"], [(1, 60), (2, 100)])
+  for aim in [no_refusals, `"max_refusal_percent":1`, `"budget":100`] {
+    _ = admin().post("/plan", body([offers, stata], aim + per_department("50"), day))
   }
 
   spare = issue_key("department", name)
