@@ -59,7 +59,7 @@ test "a key survives a crash, is shown only once, and works until it's revoked" 
 
 // Posts a log of 2 March 2026, whose lines are like "09:00 checkout ann matlab physics". A time
 // may also be given in full.
-fn post_log(server: TestClient, lines: [Str]) -> Reply {
+fn post_log(server: TestClient, lines: [Text]) -> Reply {
   var events = List<Text>()
   for number, line in lines {
     words = line.words().list()
@@ -75,7 +75,20 @@ fn post_log(server: TestClient, lines: [Str]) -> Reply {
   server.post("/events", "\{\"events\":[{events.join(",")}]}")
 }
 
-const short_log: List<Str> = [
+// Posts as the license server of that name, and expects the log to be accepted.
+fn post_as(name: Str, lines: [Text]) {
+  expect post_log(client("server", name), lines).status() == 200
+}
+
+// Starts a server to which north has posted the log, and gives the scene a buyer.
+fn with_log(lines: [Text], scene: fn(TestClient)) {
+  with_server(() => {
+    post_as("north", lines)
+    scene(client("buyer", "purchasing"))
+  })
+}
+
+const short_log: List<Text> = [
   "09:00 checkout ann matlab physics",
   "09:05 refusal bo matlab biology",
   "10:00 return ann matlab",
@@ -167,7 +180,7 @@ test "a session is estimated until its return arrives, and ends at its own serve
 
 test "a period has the whole of each session that overlaps it" with scenarios {
   with_server(() => {
-    _ = post_log(client("server", "north"), [
+    post_as("north", [
       "07:00 restart",
       "08:00 checkout ann matlab physics",
       "08:00 checkout bo matlab biology",
@@ -176,7 +189,7 @@ test "a period has the whole of each session that overlaps it" with scenarios {
       "12:00 return ann matlab",
       "13:00 restart",
     ])
-    _ = post_log(client("server", "north2"), ["09:30 checkout di stata biology", "14:00 restart"])
+    post_as("north2", ["09:30 checkout di stata biology", "14:00 restart"])
 
     path = "/sessions?{between("09:00", "10:00").query()}"
     listed = admin().get(path)
@@ -196,7 +209,10 @@ test "a period has the whole of each session that overlaps it" with scenarios {
 
 test "a period has the whole of a session that began and ended years away" with scenarios {
   with_server(() => {
-    post_to_north(["09:00 checkout ann matlab physics", "2030-03-02T09:00:00Z return ann matlab"])
+    post_as("north", [
+      "09:00 checkout ann matlab physics",
+      "2030-03-02T09:00:00Z return ann matlab",
+    ])
     listed = admin().get("/sessions?from=2028-06-01T00:00:00Z&to=2028-06-01T01:00:00Z")
     expect listed.int_at("total") == 1 and listed.json_at("sessions.0.is_estimated") == "false"
     expect listed.text_at("sessions.0.start") == "2026-03-02T09:00:00.000Z"
@@ -219,12 +235,12 @@ test "a department sees its own sessions, a buyer all, and a server none" with s
 
 test "retries are folded across servers, and a department sees only its own" with scenarios {
   with_server(() => {
-    _ = post_log(client("server", "north"), [
+    post_as("north", [
       "09:00 refusal ann matlab physics",
       "09:01 refusal bo matlab biology",
       "09:20 refusal ann matlab physics",
     ])
-    _ = post_log(client("server", "south"), ["09:10 refusal ann matlab physics"])
+    post_as("south", ["09:10 refusal ann matlab physics"])
 
     listed = admin().get("/refusals?{whole_day}")
     expect listed.int_at("total") == 2 and listed.int_at("refusals.0.tries") == 3
@@ -249,9 +265,9 @@ test "a department can't tell what another's people did, even on a server that's
     sizing = body([matlab()], no_refusals, day)
     expect physics.post("/sizing", sizing).status() == 403
     expect physics.post("/plan", body([matlab_offers(2)], `"budget":100`)).status() == 403
-    for report in ["sessions", "refusals", "usage", "timeline"] {
+    for report in Report.all {
       for department in [physics, biology] {
-        expect department.get("/{report}?{whole_day}").status() == 200
+        expect department.get("/{report.name}?{whole_day}").status() == 200
       }
     }
   })
@@ -259,7 +275,7 @@ test "a department can't tell what another's people did, even on a server that's
 
 test "one person's return ends one session, even if they're in two departments" with scenarios {
   with_server(() => {
-    _ = post_log(client("server", "north"), [
+    post_as("north", [
       "09:00 checkout ann matlab physics",
       "09:30 checkout ann matlab biology",
       "10:00 return ann matlab",
@@ -274,7 +290,7 @@ test "one person's return ends one session, even if they're in two departments" 
 
 test "IT's settings are saved, and apply to logs that were already posted" with scenarios {
   with_server(() => {
-    _ = post_log(client("server", "north"), [
+    post_as("north", [
       "09:00 checkout bo matlab biology",
       "09:00 refusal ann matlab physics",
       "09:02 refusal ann matlab physics",
@@ -295,7 +311,7 @@ test "IT's settings are saved, and apply to logs that were already posted" with 
 }
 
 // Matlab has two seats. Cy is refused twice and then gets in, and Di never gets into Maple.
-const busy_morning: List<Str> = [
+const busy_morning: List<Text> = [
   "09:00 checkout ann matlab physics",
   "09:10 checkout bo matlab biology",
   "09:20 refusal cy matlab physics",
@@ -311,8 +327,7 @@ const busy_morning: List<Str> = [
 
 test "usage and its timeline count people at once, and a department's count its own"
     with scenarios {
-  with_server(() => {
-    _ = post_log(client("server", "north"), busy_morning)
+  with_log(busy_morning, _ => {
     used = admin().get("/usage?{whole_day}")
     expect used.int_at("programs.size") == 3
     expect used.text_at("programs.0.program") == "maple" and used.int_at("programs.0.refusals") == 1
@@ -341,9 +356,7 @@ test "usage and its timeline count people at once, and a department's count its 
 
 test "a replay with the real count repeats the day, and others change who is turned away"
     with scenarios {
-  with_server(() => {
-    _ = post_log(client("server", "north"), busy_morning)
-    buyer = client("buyer", "purchasing")
+  with_log(busy_morning, buyer => {
     real = buyer.post("/replay", body([matlab(seats: 2)], period: day))
     expect real.json_at("turned_away")
       == buyer.get("/refusals?{whole_day}&program=matlab").json_at("refusals")
@@ -387,9 +400,7 @@ test "only buyers and IT replay" with scenarios {
 }
 
 test "a buyer gets the smallest count that meets their limit" with scenarios {
-  with_server(() => {
-    _ = post_log(client("server", "north"), busy_morning)
-    buyer = client("buyer", "purchasing")
+  with_log(busy_morning, buyer => {
     for (limit, seats, refusals) in [
       (`"max_refusals":0`, 3, 0),
       (`"max_refusals":1`, 2, 1),
@@ -407,8 +418,7 @@ test "a buyer gets the smallest count that meets their limit" with scenarios {
 }
 
 test "a sizing that's unclear or can't be met is refused" with scenarios {
-  with_server(() => {
-    _ = post_log(client("server", "north"), busy_morning)
+  with_log(busy_morning, _ => {
     for (licenses, limits, status) in [
       ([matlab()][..], "", 400),
       ([matlab()][..], `"max_refusals":1,"max_refusal_percent":1`, 400),
@@ -423,8 +433,7 @@ test "a sizing that's unclear or can't be met is refused" with scenarios {
 }
 
 test "a replay or a sizing may have 200 licenses of 30 programs each" with scenarios {
-  with_server(() => {
-    _ = post_log(client("server", "north"), busy_morning)
+  with_log(busy_morning, _ => {
     programs = List.filled_by(29, number => "toolbox_{number}") + ["matlab"]
     others = List.filled(199, license(programs, seats: 0))
     replayed = admin().post("/replay", body(others + [license(programs, seats: 0)], period: day))
@@ -435,7 +444,7 @@ test "a replay or a sizing may have 200 licenses of 30 programs each" with scena
 }
 
 // README.md's example. Bo's session has no return, so it ends at the restart.
-const example_log: List<Str> = [
+const example_log: List<Text> = [
   "09:00 checkout ann matlab physics",
   "09:10 checkout bo stata biology",
   "09:20 refusal cy matlab physics",
@@ -443,13 +452,6 @@ const example_log: List<Str> = [
   "10:00 return ann matlab",
   "11:00 restart",
 ]
-
-fn with_example_log(scene: fn(TestClient)) {
-  with_server(() => {
-    expect post_log(client("server", "north"), example_log).status() == 200
-    scene(client("buyer", "purchasing"))
-  })
-}
 
 data AskedOffer { seats: Int, price: Int }
 
@@ -475,7 +477,7 @@ fn body(licenses: [AskedLicense], limits: Str = "", period: Span = year) -> Text
 const no_refusals = `"max_refusals":0`
 
 test "a sizing names a misspelled program, which adds no seats" with scenarios {
-  with_example_log(buyer => {
+  with_log(example_log, buyer => {
     for (licenses, seats, unused) in [
       ([license(["matlab", "stata"])][..], 3, `[]`),
       ([license(["matlab", "Stata"])][..], 2, `["Stata"]`),
@@ -488,7 +490,7 @@ test "a sizing names a misspelled program, which adds no seats" with scenarios {
 }
 
 test "a replay names each unused program once, in the order of the request" with scenarios {
-  with_example_log(buyer => {
+  with_log(example_log, buyer => {
     licenses = [license(["spss", "matlab"], seats: 1), license(["R", "spss"], seats: 1)]
     replayed = buyer.post("/replay", body(licenses))
     expect replayed.int_at("attempts") == 2 and replayed.int_at("refusals") == 1
@@ -497,7 +499,7 @@ test "a replay names each unused program once, in the order of the request" with
 }
 
 test "an estimated session is use for as long as it runs" with scenarios {
-  with_example_log(buyer => {
+  with_log(example_log, buyer => {
     bundle = [license(["matlab", "stata"], seats: 1)]
     for (from, attempts, unused) in [
       ("10:30", 1, `["matlab"]`),
@@ -512,10 +514,8 @@ test "an estimated session is use for as long as it runs" with scenarios {
 }
 
 test "a program that was only refused is used" with scenarios {
-  with_example_log(buyer => {
-    refusal = `{"at":"2026-03-02T12:00:00Z","line":7,"type":"refusal",`
-      + `"user":"di","department":"biology","program":"sas"}`
-    expect client("server", "north").post("/events", "\{\"events\":[{refusal}]}").status() == 200
+  with_log(example_log, buyer => {
+    post_as("north", ["12:00 refusal di sas biology"])
     sized = buyer.post("/sizing", body([license(["sas"])], no_refusals))
     expect sized.int_at("seats") == 1 and sized.json_at("replay.unused_programs") == `[]`
   })
@@ -527,7 +527,7 @@ fn is_refused(reply: Reply, code: Str) -> Bool {
 
 test "a license with no use isn't sized, and only a buyer's good request is told so"
     with scenarios {
-  with_example_log(buyer => {
+  with_log(example_log, buyer => {
     physics = client("department", "physics")
     last_year = Span { from: "2025-01-01T00:00:00Z", to: year.from }
     for (unused, period) in [(license(["MATLAB"]), year), (matlab(), last_year)] {
@@ -547,7 +547,7 @@ test "a license with no use isn't sized, and only a buyer's good request is told
 
 test "a sizing says that a license has no use before it says that no count is enough"
     with scenarios {
-  with_example_log(buyer => {
+  with_log(example_log, buyer => {
     for (program, code) in [("maple", "no_use"), ("stata", "unreachable_limit")] {
       request = body([matlab(seats: 0), license([program])], no_refusals)
       expect is_refused(buyer.post("/sizing", request), code)
@@ -555,12 +555,17 @@ test "a sizing says that a license has no use before it says that no count is en
   })
 }
 
+// One field of each item of a list.
+fn column(reply: Reply, list: Str, field: Str) -> List<Text> {
+  List.filled_by(reply.int_at("{list}.size"), at => reply.text_at("{list}.{at}.{field}"))
+}
+
 fn counts_at(reply: Reply, path: Str) -> Map<Text, Int> {
   json.decode<Map<Text, Int>>(reply.json_at(path))
 }
 
 test "a replay counts each department's attempts, even if nobody is refused" with scenarios {
-  with_example_log(buyer => {
+  with_log(example_log, buyer => {
     replayed = buyer.post("/replay", body([license(["matlab", "stata"], seats: 3)]))
     expect replayed.json_at("refusals_by_department") == `{}`
     expect counts_at(replayed, "attempts_by_department")
@@ -571,7 +576,7 @@ test "a replay counts each department's attempts, even if nobody is refused" wit
 fn per_department(percent: Str) -> Text { `,"max_department_refusal_percent":` + percent }
 
 test "a sizing gives the smallest count that meets the department limit too" with scenarios {
-  with_example_log(buyer => {
+  with_log(example_log, buyer => {
     licenses = [matlab(seats: 2), license(["stata"])]
     for (limits, seats) in [("", 0), (per_department("100"), 0), (per_department("50"), 1)] {
       sized = buyer.post("/sizing", body(licenses, `"max_refusals":1` + limits))
@@ -585,7 +590,7 @@ test "a sizing gives the smallest count that meets the department limit too" wit
 }
 
 test "a sizing's department limit is a percentage, and doesn't replace the other" with scenarios {
-  with_example_log(buyer => {
+  with_log(example_log, buyer => {
     for limits in [
       `"max_department_refusal_percent":50`,
       `"max_refusals":1` + per_department("-1"),
@@ -626,7 +631,7 @@ fn summary(plan: Reply) -> Text {
 }
 
 test "a plan is the cheapest mix that meets the limit" with scenarios {
-  with_example_log(buyer => {
+  with_log(example_log, buyer => {
     strict = buyer.post("/plan", body(quotes(), no_refusals))
     expect summary(strict) == "[2,1,0] for 240, refusing 0"
     expect strict.int_at("allowed_refusals") == 0
@@ -642,7 +647,7 @@ test "a plan is the cheapest mix that meets the limit" with scenarios {
 }
 
 test "a plan costs more if the cheapest is unfair to a department" with scenarios {
-  with_example_log(buyer => {
+  with_log(example_log, buyer => {
     for (limit, expected, by_department) in [
       ("", "[0,1,0] for 60, refusing 2", `{"physics":2}`),
       (per_department("50"), "[1,1,0] for 160, refusing 1", `{"physics":1}`),
@@ -656,7 +661,7 @@ test "a plan costs more if the cheapest is unfair to a department" with scenario
 }
 
 test "a budget buys the fewest refusals" with scenarios {
-  with_example_log(buyer => {
+  with_log(example_log, buyer => {
     for (budget, expected) in [
       (160, "[1,1,0] for 160, refusing 1"),
       (159, "[0,1,0] for 60, refusing 2"),
@@ -673,7 +678,7 @@ test "a budget buys the fewest refusals" with scenarios {
 }
 
 test "a tie goes to fewer refusals and then fewer seats, and owned seats are free" with scenarios {
-  with_example_log(buyer => {
+  with_log(example_log, buyer => {
     cheaper_bundle = quotes_with(2, quoted(["matlab", "stata"], [(1, 110), (3, 240)]))
     for (licenses, limit, expected) in [
       (cheaper_bundle, 0, "[0,0,3] for 240, refusing 0"),
@@ -687,7 +692,7 @@ test "a tie goes to fewer refusals and then fewer seats, and owned seats are fre
 
 test "a plan says which license with offers has no use, but an owned one needs none"
     with scenarios {
-  with_example_log(buyer => {
+  with_log(example_log, buyer => {
     unused = quotes_with(1, quoted(["Stata"], [(1, 60)]))
     for limits in [no_refusals, `"budget":0` + per_department("0")] {
       refused = buyer.post("/plan", body(unused, limits))
@@ -714,7 +719,7 @@ fn matlab_offers(count: Size) -> AskedLicense {
 }
 
 test "a plan may have 10,000 mixes, however few its budget allows" with scenarios {
-  with_example_log(buyer => {
+  with_log(example_log, buyer => {
     var licenses = List.filled(4, matlab_offers(9))
     expect buyer.post("/plan", body(licenses, `"budget":0`)).status() == 200
 
@@ -727,7 +732,7 @@ test "a plan may have 10,000 mixes, however few its budget allows" with scenario
 }
 
 test "a plan that breaks the forms is refused" with scenarios {
-  with_example_log(buyer => {
+  with_log(example_log, buyer => {
     for limits in [
       `"budget":100,"max_refusals":0`,
       `"budget":100,"max_refusal_percent":1`,
@@ -762,7 +767,7 @@ test "a plan that breaks the forms is refused" with scenarios {
 }
 
 test "the largest offers add up" with scenarios {
-  with_example_log(buyer => {
+  with_log(example_log, buyer => {
     largest = [(1_000_000_000, 1_000_000_000_000)]
     licenses = [quoted(["matlab"], largest), quoted(["stata"], largest)]
     expect summary(buyer.post("/plan", body(licenses, no_refusals)))
@@ -772,7 +777,7 @@ test "the largest offers add up" with scenarios {
 
 test "a plan doesn't buy a seat that would turn more people away" with scenarios {
   with_server(() => {
-    _ = post_log(client("server", "north"), [
+    post_as("north", [
       "09:00 checkout ann matlab physics",
       "09:10 checkout bo stata physics",
       "09:30 return ann matlab",
@@ -789,7 +794,7 @@ test "a plan doesn't buy a seat that would turn more people away" with scenarios
 }
 
 // Matlab's returned sessions take 10, 30 and 120 minutes. Ed's and Di's returns were lost.
-const lost_returns: List<Str> = [
+const lost_returns: List<Text> = [
   "08:00 checkout ann matlab physics",
   "08:10 return ann matlab",
   "09:00 checkout bo matlab physics",
@@ -799,13 +804,6 @@ const lost_returns: List<Str> = [
   "12:00 checkout cy matlab physics",
   "14:00 return cy matlab",
 ]
-
-fn with_lost_returns(scene: fn()) {
-  with_server(() => {
-    expect post_log(client("server", "north"), lost_returns).status() == 200
-    scene()
-  })
-}
 
 fn settings_of(rule: Str?, retry: Int = 600, unreturned: Int = 28_800) -> Text {
   others =
@@ -838,7 +836,7 @@ fn matlab_peak(caller: TestClient) -> Int {
 const fixed_ends = "ann 08:10, bo 09:30, ed 17:00?, di 18:00?, cy 14:00"
 
 test "at first, every session with no return is given the same length" with scenarios {
-  with_lost_returns(() => {
+  with_log(lost_returns, _ => {
     expect admin().get("/settings").body == settings_of("fixed")
     expect ends(admin()) == fixed_ends and matlab_peak(admin()) == 2
   })
@@ -846,7 +844,7 @@ test "at first, every session with no return is given the same length" with scen
 
 test "a session with no return lasts its program's median, or the set time if there's none"
     with scenarios {
-  with_lost_returns(() => {
+  with_log(lost_returns, _ => {
     caller = if each(true, false) { admin() } else { client("department", "physics") }
     set_rule("median")
     expect ends(caller) == "ann 08:10, bo 09:30, ed 17:00?, di 10:30?, cy 14:00"
@@ -858,16 +856,12 @@ test "a session with no return lasts its program's median, or the set time if th
 }
 
 test "the median holds for replays, sizings and plans" with scenarios {
-  with_lost_returns(() => {
-    buyer = client("buyer", "purchasing")
+  with_log(lost_returns, buyer => {
     offers = [quoted(["matlab"], [(1, 100), (2, 180)])]
     for (rule, turned_away, seats, price) in [("fixed", "cy", 2, 180), ("median", "", 1, 100)] {
       set_rule(rule)
       replayed = buyer.post("/replay", body([matlab(seats: 1)]))
-      expect List
-          .filled_by(replayed.int_at("refusals"), at => replayed.text_at("turned_away.{at}.user"))
-          .join(" ")
-        == turned_away
+      expect column(replayed, "turned_away", "user").join(" ") == turned_away
       expect buyer.post("/sizing", body([matlab()], no_refusals)).int_at("seats") == seats
       expect buyer.post("/plan", body(offers, no_refusals)).int_at("price") == price
     }
@@ -876,9 +870,9 @@ test "the median holds for replays, sizings and plans" with scenarios {
 
 test "the median is of all servers' sessions, and of two in the middle it's the longer"
     with scenarios {
-  with_lost_returns(() => {
-    fay = ["15:00 checkout fay matlab physics", "16:00 return fay matlab"]
-    expect post_log(client("server", "south"), fay).status() == 200
+  with_log(lost_returns, _ => {
+    fay: List<Text> = ["15:00 checkout fay matlab physics", "16:00 return fay matlab"]
+    post_as("south", fay)
     set_rule("median")
     for caller in [admin(), client("department", "physics")] {
       expect ends(caller) == "ann 08:10, bo 09:30, ed 17:00?, di 11:00?, cy 14:00, fay 16:00"
@@ -887,7 +881,7 @@ test "the median is of all servers' sessions, and of two in the middle it's the 
 }
 
 test "the median is of the whole of each session in the period" with scenarios {
-  with_lost_returns(() => {
+  with_log(lost_returns, _ => {
     set_rule("median")
     expect ends(admin(), between("10:15", "13:00")) == "ed 17:00?, di 12:00?, cy 14:00"
     expect ends(admin(), between("10:15", "11:00")) == "ed 17:00?, di 18:00?"
@@ -897,21 +891,21 @@ test "the median is of the whole of each session in the period" with scenarios {
 
 test "a long median takes a session into a period that the set time wouldn't, but not past a restart"
     with scenarios {
-  with_lost_returns(() => {
+  with_log(lost_returns, _ => {
     set_rule("median", unreturned: 600)
     expect ends(admin(), between("11:00", "13:00")) == "di 12:00?, cy 14:00"
 
-    expect post_log(client("server", "north"), ["11:30 restart"]).status() == 200
+    post_as("north", ["11:30 restart"])
     expect ends(admin(), between("11:00", "13:00")) == "di 11:30?, cy 14:00"
   })
 }
 
 test "a department's median gives away nothing about another's sessions" with scenarios {
-  with_lost_returns(() => {
+  with_log(lost_returns, _ => {
     set_rule("median")
     physics = client("department", "physics")
     before = ends(physics)
-    _ = post_log(client("server", "south"), [
+    post_as("south", [
       "15:00 checkout fay matlab biology",
       "15:00 checkout gus stata biology",
       "15:07 return gus stata",
@@ -924,7 +918,7 @@ test "a department's median gives away nothing about another's sessions" with sc
 }
 
 test "the rule is kept if it's left out, outlasts a stop, and can be set back" with scenarios {
-  with_lost_returns(() => {
+  with_log(lost_returns, _ => {
     set_rule("median")
     expect admin().put("/settings", settings_of(none)).body == settings_of("median")
     if each(true, false) { send_sigterm() } else { kill() }
@@ -949,7 +943,7 @@ test "a change that leaves the rule out doesn't undo one that sets it at the sam
 }
 
 test "a bad or forbidden change of the rule changes nothing" with scenarios {
-  with_lost_returns(() => {
+  with_log(lost_returns, _ => {
     for bad in [
       `"mean"`,
       `"Median"`,
@@ -969,10 +963,6 @@ test "a bad or forbidden change of the rule changes nothing" with scenarios {
     expect client("buyer", "purchasing").put("/settings", settings_of("median")).status() == 403
     expect admin().get("/settings").body == settings_of("fixed")
   })
-}
-
-fn post_to_north(lines: [Text]) {
-  expect post_log(client("server", "north"), lines.map(line => line[..])).status() == 200
 }
 
 fn session_lines(
@@ -1002,7 +992,7 @@ test "a monitor's sessions are use, but don't shorten a refused person's stay" w
   with_server(() => {
     ann = session_lines("ann", moment("2026-03-02T09:00:00Z"), 3h)
     refused = List.filled_by(20, at => "09:{10 + at} refusal user{at} matlab physics")
-    post_to_north(ann + refused + monitor_log(length))
+    post_as("north", ann + refused + monitor_log(length))
     expect matlab_count() == seats
 
     used = admin().get("/usage?{whole_year}")
@@ -1013,32 +1003,28 @@ test "a monitor's sessions are use, but don't shorten a refused person's stay" w
 test "a monitor's sessions don't shorten those with no return" with scenarios {
   with_server(() => {
     set_rule("median")
-    post_to_north(
-      monitor_log(0s) + List.filled_by(4, at => "09:0{at} checkout user{at} matlab physics")
+    post_as(
+      "north",
+      monitor_log(0s) + List.filled_by(4, at => "09:0{at} checkout user{at} matlab physics"),
     )
     caller = if each(true, false) { admin() } else { client("department", "physics") }
     expect ends(caller).contains("user0 17:00?") and matlab_count() == 4
 
-    post_to_north(session_lines("ed", moment("2026-03-02T02:00:00Z"), 30m))
+    post_as("north", session_lines("ed", moment("2026-03-02T02:00:00Z"), 30m))
     expect ends(caller).contains("user0 09:30?")
   })
 }
 
 // Ann has 1,000 sessions of Matlab, and Bo has 10 of Stata.
-fn with_rare_stata(scene: fn()) {
-  with_server(() => {
-    starts = List.filled_by(1_000, index => moment(year.from) + 2h * index)
-    post_to_north(
-      starts.flat_map(start => session_lines("ann", start, 1h))
-        + starts[..10].flat_map(start => session_lines("bo", start, 1h, "stata"))
-    )
-    scene()
-  })
+fn rare_stata() -> List<Text> {
+  starts = List.filled_by(1_000, index => moment(year.from) + 2h * index)
+  starts.flat_map(start => session_lines("ann", start, 1h))
+    + starts[..10].flat_map(start => session_lines("bo", start, 1h, "stata"))
 }
 
 test "a sizing's percentage also holds for the programs of the license that's sized"
     with scenarios {
-  with_rare_stata(() => {
+  with_log(rare_stata(), _ => {
     licenses = [matlab(seats: 5), license(["stata"])]
     sized = admin().post("/sizing", body(licenses, `"max_refusal_percent":1`))
     expect sized.int_at("seats") == 1 and sized.int_at("allowed_refusals") == 10
@@ -1059,7 +1045,7 @@ test "a sizing's percentage also holds for the programs of the license that's si
 
 test "a plan's percentage also holds for the programs that have offers, taken together"
     with scenarios {
-  with_rare_stata(() => {
+  with_log(rare_stata(), _ => {
     (owned, offered) = (matlab(seats: 5), quoted(["matlab"], [(1, 100)]))
     for (first, aim, expected) in [
       (owned, `"max_refusal_percent":1`, "[5,1] for 60, refusing 0"),
@@ -1081,11 +1067,11 @@ fn is_unknown(reply: Reply, name: Str) -> Bool {
 test "a report refuses a filter that it doesn't take" with scenarios {
   with_server(() => {
     nine = moment("2026-03-02T09:00:00Z")
-    post_to_north(session_lines("ann", nine, 1h) + session_lines("bo", nine, 1h, "stata"))
+    post_as("north", session_lines("ann", nine, 1h) + session_lines("bo", nine, 1h, "stata"))
     expect admin().get("/timeline?{whole_day}&step=day&program=matlab").int_at("peaks.0.people")
       == 1
-    for report in ["sessions", "refusals", "usage", "timeline"] {
-      expect is_unknown(admin().get("/{report}?{whole_day}&programs=matlab"), "programs")
+    for report in Report.all {
+      expect is_unknown(admin().get("/{report.name}?{whole_day}&programs=matlab"), "programs")
     }
 
     expect is_unknown(admin().get("/usage?{whole_day}&step=day"), "step")
@@ -1169,7 +1155,7 @@ fn post_lines(lines: [Line], rule: UnreturnedRule) {
   expect admin().put("/settings", short).status() == 200
   for (name, is_north) in [("north", true), ("south", false)] {
     own = lines.filter(line => line.is_north == is_north).map(line => line.text())
-    expect post_log(client("server", name), own.map(text => text[..])).status() == 200
+    post_as(name, own)
   }
 }
 
@@ -1227,8 +1213,8 @@ fn reports_for_physics(lines: [Line], rule: UnreturnedRule) -> List<Text> {
   with_server(() => {
     post_lines(lines, rule)
     physics = client("department", "physics")
-    for report in ["sessions", "refusals", "usage", "timeline"] {
-      reply = physics.get("/{report}?{middle.query()}")
+    for report in Report.all {
+      reply = physics.get("/{report.name}?{middle.query()}")
       expect reply.status() == 200
       replies.push(reply.body)
     }
@@ -1307,10 +1293,8 @@ test "for any log, a sizing agrees with the replays that a buyer could ask for" 
   })
 }
 
-data TurnedAway is json.Json { program: Text }
-
 fn refusals_for(replay: Reply, programs: [Text]) -> Int {
-  json.decode<List<TurnedAway>>(replay.json_at("turned_away")).count(it => programs.has(it.program))
+  column(replay, "turned_away", "program").count(program => programs.has(program))
 }
 
 type OwnedSeats = Int where 0 <= it <= 3
@@ -1360,7 +1344,7 @@ test "for any log, a monitor changes nobody else's sessions, and not who is turn
     post_lines(lines, rule)
     request = body([license(["matlab", "stata"], seats: 1)])
     (listed, replayed) = (ends(admin()), admin().post("/replay", request))
-    post_to_north(monitor_log(1ms * length))
+    post_as("north", monitor_log(1ms * length))
     expect ends(admin()).ends_with(listed)
     expect admin().post("/replay", request).json_at("turned_away")
       == replayed.json_at("turned_away")
@@ -1441,12 +1425,9 @@ fn Question.licenses(self) -> List<AskedLicense> {
   @bundles.map(bundle => license(bundle.map(it => copy it.text), seats: 1))
 }
 
-data UsageRow is json.Json { program: Text }
-
 // The programs that have a row in the usage of the question's period.
 fn Question.used_programs(self) -> List<Text> {
-  rows = admin().get("/usage?{@period().query()}").json_at("programs")
-  json.decode<List<UsageRow>>(rows).map(row => row.program)
+  column(admin().get("/usage?{@period().query()}"), "programs", "program")
 }
 
 test "for any log, a replay names just the listed programs that have no row of usage" (
@@ -1496,16 +1477,8 @@ const all_time = Span { from: "0000-01-01T00:00:00Z", to: "9999-12-31T23:59:59Z"
 
 test "events at the ends of the calendar don't break the reports" with scenarios {
   with_server(() => {
-    event = json.object()
-      .put("at", each("0000-01-01T00:00:00Z", "9999-12-31T23:59:58Z"))
-      .put("line", 0)
-      .put("type", each("checkout", "refusal"))
-      .put("user", "ann")
-      .put("department", "physics")
-      .put("program", "matlab")
-      .finish()
-    expect client("server", "north").post("/events", "\{\"events\":[{event}]}").status() == 200
-
+    at = each("0000-01-01T00:00:00Z", "9999-12-31T23:59:58Z")
+    post_as("north", ["{at} {each("checkout", "refusal")} ann matlab physics"])
     expect ["sessions", "refusals"].sum(
       list => admin().get("/{list}?{all_time.query()}").int_at("total")
     ) == 1
@@ -1515,13 +1488,11 @@ test "events at the ends of the calendar don't break the reports" with scenarios
 
 test "a median as long as the calendar doesn't break the reports" with scenarios {
   with_server(() => {
-    events = [
-      `{"at":"0000-01-01T00:00:00Z","line":0,"type":"checkout","user":"ann","department":"physics","program":"matlab"}`,
-      `{"at":"9999-12-31T23:59:58Z","line":1,"type":"return","user":"ann","program":"matlab"}`,
-      `{"at":"9999-12-31T23:59:58Z","line":2,"type":"checkout","user":"bo","department":"physics","program":"matlab"}`,
-    ]
-    posted = client("server", "north").post("/events", "\{\"events\":[{events.join(",")}]}")
-    expect posted.status() == 200
+    post_as("north", [
+      "0000-01-01T00:00:00Z checkout ann matlab physics",
+      "9999-12-31T23:59:58Z return ann matlab",
+      "9999-12-31T23:59:58Z checkout bo matlab physics",
+    ])
     set_rule("median")
 
     expect admin().get("/sessions?{all_time.query()}").text_at("sessions.1.end")
@@ -1541,8 +1512,8 @@ fn set_up_department(name: Str) -> Customer {
     "10:00 restart",
   ])
   department = client("department", name)
-  for report in ["sessions", "refusals", "usage", "timeline"] {
-    expect department.get("/{report}?{whole_day}").status() == 200
+  for report in Report.all {
+    expect department.get("/{report.name}?{whole_day}").status() == 200
   }
 
   _ = admin().post("/replay", body([matlab(seats: 1)], period: day))
