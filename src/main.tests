@@ -1,31 +1,27 @@
 // These tests run the real server on a simulated network, disk and clock.
 import json
 import tasks
-import time
 import server/access_test { Customer }
 import server/request_search
-import server/scenarios { Reply, TestClient, anonymous, as_user, kill, send_sigterm, start }
+import server/scenarios { Reply, TestClient, anonymous, kill, send_sigterm, start }
 import server/two_worlds
 import ./history { UnreturnedRule }
 import ./samples { Department, Minute, Program, User }
+import ./scenes/helpers {
+  AskedLicense, Listed, Report, Span, admin, bearer, between, body, client, column, counts_at, day,
+  ends, is_refused, issue_key, license, matlab, matlab_offers, no_refusals, per_department, post_as,
+  post_log, quoted, set_rule, settings_of, summary, whole_day, whole_year, with_log, year,
+}
+import ./scenes/sample_logs {
+  Line, Lines, busy_morning, example_log, lost_returns, middle, moment, monitor_log, post_lines,
+  quotes, quotes_with, rare_stata, session_lines, short_log,
+}
 
-const admin_token = "a-long-token-for-the-tests"
+pub const admin_token = "a-long-token-for-the-tests"
 
-fn with_server(scene: fn()) {
+pub fn with_server(scene: fn()) {
   scenarios.run(main, settings: ["ADMIN_TOKENS=it:{admin_token}"], scene)
 }
-
-fn bearer(name: Str, token: Str) -> TestClient {
-  as_user(name).with_header("authorization", "Bearer {token}")
-}
-
-fn admin() -> TestClient { bearer("it", admin_token) }
-
-fn issue_key(role: Str, name: Str) -> Reply {
-  admin().post("/keys", json.object().put("role", role).put("name", name).finish())
-}
-
-fn client(role: Str, name: Str) -> TestClient { bearer(name, issue_key(role, name).text_at("key")) }
 
 test "only IT manages keys" with scenarios {
   with_server(() => {
@@ -56,44 +52,6 @@ test "a key survives a crash, is shown only once, and works until it's revoked" 
     expect admin().delete("/keys/{issued.text_at("id")}").status() == 404
   })
 }
-
-// Posts a log of 2 March 2026, whose lines are like "09:00 checkout ann matlab physics". A time
-// may also be given in full.
-fn post_log(server: TestClient, lines: [Text]) -> Reply {
-  var events = List<Text>()
-  for number, line in lines {
-    words = line.words().list()
-    at = if words[0].ends_with("Z") { copy words[0] } else { "2026-03-02T{words[0]}:00Z" }
-    var event = json.object().put("at", at).put("line", number)
-    for index, word in words[1..] {
-      event = event.put(["type", "user", "program", "department"][index], word)
-    }
-
-    events.push(event.finish())
-  }
-
-  server.post("/events", "\{\"events\":[{events.join(",")}]}")
-}
-
-// Posts as the license server of that name, and expects the log to be accepted.
-fn post_as(name: Str, lines: [Text]) {
-  expect post_log(client("server", name), lines).status() == 200
-}
-
-// Starts a server to which north has posted the log, and gives the scene a buyer.
-fn with_log(lines: [Text], scene: fn(TestClient)) {
-  with_server(() => {
-    post_as("north", lines)
-    scene(client("buyer", "purchasing"))
-  })
-}
-
-const short_log: List<Text> = [
-  "09:00 checkout ann matlab physics",
-  "09:05 refusal bo matlab biology",
-  "10:00 return ann matlab",
-  "11:00 restart",
-]
 
 test "a log that's posted again is saved once, but another server's is its own" with scenarios {
   with_server(() => {
@@ -140,21 +98,6 @@ test "whatever fails, an acknowledged batch is kept, and none is half saved" wit
       expect kept == 4 or kept == 0 and reply.end is not :status(200)
     }
   })
-}
-
-// A request's period, as it's written.
-data Span { from: Text, to: Text }
-
-fn Span.query(self) -> Text { "from={@from}&to={@to}" }
-
-const day = Span { from: "2026-03-02T00:00:00Z", to: "2026-03-03T00:00:00Z" }
-const year = Span { from: "2026-01-01T00:00:00Z", to: "2027-01-01T00:00:00Z" }
-const whole_day = day.query()
-const whole_year = year.query()
-
-// Part of that day, between times like "09:00".
-fn between(from: Str, to: Str) -> Span {
-  Span { from: "2026-03-02T{from}:00Z", to: "2026-03-02T{to}:00Z" }
 }
 
 test "a session is estimated until its return arrives, and ends at its own server's restart"
@@ -310,21 +253,6 @@ test "IT's settings are saved, and apply to logs that were already posted" with 
   })
 }
 
-// Matlab has two seats. Cy is refused twice and then gets in, and Di never gets into Maple.
-const busy_morning: List<Text> = [
-  "09:00 checkout ann matlab physics",
-  "09:10 checkout bo matlab biology",
-  "09:20 refusal cy matlab physics",
-  "09:25 refusal cy matlab physics",
-  "09:28 return bo matlab",
-  "09:30 checkout cy matlab physics",
-  "09:40 checkout ann stata physics",
-  "09:50 return ann stata",
-  "09:55 refusal di maple biology",
-  "10:00 return ann matlab",
-  "10:30 restart",
-]
-
 test "usage and its timeline count people at once, and a department's count its own"
     with scenarios {
   with_log(busy_morning, _ => {
@@ -443,39 +371,6 @@ test "a replay or a sizing may have 200 licenses of 30 programs each" with scena
   })
 }
 
-// README.md's example. Bo's session has no return, so it ends at the restart.
-const example_log: List<Text> = [
-  "09:00 checkout ann matlab physics",
-  "09:10 checkout bo stata biology",
-  "09:20 refusal cy matlab physics",
-  "09:22 refusal cy matlab physics",
-  "10:00 return ann matlab",
-  "11:00 restart",
-]
-
-data AskedOffer { seats: Int, price: Int }
-
-data AskedLicense is json.Json {
-  programs: List<Text>,
-  seats: Int?,
-  offers: List<AskedOffer>? = none,
-}
-
-fn license(programs: List<Text>, seats: Int? = none) -> AskedLicense {
-  AskedLicense { programs, seats }
-}
-
-fn matlab(seats: Int? = none) -> AskedLicense { license(["matlab"], seats) }
-
-// The body of a replay, a sizing or a plan. `limits` are JSON members, as text so that a test can
-// get them wrong.
-fn body(licenses: [AskedLicense], limits: Str = "", period: Span = year) -> Text {
-  members = "\"from\":\"{period.from}\",\"to\":\"{period.to}\",\"licenses\":{json.encode(licenses)}"
-  if limits.is_empty() { "\{{members}}" } else { "\{{members},{limits}}" }
-}
-
-const no_refusals = `"max_refusals":0`
-
 test "a sizing names a misspelled program, which adds no seats" with scenarios {
   with_log(example_log, buyer => {
     for (licenses, seats, unused) in [
@@ -521,10 +416,6 @@ test "a program that was only refused is used" with scenarios {
   })
 }
 
-fn is_refused(reply: Reply, code: Str) -> Bool {
-  reply.status() == 422 and reply.text_at("error") == code
-}
-
 test "a license with no use isn't sized, and only a buyer's good request is told so"
     with scenarios {
   with_log(example_log, buyer => {
@@ -555,15 +446,6 @@ test "a sizing says that a license has no use before it says that no count is en
   })
 }
 
-// One field of each item of a list.
-fn column(reply: Reply, list: Str, field: Str) -> List<Text> {
-  List.filled_by(reply.int_at("{list}.size"), at => reply.text_at("{list}.{at}.{field}"))
-}
-
-fn counts_at(reply: Reply, path: Str) -> Map<Text, Int> {
-  json.decode<Map<Text, Int>>(reply.json_at(path))
-}
-
 test "a replay counts each department's attempts, even if nobody is refused" with scenarios {
   with_log(example_log, buyer => {
     replayed = buyer.post("/replay", body([license(["matlab", "stata"], seats: 3)]))
@@ -572,8 +454,6 @@ test "a replay counts each department's attempts, even if nobody is refused" wit
       == Map.of_pairs([("biology", 1), ("physics", 2)])
   })
 }
-
-fn per_department(percent: Str) -> Text { `,"max_department_refusal_percent":` + percent }
 
 test "a sizing gives the smallest count that meets the department limit too" with scenarios {
   with_log(example_log, buyer => {
@@ -600,34 +480,6 @@ test "a sizing's department limit is a percentage, and doesn't replace the other
       expect buyer.post("/sizing", body([matlab()], limits)).status() == 400
     }
   })
-}
-
-// Each offer is a count and its price.
-fn quoted(programs: List<Text>, offers: [(Int, Int)]) -> AskedLicense {
-  AskedLicense {
-    programs,
-    seats: none,
-    offers: offers.map(((seats, price)) => AskedOffer { seats, price }),
-  }
-}
-
-fn quotes() -> List<AskedLicense> {
-  [
-    quoted(["matlab"], [(1, 100), (2, 180)]),
-    quoted(["stata"], [(1, 60)]),
-    quoted(["matlab", "stata"], [(1, 110), (3, 250)]),
-  ]
-}
-
-fn quotes_with(index: Size, changed: AskedLicense) -> List<AskedLicense> {
-  var licenses = quotes()
-  licenses[index] = changed
-  licenses
-}
-
-// A plan's seats, price and refusals.
-fn summary(plan: Reply) -> Text {
-  "{plan.json_at("seats")} for {plan.int_at("price")}, refusing {plan.int_at("replay.refusals")}"
 }
 
 test "a plan is the cheapest mix that meets the limit" with scenarios {
@@ -714,10 +566,6 @@ test "a plan says which license with offers has no use, but an owned one needs n
   })
 }
 
-fn matlab_offers(count: Size) -> AskedLicense {
-  quoted(["matlab"], List.filled_by(count, index => (index + 1, 100)))
-}
-
 test "a plan may have 10,000 mixes, however few its budget allows" with scenarios {
   with_log(example_log, buyer => {
     var licenses = List.filled(4, matlab_offers(9))
@@ -791,40 +639,6 @@ test "a plan doesn't buy a seat that would turn more people away" with scenarios
     expect summary(admin().post("/plan", body(licenses, `"budget":100`)))
       == "[0,1] for 0, refusing 1"
   })
-}
-
-// Matlab's returned sessions take 10, 30 and 120 minutes. Ed's and Di's returns were lost.
-const lost_returns: List<Text> = [
-  "08:00 checkout ann matlab physics",
-  "08:10 return ann matlab",
-  "09:00 checkout bo matlab physics",
-  "09:00 checkout ed stata physics",
-  "09:30 return bo matlab",
-  "10:00 checkout di matlab physics",
-  "12:00 checkout cy matlab physics",
-  "14:00 return cy matlab",
-]
-
-fn settings_of(rule: Str?, retry: Int = 600, unreturned: Int = 28_800) -> Text {
-  others =
-    json.object().put("retry_interval_seconds", retry).put("unreturned_session_seconds", unreturned)
-  if rule is some(name) {
-    others.put("unreturned_session_rule", name).finish()
-  } else {
-    others.finish()
-  }
-}
-
-fn set_rule(rule: Str, unreturned: Int = 28_800) {
-  wanted = settings_of(rule, unreturned: unreturned)
-  expect admin().put("/settings", wanted).body == wanted
-}
-
-// Each session's user and the time of day at which it ends, with a ? if that's estimated.
-fn ends(caller: TestClient, period: Span = year) -> Text {
-  json.decode<List<Listed>>(caller.get("/sessions?{period.query()}").json_at("sessions"))
-    .map(it => "{it.user} {"{it.end}"[11..16]}{if it.is_estimated { "?" } else { "" }}")
-    .join(", ")
 }
 
 fn matlab_peak(caller: TestClient) -> Int {
@@ -965,24 +779,6 @@ test "a bad or forbidden change of the rule changes nothing" with scenarios {
   })
 }
 
-fn session_lines(
-  user: Str,
-  start: Moment,
-  length: Duration,
-  program: Str = "matlab",
-) -> List<Text> {
-  ["{start} checkout {user} {program} physics", "{start + length} return {user} {program}"]
-}
-
-fn moment(text: Str) -> Moment { time.parse(text) else panic("not a time") }
-
-// Ten sessions, 20 minutes apart.
-fn monitor_log(length: Duration) -> List<Text> {
-  List
-    .filled_by(10, probe => moment("2026-03-02T01:00:00Z") + 20m * probe)
-    .flat_map(start => session_lines("monitor", start, length))
-}
-
 fn matlab_count() -> Int {
   admin().post("/sizing", body([matlab()], no_refusals)).int_at("seats")
 }
@@ -1013,13 +809,6 @@ test "a monitor's sessions don't shorten those with no return" with scenarios {
     post_as("north", session_lines("ed", moment("2026-03-02T02:00:00Z"), 30m))
     expect ends(caller).contains("user0 09:30?")
   })
-}
-
-// Ann has 1,000 sessions of Matlab, and Bo has 10 of Stata.
-fn rare_stata() -> List<Text> {
-  starts = List.filled_by(1_000, index => moment(year.from) + 2h * index)
-  starts.flat_map(start => session_lines("ann", start, 1h))
-    + starts[..10].flat_map(start => session_lines("bo", start, 1h, "stata"))
 }
 
 test "a sizing's percentage also holds for the programs of the license that's sized"
@@ -1081,14 +870,6 @@ test "a report refuses a filter that it doesn't take" with scenarios {
   })
 }
 
-// Each report's parameters besides `from` and `to`, by README.md.
-table Report | takes: Str {
-  sessions   | "program offset limit"
-  refusals   | "program offset limit"
-  usage      | "program"
-  timeline   | "program step"
-}
-
 table Parameter | value: Str {
   program       | "matlab"
   offset        | "1"
@@ -1124,43 +905,6 @@ test "each report takes just its own parameters, and names any other" (
     expect admin().get("/{report.name}?{whole_day}&%70rogram=matlab").status() == 200
   })
 }
-
-type Kind = checkout | checkin | refusal | restart
-
-data Line {
-  at: Minute,
-  kind: Kind,
-  user: User,
-  program: Program,
-  department: Department,
-  is_north: Bool,
-}
-
-type Lines = List<Line> where it.size <= 30
-
-// Lines fall before, in and after this period.
-const middle = between("09:10", "09:35")
-
-fn Line.text(self) -> Text {
-  "09:{@at.zero_pad(2)} " + match @kind {
-    :restart => "restart"
-    :checkin => "return {@user.name} {@program.name}"
-    :checkout | :refusal => "{@kind.name} {@user.name} {@program.name} {@department.name}"
-  }
-}
-
-// Posts the lines as they come, which isn't the order of time, with settings that suit 40 minutes.
-fn post_lines(lines: [Line], rule: UnreturnedRule) {
-  short = settings_of(rule.name, retry: 180, unreturned: 900)
-  expect admin().put("/settings", short).status() == 200
-  for (name, is_north) in [("north", true), ("south", false)] {
-    own = lines.filter(line => line.is_north == is_north).map(line => line.text())
-    post_as(name, own)
-  }
-}
-
-data Listed { user: Text, program: Text, start: Moment, end: Moment, is_estimated: Bool }
-Listed is json.Json
 
 // Someone who arrives needs a seat beside each earlier person who hasn't left.
 fn most_at_once(listed: [Listed]) -> Int {
