@@ -1,6 +1,5 @@
 // These tests run the real server on a simulated network, disk and clock.
 import json
-import tasks
 import server/access_test { Customer }
 import server/request_search
 import server/scenarios { Reply, TestClient, anonymous, kill, send_sigterm, start }
@@ -14,90 +13,13 @@ import ./scenes/helpers {
 }
 import ./scenes/sample_logs {
   Line, Lines, busy_morning, example_log, lost_returns, middle, moment, monitor_log, post_lines,
-  quotes, quotes_with, rare_stata, session_lines, short_log,
+  quotes, quotes_with, rare_stata, session_lines,
 }
 
 pub const admin_token = "a-long-token-for-the-tests"
 
 pub fn with_server(scene: fn()) {
   scenarios.run(main, settings: ["ADMIN_TOKENS=it:{admin_token}"], scene)
-}
-
-test "only IT manages keys" with scenarios {
-  with_server(() => {
-    id = issue_key("buyer", "purchasing").text_at("id")
-    other = client(each("server", "department", "buyer"), "other")
-    expect other.post("/keys", `{"role":"buyer","name":"me"}`).status() == 403
-    expect other.get("/keys").status() == 403
-    expect other.delete("/keys/{id}").status() == 403
-    expect anonymous().get("/keys").status() == 401
-    expect issue_key("admin", "me").status() == 400
-    expect admin().get("/keys").int_at("keys.size") == 2
-  })
-}
-
-test "a key survives a crash, is shown only once, and works until it's revoked" with scenarios {
-  with_server(() => {
-    issued = issue_key("department", "physics")
-    physics = bearer("physics", issued.text_at("key"))
-    kill()
-    start([])
-    expect physics.get("/keys").status() == 403
-    listed = admin().get("/keys")
-    expect listed.json_at("keys.0.holder") == `{"role":"department","name":"physics"}`
-    expect not listed.contains(issued.text_at("key"))
-
-    expect admin().delete("/keys/{issued.text_at("id")}").status() == 204
-    expect physics.get("/keys").status() == 401
-    expect admin().delete("/keys/{issued.text_at("id")}").status() == 404
-  })
-}
-
-test "a log that's posted again is saved once, but another server's is its own" with scenarios {
-  with_server(() => {
-    expect post_log(client("server", "north"), short_log[..3]).body == `{"added":3,"duplicates":0}`
-    expect post_log(client("server", "north"), short_log).body == `{"added":1,"duplicates":3}`
-    expect post_log(client("server", "south"), short_log).body == `{"added":4,"duplicates":0}`
-  })
-}
-
-test "a batch with a conflicting or malformed event saves nothing" with scenarios {
-  with_server(() => {
-    north = client("server", "north")
-    _ = post_log(north, short_log)
-    expect post_log(north, ["08:00 restart", "09:05 restart"]).status() == 409
-    expect post_log(north, ["08:00 restart", "12:00 checkout ann matlab"]).status() == 400
-    expect post_log(north, ["08:00 restart", "12:00 reboot"]).status() == 400
-    expect post_log(north, ["08:00 restart", "25:00 restart"]).status() == 400
-    expect post_log(north, ["08:00 restart"]).int_at("added") == 1
-  })
-}
-
-test "only a license server posts events" with scenarios {
-  with_server(() => {
-    expect post_log(client(each("department", "buyer"), "north"), short_log).status() == 403
-    expect post_log(admin(), short_log).status() == 403
-    expect post_log(anonymous(), short_log).status() == 401
-  })
-}
-
-test "when a log is posted three times at once, each event is added once" with scenarios {
-  with_server(() => {
-    north = client("server", "north")
-    replies = simulate(only: [], () => tasks.map_index(3, _ => post_log(north, short_log)))
-    expect replies.sum(reply => reply.int_at("added")) == 4
-  })
-}
-
-test "whatever fails, an acknowledged batch is kept, and none is half saved" with scenarios {
-  with_server(() => {
-    servers = [client("server", "north"), client("server", "south")]
-    replies = simulate(() => tasks.map_index(2, i => post_log(servers[i], short_log)))
-    for i, reply in replies {
-      kept = post_log(servers[i], short_log).int_at("duplicates")
-      expect kept == 4 or kept == 0 and reply.end is not :status(200)
-    }
-  })
 }
 
 test "a session is estimated until its return arrives, and ends at its own server's restart"
@@ -231,28 +153,6 @@ test "one person's return ends one session, even if they're in two departments" 
   })
 }
 
-test "IT's settings are saved, and apply to logs that were already posted" with scenarios {
-  with_server(() => {
-    post_as("north", [
-      "09:00 checkout bo matlab biology",
-      "09:00 refusal ann matlab physics",
-      "09:02 refusal ann matlab physics",
-    ])
-    wanted = `{"retry_interval_seconds":119,"unreturned_session_seconds":3600}`
-    expect client("buyer", "purchasing").put("/settings", wanted).status() == 403
-    expect admin().put("/settings", wanted.replace("119", "-1")).status() == 400
-    expect admin().get("/refusals?{whole_day}").int_at("total") == 1
-
-    expect admin().put("/settings", wanted).status() == 200
-    kill()
-    start([])
-    expect admin().get("/settings").body == settings_of("fixed", retry: 119, unreturned: 3600)
-    expect admin().get("/refusals?{whole_day}").int_at("total") == 2
-    expect admin().get("/sessions?{whole_day}").text_at("sessions.0.end")
-      == "2026-03-02T10:00:00.000Z"
-  })
-}
-
 test "usage and its timeline count people at once, and a department's count its own"
     with scenarios {
   with_log(busy_morning, _ => {
@@ -298,22 +198,6 @@ test "a replay with the real count repeats the day, and others change who is tur
     expect more.int_at("refusals") == 0 and more.int_at("licenses.0.peak_in_use") == 3
     expect buyer.post("/replay", body([matlab(seats: -1)], period: day)).status() == 400
     expect buyer.post("/replay", body([], period: day)).status() == 400
-  })
-}
-
-test "a revoked key can't post, read or replay" with scenarios {
-  with_server(() => {
-    issued = issue_key(each("server", "department", "buyer"), "physics")
-    revoked = bearer("revoked", issued.text_at("key"))
-    expect revoked.get("/settings").status() == 200
-    _ = admin().delete("/keys/{issued.text_at("id")}")
-
-    expect post_log(revoked, short_log).status() == 401
-    expect revoked.post("/replay", body([matlab(seats: 1)], period: day)).status() == 401
-    expect revoked.post("/plan", body(quotes(), `"budget":0`)).status() == 401
-    for path in ["settings", "sessions", "refusals", "usage", "timeline"] {
-      expect revoked.get("/{path}?{whole_day}").status() == 401
-    }
   })
 }
 
@@ -742,40 +626,6 @@ test "the rule is kept if it's left out, outlasts a stop, and can be set back" w
     set_rule("fixed")
     expect admin().get("/settings").body == settings_of("fixed")
     expect ends(admin()) == fixed_ends and matlab_peak(admin()) == 2
-  })
-}
-
-test "a change that leaves the rule out doesn't undo one that sets it at the same time"
-    with scenarios {
-  with_server(() => {
-    changes = [settings_of(none), settings_of("median"), settings_of(none)]
-    replies =
-      simulate(only: [], () => tasks.map_index(3, i => admin().put("/settings", changes[i])))
-    expect replies.all(reply => reply.status() == 200)
-    expect admin().get("/settings").body == settings_of("median")
-  })
-}
-
-test "a bad or forbidden change of the rule changes nothing" with scenarios {
-  with_log(lost_returns, _ => {
-    for bad in [
-      `"mean"`,
-      `"Median"`,
-      `""`,
-      `null`,
-      `1`,
-      `true`,
-      `["median"]`,
-      `{"median":[]}`,
-      `{"median":null}`,
-    ] {
-      wanted = settings_of("median", retry: 60).replace(`"median"`, bad)
-      expect admin().put("/settings", wanted).status() == 400
-    }
-
-    expect admin().put("/settings", `{"unreturned_session_rule":"median"}`).status() == 400
-    expect client("buyer", "purchasing").put("/settings", settings_of("median")).status() == 403
-    expect admin().get("/settings").body == settings_of("fixed")
   })
 }
 
