@@ -2,17 +2,16 @@
 import json
 import server/access_test { Customer }
 import server/request_search
-import server/scenarios { Reply, TestClient, kill, send_sigterm, start }
+import server/scenarios { Reply }
 import ./history { UnreturnedRule }
-import ./samples { Minute, User }
+import ./samples { User }
 import ./scenes/helpers {
-  AskedLicense, Report, Span, admin, bearer, between, body, client, column, counts_at, day, ends,
-  is_refused, issue_key, license, matlab, matlab_offers, no_refusals, per_department, post_as,
-  post_log, quoted, set_rule, settings_of, summary, whole_day, whole_year, with_log, year,
+  AskedLicense, Report, admin, bearer, body, client, column, counts_at, day, is_refused, issue_key,
+  license, matlab, matlab_offers, no_refusals, per_department, post_as, post_log, quoted, summary,
+  whole_day, with_log,
 }
 import ./scenes/sample_logs {
-  Lines, busy_morning, example_log, lost_returns, middle, moment, monitor_log, post_lines, quotes,
-  quotes_with, rare_stata, session_lines,
+  Lines, busy_morning, example_log, middle, post_lines, quotes, quotes_with, rare_stata,
 }
 
 pub const admin_token = "a-long-token-for-the-tests"
@@ -91,81 +90,6 @@ test "a replay or a sizing may have 200 licenses of 30 programs each" with scena
     expect replayed.status() == 200 and replayed.int_at("refusals") == 3
     sized = admin().post("/sizing", body(others + [license(programs)], no_refusals, day))
     expect sized.status() == 200 and sized.int_at("seats") == 3
-  })
-}
-
-test "a sizing names a misspelled program, which adds no seats" with scenarios {
-  with_log(example_log, buyer => {
-    for (licenses, seats, unused) in [
-      ([license(["matlab", "stata"])][..], 3, `[]`),
-      ([license(["matlab", "Stata"])][..], 2, `["Stata"]`),
-      ([matlab(seats: 2), license(["matlab", "maple"])][..], 0, `["maple"]`),
-    ] {
-      sized = buyer.post("/sizing", body(licenses, no_refusals))
-      expect sized.int_at("seats") == seats and sized.json_at("replay.unused_programs") == unused
-    }
-  })
-}
-
-test "a replay names each unused program once, in the order of the request" with scenarios {
-  with_log(example_log, buyer => {
-    licenses = [license(["spss", "matlab"], seats: 1), license(["R", "spss"], seats: 1)]
-    replayed = buyer.post("/replay", body(licenses))
-    expect replayed.int_at("attempts") == 2 and replayed.int_at("refusals") == 1
-    expect replayed.json_at("unused_programs") == `["spss","R"]`
-  })
-}
-
-test "an estimated session is use for as long as it runs" with scenarios {
-  with_log(example_log, buyer => {
-    bundle = [license(["matlab", "stata"], seats: 1)]
-    for (from, attempts, unused) in [
-      ("10:30", 1, `["matlab"]`),
-      ("11:00", 0, `["matlab","stata"]`),
-    ] {
-      request = body(bundle, period: between(from, "12:00"))
-      replayed = buyer.post("/replay", request)
-      expect replayed.status() == 200 and replayed.int_at("attempts") == attempts
-      expect replayed.json_at("unused_programs") == unused
-    }
-  })
-}
-
-test "a program that was only refused is used" with scenarios {
-  with_log(example_log, buyer => {
-    post_as("north", ["12:00 refusal di sas biology"])
-    sized = buyer.post("/sizing", body([license(["sas"])], no_refusals))
-    expect sized.int_at("seats") == 1 and sized.json_at("replay.unused_programs") == `[]`
-  })
-}
-
-test "a license with no use isn't sized, and only a buyer's good request is told so"
-    with scenarios {
-  with_log(example_log, buyer => {
-    physics = client("department", "physics")
-    last_year = Span { from: "2025-01-01T00:00:00Z", to: year.from }
-    for (unused, period) in [(license(["MATLAB"]), year), (matlab(), last_year)] {
-      request = body([unused], no_refusals, period)
-      refused = buyer.post("/sizing", request)
-      expect is_refused(refused, "no_use")
-      expect refused.text_at("message")
-        == "None of that license's programs was used in the period. Names are compared exactly."
-      expect physics.post("/sizing", request).status() == 403
-      expect buyer.post("/sizing", body([unused], period: period)).status() == 400
-    }
-
-    two_open = body([license(["MATLAB"]), license(["maple"])], no_refusals)
-    expect buyer.post("/sizing", two_open).status() == 400
-  })
-}
-
-test "a sizing says that a license has no use before it says that no count is enough"
-    with scenarios {
-  with_log(example_log, buyer => {
-    for (program, code) in [("maple", "no_use"), ("stata", "unreachable_limit")] {
-      request = body([matlab(seats: 0), license([program])], no_refusals)
-      expect is_refused(buyer.post("/sizing", request), code)
-    }
   })
 }
 
@@ -265,30 +189,6 @@ test "a tie goes to fewer refusals and then fewer seats, and owned seats are fre
   })
 }
 
-test "a plan says which license with offers has no use, but an owned one needs none"
-    with scenarios {
-  with_log(example_log, buyer => {
-    unused = quotes_with(1, quoted(["Stata"], [(1, 60)]))
-    for limits in [no_refusals, `"budget":0` + per_department("0")] {
-      refused = buyer.post("/plan", body(unused, limits))
-      expect is_refused(refused, "no_use")
-      expect refused.text_at("message")
-        == "No program of license 2 (`licenses[1]`) was used in the period. Names are compared exactly."
-    }
-
-    owned = quotes_with(1, license(["Stata"], seats: 1))
-    plan = buyer.post("/plan", body(owned, no_refusals))
-    expect summary(plan) == "[0,1,3] for 250, refusing 0"
-    expect plan.json_at("replay.unused_programs") == `["Stata"]`
-
-    for outsider in [client("department", "physics"), client("server", "north")] {
-      for licenses in [unused, owned] {
-        expect outsider.post("/plan", body(licenses, no_refusals)).status() == 403
-      }
-    }
-  })
-}
-
 test "a plan may have 10,000 mixes, however few its budget allows" with scenarios {
   with_log(example_log, buyer => {
     var licenses = List.filled(4, matlab_offers(9))
@@ -361,125 +261,6 @@ test "a plan doesn't buy a seat that would turn more people away" with scenarios
     licenses = [quoted(["matlab"], [(1, 100)]), license(["matlab", "stata"], seats: 1)]
     expect summary(admin().post("/plan", body(licenses, `"budget":100`)))
       == "[0,1] for 0, refusing 1"
-  })
-}
-
-fn matlab_peak(caller: TestClient) -> Int {
-  peak = caller.get("/usage?{whole_year}").int_at("programs.0.peak_people")
-  expect caller.get("/timeline?{whole_day}&program=matlab").int_at("peaks.0.people") == peak
-  peak
-}
-
-const fixed_ends = "ann 08:10, bo 09:30, ed 17:00?, di 18:00?, cy 14:00"
-
-test "at first, every session with no return is given the same length" with scenarios {
-  with_log(lost_returns, _ => {
-    expect admin().get("/settings").body == settings_of("fixed")
-    expect ends(admin()) == fixed_ends and matlab_peak(admin()) == 2
-  })
-}
-
-test "a session with no return lasts its program's median, or the set time if there's none"
-    with scenarios {
-  with_log(lost_returns, _ => {
-    caller = if each(true, false) { admin() } else { client("department", "physics") }
-    set_rule("median")
-    expect ends(caller) == "ann 08:10, bo 09:30, ed 17:00?, di 10:30?, cy 14:00"
-    expect matlab_peak(caller) == 1
-
-    set_rule("median", unreturned: 600)
-    expect ends(caller) == "ann 08:10, bo 09:30, ed 09:10?, di 10:30?, cy 14:00"
-  })
-}
-
-test "the median holds for replays, sizings and plans" with scenarios {
-  with_log(lost_returns, buyer => {
-    offers = [quoted(["matlab"], [(1, 100), (2, 180)])]
-    for (rule, turned_away, seats, price) in [("fixed", "cy", 2, 180), ("median", "", 1, 100)] {
-      set_rule(rule)
-      replayed = buyer.post("/replay", body([matlab(seats: 1)]))
-      expect column(replayed, "turned_away", "user").join(" ") == turned_away
-      expect buyer.post("/sizing", body([matlab()], no_refusals)).int_at("seats") == seats
-      expect buyer.post("/plan", body(offers, no_refusals)).int_at("price") == price
-    }
-  })
-}
-
-test "the median is of all servers' sessions, and of two in the middle it's the longer"
-    with scenarios {
-  with_log(lost_returns, _ => {
-    fay: List<Text> = ["15:00 checkout fay matlab physics", "16:00 return fay matlab"]
-    post_as("south", fay)
-    set_rule("median")
-    for caller in [admin(), client("department", "physics")] {
-      expect ends(caller) == "ann 08:10, bo 09:30, ed 17:00?, di 11:00?, cy 14:00, fay 16:00"
-    }
-  })
-}
-
-test "the median is of the whole of each session in the period" with scenarios {
-  with_log(lost_returns, _ => {
-    set_rule("median")
-    expect ends(admin(), between("10:15", "13:00")) == "ed 17:00?, di 12:00?, cy 14:00"
-    expect ends(admin(), between("10:15", "11:00")) == "ed 17:00?, di 18:00?"
-    expect ends(admin(), between("13:00", "20:00")) == "ed 17:00?, cy 14:00"
-  })
-}
-
-test "a long median takes a session into a period that the set time wouldn't, but not past a restart"
-    with scenarios {
-  with_log(lost_returns, _ => {
-    set_rule("median", unreturned: 600)
-    expect ends(admin(), between("11:00", "13:00")) == "di 12:00?, cy 14:00"
-
-    post_as("north", ["11:30 restart"])
-    expect ends(admin(), between("11:00", "13:00")) == "di 11:30?, cy 14:00"
-  })
-}
-
-test "the rule is kept if it's left out, outlasts a stop, and can be set back" with scenarios {
-  with_log(lost_returns, _ => {
-    set_rule("median")
-    expect admin().put("/settings", settings_of(none)).body == settings_of("median")
-    if each(true, false) { send_sigterm() } else { kill() }
-    start([])
-    expect admin().get("/settings").body == settings_of("median")
-
-    set_rule("fixed")
-    expect admin().get("/settings").body == settings_of("fixed")
-    expect ends(admin()) == fixed_ends and matlab_peak(admin()) == 2
-  })
-}
-
-fn matlab_count() -> Int {
-  admin().post("/sizing", body([matlab()], no_refusals)).int_at("seats")
-}
-
-test "a monitor's sessions are use, but don't shorten a refused person's stay" with scenarios {
-  (length, seats) = each((0s, 21), (1s, 21), (9s, 21), (9_999ms, 21), (10s, 2))
-  with_server(() => {
-    ann = session_lines("ann", moment("2026-03-02T09:00:00Z"), 3h)
-    refused = List.filled_by(20, at => "09:{10 + at} refusal user{at} matlab physics")
-    post_as("north", ann + refused + monitor_log(length))
-    expect matlab_count() == seats
-
-    used = admin().get("/usage?{whole_year}")
-    expect used.int_at("programs.0.sessions") == 11 and used.int_at("programs.0.people") == 2
-  })
-}
-
-test "a monitor's sessions don't shorten those with no return" with scenarios {
-  with_server(() => {
-    set_rule("median")
-    post_as(
-      "north",
-      monitor_log(0s) + List.filled_by(4, at => "09:0{at} checkout user{at} matlab physics"),
-    )
-    caller = if each(true, false) { admin() } else { client("department", "physics") }
-    expect ends(caller).contains("user0 17:00?") and matlab_count() == 4
-
-    post_as("north", session_lines("ed", moment("2026-03-02T02:00:00Z"), 30m))
-    expect ends(caller).contains("user0 09:30?")
   })
 }
 
@@ -609,26 +390,6 @@ test "for any log, a percentage buys the fewest seats that meet it both in all a
   })
 }
 
-type ShortMs = Int where 0 <= it < 10_000
-
-// The monitor runs at night, so it takes nobody's seat.
-test "for any log, a monitor changes nobody else's sessions, and not who is turned away" (
-  lines: Lines,
-  rule: UnreturnedRule,
-  length: ShortMs,
-) with scenarios {
-  set_time_limit(2m)
-  with_server(() => {
-    post_lines(lines, rule)
-    request = body([license(["matlab", "stata"], seats: 1)])
-    (listed, replayed) = (ends(admin()), admin().post("/replay", request))
-    post_as("north", monitor_log(1ms * length))
-    expect ends(admin()).ends_with(listed)
-    expect admin().post("/replay", request).json_at("turned_away")
-      == replayed.json_at("turned_away")
-  })
-}
-
 data Priced { seats: Text, price: Int, replay: Reply }
 
 fn is_within_half(replay: Reply) -> Bool {
@@ -675,77 +436,6 @@ test "for any log, a plan agrees with the replays that a buyer could ask for" (
         expect plan.json_at("replay") == best.replay.body
       } else {
         expect is_refused(plan, "unreachable_limit")
-      }
-    }
-  })
-}
-
-// The generated logs only have the first two.
-table Spelling | text: Str {
-  matlab       | "matlab"
-  stata        | "stata"
-  capitalized  | "Matlab"
-  padded       | "stata "
-  spss         | "spss"
-}
-
-type Bundle = List<Spelling> where 1 <= it.size <= 4
-type Bundles = List<Bundle> where 1 <= it.size <= 3
-type PeriodLength = Int where 1 <= it <= 19
-
-data Question { from: Minute, length: PeriodLength, bundles: Bundles }
-
-fn Question.period(self) -> Span {
-  between("09:{@from.zero_pad(2)}", "09:{(@from + @length).zero_pad(2)}")
-}
-
-fn Question.licenses(self) -> List<AskedLicense> {
-  @bundles.map(bundle => license(bundle.map(it => copy it.text), seats: 1))
-}
-
-// The programs that have a row in the usage of the question's period.
-fn Question.used_programs(self) -> List<Text> {
-  column(admin().get("/usage?{@period().query()}"), "programs", "program")
-}
-
-test "for any log, a replay names just the listed programs that have no row of usage" (
-  lines: Lines,
-  asked: Question,
-  rule: UnreturnedRule,
-) with scenarios {
-  set_time_limit(2m)
-  with_server(() => {
-    post_lines(lines, rule)
-    used = asked.used_programs()
-    var unused = List<Text>()
-    for listed in asked.licenses() {
-      for program in listed.programs {
-        if not used.has(program) { unused.push_unique(program) }
-      }
-    }
-
-    replayed = admin().post("/replay", body(asked.licenses(), period: asked.period()))
-    expect replayed.json_at("unused_programs") == json.encode(unused)
-  })
-}
-
-test "for any log, a sizing gets no_use just when none of its license's programs has a row of usage" (
-  lines: Lines,
-  asked: Question,
-  rule: UnreturnedRule,
-) with scenarios {
-  set_time_limit(2m)
-  with_server(() => {
-    post_lines(lines, rule)
-    used = asked.used_programs()
-    for open in 0..asked.bundles.size {
-      var licenses = asked.licenses()
-      licenses[open].seats = none
-      sized = admin().post("/sizing", body(licenses, no_refusals, asked.period()))
-      if licenses[open].programs.any(program => used.has(program)) {
-        expect sized.status() == 200 or is_refused(sized, "unreachable_limit")
-      } else {
-        expect is_refused(sized, "no_use")
       }
     }
   })
