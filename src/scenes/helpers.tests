@@ -120,6 +120,10 @@ pub fn matlab_offers(count: Size) -> AskedLicense {
   quoted(["matlab"], List.filled_by(count, index => (index + 1, 100)))
 }
 
+pub fn matlab_and_bundle(seats: [Int?]) -> List<AskedLicense> {
+  [license(["matlab"], seats[0]), license(["matlab", "stata"], seats[1])]
+}
+
 // The body of a replay, a sizing or a plan. `limits` are JSON members, as text so that a test can
 // get them wrong.
 pub fn body(licenses: [AskedLicense], limits: Str = "", period: Span = year) -> Text {
