@@ -22,7 +22,7 @@ pub fn client(role: Str, name: Str) -> TestClient {
 // Logs and settings
 
 // Posts a log of 2 March 2026, whose lines are like "09:00 checkout ann matlab physics". A time
-// may also be given in full.
+// may also be given in full, and a checkout may end with a handle.
 pub fn post_log(server: TestClient, lines: [Text]) -> Reply {
   var events = List<Text>()
   for number, line in lines {
@@ -30,7 +30,7 @@ pub fn post_log(server: TestClient, lines: [Text]) -> Reply {
     at = if words[0].ends_with("Z") { copy words[0] } else { "2026-03-02T{words[0]}:00Z" }
     var event = json.object().put("at", at).put("line", number)
     for index, word in words[1..] {
-      event = event.put(["type", "user", "program", "department"][index], word)
+      event = event.put(["type", "user", "program", "department", "handle"][index], word)
     }
 
     events.push(event.finish())

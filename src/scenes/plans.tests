@@ -149,6 +149,23 @@ test "a plan may have 10,000 mixes, however few its budget allows" with scenario
   })
 }
 
+test "a plan names its first license with no use, and a broken form comes before too many mixes"
+    with scenarios {
+  with_log(rare_stata(), buyer => {
+    offers = ["matlab", "sas", "spss"].map(program => quoted([program], [(1, 100)]))
+    unused = buyer.post("/plan", body(offers, `"budget":100`))
+    expect is_refused(unused, "no_use") and unused.text_at("message").contains("license 2 ")
+
+    for (limits, code) in [
+      (`"budget":100`, "too_many_mixes"),
+      (`"budget":100,"max_refusals":0`, "invalid"),
+    ] {
+      refused = buyer.post("/plan", body(List.filled(2, matlab_offers(100)), limits))
+      expect refused.status() == 400 and refused.text_at("error") == code
+    }
+  })
+}
+
 test "the largest offers add up" with scenarios {
   with_log(example_log, buyer => {
     largest = [(1_000_000_000, 1_000_000_000_000)]

@@ -3,10 +3,10 @@ import server/scenarios
 import /src/history { UnreturnedRule }
 import /src/main { with_server }
 import ./helpers {
-  admin, body, client, counts_at, day, license, matlab, matlab_and_bundle, no_refusals, whole_day,
-  with_log,
+  admin, body, client, column, counts_at, day, license, matlab, matlab_and_bundle, no_refusals,
+  post_as, whole_day, whole_year, with_log,
 }
-import ./sample_logs { Lines, busy_morning, example_log, middle, post_lines }
+import ./sample_logs { Lines, busy_morning, example_log, middle, moment, post_lines, session_lines }
 
 test "only buyers and IT replay" with scenarios {
   with_server(() => {
@@ -34,6 +34,20 @@ test "a replay with the real count repeats the day, and others change who is tur
     expect more.int_at("refusals") == 0 and more.int_at("licenses.0.peak_in_use") == 3
     expect buyer.post("/replay", body([matlab(seats: -1)], period: day)).status() == 400
     expect buyer.post("/replay", body([], period: day)).status() == 400
+  })
+}
+
+test "sessions that start together go by their servers' names, and then by their lines"
+    with scenarios {
+  with_server(() => {
+    nine = moment("2026-03-02T09:00:00Z")
+    post_as("south", session_lines("ann", nine, 1h))
+    post_as("north", session_lines("cy", nine, 1h) + session_lines("bo", nine, 1h))
+    expect column(admin().get("/sessions?{whole_year}"), "sessions", "user") == ["cy", "bo", "ann"]
+    for (seats, turned_away) in [(1, "bo ann"), (2, "ann")] {
+      replayed = admin().post("/replay", body([matlab(seats)]))
+      expect column(replayed, "turned_away", "user").join(" ") == turned_away
+    }
   })
 }
 

@@ -5,8 +5,8 @@ import /src/history { UnreturnedRule }
 import /src/main { with_server }
 import /src/samples { Program, User }
 import ./helpers {
-  Listed, Report, Span, admin, between, body, client, day, matlab, no_refusals, post_as, post_log,
-  set_rule, whole_day, with_log,
+  Listed, Report, Span, admin, between, body, client, day, ends, matlab, no_refusals, post_as,
+  post_log, set_rule, whole_day, with_log, year,
 }
 import ./sample_logs { Lines, busy_morning, middle, moment, post_lines, session_lines }
 
@@ -28,6 +28,18 @@ test "a session is estimated until its return arrives, and ends at its own serve
     returned = admin().get("/sessions?{whole_day}")
     expect returned.text_at("sessions.0.end") == "2026-03-02T10:00:00.000Z"
     expect returned.json_at("sessions.0.is_estimated") == "false"
+  })
+}
+
+test "a return with another handle or spelling is accepted, and ends no session" with scenarios {
+  with_server(() => {
+    post_as("north", [
+      "09:00 checkout ann matlab physics 7",
+      "09:00 checkout bo matlab physics",
+      "10:00 return ann matlab",
+      "10:00 return Bo matlab",
+    ])
+    expect ends(admin()) == "ann 17:00?, bo 17:00?"
   })
 }
 
@@ -91,6 +103,22 @@ test "retries are folded across servers, and a department sees only its own" wit
   })
 }
 
+test "only the refusals in the period that the caller may see are folded" with scenarios {
+  with_log(["09:58 refusal ann matlab physics", "10:02 refusal ann matlab biology"], _ => {
+    for (caller, period, department, first_try, tries) in [
+      (admin(), year, "physics", "09:58", 2),
+      (client("department", "biology"), year, "biology", "10:02", 1),
+      (admin(), between("09:00", "10:00"), "physics", "09:58", 1),
+      (admin(), between("10:00", "11:00"), "biology", "10:02", 1),
+    ] {
+      listed = caller.get("/refusals?{period.query()}")
+      expect listed.int_at("total") == 1 and listed.int_at("refusals.0.tries") == tries
+      expect listed.text_at("refusals.0.department") == department
+      expect listed.text_at("refusals.0.first_try") == "2026-03-02T{first_try}:00.000Z"
+    }
+  })
+}
+
 test "usage and its timeline count people at once, and a department's count its own"
     with scenarios {
   with_log(busy_morning, _ => {
@@ -117,6 +145,24 @@ test "usage and its timeline count people at once, and a department's count its 
     biology = client("department", "biology")
     expect biology.get("/usage?{whole_day}").int_at("programs.1.peak_people") == 1
     expect biology.get(hourly).int_at("peaks.1.people") == 1
+  })
+}
+
+test "a timeline's steps are counted from the start of its period" with scenarios {
+  with_server(() => {
+    post_as("north", [
+      "09:00 checkout ann matlab physics",
+      "10:00 checkout bo matlab physics",
+      "10:15 return ann matlab",
+      "10:45 return bo matlab",
+    ])
+    timeline = admin().get("/timeline?{between("09:30", "11:00").query()}&step=hour")
+    expect timeline.int_at("peaks.size") == 2
+    for step, (from, people, at) in [("09:30", 2, "10:00"), ("10:30", 1, "10:30")] {
+      expect timeline.text_at("peaks.{step}.from") == "2026-03-02T{from}:00.000Z"
+      expect timeline.int_at("peaks.{step}.people") == people
+      expect timeline.text_at("peaks.{step}.at") == "2026-03-02T{at}:00.000Z"
+    }
   })
 }
 
@@ -215,6 +261,14 @@ test "a report refuses a filter that it doesn't take" with scenarios {
     expect is_unknown(admin().get("/timeline?{whole_day}&limit=1"), "limit")
     page = admin().get("/sessions?{whole_day}&program=matlab&program=stata&offset=1&limit=1")
     expect page.status() == 200 and page.text_at("sessions.0.user") == "bo"
+  })
+}
+
+test "a report names its first unknown parameter before any other fault, and other routes don't"
+    with scenarios {
+  with_server(() => {
+    expect is_unknown(admin().get("/usage?from=nonsense&zone=utc&area=x"), "zone")
+    expect admin().get("/settings?zone=utc").status() == 200
   })
 }
 

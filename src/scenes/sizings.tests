@@ -91,6 +91,17 @@ test "a sizing's percentage also holds for the programs of the license that's si
   })
 }
 
+test "a program that's being bought counts toward the purchase even if an owned license lists it"
+    with scenarios {
+  with_log(rare_stata(), buyer => {
+    licenses = [matlab(seats: 5), license(["matlab", "stata"])]
+    sized = buyer.post("/sizing", body(licenses, `"max_refusal_percent":1`))
+    expect sized.int_at("seats") == 0
+    expect sized.int_at("replay.refusals") == 10 and sized.int_at("replay.attempts") == 1_010
+    expect buyer.post("/sizing", body(licenses, `"max_refusal_percent":0.99`)).int_at("seats") == 1
+  })
+}
+
 test "for any log, a sizing agrees with the replays that a buyer could ask for" (
   lines: Lines,
   rule: UnreturnedRule,
