@@ -5,7 +5,7 @@ import ./samples { Department, Minute, Program, User, minute }
 type Server = north | south
 
 // Each visit has its own handle, so its return can't close another.
-data Visit {
+data LoggedVisit {
   server: Server,
   start: Minute,
   returned_after: Minute?,
@@ -16,7 +16,7 @@ data Visit {
 
 data Restart { server: Server, at: Minute }
 
-fn logs_of(visits: [Visit], restarts: [Restart]) -> Logs {
+fn logs_of(visits: [LoggedVisit], restarts: [Restart]) -> Logs {
   var saved = Logs()
   for number, visit in visits {
     (user, program, handle) = (visit.user.name, visit.program.name, "{number}")
@@ -40,7 +40,7 @@ fn logs_of(visits: [Visit], restarts: [Restart]) -> Logs {
 }
 
 // The visit's session, if one with no return is given this length.
-fn Visit.session(self, restarts: [Restart], length: Duration) -> Session {
+fn LoggedVisit.session(self, restarts: [Restart], length: Duration) -> Session {
   restart = restarts.filter(it => it.server == @server and it.at >= @start).map(it => it.at).min()
   returned = @returned_after.map(after => @start + after)
   is_estimated = returned is none or restart is some(at) and returned is some(end) and at < end
@@ -76,7 +76,7 @@ fn Asked.shows(self, session: Session) -> Bool {
 }
 
 test "a history agrees with a plain model of either rule" (
-  visits: List<Visit>,
+  visits: List<LoggedVisit>,
   restarts: List<Restart>,
   asked: Asked,
   rule: UnreturnedRule,

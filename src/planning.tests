@@ -1,6 +1,6 @@
 import ./events { Name }
 import ./limits { Percent }
-import ./samples { Program, Visit, demand_of, offered, owned, session }
+import ./samples { Few, Program, Visit, demand_of, offered, owned, session }
 
 test "a seat that the budget allows isn't bought if it turns more people away" {
   ran = [
@@ -23,11 +23,10 @@ test "a larger offer is taken if it's cheaper, and a smaller one if they cost th
   }
 }
 
-// With so few prices, many mixes tie.
-type Few = Int where 0 <= it <= 3
 type Programs = List<Program> where 1 <= it.size <= 2
 
-// If it isn't owned, `prices` has those of 3, 1 and 2 seats, where they're on offer.
+// If it isn't owned, `prices` has those of 3, 1 and 2 seats, where they're on offer. With so
+// few prices, many mixes tie.
 data Drawn { programs: Programs, owned: Few?, prices: (Few?, Few?, Few?) }
 
 fn Drawn.names(self) -> List<Name> { @programs.map(it => it.name) }

@@ -1,4 +1,4 @@
-import ./samples { Minute, Program, User, minute, minute_of, refusal, session }
+import ./samples { SmallLicense, Visit, minute_of, refusal, session }
 import ./sessions { Session }
 
 fn refused(sessions: [Session], licenses: [License]) -> List<Text> {
@@ -35,23 +35,10 @@ test "someone who is turned away again within the interval is refused once" {
   expect run(wanted, [matlab(1)]).turned_away.map(it => it.tries) == [3, 1]
 }
 
-type Few = Int where 0 <= it <= 2
-
 // The model keeps every session that it seated, and counts people afresh for each new one.
-test "a replay agrees with a plain model" (
-  drawn: List<(Minute, Minute, User, Program)>,
-  bought: List<(List<Program>, Few)>,
-) {
-  ran = drawn
-    .map(
-      ((start, length, user, program)) => session(user.name, start, start + length, program.name)
-    )
-    .sorted_by(it => it.start)
-  licenses = bought.map(((programs, count)) => License {
-    programs: programs.map(it => it.name),
-    seats: count,
-  })
-
+test "a replay agrees with a plain model" (visits: List<Visit>, bought: List<SmallLicense>) {
+  ran = samples.sessions_of(visits)
+  licenses = bought.map(it => it.license())
   var seated = List<(Int, Session)>(), left_out = List<Session>(), expected = List<Text>()
   var peaks = List.filled(licenses.size, 0)
   for next in ran {

@@ -5,10 +5,11 @@ import ./events { Name, Period }
 import ./history { Assumptions, History }
 import ./limits { Percent }
 import ./mixes { Candidate, Offer }
-import ./replay
+import ./replay { License }
 import ./sessions { Session }
 
 pub type Minute = Int where 0 <= it <= 40
+pub type Few = Int where 0 <= it <= 3
 pub type User = ann | bo | cy | di
 pub type Program = matlab | stata
 pub type Department = physics | biology
@@ -64,12 +65,19 @@ pub data Visit {
   department: Department,
 }
 
-pub fn demand_of_visits(visits: [Visit]) -> Demand {
-  ran = visits.map(it => {
+// In the order of their starts.
+pub fn sessions_of(visits: [Visit]) -> List<Session> {
+  visits.sorted_by(it => it.start).map(it => {
     session(it.user.name, it.start, it.start + it.length, it.program.name, it.department.name)
   })
+}
 
-  demand_of(ran.sorted_by(it => it.start), [])
+pub fn demand_of_visits(visits: [Visit]) -> Demand { demand_of(sessions_of(visits), []) }
+
+pub data SmallLicense { programs: List<Program>, seats: Few }
+
+pub fn SmallLicense.license(self) -> License {
+  License { programs: @programs.map(it => it.name), seats: @seats }
 }
 
 // A plain model of the department limit. A replay with no licenses turns every attempt away.

@@ -1,5 +1,5 @@
 import ./limits { Percent, Shares }
-import ./samples { Minute, Program, User, Visit, demand_of, session }
+import ./samples { User, Visit, demand_of, session }
 
 const matlab = License { programs: ["matlab"], seats: 0 }
 const bundle = License { programs: ["matlab", "stata"], seats: 1 }
@@ -28,13 +28,8 @@ test "the smallest count is found even if the next one up is worse" {
   expect fewest_seats(wanted, [matlab, bundle], 1, Allowance { refusals: 0 }) == 2
 }
 
-test "the search agrees with a full replay of every count" (
-  drawn: List<(Minute, Minute, User, Program)>,
-) {
-  ran = drawn.map(
-    ((start, length, user, program)) => session(user.name, start, start + length, program.name)
-  )
-  wanted = demand_of(ran.sorted_by(it => it.start), [])
+test "the search agrees with a full replay of every count" (visits: List<Visit>) {
+  wanted = samples.demand_of_visits(visits)
   for index in 0..2 {
     by_count =
       List.filled_by(User.all.size + 2, count => refusals(wanted, [matlab, bundle], index, count))

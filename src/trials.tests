@@ -1,4 +1,4 @@
-import ./samples { Program, Visit, demand_of, session }
+import ./samples { SmallLicense, Visit, demand_of, session }
 
 // These change no replay, but make a trial keep holds.
 fn with_empty_licenses(licenses: [License]) -> List<License> {
@@ -30,15 +30,12 @@ test "with holds, someone with seats of two licenses for a program uses the earl
   expect_same_as_replay(demand_of(ran, []), with_empty_licenses(licenses))
 }
 
-type Few = Int where 0 <= it <= 2
-
 test "a trial agrees with a full replay, with holds or without" (
   visits: List<Visit>,
-  bought: List<(List<Program>, Few)>,
+  bought: List<SmallLicense>,
 ) {
   wanted = samples.demand_of_visits(visits)
-  licenses =
-    bought.map(((programs, seats)) => License { programs: programs.map(it => it.name), seats })
+  licenses = bought.map(it => it.license())
   expect_same_as_replay(wanted, licenses)
   expect_same_as_replay(wanted, with_empty_licenses(licenses))
 }

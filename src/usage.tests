@@ -1,4 +1,4 @@
-import ./samples { Minute, User, minute, minute_of }
+import ./samples { User, Visit, minute, minute_of }
 
 const first_hour = Period { from: minute(0), to: minute(60) }
 
@@ -14,9 +14,9 @@ test "a session that ends as it starts still needs a seat" {
   expect most_people([samples.session("ann", 0, 10), samples.session("bo", 5, 5)]) == 2
 }
 
-test "peaks agree with a count of people at each minute" (drawn: List<(Minute, Minute, User)>) {
-  overlapping = drawn
-    .map(((start, length, user)) => samples.session(user.name, start - 5, start - 4 + length))
+test "peaks agree with a count of people at each minute" (visits: List<Visit>) {
+  overlapping = visits
+    .map(it => samples.session(it.user.name, it.start - 5, it.start - 4 + it.length))
     .filter(it => it.end > minute(0))
     .sorted_by(it => it.start)
   counts = List.filled_by(60, at => User.all.count(user => {

@@ -3,7 +3,7 @@ import json
 import server/scenarios { Reply }
 import /src/history { UnreturnedRule }
 import /src/main { with_server }
-import /src/samples { User }
+import /src/samples { Few, User }
 import ./helpers {
   admin, body, client, column, day, is_refused, license, matlab, matlab_and_bundle, no_refusals,
   per_department, quoted, with_log,
@@ -138,11 +138,9 @@ fn refusals_for(replay: Reply, programs: [Text]) -> Int {
   column(replay, "turned_away", "program").count(program => programs.has(program))
 }
 
-type OwnedSeats = Int where 0 <= it <= 3
-
 test "for any log, a percentage buys the fewest seats that meet it both in all and for that program" (
   lines: Lines,
-  owned: OwnedSeats,
+  owned: Few,
 ) with scenarios {
   set_time_limit(2m)
   with_server(() => {
