@@ -1,7 +1,7 @@
 // Finds the licenses that cover each ask's program, so that a replay needn't compare names.
 import ./demand { Ask }
 import ./events { Name }
-import ./replay { License }
+import ./licenses { License }
 
 // Places in the list of licenses. All the asks for a program share one.
 pub type Covering = Frozen<List<Size>>

@@ -1,6 +1,6 @@
 // The ways to choose among a buyer's offers.
 import ./events { Name }
-import ./replay { License }
+import ./licenses { License }
 
 pub type Price = Int where 0 <= it <= 1_000_000_000_000
 

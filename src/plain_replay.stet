@@ -4,7 +4,7 @@ part proofs/plain_replay
 import ./attempts { Attempt }
 import ./demand { Ask }
 import ./events { Name }
-import ./replay { License }
+import ./licenses { License }
 import ./seats { Stay }
 
 pub spec data PlainPool { license: License, seated: List<Stay> }

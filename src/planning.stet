@@ -2,10 +2,11 @@
 part proofs/planning
 
 import ./demand { Demand }
+import ./licenses { License }
 import ./limits { Allowance, Shares }
+import ./lookups { Lookups }
 import ./mixes { Candidate, Offer, Price, is_mix_of, licenses_of }
 import ./plain_replay { refusal_count, refused }
-import ./replay { License }
 import ./seats
 import ./trials
 
@@ -71,7 +72,7 @@ pub fn best(wanted: Demand, candidates: [Candidate], goal: Goal, shares: Shares)
   }
 
   var licenses = mixes.without_seats(candidates)
-  lookups = trials.Lookups(wanted, licenses, shares)
+  lookups = Lookups(wanted, licenses, shares)
   var leader: Plan? = none, allowance = Allowance { refusals: 0, shares }
 
   // The order is only for speed. With the cheapest first, the most mixes are passed over.

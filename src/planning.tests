@@ -1,5 +1,6 @@
 import ./events { Name }
 import ./limits { Percent }
+import ./replay
 import ./samples { Few, Program, Visit, demand_of, offered, owned, session }
 
 test "a seat that the budget allows isn't bought if it turns more people away" {

@@ -2,13 +2,10 @@
 import ./attempts { Attempt, Attempts }
 import ./coverage
 import ./demand { Ask, Demand }
-import ./events { Name }
 import ./holds { Holds }
+import ./licenses { License }
 import ./plain_replay { PlainPool }
 import ./seats { Seats }
-
-// A license that covers several programs is a bundle.
-pub data License { programs: List<Name>, seats: Size }
 
 pub data Outcome { turned_away: List<Attempt>, pools: List<Pool> }
 

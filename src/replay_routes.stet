@@ -10,12 +10,13 @@ import ./attempts { Attempt }
 import ./demand { Demand }
 import ./events { Name, Period }
 import ./history
+import ./licenses { License, with_seats }
 import ./limits { Allowance, Limit, Percent, Shares }
 import ./long_reads
 import ./mixes { Candidate, Offer, Price, Supply }
 import ./plain_replay
 import ./planning { Goal }
-import ./replay { License }
+import ./replay
 import ./sizing
 import ./state { State }
 
@@ -112,7 +113,7 @@ fn sizing_report(
       and reply.replay.refusals <= reply.allowed_refusals
       and reply.allowed_refusals == allowed
       and reply.replay.is_fair(department_share)
-      and identical(reply.replay, report(wanted, sizing.with_seats(licenses, index, reply.seats)))
+      and identical(reply.replay, report(wanted, with_seats(licenses, index, reply.seats)))
   }
 
   claim if succeeds and result is some(reply) {
@@ -123,7 +124,7 @@ fn sizing_report(
   claim every count: Size {
     if succeeds
         and count < (result?.seats else count + 1)
-        and report(wanted, sizing.with_seats(licenses, index, count)) returns other {
+        and report(wanted, with_seats(licenses, index, count)) returns other {
       other.refusals > allowed
         or not other.is_fair(department_share)
         or not other.serves(licenses[index].programs, limit, wanted)
@@ -146,7 +147,7 @@ fn sizing_report(
   SizingReply {
     seats,
     allowed_refusals,
-    replay: report(wanted, sizing.with_seats(licenses, index, seats)),
+    replay: report(wanted, with_seats(licenses, index, seats)),
   }
 }
 

@@ -3,9 +3,10 @@ import ./attempts { Attempt }
 import ./demand { Demand }
 import ./events { Name, Period }
 import ./history { Assumptions, History }
+import ./licenses { License }
 import ./limits { Percent }
 import ./mixes { Candidate, Offer }
-import ./replay { License }
+import ./replay
 import ./sessions { Session }
 
 pub type Minute = Int where 0 <= it <= 40

@@ -2,16 +2,12 @@
 part proofs/sizing
 
 import ./demand { Ask, Demand }
+import ./licenses { License, resized, with_seats }
 import ./limits { Allowance }
+import ./lookups { Lookups }
 import ./plain_replay { go_alike, pools_after, refusals_only_grow, refused, unseated }
-import ./replay { License }
 import ./seats { people_at }
 import ./trials
-
-pub spec fn resized(licenses: [License], index: Size, seats: Size) -> [License] {
-  license = licenses.get(index) else return licenses
-  licenses.with_item_at(index, License { ..license, seats })
-}
 
 // Whether a full replay is within the allowance, if `licenses[index]` has that many seats.
 pub spec fn is_enough(
@@ -25,20 +21,6 @@ pub spec fn is_enough(
     refused(wanted.asks, resized(licenses, index, seats), wanted.retry_interval),
     wanted,
   )
-}
-
-pub fn with_seats(licenses: [License], index: Size, seats: Size) -> List<License> {
-  require index < licenses.size
-  claim result.size == licenses.size
-  claim every at, license in result {
-    license == if at == index { License { ..licenses[at], seats } } else { licenses[at] }
-  }
-
-  claim result == resized(licenses, index, seats)
-
-  var changed = copy licenses
-  changed[index].seats = seats
-  changed
 }
 
 // Returns the fewest seats for `licenses[index]`, or none if no count is enough, as when another
@@ -61,7 +43,7 @@ pub fn fewest_seats(
     }
   }
 
-  lookups = trials.Lookups(wanted, licenses, allowance.shares)
+  lookups = Lookups(wanted, licenses, allowance.shares)
   var count: Size = 0
 
   // Until the license is first full, more seats would change nothing. So all the larger counts

@@ -1,4 +1,5 @@
 import ./limits { Percent, Shares }
+import ./replay
 import ./samples { User, Visit, demand_of, session }
 
 const matlab = License { programs: ["matlab"], seats: 0 }

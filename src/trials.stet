@@ -1,142 +1,12 @@
-// Replays that only count their refusals. A sizing runs thousands on the same asks, so the asks'
-// names are looked up once, beforehand.
+// Replays that only count their refusals, and stop once there are too many.
 import ./attempts { Attempt }
-import ./coverage { Covering }
 import ./demand { Ask, Demand }
 import ./holds { Holds }
-import ./limits { Allowance, Limit, Percent, Purchase, Shares }
+import ./licenses { License, resized }
+import ./limits { Allowance }
+import ./lookups { Lookups, Quota }
 import ./plain_replay { pools_after, refused, unseated }
-import ./replay { License, Pool }
-import ./sizing
-
-// Each list has an item for each ask. There are `quotas` only if departments have a limit.
-pub data Lookups {
-  covering: List<Covering>,
-  askers: List<Size>,
-  quotas: List<Quota>?,
-  purchase: PurchaseQuota?,
-  keeps_holds: Bool,
-}
-
-// With this many licenses for a program, asking each about a person is quicker than keeping holds.
-const few_licenses = 8
-
-// A department's number, and the most refusals that it may have.
-pub data Quota { department: Size, allowed: Size }
-
-// Whether each ask is for a program that's being bought, and the most refusals that those may have.
-pub data PurchaseQuota { is_bought: List<Bool>, allowed: Size }
-
-pub fn Lookups.new(wanted: Demand, licenses: [License], shares: Shares) -> Lookups {
-  claim result.are_for(wanted, licenses, shares)
-
-  covering = coverage.of(wanted.asks, licenses)
-  Lookups {
-    keeps_holds: covering.any(places => places.size > few_licenses),
-    covering,
-    askers: number_askers(wanted.asks),
-    quotas: shares.department.map(share => quotas_of(wanted, share)),
-    purchase: shares.purchase.map(bought => PurchaseQuota(wanted, bought)),
-  }
-}
-
-pub spec fn Lookups.are_for(self, wanted: Demand, licenses: [License], shares: Shares) -> Bool {
-  coverage.is_of(@covering, wanted.asks, licenses)
-    and tells_askers_apart(@askers, wanted.asks)
-    and match shares.department {
-      some(share) => @quotas is some(quotas) and are_quotas_of(quotas, wanted, share)
-      none => @quotas is none
-    }
-    and match shares.purchase {
-      some(bought) => @purchase is some(quota) and quota.is_for(wanted, bought)
-      none => @purchase is none
-    }
-}
-
-spec fn tells_askers_apart(askers: [Size], asks: [Ask]) -> Bool {
-  askers.size == asks.size and every i, a in asks {
-    every j, b in asks {
-      (askers[i] == askers[j]) == attempts.is_same_asker(a.attempt, b.attempt)
-    }
-  }
-}
-
-// Numbers each pair of a person and a program, by the place of its first ask.
-fn number_askers(asks: [Ask]) -> List<Size> {
-  claim tells_askers_apart(result, asks)
-
-  var askers = List<Size>(), first_ask = Map<(Text, Text), Size>()
-  for index, ask in asks {
-    invariant askers.size == index
-    invariant every who, first in first_ask {
-      first < index and who == (asks[first].attempt.user, asks[first].attempt.program)
-    }
-
-    invariant every i in 0..index {
-      first_ask.get((asks[i].attempt.user, asks[i].attempt.program)) == askers[i]
-    }
-
-    askers.push(first_ask.get_or_insert((ask.attempt.user, ask.attempt.program), index))
-  }
-
-  askers
-}
-
-spec fn are_quotas_of(quotas: [Quota], wanted: Demand, share: Percent) -> Bool {
-  quotas.size == wanted.asks.size and every i, a in wanted.asks {
-    quotas[i].allowed == limits.share_of(wanted, a.attempt.department, share)
-      and every j, b in wanted.asks {
-        (quotas[i].department == quotas[j].department)
-          == (a.attempt.department == b.attempt.department)
-      }
-  }
-}
-
-// Numbers each department by the place of its first ask.
-fn quotas_of(wanted: Demand, share: Percent) -> List<Quota> {
-  claim are_quotas_of(result, wanted, share)
-
-  attempt_counts = attempts.count_by_department(wanted.all_attempts())
-  prove every name: Text {
-    (attempt_counts.get(name) else 0) == wanted.attempt_count_of(name)
-  }
-
-  var quotas = List<Quota>(), first_ask = Map<Text, Size>()
-  for index, ask in wanted.asks {
-    invariant quotas.size == index
-    invariant every name, first in first_ask {
-      first < index and name == wanted.asks[first].attempt.department
-    }
-
-    invariant every i in 0..index {
-      first_ask.get(wanted.asks[i].attempt.department) == quotas[i].department
-        and quotas[i].allowed == limits.share_of(wanted, wanted.asks[i].attempt.department, share)
-    }
-
-    name = ask.attempt.department
-    allowed = Limit.percent(share).allowed(attempt_counts.get(name) else 0)
-    quotas.push(Quota { department: first_ask.get_or_insert(name, index), allowed })
-  }
-
-  quotas
-}
-
-spec fn PurchaseQuota.is_for(self, wanted: Demand, bought: Purchase) -> Bool {
-  @allowed == bought.allowed(wanted)
-    and @is_bought == wanted.asks.map(ask => bought.programs.has(ask.attempt.program))
-}
-
-fn PurchaseQuota.new(wanted: Demand, bought: Purchase) -> PurchaseQuota {
-  claim result.is_for(wanted, bought)
-
-  programs = Set.of(bought.programs)
-  attempt_count = wanted.all_attempts().count(attempt => programs.has(attempt.program))
-  prove attempt_count == wanted.attempt_count_for(bought.programs)
-  PurchaseQuota {
-    is_bought: wanted.asks.map(ask => programs.has(ask.attempt.program)),
-    allowed: Limit.percent(bought.share).allowed(attempt_count),
-  }
-}
+import ./replay { Pool }
 
 // A replay that's under way. It ends as soon as there are more refusals than are permitted.
 pub type Trial {
@@ -243,7 +113,7 @@ pub fn Trial.finish(edit self, wanted: Demand, lookups: Lookups, allowance: Allo
 pub fn Trial.add_seat(edit self, index: Size) {
   proved require index < @licenses.size and replay.are_pools_of(@pools, @licenses)
   claim @replayed == old @replayed
-  claim @licenses == sizing.resized(old @licenses, index, (old @licenses)[index].seats + 1)
+  claim @licenses == resized(old @licenses, index, (old @licenses)[index].seats + 1)
   claim every wanted: Demand, lookups: Lookups, allowance: Allowance {
     if (old self).is_true_to(wanted, lookups, allowance)
         and plain_replay.go_alike(wanted.asks[..@replayed], old @licenses, @licenses) {
@@ -252,7 +122,7 @@ pub fn Trial.add_seat(edit self, index: Size) {
   }
 
   @pools[index].seats.add_seat()
-  @licenses = proof_only(sizing.resized(@licenses, index, @pools[index].seats.count))
+  @licenses = proof_only(resized(@licenses, index, @pools[index].seats.count))
 }
 
 // An ask's entry in `last_tries` tells whether it would be a retry of one of those refused.

@@ -1,3 +1,5 @@
+import ./limits { Shares }
+import ./lookups { few_licenses }
 import ./samples { SmallLicense, Visit, demand_of, session }
 
 // These change no replay, but make a trial keep holds.
