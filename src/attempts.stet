@@ -132,17 +132,25 @@ pub fn fold(refusals: [Attempt], retry_interval: Duration) -> List<Attempt> {
   folded.list
 }
 
-pub spec fn count_of(list: [Attempt], department: Text) -> Int {
-  list.count(attempt => attempt.department == department)
+// A part of the demand that can have a limit of its own.
+pub spec type Part = department(Text) | programs(List<Name>)
+
+pub spec fn Part.has(self, attempt: Attempt) -> Bool {
+  match self {
+    :department(name) => attempt.department == name
+    :programs(names) => names.has(attempt.program)
+  }
 }
 
-pub spec fn count_for(list: [Attempt], programs: [Name]) -> Int {
-  list.count(attempt => programs.has(attempt.program))
+pub spec fn count_in(list: [Attempt], part: Part) -> Int {
+  list.count(attempt => part.has(attempt))
 }
 
 // A department with none is left out.
 pub fn count_by_department(list: [Attempt]) -> Map<Text, Int> {
-  claim every name: Text { (result.get(name) else 0) == count_of(list, name) }
+  claim every name: Text {
+    (result.get(name) else 0) == count_in(list, :department(name))
+  }
 
   var counts = Map<Text, Int>()
   for attempt in list { counts.increment(attempt.department) }

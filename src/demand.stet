@@ -1,7 +1,7 @@
 // Turns what happened into what people wanted: their sessions, and the seats they were refused.
 part proofs/demand
 
-import ./attempts { Attempt }
+import ./attempts { Attempt, Part }
 import ./events { Name, Period }
 import ./history { Assumptions, History, Length }
 import ./medians { median_lengths }
@@ -182,19 +182,18 @@ pub fn Demand.all_attempts(self) -> List<Attempt> {
 }
 
 pub fn Demand.attempt_count(self) -> Size {
-  claim result == attempts.without_retries(@asks.map(ask => ask.attempt), @retry_interval).size
+  claim result == @first_tries().size
 
   @all_attempts().size
 }
 
-pub spec fn Demand.attempt_count_of(self, department: Text) -> Int {
-  firsts = attempts.without_retries(@asks.map(ask => ask.attempt), @retry_interval)
-  attempts.count_of(firsts, department)
+pub spec fn Demand.attempt_count_in(self, part: Part) -> Int {
+  attempts.count_in(@first_tries(), part)
 }
 
-pub spec fn Demand.attempt_count_for(self, programs: [Name]) -> Int {
-  firsts = attempts.without_retries(@asks.map(ask => ask.attempt), @retry_interval)
-  attempts.count_for(firsts, programs)
+// The first try of each of the attempts.
+pub spec fn Demand.first_tries(self) -> [Attempt] {
+  attempts.without_retries(@asks.map(ask => ask.attempt), @retry_interval)
 }
 
 pub spec fn Demand.has_use_of(self, program: Name) -> Bool {

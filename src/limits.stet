@@ -47,21 +47,21 @@ pub spec fn Allowance.permits(self, refused: [Attempt], wanted: Demand) -> Bool 
 pub spec fn Shares.permit(self, refused: [Attempt], wanted: Demand) -> Bool {
   is_fair(refused, wanted, @department)
     and if @purchase is some(bought) {
-      attempts.count_for(refused, bought.programs) <= bought.allowed(wanted)
+      attempts.count_in(refused, :programs(bought.programs)) <= bought.allowed(wanted)
     }
 }
 
 pub spec fn Purchase.allowed(self, wanted: Demand) -> Int {
-  wanted.attempt_count_for(@programs) * @share.units / 10_000
+  wanted.attempt_count_in(:programs(@programs)) * @share.units / 10_000
 }
 
 spec fn is_fair(refused: [Attempt], wanted: Demand, department_share: Percent?) -> Bool {
   share = department_share else return true
   every name: Text {
-    attempts.count_of(refused, name) <= share_of(wanted, name, share)
+    attempts.count_in(refused, :department(name)) <= share_of(wanted, name, share)
   }
 }
 
 pub spec fn share_of(wanted: Demand, department: Text, share: Percent) -> Int {
-  wanted.attempt_count_of(department) * share.units / 10_000
+  wanted.attempt_count_in(:department(department)) * share.units / 10_000
 }

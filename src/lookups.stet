@@ -95,7 +95,7 @@ fn quotas_of(wanted: Demand, share: Percent) -> List<Quota> {
 
   attempt_counts = attempts.count_by_department(wanted.all_attempts())
   prove every name: Text {
-    (attempt_counts.get(name) else 0) == wanted.attempt_count_of(name)
+    (attempt_counts.get(name) else 0) == wanted.attempt_count_in(:department(name))
   }
 
   var quotas = List<Quota>(), first_ask = Map<Text, Size>()
@@ -128,7 +128,7 @@ fn PurchaseQuota.new(wanted: Demand, bought: Purchase) -> PurchaseQuota {
 
   programs = Set.of(bought.programs)
   attempt_count = wanted.all_attempts().count(attempt => programs.has(attempt.program))
-  prove attempt_count == wanted.attempt_count_for(bought.programs)
+  prove attempt_count == wanted.attempt_count_in(:programs(bought.programs))
   PurchaseQuota {
     is_bought: wanted.asks.map(ask => programs.has(ask.attempt.program)),
     allowed: Limit.percent(bought.share).allowed(attempt_count),

@@ -3,7 +3,6 @@ part proofs/plain_replay
 
 import ./attempts { Attempt }
 import ./demand { Ask }
-import ./events { Name }
 import ./licenses { License }
 import ./seats { Stay }
 

@@ -218,8 +218,8 @@ spec fn ReplayReply.is_fair(self, department_share: Percent?) -> Bool {
 // attempts.
 spec fn ReplayReply.serves(self, bought: [Name], limit: Limit, wanted: Demand) -> Bool {
   :percent(share) = limit else return true
-  attempts.count_for(@turned_away, bought) * 10_000
-    <= wanted.attempt_count_for(bought) * share.units
+  attempts.count_in(@turned_away, :programs(bought)) * 10_000
+    <= wanted.attempt_count_in(:programs(bought)) * share.units
 }
 
 fn report(wanted: Demand, licenses: [License]) -> ReplayReply {
@@ -232,16 +232,18 @@ fn report(wanted: Demand, licenses: [License]) -> ReplayReply {
   }
 
   claim every name: Text {
-    (result.attempts_by_department.get(name) else 0) == wanted.attempt_count_of(name)
+    (result.attempts_by_department.get(name) else 0) == wanted.attempt_count_in(:department(name))
   }
 
   spec refused = plain_replay.refused(wanted.asks, licenses, wanted.retry_interval)
   claim every name: Text {
-    (result.refusals_by_department.get(name) else 0) == attempts.count_of(refused, name)
+    (result.refusals_by_department.get(name) else 0)
+      == attempts.count_in(refused, :department(name))
   }
 
   claim every programs: List<Name> {
-    attempts.count_for(result.turned_away, programs) == attempts.count_for(refused, programs)
+    attempts.count_in(result.turned_away, :programs(programs))
+      == attempts.count_in(refused, :programs(programs))
   }
 
   claim result.licenses.size == licenses.size and every index, shown in result.licenses {

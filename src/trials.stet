@@ -38,7 +38,7 @@ pub spec fn Trial.is_true_to(self, wanted: Demand, lookups: Lookups, allowance: 
       counts_departments(@by_department, quotas, wanted.asks, turned_away)
     })
     and if allowance.shares.purchase is some(bought) {
-      @of_purchase == attempts.count_for(turned_away, bought.programs)
+      @of_purchase == attempts.count_in(turned_away, :programs(bought.programs))
     }
 }
 
@@ -147,6 +147,6 @@ spec fn counts_departments(
 ) -> Bool {
   quotas.size == asks.size and every index, ask in asks {
     (counts.get(quotas[index].department) else 0)
-      == attempts.count_of(turned_away, ask.attempt.department)
+      == attempts.count_in(turned_away, :department(ask.attempt.department))
   }
 }

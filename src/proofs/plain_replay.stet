@@ -7,12 +7,8 @@ pub proof fn refusals_only_grow(asks: [Ask], done: Int, licenses: [License], int
   spec (so_far, all) =
     (refused(asks[..done], licenses, interval), refused(asks, licenses, interval))
   claim so_far.size <= all.size
-  claim every name: Text {
-    attempts.count_of(so_far, name) <= attempts.count_of(all, name)
-  }
-
-  claim every programs: List<Name> {
-    attempts.count_for(so_far, programs) <= attempts.count_for(all, programs)
+  claim every part: attempts.Part {
+    attempts.count_in(so_far, part) <= attempts.count_in(all, part)
   }
 
   if done < asks.size {
