@@ -1,67 +1,89 @@
-// How many refusals a buyer accepts: in all, in each department, and for the programs being bought.
-import ./attempts { Attempt }
+// What a buyer asks of a sizing or a plan. `Limits.are_met` says what it takes to meet it all.
+import ./attempts { Attempt, Part }
 import ./demand { Demand }
 import ./events { Name }
+import ./mixes { Price }
+import ./seats
 
 pub type Hundredths = Decimal(2)
 pub type Percent = Hundredths where 0 <= it <= 100
 
-pub type Limit = refusals(Size) | percent(Percent)
+// Only a plan can have a budget.
+pub type Goal = max_refusals(Size) | max_percent(Percent) | budget(Price)
 
-// The most refusals that meet the limit.
-pub fn Limit.allowed(self, attempt_count: Size) -> Size {
-  claim if self is :refusals(count) { result == count }
-  claim if self is :percent(share) {
-    result * 10_000 <= attempt_count * share.units < (result + 1) * 10_000
-  }
+pub data Limits { goal: Goal, department_share: Percent? = none }
 
-  match self {
-    :refusals(count) => count
-    :percent(share) => Int(i128(attempt_count) * share.units / 10_000)
+// Whether the buyer would accept licenses that have this price and turn those attempts away.
+// `bought` are the programs of the license that's sized, or of the licenses with offers.
+pub spec fn Limits.are_met(
+  self,
+  wanted: Demand,
+  bought: [Name],
+  price: Int,
+  refused: [Attempt],
+) -> Bool {
+  @are_met_in_parts(wanted, bought, refused) and match @goal {
+    :max_refusals(most) => refused.size <= most
+    :max_percent(share) => refused.size * 10_000 <= wanted.first_tries().size * share.units
+    :budget(most) => price <= most
   }
 }
-
-test "a percentage never rounds up to another refusal" {
-  expect Limit.percent(1).allowed(199) == 1 and Limit.percent(1).allowed(200) == 2
-  expect Limit.percent(0.01).allowed(9_999) == 0 and Limit.percent(100).allowed(7) == 7
-}
-
-// The programs being bought, which are limited together.
-pub data Purchase { programs: List<Name>, share: Percent }
 
 // A percentage holds for what's being bought too, or a busy owned license would hide its refusals.
-pub fn Limit.on_purchase(self, programs: [Name]) -> Purchase? {
-  if self is :percent(share) { Purchase { programs, share } } else { none }
-}
-
-// Limits on parts of the demand. Each is a share of that part's own attempts.
-pub data Shares { department: Percent? = none, purchase: Purchase? = none }
-
-// `refusals` is for all of the demand together.
-pub data Allowance { refusals: Size, shares: Shares = Shares {} }
-
-pub spec fn Allowance.permits(self, refused: [Attempt], wanted: Demand) -> Bool {
-  refused.size <= @refusals and @shares.permit(refused, wanted)
-}
-
-pub spec fn Shares.permit(self, refused: [Attempt], wanted: Demand) -> Bool {
-  is_fair(refused, wanted, @department)
-    and if @purchase is some(bought) {
-      attempts.count_in(refused, :programs(bought.programs)) <= bought.allowed(wanted)
+pub spec fn Limits.are_met_in_parts(
+  self,
+  wanted: Demand,
+  bought: [Name],
+  refused: [Attempt],
+) -> Bool {
+  (if @goal is :max_percent(share) { is_within(share, :programs(bought), wanted, refused) })
+    and if @department_share is some(share) {
+      every name: Text { is_within(share, :department(name), wanted, refused) }
     }
 }
 
-pub spec fn Purchase.allowed(self, wanted: Demand) -> Int {
-  wanted.attempt_count_in(:programs(@programs)) * @share.units / 10_000
+// The part is refused no more than that share of its own attempts.
+pub spec fn is_within(share: Percent, part: Part, wanted: Demand, refused: [Attempt]) -> Bool {
+  attempts.count_in(refused, part) * 10_000 <= wanted.attempt_count_in(part) * share.units
 }
 
-spec fn is_fair(refused: [Attempt], wanted: Demand, department_share: Percent?) -> Bool {
-  share = department_share else return true
-  every name: Text {
-    attempts.count_in(refused, :department(name)) <= share_of(wanted, name, share)
+// Where a search can give up. It takes a pass over the demand to count the attempts, so this only
+// does that for a percentage.
+pub fn Goal.most_refusals(self, wanted: Demand) -> Size {
+  match self {
+    :max_refusals(most) => most
+    :max_percent(share) => share_of(wanted.attempt_count(), share)
+    :budget(_) => seats.unlimited
   }
 }
 
-pub spec fn share_of(wanted: Demand, department: Text, share: Percent) -> Int {
-  wanted.attempt_count_in(:department(department)) * share.units / 10_000
+// What a reply shows as `allowed_refusals`.
+pub fn Goal.allowed(self, attempt_count: Size) -> Size? {
+  claim match self {
+    :max_refusals(most) => result == most
+    :max_percent(share) => result is some(most) and is_share_of(most, attempt_count, share)
+    :budget(_) => result is none
+  }
+
+  match self {
+    :max_refusals(most) => most
+    :max_percent(share) => share_of(attempt_count, share)
+    :budget(_) => none
+  }
+}
+
+pub spec fn is_share_of(most: Int, attempt_count: Int, share: Percent) -> Bool {
+  most * 10_000 <= attempt_count * share.units < (most + 1) * 10_000
+}
+
+// Rounded down to whole refusals.
+pub fn share_of(attempt_count: Size, share: Percent) -> Size {
+  claim is_share_of(result, attempt_count, share)
+
+  Int(i128(attempt_count) * share.units / 10_000)
+}
+
+test "a percentage never rounds up to another refusal" {
+  expect share_of(199, 1) == 1 and share_of(200, 1) == 2
+  expect share_of(9_999, 0.01) == 0 and share_of(7, 100) == 7
 }

@@ -3,11 +3,14 @@
 import ./attempts
 import ./coverage { Covering }
 import ./demand { Ask, Demand }
+import ./events { Name }
 import ./licenses { License }
-import ./limits { Limit, Percent, Purchase, Shares }
+import ./limits { Limits, Percent, is_share_of, share_of }
 
 // Each list has an item for each ask. There are `quotas` only if departments have a limit.
 pub data Lookups {
+  limits: ProofOnly<Limits>,
+  bought: ProofOnly<List<Name>>,
   covering: List<Covering>,
   askers: List<Size>,
   quotas: List<Quota>?,
@@ -24,29 +27,35 @@ pub data Quota { department: Size, allowed: Size }
 // Whether each ask is for a program that's being bought, and the most refusals that those may have.
 pub data PurchaseQuota { is_bought: List<Bool>, allowed: Size }
 
-pub fn Lookups.new(wanted: Demand, licenses: [License], shares: Shares) -> Lookups {
-  claim result.are_for(wanted, licenses, shares)
+pub fn Lookups.new(wanted: Demand, licenses: [License], limits: Limits, bought: [Name]) -> Lookups {
+  claim result.are_for(wanted, licenses) and result.limits == limits and result.bought == bought
 
   covering = coverage.of(wanted.asks, licenses)
   Lookups {
+    limits: proof_only(limits),
+    bought: proof_only(bought),
     keeps_holds: covering.any(places => places.size > few_licenses),
     covering,
     askers: number_askers(wanted.asks),
-    quotas: shares.department.map(share => quotas_of(wanted, share)),
-    purchase: shares.purchase.map(bought => PurchaseQuota(wanted, bought)),
+    quotas: limits.department_share.map(share => quotas_of(wanted, share)),
+    purchase: if limits.goal is :max_percent(share) {
+      PurchaseQuota(wanted, bought, share)
+    } else {
+      none
+    },
   }
 }
 
-pub spec fn Lookups.are_for(self, wanted: Demand, licenses: [License], shares: Shares) -> Bool {
+pub spec fn Lookups.are_for(self, wanted: Demand, licenses: [License]) -> Bool {
   coverage.is_of(@covering, wanted.asks, licenses)
     and tells_askers_apart(@askers, wanted.asks)
-    and match shares.department {
+    and match @limits.department_share {
       some(share) => @quotas is some(quotas) and are_quotas_of(quotas, wanted, share)
       none => @quotas is none
     }
-    and match shares.purchase {
-      some(bought) => @purchase is some(quota) and quota.is_for(wanted, bought)
-      none => @purchase is none
+    and match @limits.goal {
+      :max_percent(share) => @purchase is some(quota) and quota.is_for(wanted, @bought, share)
+      :max_refusals(_) | :budget(_) => @purchase is none
     }
 }
 
@@ -81,7 +90,11 @@ fn number_askers(asks: [Ask]) -> List<Size> {
 
 spec fn are_quotas_of(quotas: [Quota], wanted: Demand, share: Percent) -> Bool {
   quotas.size == wanted.asks.size and every i, a in wanted.asks {
-    quotas[i].allowed == limits.share_of(wanted, a.attempt.department, share)
+    is_share_of(
+      quotas[i].allowed,
+      wanted.attempt_count_in(:department(a.attempt.department)),
+      share,
+    )
       and every j, b in wanted.asks {
         (quotas[i].department == quotas[j].department)
           == (a.attempt.department == b.attempt.department)
@@ -107,30 +120,34 @@ fn quotas_of(wanted: Demand, share: Percent) -> List<Quota> {
 
     invariant every i in 0..index {
       first_ask.get(wanted.asks[i].attempt.department) == quotas[i].department
-        and quotas[i].allowed == limits.share_of(wanted, wanted.asks[i].attempt.department, share)
+        and is_share_of(
+          quotas[i].allowed,
+          wanted.attempt_count_in(:department(wanted.asks[i].attempt.department)),
+          share,
+        )
     }
 
     name = ask.attempt.department
-    allowed = Limit.percent(share).allowed(attempt_counts.get(name) else 0)
+    allowed = share_of(attempt_counts.get(name) else 0, share)
     quotas.push(Quota { department: first_ask.get_or_insert(name, index), allowed })
   }
 
   quotas
 }
 
-spec fn PurchaseQuota.is_for(self, wanted: Demand, bought: Purchase) -> Bool {
-  @allowed == bought.allowed(wanted)
-    and @is_bought == wanted.asks.map(ask => bought.programs.has(ask.attempt.program))
+spec fn PurchaseQuota.is_for(self, wanted: Demand, bought: [Name], share: Percent) -> Bool {
+  is_share_of(@allowed, wanted.attempt_count_in(:programs(bought)), share)
+    and @is_bought == wanted.asks.map(ask => bought.has(ask.attempt.program))
 }
 
-fn PurchaseQuota.new(wanted: Demand, bought: Purchase) -> PurchaseQuota {
-  claim result.is_for(wanted, bought)
+fn PurchaseQuota.new(wanted: Demand, bought: [Name], share: Percent) -> PurchaseQuota {
+  claim result.is_for(wanted, bought, share)
 
-  programs = Set.of(bought.programs)
+  programs = Set.of(bought)
   attempt_count = wanted.all_attempts().count(attempt => programs.has(attempt.program))
-  prove attempt_count == wanted.attempt_count_in(:programs(bought.programs))
+  prove attempt_count == wanted.attempt_count_in(:programs(bought))
   PurchaseQuota {
     is_bought: wanted.asks.map(ask => programs.has(ask.attempt.program)),
-    allowed: Limit.percent(bought.share).allowed(attempt_count),
+    allowed: share_of(attempt_count, share),
   }
 }

@@ -33,18 +33,18 @@ data PlanRequest is Json {
   max_department_refusal_percent: Percent?,
 }
 
-type Aim = limit(Limit) | budget(Price)
-
-fn PlanRequest.aim(self) -> Aim {
-  match (@max_refusals, @max_refusal_percent, @budget) {
-    (some(count), none, none) => :limit(:refusals(count))
-    (none, some(share), none) => :limit(:percent(share))
+fn PlanRequest.limits(self) -> Limits {
+  goal: Goal = match (@max_refusals, @max_refusal_percent, @budget) {
+    (some(count), none, none) => :max_refusals(count)
+    (none, some(share), none) => :max_percent(share)
     (none, none, some(price)) => :budget(price)
     else => fail error.bad_request(
       "Give exactly one of `max_refusals`, `max_refusal_percent` and `budget`.",
       code: "invalid",
     )
   }
+
+  Limits { goal, department_share: @max_department_refusal_percent }
 }
 
 fn PlanRequest.candidates(self) -> List<Candidate> {
@@ -67,11 +67,10 @@ data PlanReply is Json {
 }
 
 fn find_plan(caller: SignedIn<Text>, request: Request, asked: PlanRequest) -> Response {
-  (period, aim, candidates) = (Period(asked.from, asked.to), asked.aim(), asked.candidates())
+  (period, limits, candidates) = (Period(asked.from, asked.to), asked.limits(), asked.candidates())
   long_reads.run(request, :sizings, state => {
     wanted = demand_for(state, caller, period, mixes.without_seats(candidates))
-    department_share = asked.max_department_refusal_percent
-    planned = plan_report(wanted, candidates, aim, department_share) else fail error.new(
+    planned = plan_report(wanted, candidates, limits) else fail error.new(
       422,
       "No mix of those offers meets the limits.",
       code: "unreachable_limit",
@@ -80,29 +79,18 @@ fn find_plan(caller: SignedIn<Text>, request: Request, asked: PlanRequest) -> Re
   })
 }
 
-// By the figures that the buyer is shown, a mix of that price meets all that they asked for.
-spec fn ReplayReply.qualifies(self, price: Int, aim: Aim, department_share: Percent?) -> Bool {
-  @is_fair(department_share) and match aim {
-    :limit(:refusals(most)) => @refusals <= most
-    :limit(:percent(share)) => @refusals * 10_000 <= @attempts * share.units
-    :budget(most) => price <= most
-  }
-}
+fn plan_report(wanted: Demand, candidates: [Candidate], limits: Limits) -> PlanReply? {
+  spec bought = mixes.offered_programs(candidates)
 
-fn plan_report(
-  wanted: Demand,
-  candidates: [Candidate],
-  aim: Aim,
-  department_share: Percent?,
-) -> PlanReply? {
   // A buyer is never told to buy a license that nobody used, and that's the only failure.
   claim succeeds == every candidate in candidates {
     candidate.supply is :owned(_) or candidate.programs.any(it => wanted.has_use_of(it))
   }
 
-  // The price, the counts and the replay are those of one mix of the offers, which qualifies.
+  // The price, the counts and the replay are those of one mix of the offers, which meets the
+  // limits.
   claim if succeeds and result is some(reply) {
-    reply.replay.qualifies(reply.price, aim, department_share) and any mix: List<Offer> {
+    limits.are_met(wanted, bought, reply.price, reply.replay.turned_away) and any mix: List<Offer> {
       mixes.is_mix_of(mix, candidates)
         and reply.price == mix.sum(it => it.price)
         and reply.seats == mix.map(it => it.seats)
@@ -111,29 +99,19 @@ fn plan_report(
   }
 
   claim if succeeds and result is some(reply) {
-    match aim {
-      :limit(limit) => reply.allowed_refusals == limit.allowed(reply.replay.attempts)
-      :budget(_) => reply.allowed_refusals is none
-    }
+    reply.allowed_refusals == limits.goal.allowed(reply.replay.attempts)
   }
 
-  claim if succeeds and result is some(reply) and aim is :limit(limit) {
-    reply.replay.serves(mixes.offered_programs(candidates), limit, wanted)
-  }
-
-  // If the replay of any mix qualifies, there's a plan, and that mix is no better.
+  // If the replay of any mix meets the limits, there's a plan, and that mix is no better.
   claim every mix: List<Offer> {
     price = mix.sum(it => it.price)
     counts = mix.map(it => it.seats)
     if succeeds
         and mixes.is_mix_of(mix, candidates)
         and report(wanted, mixes.to_licenses(mix, candidates)) returns other
-        and other.qualifies(price, aim, department_share)
-        and (if aim is :limit(limit) {
-          other.serves(mixes.offered_programs(candidates), limit, wanted)
-        }) {
-      result is some(reply) and match aim {
-        :limit(_) =>
+        and limits.are_met(wanted, bought, price, other.turned_away) {
+      result is some(reply) and match limits.goal {
+        :max_refusals(_) | :max_percent(_) =>
           (reply.price, reply.replay.refusals, reply.seats) <= (price, other.refusals, counts)
         :budget(_) =>
           (reply.replay.refusals, reply.price, reply.seats) <= (other.refusals, price, counts)
@@ -151,19 +129,12 @@ fn plan_report(
     }
   }
 
-  goal: Goal = match aim {
-    :limit(limit) => :max_refusals(limit.allowed(wanted.attempt_count()))
-    :budget(price) => :budget(price)
-  }
-
-  bought = mixes.offered_programs(candidates)
-  purchase = if aim is :limit(limit) { limit.on_purchase(bought) } else { none }
-  plan =
-    try planning.best(wanted, candidates, goal, Shares { department: department_share, purchase })
+  plan = try planning.best(wanted, candidates, limits)
+  shown = report(wanted, mixes.to_licenses(plan.mix, candidates))
   PlanReply {
     price: plan.price,
     seats: plan.counts(),
-    allowed_refusals: if goal is :max_refusals(most) { most } else { none },
-    replay: report(wanted, mixes.to_licenses(plan.mix, candidates)),
+    allowed_refusals: limits.goal.allowed(shown.attempts),
+    replay: shown,
   }
 }

@@ -11,7 +11,7 @@ test "a seat that the budget allows isn't bought if it turns more people away" {
     session("di", 120, 150, "stata"),
   ]
   candidates = [offered(["matlab"], [(1, each(0, 100))]), owned(["matlab", "stata"], 1)]
-  plan = best(demand_of(ran, []), candidates, :budget(100), Shares {})
+  plan = best(demand_of(ran, []), candidates, Limits { goal: :budget(100) })
   expect plan is some(it) and it.counts() == [0, 1] and it.price == 0 and it.refusals == 1
 }
 
@@ -20,7 +20,7 @@ test "a larger offer is taken if it's cheaper, and a smaller one if they cost th
   goal: Goal = each(:max_refusals(0), :budget(100))
   for (price_of_nine, seats) in [(49, 9), (50, 2)] {
     candidates = [offered(["matlab"], [(9, price_of_nine), (2, 50), (1, 60)])]
-    expect best(wanted, candidates, goal, Shares {})?.counts() == [seats]
+    expect best(wanted, candidates, Limits { goal })?.counts() == [seats]
   }
 }
 
@@ -84,7 +84,7 @@ test "the search agrees with a full replay of every mix" (
       cheapest = fair.filter(it => it.refusals <= most).sorted_by(it => (it.price, it.refusals))
       fewest = fair.filter(it => it.price <= most).sorted_by(it => (it.refusals, it.price))
       for (goal, ranked) in [(Goal.max_refusals(most), cheapest), (Goal.budget(most), fewest)] {
-        plan = best(wanted, candidates, goal, Shares { department: department_share })
+        plan = best(wanted, candidates, Limits { goal, department_share })
         expect plan.map(it => (it.counts(), it.price, Int(it.refusals)))
           == ranked.first().map(it => (it.counts, it.price, it.refusals))
       }

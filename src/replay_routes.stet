@@ -11,11 +11,11 @@ import ./demand { Demand }
 import ./events { Name, Period }
 import ./history
 import ./licenses { License, with_seats }
-import ./limits { Allowance, Limit, Percent, Shares }
+import ./limits { Goal, Limits, Percent }
 import ./long_reads
 import ./mixes { Candidate, Offer, Price, Supply }
 import ./plain_replay
-import ./planning { Goal }
+import ./planning
 import ./replay
 import ./sizing
 import ./state { State }
@@ -58,15 +58,17 @@ data SizingRequest is Json {
   max_department_refusal_percent: Percent?,
 }
 
-fn SizingRequest.limit(self) -> Limit {
-  match (@max_refusals, @max_refusal_percent) {
-    (some(count), none) => :refusals(count)
-    (none, some(share)) => :percent(share)
+fn SizingRequest.limits(self) -> Limits {
+  goal: Goal = match (@max_refusals, @max_refusal_percent) {
+    (some(count), none) => :max_refusals(count)
+    (none, some(share)) => :max_percent(share)
     else => fail error.bad_request(
       "Give either `max_refusals` or `max_refusal_percent`.",
       code: "invalid",
     )
   }
+
+  Limits { goal, department_share: @max_department_refusal_percent }
 }
 
 fn SizingRequest.index_to_size(self) -> Size {
@@ -77,15 +79,14 @@ fn SizingRequest.index_to_size(self) -> Size {
   only
 }
 
-data SizingReply is Json { seats: Size, allowed_refusals: Int, replay: ReplayReply }
+data SizingReply is Json { seats: Size, allowed_refusals: Size?, replay: ReplayReply }
 
 fn find_size(caller: SignedIn<Text>, request: Request, asked: SizingRequest) -> Response {
-  (period, limit, index) = (Period(asked.from, asked.to), asked.limit(), asked.index_to_size())
+  (period, limits, index) = (Period(asked.from, asked.to), asked.limits(), asked.index_to_size())
   licenses = asked.licenses.map(it => License { programs: it.programs, seats: it.seats else 0 })
   long_reads.run(request, :sizings, state => {
     wanted = demand_for(state, caller, period, licenses)
-    department_share = asked.max_department_refusal_percent
-    sized = sizing_report(wanted, licenses, index, limit, department_share) else fail error.new(
+    sized = sizing_report(wanted, licenses, index, limits) else fail error.new(
       422,
       "No count of that license meets the limit.",
       code: "unreachable_limit",
@@ -94,30 +95,25 @@ fn find_size(caller: SignedIn<Text>, request: Request, asked: SizingRequest) -> 
   })
 }
 
-fn sizing_report(
-  wanted: Demand,
-  licenses: [License],
-  index: Size,
-  limit: Limit,
-  department_share: Percent?,
-) -> SizingReply? {
+fn sizing_report(wanted: Demand, licenses: [License], index: Size, limits: Limits) -> SizingReply? {
   require index < licenses.size
-  spec allowed = limit.allowed(wanted.attempt_count())
+  proved require limits.goal is not :budget(_)
+  spec bought = licenses[index].programs
 
   // A buyer is never given a count for a license that nobody used, and that's the only failure.
-  claim succeeds == licenses[index].programs.any(it => wanted.has_use_of(it))
+  claim succeeds == bought.any(it => wanted.has_use_of(it))
 
   // The replay that the buyer is shown is of the count that they're given, and meets their limits.
   claim if succeeds and result is some(reply) {
     reply.replay.licenses[index].seats == reply.seats
-      and reply.replay.refusals <= reply.allowed_refusals
-      and reply.allowed_refusals == allowed
-      and reply.replay.is_fair(department_share)
       and identical(reply.replay, report(wanted, with_seats(licenses, index, reply.seats)))
+      and limits.are_met(wanted, bought, 0, reply.replay.turned_away)
   }
 
   claim if succeeds and result is some(reply) {
-    reply.replay.serves(licenses[index].programs, limit, wanted)
+    reply.allowed_refusals == limits.goal.allowed(reply.replay.attempts)
+      and reply.allowed_refusals is some(most)
+      and reply.replay.refusals <= most
   }
 
   // A replay of any smaller count is over a limit. If they're given none, every count's is.
@@ -125,9 +121,7 @@ fn sizing_report(
     if succeeds
         and count < (result?.seats else count + 1)
         and report(wanted, with_seats(licenses, index, count)) returns other {
-      other.refusals > allowed
-        or not other.is_fair(department_share)
-        or not other.serves(licenses[index].programs, limit, wanted)
+      not limits.are_met(wanted, bought, 0, other.turned_away)
     }
   }
 
@@ -139,16 +133,9 @@ fn sizing_report(
     )
   }
 
-  allowed_refusals = limit.allowed(wanted.attempt_count())
-  purchase = limit.on_purchase(licenses[index].programs)
-  shares = Shares { department: department_share, purchase }
-  allowance = Allowance { refusals: allowed_refusals, shares }
-  seats = try sizing.fewest_seats(wanted, licenses, index, allowance)
-  SizingReply {
-    seats,
-    allowed_refusals,
-    replay: report(wanted, with_seats(licenses, index, seats)),
-  }
+  seats = try sizing.fewest_seats(wanted, licenses, index, limits)
+  shown = report(wanted, with_seats(licenses, index, seats))
+  SizingReply { seats, allowed_refusals: limits.goal.allowed(shown.attempts), replay: shown }
 }
 
 // Programs that none of the licenses covers are left out.
@@ -203,23 +190,6 @@ data ReplayReply is Json {
   attempts_by_department: Map<Text, Int>,
   refusals_by_department: Map<Text, Int>,
   turned_away: List<Attempt>,
-}
-
-// By the figures that the buyer is shown, no department is over its share of its own attempts.
-spec fn ReplayReply.is_fair(self, department_share: Percent?) -> Bool {
-  share = department_share else return true
-  every name: Text {
-    (@refusals_by_department.get(name) else 0) * 10_000
-      <= (@attempts_by_department.get(name) else 0) * share.units
-  }
-}
-
-// Under a percentage, the programs being bought aren't refused more than that of their own
-// attempts.
-spec fn ReplayReply.serves(self, bought: [Name], limit: Limit, wanted: Demand) -> Bool {
-  :percent(share) = limit else return true
-  attempts.count_in(@turned_away, :programs(bought)) * 10_000
-    <= wanted.attempt_count_in(:programs(bought)) * share.units
 }
 
 fn report(wanted: Demand, licenses: [License]) -> ReplayReply {

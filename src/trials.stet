@@ -3,7 +3,6 @@ import ./attempts { Attempt }
 import ./demand { Ask, Demand }
 import ./holds { Holds }
 import ./licenses { License, resized }
-import ./limits { Allowance }
 import ./lookups { Lookups, Quota }
 import ./plain_replay { pools_after, refused, unseated }
 import ./replay { Pool }
@@ -11,6 +10,7 @@ import ./replay { Pool }
 // A replay that's under way. It ends as soon as there are more refusals than are permitted.
 pub type Trial {
   pub readonly licenses: ProofOnly<List<License>>,
+  pub readonly most_refusals: Size,
   pub readonly replayed: Size = 0,  // How many of the asks it has got through.
   pub readonly is_permitted: Bool = true,
   pub readonly refusals: Size = 0,
@@ -21,13 +21,17 @@ pub type Trial {
   of_purchase: Int = 0,
 }
 
+pub spec fn permits(turned_away: [Attempt], wanted: Demand, lookups: Lookups, most: Size) -> Bool {
+  turned_away.size <= most and lookups.limits.are_met_in_parts(wanted, lookups.bought, turned_away)
+}
+
 // It's where a plain replay of its licenses would be, after as many asks.
-pub spec fn Trial.is_true_to(self, wanted: Demand, lookups: Lookups, allowance: Allowance) -> Bool {
+pub spec fn Trial.is_true_to(self, wanted: Demand, lookups: Lookups) -> Bool {
   if @replayed > wanted.asks.size { return false }
   done = wanted.asks[..@replayed]
   turned_away = refused(done, @licenses, wanted.retry_interval)
-  lookups.are_for(wanted, @licenses, allowance.shares)
-    and @is_permitted == allowance.permits(turned_away, wanted)
+  lookups.are_for(wanted, @licenses)
+    and @is_permitted == permits(turned_away, wanted, lookups, @most_refusals)
     and @refusals == turned_away.size
     and replay.plain_pools(@pools) == pools_after(done, @licenses)
     and replay.peaks_cover(@pools)
@@ -37,21 +41,25 @@ pub spec fn Trial.is_true_to(self, wanted: Demand, lookups: Lookups, allowance: 
     and (if lookups.quotas is some(quotas) {
       counts_departments(@by_department, quotas, wanted.asks, turned_away)
     })
-    and if allowance.shares.purchase is some(bought) {
-      @of_purchase == attempts.count_in(turned_away, :programs(bought.programs))
+    and if lookups.purchase is not none {
+      @of_purchase == attempts.count_in(turned_away, :programs(lookups.bought))
     }
 }
 
-pub fn Trial.new(wanted: Demand, lookups: Lookups, licenses: [License]) -> Trial {
-  claim result.replayed == 0 and result.licenses == licenses
-  claim every allowance: Allowance {
-    if lookups.are_for(wanted, licenses, allowance.shares) {
-      result.is_true_to(wanted, lookups, allowance)
-    }
-  }
+pub fn Trial.new(
+  wanted: Demand,
+  lookups: Lookups,
+  licenses: [License],
+  most_refusals: Size,
+) -> Trial {
+  claim result.replayed == 0
+    and result.licenses == licenses
+    and result.most_refusals == most_refusals
+  claim if lookups.are_for(wanted, licenses) { result.is_true_to(wanted, lookups) }
 
   Trial {
     licenses: proof_only(licenses),
+    most_refusals,
     pools: replay.empty_pools(licenses, wanted.from),
     holds: if lookups.keeps_holds { Holds(wanted.from) } else { none },
   }
@@ -62,9 +70,9 @@ pub fn Trial.is_over(self, wanted: Demand) -> Bool {
 }
 
 // Replays the next ask.
-pub fn Trial.step(edit self, wanted: Demand, lookups: Lookups, allowance: Allowance) {
-  proved require @is_true_to(wanted, lookups, allowance) and not @is_over(wanted)
-  claim @is_true_to(wanted, lookups, allowance)
+pub fn Trial.step(edit self, wanted: Demand, lookups: Lookups) {
+  proved require @is_true_to(wanted, lookups) and not @is_over(wanted)
+  claim @is_true_to(wanted, lookups)
   claim @replayed == old @replayed + 1 and @licenses == old @licenses
 
   done = @replayed
@@ -79,7 +87,7 @@ pub fn Trial.step(edit self, wanted: Demand, lookups: Lookups, allowance: Allowa
   if is_retry { return }
 
   @refusals += 1
-  @is_permitted = @refusals <= allowance.refusals
+  @is_permitted = @refusals <= @most_refusals
   if lookups.quotas is some(quotas) {
     edit own_refusals = @by_department.get_or_insert(quotas[done].department, 0)
     own_refusals += 1
@@ -92,17 +100,17 @@ pub fn Trial.step(edit self, wanted: Demand, lookups: Lookups, allowance: Allowa
   }
 }
 
-// Runs the trial to its end, and so tells whether a full replay is within the allowance.
-pub fn Trial.finish(edit self, wanted: Demand, lookups: Lookups, allowance: Allowance) {
-  proved require @is_true_to(wanted, lookups, allowance)
+// Runs the trial to its end, and so tells whether a full replay is permitted.
+pub fn Trial.finish(edit self, wanted: Demand, lookups: Lookups) {
+  proved require @is_true_to(wanted, lookups)
   spec turned_away = refused(wanted.asks, old @licenses, wanted.retry_interval)
-  claim @is_permitted == allowance.permits(turned_away, wanted)
+  claim @is_permitted == permits(turned_away, wanted, lookups, @most_refusals)
   claim if @is_permitted { @refusals == turned_away.size }
 
   while not @is_over(wanted) {
-    invariant @is_true_to(wanted, lookups, allowance) and @licenses == old @licenses
+    invariant @is_true_to(wanted, lookups) and @licenses == old @licenses
 
-    @step(wanted, lookups, allowance)
+    @step(wanted, lookups)
   }
 
   // A trial that stops early is over the limit, and so is the full replay.
@@ -114,10 +122,10 @@ pub fn Trial.add_seat(edit self, index: Size) {
   proved require index < @licenses.size and replay.are_pools_of(@pools, @licenses)
   claim @replayed == old @replayed
   claim @licenses == resized(old @licenses, index, (old @licenses)[index].seats + 1)
-  claim every wanted: Demand, lookups: Lookups, allowance: Allowance {
-    if (old self).is_true_to(wanted, lookups, allowance)
+  claim every wanted: Demand, lookups: Lookups {
+    if (old self).is_true_to(wanted, lookups)
         and plain_replay.go_alike(wanted.asks[..@replayed], old @licenses, @licenses) {
-      @is_true_to(wanted, lookups, allowance)
+      @is_true_to(wanted, lookups)
     }
   }
 

@@ -1,4 +1,4 @@
-import ./limits { Shares }
+import ./limits { Limits }
 import ./lookups { few_licenses }
 import ./samples { SmallLicense, Visit, demand_of, session }
 
@@ -8,9 +8,9 @@ fn with_empty_licenses(licenses: [License]) -> List<License> {
 }
 
 fn expect_same_as_replay(wanted: Demand, licenses: [License]) {
-  lookups = Lookups(wanted, licenses, Shares {})
-  var trial = Trial(wanted, lookups, licenses)
-  trial.finish(wanted, lookups, Allowance { refusals: 1 << 40 })
+  lookups = Lookups(wanted, licenses, Limits { goal: :max_refusals(1 << 40) }, bought: [])
+  var trial = Trial(wanted, lookups, licenses, most_refusals: 1 << 40)
+  trial.finish(wanted, lookups)
   full = replay.run(wanted, licenses)
   expect trial.refusals == full.turned_away.size
   expect trial.pools.map(it => it.peak) == full.pools.map(it => it.peak)

@@ -57,17 +57,19 @@ proof fn more_seats_fail_too(
   licenses: [License],
   index: Size,
   count: Size,
-  allowance: Allowance,
+  limits: Limits,
 ) {
   require index < licenses.size, done <= wanted.asks.size
   require more_change_nothing(wanted.asks[..done], licenses, index, count)
-  require not allowance.permits(
-    refused(wanted.asks[..done], resized(licenses, index, count), wanted.retry_interval),
+  require not limits.are_met(
     wanted,
+    licenses[index].programs,
+    0,
+    refused(wanted.asks[..done], resized(licenses, index, count), wanted.retry_interval),
   )
 
   claim every more: Size {
-    if more >= count { not is_enough(wanted, licenses, index, more, allowance) }
+    if more >= count { not is_enough(wanted, licenses, index, more, limits) }
   } by {
     refusals_only_grow(wanted.asks, done, resized(licenses, index, more), wanted.retry_interval)
   }
