@@ -3,8 +3,9 @@ import ./attempts { Attempt }
 import ./demand { Ask, Demand }
 import ./holds { Holds }
 import ./licenses { License, resized }
-import ./lookups { Lookups, Quota }
+import ./lookups { Lookups }
 import ./plain_replay { pools_after, refused, unseated }
+import ./quotas { Tally }
 import ./replay { Pool }
 
 // A replay that's under way. It ends as soon as there are more refusals than are permitted.
@@ -17,12 +18,11 @@ pub type Trial {
   pub readonly pools: List<Pool>,
   holds: Holds?,
   last_tries: Map<Size, Moment> = Map(),
-  by_department: Map<Size, Int> = Map(),
-  of_purchase: Int = 0,
+  tally: Tally = Tally(),
 }
 
 pub spec fn permits(turned_away: [Attempt], wanted: Demand, lookups: Lookups, most: Size) -> Bool {
-  turned_away.size <= most and lookups.limits.are_met_in_parts(wanted, lookups.bought, turned_away)
+  turned_away.size <= most and lookups.quotas.permit(turned_away, wanted)
 }
 
 // It's where a plain replay of its licenses would be, after as many asks.
@@ -38,12 +38,7 @@ pub spec fn Trial.is_true_to(self, wanted: Demand, lookups: Lookups) -> Bool {
     and replay.are_pools_of(@pools, @licenses)
     and replay.are_holds_of(@holds, replay.plain_pools(@pools))
     and finds_retries(@last_tries, lookups.askers, wanted, unseated(done, @licenses))
-    and (if lookups.quotas is some(quotas) {
-      counts_departments(@by_department, quotas, wanted.asks, turned_away)
-    })
-    and if lookups.purchase is not none {
-      @of_purchase == attempts.count_in(turned_away, :programs(lookups.bought))
-    }
+    and @tally.is_of(turned_away, lookups.quotas)
 }
 
 pub fn Trial.new(
@@ -87,17 +82,8 @@ pub fn Trial.step(edit self, wanted: Demand, lookups: Lookups) {
   if is_retry { return }
 
   @refusals += 1
-  @is_permitted = @refusals <= @most_refusals
-  if lookups.quotas is some(quotas) {
-    edit own_refusals = @by_department.get_or_insert(quotas[done].department, 0)
-    own_refusals += 1
-    if own_refusals > quotas[done].allowed { @is_permitted = false }
-  }
-
-  if lookups.purchase is some(quota) and quota.is_bought[done] {
-    @of_purchase += 1
-    if @of_purchase > quota.allowed { @is_permitted = false }
-  }
+  is_within_quotas = @tally.add(wanted, lookups.quotas, done)
+  @is_permitted = is_within_quotas and @refusals <= @most_refusals
 }
 
 // Runs the trial to its end, and so tells whether a full replay is permitted.
@@ -144,17 +130,5 @@ spec fn finds_retries(
     attempts.retries_any(turned_away, ask.attempt, wanted.retry_interval)
       == (last_tries.get(askers[index]) is some(last)
         and ask.attempt.first_try - last <= wanted.retry_interval)
-  }
-}
-
-spec fn counts_departments(
-  counts: Map<Size, Int>,
-  quotas: [Quota],
-  asks: [Ask],
-  turned_away: [Attempt],
-) -> Bool {
-  quotas.size == asks.size and every index, ask in asks {
-    (counts.get(quotas[index].department) else 0)
-      == attempts.count_in(turned_away, :department(ask.attempt.department))
   }
 }
