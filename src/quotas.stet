@@ -133,14 +133,17 @@ pub spec fn Tally.is_of(self, refused: [Attempt], quotas: Quotas) -> Bool {
 }
 
 // Counts a refusal of the ask at `index`, and returns false if that's over one of its quotas.
-pub fn Tally.add(edit self, wanted: Demand, quotas: Quotas, index: Size) -> Bool {
+pub fn Tally.add(
+  edit self,
+  wanted: Demand,
+  quotas: Quotas,
+  index: Size,
+  earlier: ProofOnly<List<Attempt>>,
+) -> Bool {
   proved require quotas.are_for(wanted) and index < wanted.asks.size
-  claim every earlier: List<Attempt> {
-    all = earlier + [wanted.asks[index].attempt]
-    if (old self).is_of(earlier, quotas) and quotas.permit(earlier, wanted) {
-      @is_of(all, quotas) and result == quotas.permit(all, wanted)
-    }
-  }
+  proved require @is_of(earlier, quotas) and quotas.permit(earlier, wanted)
+  spec all = earlier + [wanted.asks[index].attempt]
+  claim @is_of(all, quotas) and result == quotas.permit(all, wanted)
 
   var is_within = true
   for place in quotas.by_ask[index] {

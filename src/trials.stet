@@ -81,8 +81,11 @@ pub fn Trial.step(edit self, wanted: Demand, lookups: Lookups) {
   @last_tries[asker] = max(last_try else ask.attempt.last_try, ask.attempt.last_try)
   if is_retry { return }
 
+  spec earlier = refused(wanted.asks[..done], @licenses, wanted.retry_interval)
+  prove refused(wanted.asks[..done + 1], @licenses, wanted.retry_interval)
+    == earlier + [ask.attempt]
   @refusals += 1
-  is_within_quotas = @tally.add(wanted, lookups.quotas, done)
+  is_within_quotas = @tally.add(wanted, lookups.quotas, done, proof_only(earlier))
   @is_permitted = is_within_quotas and @refusals <= @most_refusals
 }
 
