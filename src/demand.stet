@@ -1,9 +1,10 @@
 // Turns what happened into what people wanted: their sessions, and the seats they were refused.
 part proofs/demand
 
+import ./assumptions { Assumptions, Length }
 import ./attempts { Attempt, Part }
 import ./events { Name, Period }
-import ./history { Assumptions, History, Length }
+import ./history { History }
 import ./medians { median_lengths }
 import ./seats { People, Stay }
 import ./sessions { Session }
@@ -57,6 +58,7 @@ spec fn Ask.lasts_until_repeated(self, asks: [Ask], latest: Moment) -> Bool {
       or any other in asks { other.repeats(self) and @stay.end == other.stay.start })
 }
 
+// This spells out the rule, so that a slip in `usual_lengths` can't change the claims too.
 spec fn Ask.usual_end(self, medians: Map<Text, Duration>, assumed: Assumptions) -> Moment {
   @stay.start + (medians.get(@attempt.program) else assumed.unreturned_length)
 }
@@ -105,7 +107,7 @@ fn unordered_asks(found: History, period: Period) -> List<Ask> {
   }
 
   var asks = List<Ask>(), people = People()
-  usual = median_lengths(found.sessions)
+  usual = found.assumed.usual_lengths(found.sessions)
   frustrated = found.attempts()
   for done, attempt in frustrated {
     invariant asks.map(ask => ask.source()) == sources(frustrated[..done], [], period)
@@ -113,8 +115,12 @@ fn unordered_asks(found: History, period: Period) -> List<Ask> {
       and every ask in asks { people.number_of(ask.attempt.user) == ask.stay.person }
 
     start = attempt.first_try
-    length = usual.get(attempt.program) else found.assumed.unreturned_length
-    stay = Stay { person: people.number(attempt.user), start, end: start + length }
+    stay = Stay {
+      person: people.number(attempt.user),
+      start,
+      end: start + usual.of(attempt.program),
+    }
+
     asks.push(Ask { stay, attempt, was_refused: true })
   }
 

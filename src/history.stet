@@ -1,27 +1,12 @@
 // What happened in a period, on all the license servers together.
 part proofs/history
 
+import ./assumptions { Assumptions }
 import ./attempts { Attempt }
 import ./events { Entry, Name, Period, SeatRequest }
 import ./logs { Logs }
-import ./medians { is_median, median_lengths, counted_lengths }
+import ./medians { counted_lengths, is_median }
 import ./sessions { Lengths, Rebuilder, Session }
-
-pub type Length = Duration where it >= 0s
-
-// Whether a session with no return is given `unreturned_length`, or its program's median.
-pub type UnreturnedRule = fixed | median
-
-// What the logs can't say.
-pub data Assumptions {
-  retry_interval: Length = 10m,
-  unreturned_length: Length = 8h,
-  unreturned_rule: UnreturnedRule = :fixed,
-}
-
-pub fn Assumptions.fixed_lengths(self) -> Lengths {
-  Lengths { by_program: Map(), otherwise: @unreturned_length }
-}
 
 pub data History {
   assumed: Assumptions,
@@ -149,7 +134,7 @@ pub fn gather(saved: Logs, assumed: Assumptions, wanted: Selection) -> History {
       order_changes_no_length(first_read.sessions, wanted.sessions_in(saved, lengths), program)
     }
 
-    lengths.by_program = median_lengths(first_read.sessions)
+    lengths = assumed.usual_lengths(first_read.sessions)
   }
 
   prove wanted.calls_for(saved, assumed, lengths)

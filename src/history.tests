@@ -1,4 +1,5 @@
 import tasks
+import ./assumptions { UnreturnedRule }
 import ./events { Event, SeatReturn }
 import ./samples { Department, Minute, Program, User, minute }
 

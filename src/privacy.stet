@@ -5,8 +5,9 @@ part proofs/privacy
 import error
 import server/http { SignedIn }
 import ./access
+import ./assumptions { Assumptions }
 import ./events { Entry, Name, Period }
-import ./history { Assumptions, History, Selection }
+import ./history { History, Selection }
 import ./logs { Logs }
 import ./medians
 import ./reports

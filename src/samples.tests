@@ -1,8 +1,9 @@
 // Small values that the modules' tests share. With so few, generated ones often meet and tie.
+import ./assumptions { Assumptions }
 import ./attempts { Attempt }
 import ./demand { Demand }
 import ./events { Name, Period }
-import ./history { Assumptions, History }
+import ./history { History }
 import ./licenses { License }
 import ./limits { Percent }
 import ./mixes { Candidate, Offer }

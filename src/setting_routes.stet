@@ -2,7 +2,7 @@
 import json { Json }
 import server/http { Request, Response, SignedIn, Staff }
 import server/verbs { Verbs }
-import ./history { Assumptions, UnreturnedRule }
+import ./assumptions { Assumptions, UnreturnedRule }
 import ./state { database }
 
 pub fn add_routes(edit router: http.Router<Text>) {

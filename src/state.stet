@@ -3,8 +3,8 @@ import error
 import json { Json }
 import server/saved_state { Tx }
 import server/store
+import ./assumptions { Assumptions }
 import ./events { Name }
-import ./history { Assumptions }
 import ./logs { Logs }
 
 // The role of IT staff, whose tokens come from a setting. A stored key never has it.

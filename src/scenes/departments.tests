@@ -1,7 +1,7 @@
 // A department sees its own use and nobody else's.
 import server/scenarios { anonymous }
 import server/two_worlds
-import /src/history { UnreturnedRule }
+import /src/assumptions { UnreturnedRule }
 import /src/main { with_server }
 import /src/samples { Department }
 import ./helpers {

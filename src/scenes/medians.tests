@@ -1,6 +1,6 @@
 // How long a session with no return lasts under each rule, and which sessions make a median.
 import server/scenarios { TestClient, kill, send_sigterm, start }
-import /src/history { UnreturnedRule }
+import /src/assumptions { UnreturnedRule }
 import /src/main { with_server }
 import ./helpers {
   admin, between, body, client, column, ends, license, matlab, no_refusals, post_as, quoted,

@@ -1,6 +1,6 @@
 // The best mix of a buyer's offers.
 import server/scenarios { Reply }
-import /src/history { UnreturnedRule }
+import /src/assumptions { UnreturnedRule }
 import /src/main { with_server }
 import ./helpers {
   AskedLicense, admin, body, client, counts_at, is_refused, license, matlab, matlab_offers,

@@ -1,6 +1,6 @@
 // Who other licenses would turn away.
 import server/scenarios
-import /src/history { UnreturnedRule }
+import /src/assumptions { UnreturnedRule }
 import /src/main { with_server }
 import ./helpers {
   admin, body, client, column, counts_at, day, license, matlab, matlab_and_bundle, no_refusals,

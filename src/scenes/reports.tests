@@ -1,7 +1,7 @@
 // The four reports, and the parameters that they take.
 import json
 import server/scenarios { Reply }
-import /src/history { UnreturnedRule }
+import /src/assumptions { UnreturnedRule }
 import /src/main { with_server }
 import /src/samples { Program, User }
 import ./helpers {

@@ -1,6 +1,6 @@
 // The logs that the scenes post: some written by hand, and `Lines` for a test to generate.
 import time
-import /src/history { UnreturnedRule }
+import /src/assumptions { UnreturnedRule }
 import /src/samples { Department, Minute, Program, User }
 import ./helpers { AskedLicense, admin, between, post_as, quoted, settings_of, year }
 

@@ -1,7 +1,7 @@
 // The smallest count of one license that meets a buyer's limits.
 import json
 import server/scenarios { Reply }
-import /src/history { UnreturnedRule }
+import /src/assumptions { UnreturnedRule }
 import /src/main { with_server }
 import /src/samples { Few, User }
 import ./helpers {

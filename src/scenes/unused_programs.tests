@@ -1,7 +1,7 @@
 // Programs that a request lists, but that nobody used in its period.
 import json
 import server/scenarios
-import /src/history { UnreturnedRule }
+import /src/assumptions { UnreturnedRule }
 import /src/main { with_server }
 import /src/samples { Minute }
 import ./helpers {
