@@ -2,7 +2,8 @@
 import error
 import server/http { SignedIn }
 import ./events { Name, Period }
-import ./history { History, Selection }
+import ./history { History }
+import ./selection { Selection }
 import ./state { State, admin_role }
 
 type Scope = university | department(Text)

@@ -1,6 +1,6 @@
 import tasks
 import ./assumptions { UnreturnedRule }
-import ./events { Event, SeatReturn }
+import ./events { Event, SeatRequest, SeatReturn }
 import ./samples { Department, Minute, Program, User, minute }
 
 type Server = north | south
@@ -96,27 +96,6 @@ test "a history agrees with a plain model of either rule" (
   assumed = Assumptions { unreturned_length: 15m, unreturned_rule: rule }
   found = gather(logs_of(visits, few_restarts), assumed, asked.selection())
   expect found.sessions == expected.filter(it => asked.shows(it))
-}
-
-test "no more of a log is read than from one restart to another" {
-  // A refusal follows each restart, and the excerpt keeps any that it's given.
-  var saved = Logs()
-  for number, at in [-9, -5, -5, 0, 5, 10, 10, 15] {
-    request = SeatRequest { user: "{number}", department: "physics", program: "matlab" }
-    _ = saved.add("north", Entry { at: minute(at), line: 2 * number, event: :restart })
-    _ = saved.add("north", Entry { at: minute(at), line: 2 * number + 1, event: :refusal(request) })
-  }
-
-  wanted = Selection {
-    period: Period { from: minute(-99), to: minute(99) },
-    programs: [],
-    department: none,
-  }
-
-  lengths = Assumptions {}.fixed_lengths()
-  var excerpt = Excerpt { server: "north", wanted, lengths }
-  saved.read_around("north", Period { from: minute(0), to: minute(10) }, [], edit excerpt)
-  expect excerpt.refusals.map(it => it.user) == ["4", "3", "2"]
 }
 
 // A visit or a refusal every minute, with no restart. A copy of it would take many megabytes.

@@ -3,8 +3,10 @@
 part proofs/logs
 
 import server/store
-import ./events { Entry, Event, Name, Period }
-import ./history { Excerpt }
+import ./events { Entry, Event, Period }
+import ./excerpts { Excerpt }
+import ./selection { Selection }
+import ./sessions { Lengths }
 
 // A server, a time and a line. With the time in it, line numbers may start again in a new log file.
 type EntryKey = (Text, Moment, Int)
@@ -68,21 +70,14 @@ pub fn Logs.servers(self) -> List<Text> {
   found
 }
 
-// Reads a server's log into the excerpt, backward from its first restart after the period to its
-// last one before it. No session outlasts a restart, so that has both ends of every session that
-// overlaps the period. It may be many years long, so it's never copied. With no `programs`, it
-// reads them all.
-pub fn Logs.read_around(
-  self,
-  server: Str,
-  period: Period,
-  programs: [Name],
-  edit excerpt: Excerpt,
-) {
-  proved require excerpt.read().is_empty()
-  claim is_part_around(excerpt.read(), @whole_log(server), period, programs)
-  claim excerpt.has_terms_of(old excerpt)
+// Reads a server's log backward, from its first restart after the period to its last one before it.
+// No session outlasts a restart, so that has both ends of every session that overlaps the period.
+// It may be many years long, so it's never copied.
+pub fn Logs.read_around(self, server: Str, wanted: Selection, lengths: Lengths) -> Excerpt {
+  claim is_part_around(result.read(), @whole_log(server), wanted)
+  claim result.is_for(server, wanted, lengths)
 
+  period = wanted.period
   var rows = @entries.all().under(server)
   spec var end: Entry? = none
   if @next_restart(server, period.to) is some(restart) {
@@ -112,12 +107,10 @@ pub fn Logs.read_around(
     }
   }
 
-  wanted = Set.of(programs)  // A replay may name 200,000.
+  var excerpt = Excerpt(server, wanted, lengths)
   for row in take rows {
-    invariant excerpt.has_terms_of(old excerpt) and events.are_in_order(excerpt.read())
-    invariant every entry in excerpt.read() {
-      @has(server, entry) and concerns(entry.event, programs)
-    }
+    invariant excerpt.is_for(server, wanted, lengths) and events.are_in_order(excerpt.read())
+    invariant every entry in excerpt.read() { @has(server, entry) and wanted.concerns(entry.event) }
 
     invariant if end is some(last) {
       if excerpt.read().is_empty() {
@@ -127,14 +120,16 @@ pub fn Logs.read_around(
       }
     }
 
-    invariant has_passed_rows(excerpt.read(), walked, _rest.rows_left(), server, programs)
+    invariant has_passed_rows(excerpt.read(), walked, _rest.rows_left(), server, wanted)
 
     (_, at, line) = row.key()
     event = row.value()
     is_first = event is :restart and at < period.from
-    if is_wanted(event, wanted) { excerpt.add_earlier(Entry { at, line, event }) }
+    if excerpt.wants(event) { excerpt.add_earlier(Entry { at, line, event }) }
     if is_first { break }
   }
+
+  excerpt
 }
 
 fn Logs.next_restart(self, server: Str, from: Moment) -> EntryKey? {
@@ -147,14 +142,16 @@ fn Logs.next_restart(self, server: Str, from: Moment) -> EntryKey? {
   next
 }
 
-// The part has the log's entries about those programs, in order, and is only cut off at restarts
-// outside the period.
-pub spec fn is_part_around(part: [Entry], log: [Entry], period: Period, programs: [Name]) -> Bool {
+// The part has the log's entries about the selected programs, in order, and is only cut off at
+// restarts outside the period.
+pub spec fn is_part_around(part: [Entry], log: [Entry], wanted: Selection) -> Bool {
   events.are_in_order(part)
-    and (every entry in part { log.has(entry) and concerns(entry.event, programs) })
+    and (every entry in part { log.has(entry) and wanted.concerns(entry.event) })
     and every entry in log {
-      if concerns(entry.event, programs) {
-        part.has(entry) or is_before_start(part, entry, period) or is_past_end(part, entry, period)
+      if wanted.concerns(entry.event) {
+        part.has(entry)
+          or is_before_start(part, entry, wanted.period)
+          or is_past_end(part, entry, wanted.period)
       }
     }
 }
@@ -173,22 +170,6 @@ pub spec fn is_past_end(part: [Entry], entry: Entry, period: Period) -> Bool {
     and last.event is :restart
     and last.at >= period.to
     and last.is_before(entry)
-}
-
-pub spec fn concerns(event: Event, programs: [Name]) -> Bool {
-  programs.is_empty() or match event {
-    :checkout(request) | :refusal(request) => programs.has(request.program)
-    :checkin(seat) => programs.has(seat.program)
-    :restart => true
-  }
-}
-
-fn is_wanted(event: Event, programs: Set<Name>) -> Bool {
-  programs.is_empty() or match event {
-    :checkout(request) | :refusal(request) => programs.has(request.program)
-    :checkin(seat) => programs.has(seat.program)
-    :restart => true
-  }
 }
 
 pub fn Logs.keeps_all_of(self, before: Logs) -> Bool {

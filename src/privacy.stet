@@ -7,10 +7,11 @@ import server/http { SignedIn }
 import ./access
 import ./assumptions { Assumptions }
 import ./events { Entry, Name, Period }
-import ./history { History, Selection }
+import ./history { History }
 import ./logs { Logs }
 import ./medians
 import ./reports
+import ./selection { Selection }
 import ./sessions { Lengths }
 import ./state { State }
 

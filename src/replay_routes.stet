@@ -17,6 +17,7 @@ import ./mixes { Candidate, Offer, Price, Supply }
 import ./plain_replay
 import ./planning
 import ./replay
+import ./selection { Selection }
 import ./sizing
 import ./state { State }
 
@@ -164,7 +165,7 @@ fn demand_for(state: State, caller: SignedIn<Text>, period: Period, licenses: [L
     history.selection_shows_use(
       found,
       state.logs,
-      history.Selection { period, programs, department: none },
+      Selection { period, programs, department: none },
       name,
     )
   }

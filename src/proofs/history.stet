@@ -8,7 +8,7 @@ proof fn part_has_selection(
   lengths: Lengths,
   wanted: Selection,
 ) {
-  require events.are_in_order(log), logs.is_part_around(part, log, wanted.period, wanted.programs)
+  require events.are_in_order(log), logs.is_part_around(part, log, wanted)
   claim sessions.of_log(server, part, lengths).filter(session => wanted.has_session(session))
     == sessions.of_log(server, log, lengths).filter(session => wanted.has_session(session))
   claim wanted.refusals_in(part) == wanted.refusals_in(log)
@@ -38,21 +38,6 @@ proof fn part_has_selection(
   same_entries(part, log, entry => wanted.has_refusal(entry), entry => wanted.has_refusal(entry))
 }
 
-// Other programs' entries aren't read, so an excerpt needn't test for them.
-proof fn part_has_its_programs(server: Text, part: [Entry], lengths: Lengths, wanted: Selection) {
-  require every entry in part { logs.concerns(entry.event, wanted.programs) }
-  claim sessions.of_log(server, part, lengths).filter(it => wanted.keeps(it))
-    == sessions.of_log(server, part, lengths).filter(it => wanted.has_session(it))
-  claim part.filter(it => wanted.keeps_refusal(it)) == part.filter(it => wanted.has_refusal(it))
-
-  filter_same(
-    sessions.of_log(server, part, lengths),
-    it => wanted.keeps(it),
-    it => wanted.has_session(it),
-  )
-  filter_same(part, it => wanted.keeps_refusal(it), it => wanted.has_refusal(it))
-}
-
 proof fn same_entries(a: [Entry], b: [Entry], of_a: fn(Entry) -> Bool, of_b: fn(Entry) -> Bool) {
   require events.are_in_order(a), events.are_in_order(b)
   require every entry in a {
@@ -76,7 +61,7 @@ proof fn part_has_session(
   lengths: Lengths,
   wanted: Selection,
 ) {
-  require events.are_in_order(log), logs.is_part_around(part, log, wanted.period, wanted.programs)
+  require events.are_in_order(log), logs.is_part_around(part, log, wanted)
   require 0 <= index < log.size
   claim sessions.keeps_session(
     server,
@@ -117,8 +102,8 @@ pub proof fn selections_share(
     if keep(session) and session.is_estimated { a.of(session.program) == b.of(session.program) }
   }
 
-  claim servers.flat_map(server => wanted.sessions_on(saved, server, a)).filter(keep)
-    == servers.flat_map(server => wanted.sessions_on(saved, server, b)).filter(keep)
+  claim servers.flat_map(server => sessions_on(saved, wanted, server, a)).filter(keep)
+    == servers.flat_map(server => sessions_on(saved, wanted, server, b)).filter(keep)
 
   if servers.last() is some(last) {
     earlier = servers[..servers.size - 1]
@@ -142,15 +127,15 @@ proof fn medians_change_no_use(
   lengths: Lengths,
   program: Name,
 ) {
-  require wanted.calls_for(saved, assumed, lengths)
-  claim wanted.sessions_in(saved, lengths).any(it => it.program == program)
-    == wanted.sessions_in(saved, assumed.fixed_lengths()).any(it => it.program == program)
+  require lengths_follow_rule(lengths, saved, assumed, wanted)
+  claim sessions_in(saved, wanted, lengths).any(it => it.program == program)
+    == sessions_in(saved, wanted, assumed.fixed_lengths()).any(it => it.program == program)
 
   fixed = assumed.fixed_lengths()
   if lengths.of(program) == fixed.of(program) {
     selections_share(saved, saved.servers(), wanted, lengths, fixed, it => it.program == program)
   } else {
-    prove not counted_lengths(wanted.sessions_in(saved, fixed), program).is_empty()
+    prove not counted_lengths(sessions_in(saved, wanted, fixed), program).is_empty()
     selections_share(
       saved,
       saved.servers(),
@@ -169,10 +154,10 @@ pub proof fn selection_shows_use(found: History, saved: Logs, wanted: Selection,
   claim found.has_use_of(program) == was_used(saved, found.assumed, wanted.period, program)
 
   own = Selection { period: wanted.period, programs: [program], department: none }
-  ran = wanted.sessions_in(saved, found.assumed.fixed_lengths())
+  ran = sessions_in(saved, wanted, found.assumed.fixed_lengths())
   refused = saved.servers().flat_map(server => wanted.refusals_in(saved.whole_log(server)))
   prove every lengths: Lengths {
-    if wanted.calls_for(saved, found.assumed, lengths)
+    if lengths_follow_rule(lengths, saved, found.assumed, wanted)
         and found.is_selected_with(saved, wanted, lengths) {
       found.sessions.any(it => it.program == program) == ran.any(it => it.program == program)
     }
@@ -196,7 +181,7 @@ proof fn sessions_show_use(
     own.has_session(session) == (wanted.has_session(session) and session.program == program)
   }
 
-  claim wanted.sessions_in(saved, lengths).any(it => it.program == program)
+  claim sessions_in(saved, wanted, lengths).any(it => it.program == program)
     == any server in saved.servers() {
       any session in sessions.of_log(server, saved.whole_log(server), lengths) {
         own.has_session(session)

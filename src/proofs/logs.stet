@@ -15,13 +15,13 @@ spec fn has_passed_rows(
   all: SpecMap<EntryKey, Event>,
   left: SpecMap<EntryKey, Event>,
   server: Text,
-  programs: [Name],
+  wanted: Selection,
 ) -> Bool {
   every entry: Entry {
     key: EntryKey = (server, entry.at, entry.line)
     if all.get(key) == entry.event {
       if left.get(key) is none {
-        found.has(entry) or not concerns(entry.event, programs)
+        found.has(entry) or not wanted.concerns(entry.event)
       } else {
         every later in found { entry.is_before(later) }
       }

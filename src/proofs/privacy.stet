@@ -64,9 +64,9 @@ proof fn histories_agree(
 
   prove every for_a: Lengths {
     every for_b: Lengths {
-      if wanted.calls_for(a, of_a.assumed, for_a)
+      if history.lengths_follow_rule(for_a, a, of_a.assumed, wanted)
           and of_a.is_selected_with(a, wanted, for_a)
-          and wanted.calls_for(b, of_a.assumed, for_b)
+          and history.lengths_follow_rule(for_b, b, of_a.assumed, wanted)
           and of_b.is_selected_with(b, wanted, for_b) {
         identical(of_a, of_b)
       }
@@ -75,7 +75,7 @@ proof fn histories_agree(
     selections_agree(a, b, wanted, own, of_a.assumed.fixed_lengths())
     lengths_agree(a, b, wanted, of_a.assumed, for_a, for_b)
     selections_agree(a, b, wanted, own, for_a)
-    ran = wanted.sessions_in(a, for_a)
+    ran = history.sessions_in(a, wanted, for_a)
     stable_sorts_agree(
       of_a.sessions,
       of_b.sessions,
@@ -95,12 +95,13 @@ proof fn histories_agree(
 
 proof fn selections_agree(a: Logs, b: Logs, wanted: Selection, own: Text, lengths: Lengths) {
   require wanted.department == own, agree_for(a, b, own)
-  claim wanted.sessions_in(a, lengths) == wanted.sessions_in(b, lengths)
+  claim history.sessions_in(a, wanted, lengths) == history.sessions_in(b, wanted, lengths)
   claim a.servers().flat_map(server => wanted.refusals_in(a.whole_log(server)))
     == b.servers().flat_map(server => wanted.refusals_in(b.whole_log(server)))
 
   prove every server in a.servers() {
-    wanted.sessions_on(a, server, lengths) == wanted.sessions_on(b, server, lengths)
+    history.sessions_on(a, wanted, server, lengths)
+        == history.sessions_on(b, wanted, server, lengths)
       and wanted.refusals_in(a.whole_log(server)) == wanted.refusals_in(b.whole_log(server))
   } by {
     own_part_is_enough(server, a.whole_log(server), lengths, wanted, own)
@@ -117,14 +118,16 @@ proof fn lengths_agree(
   for_a: Lengths,
   for_b: Lengths,
 ) {
-  require wanted.calls_for(a, assumed, for_a), wanted.calls_for(b, assumed, for_b)
-  require wanted.sessions_in(a, assumed.fixed_lengths())
-    == wanted.sessions_in(b, assumed.fixed_lengths())
-  claim wanted.sessions_in(b, for_a) == wanted.sessions_in(b, for_b)
+  require history.lengths_follow_rule(for_a, a, assumed, wanted),
+    history.lengths_follow_rule(for_b, b, assumed, wanted)
+  require history.sessions_in(a, wanted, assumed.fixed_lengths())
+    == history.sessions_in(b, wanted, assumed.fixed_lengths())
+  claim history.sessions_in(b, wanted, for_a) == history.sessions_in(b, wanted, for_b)
 
   prove every program: Name { for_a.of(program) == for_b.of(program) } by {
-    returned = medians.counted_lengths(wanted.sessions_in(a, assumed.fixed_lengths()), program)
-    medians.one_median(returned, for_a.of(program), for_b.of(program))
+    counted =
+      medians.counted_lengths(history.sessions_in(a, wanted, assumed.fixed_lengths()), program)
+    medians.one_median(counted, for_a.of(program), for_b.of(program))
   }
 
   history.selections_share(b, b.servers(), wanted, for_a, for_b, _ => true)
