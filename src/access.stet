@@ -25,16 +25,7 @@ pub fn visible_history(
   period: Period,
   programs: [Name],
 ) -> History {
-  claim if succeeds and caller.role < admin_role {
-    match state.keys.get(caller.id)?.holder {
-      some(:department(own)) => result.sessions.all(session => session.department == own.name)
-        and result.refusals.all(refusal => refusal.department == own.name)
-      some(:buyer(_)) => true
-      some(:server(_)) | none => false
-    }
-  }
-
-  // Nobody else is refused, and nothing that the caller may see is left out.
+  // Just those who may read are answered, and nothing that they may see is left out.
   spec limited_to = department_of(state, caller)
   claim succeeds == may_read(state, caller)
   claim if succeeds {
@@ -45,12 +36,21 @@ pub fn visible_history(
     })
   }
 
+  // That implies this, which is rule 5 of NOTES.md in its plain form.
+  claim if succeeds and limited_to is some(own) {
+    result.sessions.all(it => it.department == own)
+      and result.refusals.all(it => it.department == own)
+  }
+
   department: Text? = match scope_of(state, caller) {
     :university => none
     :department(name) => name
   }
 
-  history.gather(state.logs, state.assumptions, Selection { period, programs, department })
+  wanted = Selection { period, programs, department }
+  found = history.gather(state.logs, state.assumptions, wanted)
+  proof history.nothing_else_is_selected(found, state.logs, wanted)
+  found
 }
 
 pub spec fn may_read(state: State, caller: SignedIn<Text>) -> Bool {

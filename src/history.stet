@@ -95,8 +95,6 @@ pub spec fn was_used(saved: Logs, assumed: Assumptions, period: Period, program:
 
 pub fn gather(saved: Logs, assumed: Assumptions, wanted: Selection) -> History {
   claim result.assumed == assumed and result.is_selected_from(saved, wanted)
-  claim every session in result.sessions { wanted.has_session(session) }
-  claim every refusal in result.refusals { wanted.has_try(refusal) }
 
   var lengths = assumed.fixed_lengths()
   if assumed.unreturned_rule is :median {
@@ -150,14 +148,10 @@ pub proof fn settings_change_no_returned_session(
 
 fn gather_with(saved: Logs, assumed: Assumptions, wanted: Selection, lengths: Lengths) -> History {
   claim result.assumed == assumed and result.is_selected_with(saved, wanted, lengths)
-  claim every session in result.sessions { wanted.has_session(session) }
-  claim every refusal in result.refusals { wanted.has_try(refusal) }
 
   var found = History { assumed, sessions: [], refusals: [] }
   servers = saved.servers()
   for done, server in servers {
-    invariant every session in found.sessions { wanted.has_session(session) }
-    invariant every refusal in found.refusals { wanted.has_try(refusal) }
     invariant found.sessions
       == servers[..done].flat_map(it => sessions_on(saved, wanted, it, lengths))
     invariant found.refusals

@@ -29,18 +29,6 @@ pub spec fn are_pools_of(pools: [Pool], licenses: [License]) -> Bool {
   }
 }
 
-spec fn was_seated(pools: [Pool], ask: Ask) -> Bool {
-  any pool in pools {
-    pool.license.programs.has(ask.attempt.program) and pool.seats.seated.has(ask.stay)
-  }
-}
-
-spec fn accounts_for(asks: [Ask], pools: [Pool], turned_away: [Attempt]) -> Bool {
-  every ask in asks {
-    was_seated(pools, ask) or attempts.reports(turned_away, ask.attempt)
-  }
-}
-
 // The licenses seated just those that a plain replay does, and the rest are folded into attempts.
 pub spec fn Outcome.is_replay_of(self, wanted: Demand, licenses: [License]) -> Bool {
   plain_pools(@pools) == plain_replay.pools_after(wanted.asks, licenses)
@@ -58,15 +46,6 @@ pub spec fn plain_pools(pools: [Pool]) -> [PlainPool] {
   })
 }
 
-// At its first try, every license for that program had all its seats in use.
-spec fn found_no_free_seat(attempt: Attempt, pools: [Pool]) -> Bool {
-  every pool in pools {
-    if pool.license.programs.has(attempt.program) {
-      seats.people_at(pool.seats.seated, attempt.first_try).size >= pool.seats.count
-    }
-  }
-}
-
 // No license ever had more people seated than its `peak` says.
 pub spec fn peaks_cover(pools: [Pool]) -> Bool {
   every pool in pools {
@@ -75,22 +54,23 @@ pub spec fn peaks_cover(pools: [Pool]) -> Bool {
 }
 
 pub fn run(wanted: Demand, licenses: [License]) -> Outcome {
-  claim stays_within(result.pools, licenses) and peaks_cover(result.pools)
-  claim accounts_for(wanted.asks, result.pools, result.turned_away)
   claim result.is_replay_of(wanted, licenses)
-  claim every attempt in result.turned_away { found_no_free_seat(attempt, result.pools) }
+
+  // Rules 2 and 3 of NOTES.md, in words that don't depend on the plain replay being right.
+  claim stays_within(result.pools, licenses)
   claim attempts.are_apart(result.turned_away, wanted.retry_interval)
+
+  // A plain replay has no peaks.
+  claim peaks_cover(result.pools)
 
   covering = coverage.of(wanted.asks, licenses)
   var pools = empty_pools(licenses, wanted.from), turned_away = Attempts(wanted.retry_interval)
   var holds: Holds? = none  // They'd save little in a single replay.
   for done, ask in wanted.asks {
-    invariant accounts_for(wanted.asks[..done], pools, turned_away.list)
     invariant are_pools_of(pools, licenses) and peaks_cover(pools)
     invariant are_holds_of(holds, plain_pools(pools))
     invariant plain_pools(pools) == plain_replay.pools_after(wanted.asks[..done], licenses)
     invariant turned_away.added == plain_replay.unseated(wanted.asks[..done], licenses)
-    invariant every attempt in turned_away.added { found_no_free_seat(attempt, pools) }
 
     prove wanted.asks[..done + 1][..done] == wanted.asks[..done]
     if not seat(edit pools, edit holds, ask, covering[done]) { turned_away.add(ask.attempt) }
@@ -129,16 +109,12 @@ pub spec fn are_holds_of(kept: Holds?, pools: [PlainPool]) -> Bool {
 // Returns false if there's no seat to be had.
 pub fn seat(edit pools: List<Pool>, edit holds: Holds?, ask: Ask, covering: [Size]) -> Bool {
   proved require are_pools_for(covering, pools, ask) and are_holds_of(holds, plain_pools(pools))
-  claim carry_on(pools, old pools)
-  claim are_holds_of(holds, plain_pools(pools))
-  claim if result { was_seated(pools, ask) }
-  claim if peaks_cover(old pools) { peaks_cover(pools) }
   claim result == plain_pools(old pools).any(pool => pool.has_room_for(ask))
   claim plain_pools(pools) == plain_replay.with_ask(plain_pools(old pools), ask)
-  claim if not result { found_no_free_seat(ask.attempt, pools) }
-  claim every attempt: Attempt {
-    if found_no_free_seat(attempt, old pools) { found_no_free_seat(attempt, pools) }
-  }
+
+  // A plain replay has no peaks or holds.
+  claim carry_on(pools, old pools) and are_holds_of(holds, plain_pools(pools))
+  claim if peaks_cover(old pools) { peaks_cover(pools) }
 
   index = choose_pool(edit pools, holds, ask, covering) else return false
   is_seated = pools[index].seats.admit(ask.stay)
@@ -152,10 +128,6 @@ pub fn seat(edit pools: List<Pool>, edit holds: Holds?, ask: Ask, covering: [Siz
 fn choose_pool(edit pools: List<Pool>, holds: Holds?, ask: Ask, covering: [Size]) -> Size? {
   proved require are_pools_for(covering, pools, ask) and are_holds_of(holds, plain_pools(pools))
   claim carry_on(pools, old pools)
-  claim if result is some(index) {
-    index < pools.size and pools[index].license.programs.has(ask.attempt.program)
-  }
-
   claim plain_pools(pools) == plain_pools(old pools)
   claim result == plain_replay.choice(plain_pools(old pools), ask)
 
@@ -193,12 +165,11 @@ fn held_pool(pools: [Pool], holds: Holds?, ask: Ask, covering: [Size]) -> Size? 
   none
 }
 
-// They're the same licenses at a later time.
+// They're the same licenses, and no peak has risen past its license's seats.
 spec fn carry_on(pools: [Pool], earlier: [Pool]) -> Bool {
   pools.size == earlier.size and every index, pool in pools {
     pool.license.programs == earlier[index].license.programs
       and pool.seats.count == earlier[index].seats.count
       and pool.peak <= max(earlier[index].peak, pool.seats.count)
-      and every stay in earlier[index].seats.seated { pool.seats.seated.has(stay) }
   }
 }

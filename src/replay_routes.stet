@@ -196,25 +196,17 @@ data ReplayReply is Json {
 fn report(wanted: Demand, licenses: [License]) -> ReplayReply {
   claim result.turned_away == replay.run(wanted, licenses).turned_away
   claim result.refusals == result.turned_away.size and result.attempts == wanted.attempt_count()
-  claim result.refusals == plain_replay.refusal_count(wanted.asks, licenses, wanted.retry_interval)
   claim every name: Text {
     (result.refusals_by_department.get(name) else 0)
-      == result.turned_away.count(attempt => attempt.department == name)
+        == attempts.count_in(result.turned_away, :department(name))
+      and (result.attempts_by_department.get(name) else 0)
+        == wanted.attempt_count_in(:department(name))
   }
 
-  claim every name: Text {
-    (result.attempts_by_department.get(name) else 0) == wanted.attempt_count_in(:department(name))
-  }
-
+  // The searches judge a plain replay, and this carries their verdicts over to the reply.
   spec refused = plain_replay.refused(wanted.asks, licenses, wanted.retry_interval)
-  claim every name: Text {
-    (result.refusals_by_department.get(name) else 0)
-      == attempts.count_in(refused, :department(name))
-  }
-
-  claim every programs: List<Name> {
-    attempts.count_in(result.turned_away, :programs(programs))
-      == attempts.count_in(refused, :programs(programs))
+  claim result.turned_away.size == refused.size and every part: attempts.Part {
+    attempts.count_in(result.turned_away, part) == attempts.count_in(refused, part)
   }
 
   claim result.licenses.size == licenses.size and every index, shown in result.licenses {

@@ -84,6 +84,12 @@ proof fn part_has_session(
   }
 }
 
+pub proof fn nothing_else_is_selected(found: History, saved: Logs, wanted: Selection) {
+  require found.is_selected_from(saved, wanted)
+  claim every session in found.sessions { wanted.has_session(session) }
+  claim every refusal in found.refusals { wanted.has_try(refusal) }
+}
+
 proof fn order_changes_no_length(a: [Session], b: [Session], program: Name) {
   require is_permutation(a, b)
   claim is_permutation(counted_lengths(a, program), counted_lengths(b, program))
