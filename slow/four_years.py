@@ -7,7 +7,7 @@ import pathlib
 import sys
 
 sys.path.append(str(pathlib.Path(__file__).resolve().parent.parent / "test"))
-from service import DAY, START, YEAR, call, own_server, post_log, timed, timestamp
+from service import DAY, START, YEAR, call, checkout_and_return, issue_key, own_server, post_log, set_rule, timed
 
 SESSIONS = 4 * 365 * DAY // 30
 HOUR = "from=2026-06-01T00:00:00Z&to=2026-06-01T01:00:00Z"
@@ -15,10 +15,9 @@ HOUR = "from=2026-06-01T00:00:00Z&to=2026-06-01T01:00:00Z"
 
 def events_of(number):
     start = START + 30 * number
-    seat = {"user": f"firstname.lastname{number % 1_000}@university.example", "program": "matlab",
-            "handle": f"{number:036}"}
-    yield {**seat, "at": timestamp(start), "line": 2 * number, "type": "checkout", "department": "physics"}
-    yield {**seat, "at": timestamp(start + 3_600), "line": 2 * number + 1, "type": "return"}
+    user = f"firstname.lastname{number % 1_000}@university.example"
+    return checkout_and_return(number, start, start + 3_600, "physics",
+                               user=user, program="matlab", handle=f"{number:036}")
 
 
 def post_logs():
@@ -35,7 +34,7 @@ def rows(usage):
 
 def check_reports():
     assert rows(timed(f"/usage?{HOUR}")) == [("matlab", 239, 120), ("stata", 1, 1)]
-    history = call("/keys", {"role": "department", "name": "history"})["key"]
+    history = issue_key("department", "history")
     assert rows(call(f"/usage?{HOUR}", key=history)) == [("stata", 1, 1)]
     assert rows(timed("/usage?from=2020-06-01T00:00:00Z&to=2020-06-01T01:00:00Z")) == []
 
@@ -55,7 +54,6 @@ def check_sizings():
 with own_server():
     post_logs()
     for rule in ["fixed", "median"]:
-        print(rule)
-        call("/settings", {**call("/settings"), "unreturned_session_rule": rule}, method="PUT")
+        set_rule(rule)
         check_reports()
         check_sizings()

@@ -8,9 +8,8 @@ import pathlib
 import random
 import sys
 
-PROJECT = pathlib.Path(__file__).resolve().parent.parent
-sys.path.append(str(PROJECT / "test"))
-from service import DAY, START, YEAR, call, checkouts_and_returns, own_server, post_log, timed
+sys.path.append(str(pathlib.Path(__file__).resolve().parent.parent / "test"))
+from service import YEAR, check_one_fewer_is_too_few, checkouts_and_returns, daytime, own_server, post_log, timed
 
 PROGRAMS = [f"toolbox_{number:03}" for number in range(300)]
 
@@ -19,7 +18,7 @@ def sessions():
     rng = random.Random(1)
     for _ in range(1_000_000):
         day = rng.randrange(270, 340) if rng.random() < 0.3 else rng.randrange(360)
-        start = START + day * DAY + int(rng.triangular(8, 20) * 3600)
+        start = daytime(rng, day)
         end = start + 1 + int(rng.expovariate(1 / 14_400))
         yield start, end, f"user{rng.randrange(30_000)}", rng.choice(PROGRAMS)
 
@@ -27,11 +26,11 @@ def sessions():
 def main():
     with own_server():
         post_log("north", checkouts_and_returns(sessions()))
-        sized = timed("/sizing", {**YEAR, "licenses": [{"programs": PROGRAMS}], "max_refusal_percent": 1})
-        fewer = call("/replay", {**YEAR, "licenses": [{"programs": PROGRAMS, "seats": sized["seats"] - 1}]})
+        request = {**YEAR, "licenses": [{"programs": PROGRAMS}], "max_refusal_percent": 1}
+        sized = timed("/sizing", request)
+        check_one_fewer_is_too_few(request, sized)
     print(f"{sized['seats']} seats")
     assert sized["seats"] > 2_000
-    assert sized["replay"]["refusals"] <= sized["allowed_refusals"] < fewer["refusals"]
 
 
 main()

@@ -8,18 +8,19 @@ import sys
 import time
 
 sys.path.append(str(pathlib.Path(__file__).resolve().parent.parent / "test"))
-from seasons import DECEMBER, busy_year, check_one_fewer_is_too_few, eight_owned
-from service import QUERY, YEAR, call, own_server, post_log, timed
+from seasons import DECEMBER, busy_year, eight_owned
+from service import QUERY, YEAR, call, check_one_fewer_is_too_few, own_server, post_log, timed
 
 MOST_SECONDS = 180
 LICENSES = eight_owned() + [{"programs": ["matlab"]}]
 
 
 def size(limit):
+    request = {**YEAR, "licenses": LICENSES, **limit}
     began = time.monotonic()
-    sized = timed("/sizing", {**YEAR, "licenses": LICENSES, **limit})
+    sized = timed("/sizing", request)
     assert time.monotonic() - began < MOST_SECONDS
-    check_one_fewer_is_too_few(LICENSES, sized)
+    check_one_fewer_is_too_few(request, sized)
     return sized["seats"]
 
 

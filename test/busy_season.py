@@ -4,15 +4,16 @@
 Wherever they fall, under either limit and beside owned licenses or not, it has to cost about what it
 does with them in January, whatever the machine's speed.
 """
-from seasons import DECEMBER, JANUARY, busy_year, check_one_fewer_is_too_few, eight_owned
-from service import YEAR, cost, post_log, server_until_killed
+from seasons import DECEMBER, JANUARY, busy_year, eight_owned
+from service import YEAR, check_one_fewer_is_too_few, cost, post_log, server_until_killed
 
 WEEKS = {"january": JANUARY, "july": (190, 197), "december": DECEMBER, "apart": (120, 357)}
 
 
 def ticks(server, licenses, limit):
-    sized, used = cost(server, "/sizing", {**YEAR, "licenses": licenses, **limit})
-    check_one_fewer_is_too_few(licenses, sized)
+    request = {**YEAR, "licenses": licenses, **limit}
+    sized, used = cost(server, "/sizing", request)
+    check_one_fewer_is_too_few(request, sized)
     return used
 
 

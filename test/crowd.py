@@ -4,7 +4,7 @@ import collections
 import concurrent.futures
 import os
 
-from service import QUERY, START, YEAR, call, checkouts_and_returns, post_log, server_until_killed, status
+from service import QUERY, START, YEAR, checkouts_and_returns, issue_key, post_log, server_until_killed, status
 
 MATLAB = {"programs": ["matlab"]}
 USAGE = (f"/usage?{QUERY}", None)
@@ -13,10 +13,6 @@ LONG_READS = [(f"/{report}?{QUERY}", None) for report in ["sessions", "refusals"
     ("/sizing", {**YEAR, "licenses": [MATLAB], "max_refusals": 0}),
     ("/plan", {**YEAR, "licenses": [{**MATLAB, "offers": [{"seats": 10, "price": 100}]}], "budget": 100}),
 ]
-
-
-def key(role, name):
-    return call("/keys", {"role": role, "name": name})["key"]
 
 
 def ask_all(pool, requests):
@@ -41,11 +37,11 @@ def main():
     with server_until_killed(), concurrent.futures.ThreadPoolExecutor(60) as pool:
         sessions = ((START + 60 * at, START + 60 * at + 600, f"user{at % 999}", "matlab") for at in range(500_000))
         post_log("north", checkouts_and_returns(sessions))
-        departments = [key("department", f"department{number}") for number in range(60)]
+        departments = [issue_key("department", f"department{number}") for number in range(60)]
         check_all_are_answered(ask_all(pool, [(USAGE, caller) for caller in departments]))
         check_flood_holds_nobody_up(pool, *departments[:2])
 
-        buyers = [key("buyer", f"buyer{number}") for number in range(8)]
+        buyers = [issue_key("buyer", f"buyer{number}") for number in range(8)]
         check_all_are_answered(ask_all(pool, [(read, caller) for read in LONG_READS for caller in buyers]))
 
 

@@ -1,6 +1,7 @@
 #!/usr/bin/env python3
 """Each limit that README.md or NOTES.md states can be reached, and a request past it is refused."""
-from service import QUERY, START, YEAR, call, checkouts_and_returns, cost, post_log, server_until_killed, status, timestamp
+from service import (QUERY, START, YEAR, call, checkouts_and_returns, cost, issue_key, post_log,
+                     server_until_killed, status, timestamp)
 
 
 def licenses(count, programs):
@@ -32,7 +33,7 @@ def check_largest_list_of_programs(server):
 
 
 def check_batches():
-    key = call("/keys", {"role": "server", "name": "south"})["key"]
+    key = issue_key("server", "south")
     escaped = dict.fromkeys(["user", "department", "program", "handle"], '"' * 190)
     for count, names, expected in [
         (10_000, escaped, 200),
@@ -50,8 +51,39 @@ def check_reports():
     assert status(f"/usage?{QUERY}" + f"&program={'x' * 200}" * 150) == 200
 
 
+def post_largest_batch():
+    longest = "x" * 200
+    event = dict.fromkeys(["user", "department", "program", "handle"], longest)
+    event.update(at="2019-01-01T00:00:00Z", type="checkout")
+    post_log(longest, [{**event, "line": line} for line in range(10_000)])
+
+
+def check_largest_batch_was_kept():
+    assert call("/sessions?from=2019-01-01T00:00:00Z&to=2019-01-02T00:00:00Z")["total"] == 10_000
+
+
+def check_long_replies():
+    """Each of these replies takes longer to write than a request may hold its core."""
+    count, escaped = 100_000, '"' * 190
+    event = {"at": "2021-01-01T00:00:00Z", "type": "refusal", "department": escaped, "program": escaped}
+    post_log("crowded", [{**event, "line": line, "user": f"{escaped}{line}"} for line in range(count)])
+
+    period = {"from": "2021-01-01T00:00:00Z", "to": "2022-01-01T00:00:00Z"}
+    listed = call("/refusals?from={from}&to={to}&limit=100000".format(**period))
+    assert len(listed["refusals"]) == count
+    replay = call("/replay", {**period, "licenses": [{"programs": [escaped], "seats": 0}]})
+    assert replay["turned_away"] == listed["refusals"]
+    sized = call("/sizing", {**period, "licenses": [{"programs": [escaped]}], "max_refusals": count})
+    assert sized["replay"] == replay
+
+
 with server_until_killed() as server:
     check_batches()
     check_reports()
     check_largest_list_of_programs(server)
     check_licenses()
+    post_largest_batch()
+
+with server_until_killed():
+    check_largest_batch_was_kept()
+    check_long_replies()

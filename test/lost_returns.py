@@ -7,7 +7,7 @@ import random
 import statistics
 import sys
 
-from service import DAY, QUERY, START, YEAR, call, checkouts_and_returns, post_log, server_until_killed, timed, timestamp
+from service import QUERY, YEAR, checkouts_and_returns, daytime, post_log, server_until_killed, set_rule, timed, timestamp
 
 SESSIONS = int(sys.argv[1]) if len(sys.argv) > 1 else 100_000
 USUAL_LENGTHS = {"matlab": 3_600, "stata": 600}
@@ -19,14 +19,8 @@ def simulate():
     rng = random.Random(1)
     for number in range(SESSIONS):
         program = rng.choice(list(USUAL_LENGTHS))
-        start = START + rng.randrange(360) * DAY + int(rng.triangular(8, 20) * 3600)
+        start = daytime(rng, rng.randrange(360))
         yield start, start + int(rng.lognormvariate(0, 0.5) * USUAL_LENGTHS[program]), f"user{number}", program
-
-
-def set_rule(rule):
-    print(rule)
-    wanted = {**call("/settings"), "unreturned_session_rule": rule}
-    assert call("/settings", wanted, method="PUT") == wanted
 
 
 def check_sessions(sessions, lost, lengths):

@@ -1,14 +1,14 @@
 """A year of 75,000 sessions, and offers for its programs, for the scripts about plans."""
 import random
 
-from service import DAY, START, checkouts_and_returns, post_log
+from service import checkouts_and_returns, daytime, post_log
 
 PROGRAMS = ["matlab", "stata", "sas"]
 
 
 def post_sessions():
     rng = random.Random(1)
-    starts = [START + rng.randrange(30) * 12 * DAY + int(rng.triangular(8, 20) * 3600) for _ in range(75_000)]
+    starts = [daytime(rng, rng.randrange(30) * 12) for _ in range(75_000)]
     sessions = [
         (start, start + 1 + int(rng.expovariate(1 / 7_200)), f"user{rng.randrange(3_000)}", rng.choice(PROGRAMS))
         for start in starts

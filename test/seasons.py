@@ -1,7 +1,7 @@
 """Years with two busy weeks, for the scripts about a sizing's time."""
 import random
 
-from service import DAY, START, YEAR, call, timestamp
+from service import DAY, START, checkout_and_return
 
 JANUARY, DECEMBER = (6, 13), (340, 347)
 
@@ -14,19 +14,11 @@ def busy_year(count, weeks, program="matlab", longest=8 * 3600):
         is_busy = number % 22 < 3
         start = START + (rng.choice(weeks) * DAY + rng.randrange(7 * DAY) if is_busy else rng.randrange(365 * DAY))
         person = rng.randrange(30_000)
-        seat = {"user": f"user{person}", "program": program, "handle": str(number)}
-        events.append({**seat, "at": timestamp(start), "line": 2 * number, "type": "checkout",
-                       "department": f"department{person % 30}"})
-        events.append({**seat, "at": timestamp(start + rng.randrange(longest + 1)), "line": 2 * number + 1,
-                       "type": "return"})
+        end = start + rng.randrange(longest + 1)
+        events += checkout_and_return(number, start, end, f"department{person % 30}",
+                                      user=f"user{person}", program=program, handle=str(number))
     return events
 
 
 def eight_owned(program="matlab"):
     return [{"programs": [program], "seats": 5}] * 8
-
-
-def check_one_fewer_is_too_few(licenses, sized):
-    fewer = [{"seats": sized["seats"] - 1, **it} for it in licenses]
-    refusals = call("/replay", {**YEAR, "licenses": fewer})["refusals"]
-    assert sized["replay"]["refusals"] <= sized["allowed_refusals"] < refusals

@@ -1,4 +1,4 @@
-"""Starts the built server and calls it, for the scripts."""
+"""What the scripts share: starting the built server, calling it, and writing its logs."""
 import contextlib
 import json
 import os
@@ -57,11 +57,41 @@ def cost(server, path, body):
     return reply, min(costs)
 
 
+def issue_key(role, name):
+    return call("/keys", {"role": role, "name": name})["key"]
+
+
+def set_rule(rule):
+    print(rule)
+    wanted = {**call("/settings"), "unreturned_session_rule": rule}
+    assert call("/settings", wanted, method="PUT") == wanted
+
+
 def post_log(name, events):
-    key = call("/keys", {"role": "server", "name": name})["key"]
+    key = issue_key("server", name)
     for first in range(0, len(events), 10_000):
         batch = events[first:first + 10_000]
         assert call("/events", {"events": batch}, key) == {"added": len(batch), "duplicates": 0}
+
+
+def check_one_fewer_is_too_few(request, sized):
+    """A sizing's count meets its limits, in all and for the programs being bought, and one fewer doesn't."""
+    def replay(licenses):
+        return call("/replay", {"from": request["from"], "to": request["to"], "licenses": licenses})
+
+    licenses = request["licenses"]
+    [bought] = [it["programs"] for it in licenses if "seats" not in it]
+    allowed = allowed_for_bought = sized["allowed_refusals"]
+    if "max_refusal_percent" in request and any(set(it["programs"]) - set(bought) for it in licenses):
+        attempts = replay([{"programs": bought, "seats": 0}])["attempts"]
+        allowed_for_bought = attempts * request["max_refusal_percent"] // 100
+
+    def meets_limits(replayed):
+        for_bought = sum(attempt["program"] in bought for attempt in replayed["turned_away"])
+        return replayed["refusals"] <= allowed and for_bought <= allowed_for_bought
+
+    assert meets_limits(sized["replay"])
+    assert not meets_limits(replay([{"seats": sized["seats"] - 1, **it} for it in licenses]))
 
 
 @contextlib.contextmanager
@@ -87,11 +117,22 @@ def own_server():
             yield
 
 
+def daytime(rng, day):
+    """Returns a time between 08:00 and 20:00 on that day of the year."""
+    return START + day * DAY + int(rng.triangular(8, 20) * 3600)
+
+
+def checkout_and_return(number, start, end, department, **seat):
+    """Returns the two events of a log's session with that number."""
+    return [
+        {**seat, "at": timestamp(start), "line": 2 * number, "type": "checkout", "department": department},
+        {**seat, "at": timestamp(end), "line": 2 * number + 1, "type": "return"},
+    ]
+
+
 def checkouts_and_returns(sessions, department_of=lambda user: "physics"):
     """Returns the log of these sessions, each of which is a start, an end, a person and a program."""
     events = []
-    for start, end, user, program in sessions:
-        seat = {"user": user, "program": program}
-        events.append({**seat, "at": timestamp(start), "type": "checkout", "department": department_of(user)})
-        events.append({**seat, "at": timestamp(end), "type": "return"})
-    return [{**event, "line": line} for line, event in enumerate(events)]
+    for number, (start, end, user, program) in enumerate(sessions):
+        events += checkout_and_return(number, start, end, department_of(user), user=user, program=program)
+    return events

@@ -8,7 +8,7 @@ import heapq
 import random
 import sys
 
-from service import DAY, QUERY, START, YEAR, call, post_log, server_until_killed, timed, timestamp
+from service import QUERY, YEAR, check_one_fewer_is_too_few, daytime, post_log, server_until_killed, timed, timestamp
 
 VISITS = int(sys.argv[1]) if len(sys.argv) > 1 else 50_000
 SEATS = max(1, VISITS // 1_500)
@@ -19,10 +19,7 @@ RETRY_INTERVAL = 600
 def simulate(program):
     """Returns a license server's events, and the number of frustrated attempts among them."""
     rng = random.Random(program)
-    tries = [
-        (START + rng.randrange(360) * DAY + int(rng.triangular(8, 20) * 3600), rng.randrange(30_000))
-        for _ in range(VISITS)
-    ]
+    tries = [(daytime(rng, rng.randrange(360)), rng.randrange(30_000)) for _ in range(VISITS)]
     heapq.heapify(tries)
     events, running, holders, last_refused, attempts = [], [], set(), {}, 0
 
@@ -58,50 +55,14 @@ def simulate(program):
     return events, attempts
 
 
-def check_largest_batch():
-    longest = "x" * 200
-    event = dict.fromkeys(["user", "department", "program", "handle"], longest)
-    event.update(at="2020-01-01T00:00:00Z", type="checkout")
-    post_log(longest, [{**event, "line": line} for line in range(10_000)])
-
-
-def check_long_replies():
-    """Each of these replies takes longer to write than a request may hold its core."""
-    count, escaped = 100_000, '"' * 190
-    event = {"at": "2021-01-01T00:00:00Z", "type": "refusal", "department": escaped, "program": escaped}
-    post_log("crowded", [{**event, "line": line, "user": f"{escaped}{line}"} for line in range(count)])
-
-    period = {"from": "2021-01-01T00:00:00Z", "to": "2022-01-01T00:00:00Z"}
-    listed = call("/refusals?from={from}&to={to}&limit=100000".format(**period))
-    assert len(listed["refusals"]) == count
-    replay = call("/replay", {**period, "licenses": [{"programs": [escaped], "seats": 0}]})
-    assert replay["turned_away"] == listed["refusals"]
-    sized = call("/sizing", {**period, "licenses": [{"programs": [escaped]}], "max_refusals": count})
-    assert sized["replay"] == replay
-
-
-def refusals_for(replay, programs):
-    return sum(attempt["program"] in programs for attempt in replay["turned_away"])
-
-
 def check_sizing(programs, others, percent):
-    """The percentage holds for all the programs, and for those being bought."""
-    bought = {"programs": programs}
-    sized = timed("/sizing", {**YEAR, "licenses": [bought] + others, "max_refusal_percent": percent})
-    own_attempts = call("/replay", {**YEAR, "licenses": [{**bought, "seats": 0}]})["attempts"]
-
-    def meets_limits(replay):
-        return (replay["refusals"] <= sized["allowed_refusals"]
-                and refusals_for(replay, programs) <= own_attempts * percent // 100)
-
-    assert meets_limits(sized["replay"])
-    assert not meets_limits(call("/replay", {**YEAR, "licenses": [{**bought, "seats": sized["seats"] - 1}] + others}))
+    request = {**YEAR, "licenses": [{"programs": programs}] + others, "max_refusal_percent": percent}
+    check_one_fewer_is_too_few(request, timed("/sizing", request))
 
 
 def main():
     sessions, refusals = 0, 0
     with server_until_killed():
-        check_largest_batch()
         for program in PROGRAMS:
             events, attempts = simulate(program)
             sessions += sum(event["type"] == "checkout" for event in events)
@@ -121,7 +82,6 @@ def main():
 
         check_sizing(PROGRAMS, [], 1)
         check_sizing(["matlab"], [real[1], {"programs": PROGRAMS, "seats": 2}], 20)
-        check_long_replies()
 
 
 main()
