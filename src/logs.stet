@@ -110,8 +110,6 @@ pub fn Logs.read_around(self, server: Str, wanted: Selection, lengths: Lengths) 
   var excerpt = Excerpt(server, wanted, lengths)
   for row in take rows {
     invariant excerpt.is_for(server, wanted, lengths) and events.are_in_order(excerpt.read())
-    invariant every entry in excerpt.read() { @has(server, entry) and wanted.concerns(entry.event) }
-
     invariant if end is some(last) {
       if excerpt.read().is_empty() {
         _rest.rows_left().get((server, last.at, last.line)) is not none

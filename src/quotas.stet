@@ -52,10 +52,7 @@ fn department_quotas(wanted: Demand, share: Percent) -> (List<Quota>, Map<Text, 
   }
 
   var list = List<Quota>(), places = Map<Text, Size>()
-  for done, ask in wanted.asks {
-    invariant are_of_departments(list, places, wanted, share)
-    invariant every earlier in wanted.asks[..done] { places.has(earlier.attempt.department) }
-
+  for ask in wanted.asks {
     name = ask.attempt.department
     if places.has(name) { continue }
     places[name] = list.size

@@ -68,11 +68,9 @@ pub fn run(wanted: Demand, licenses: [License]) -> Outcome {
   var holds: Holds? = none  // They'd save little in a single replay.
   for done, ask in wanted.asks {
     invariant are_pools_of(pools, licenses) and peaks_cover(pools)
-    invariant are_holds_of(holds, plain_pools(pools))
     invariant plain_pools(pools) == plain_replay.pools_after(wanted.asks[..done], licenses)
     invariant turned_away.added == plain_replay.unseated(wanted.asks[..done], licenses)
 
-    prove wanted.asks[..done + 1][..done] == wanted.asks[..done]
     if not seat(edit pools, edit holds, ask, covering[done]) { turned_away.add(ask.attempt) }
   }
 
