@@ -117,7 +117,7 @@ pub fn best(wanted: Demand, candidates: [Candidate], limits: Limits) -> Plan? {
 fn price_of(mix: [Offer]) -> Int { mix.sum(it => Int(it.price)) }
 
 // With more refusals than this, a mix of that price wouldn't qualify, or would lose to the leader.
-// It's none if that's so whatever its refusals.
+// It's none if that's so whatever its refusals. `allowed` is the most that the goal itself allows.
 fn refusals_to_lead(goal: Goal, allowed: Size, price: Int, leader: Plan?) -> Size? {
   match (goal, leader) {
     (:budget(most), _) if price > most => none

@@ -7,6 +7,7 @@ import ./limits { Limits, Percent, is_share_of, share_of }
 // The most refusals that a department, or the programs being bought, may have.
 data Quota { part: ProofOnly<Part>, allowed: Size }
 
+// `limits` and `bought` are what the quotas were made from, for claims.
 pub type Quotas {
   pub readonly limits: ProofOnly<Limits>,
   pub readonly bought: ProofOnly<List<Name>>,
@@ -130,6 +131,7 @@ pub spec fn Tally.is_of(self, refused: [Attempt], quotas: Quotas) -> Bool {
 }
 
 // Counts a refusal of the ask at `index`, and returns false if that's over one of its quotas.
+// `earlier` are the refusals that it has counted so far.
 pub fn Tally.add(
   edit self,
   wanted: Demand,

@@ -21,6 +21,7 @@ pub type Trial {
   tally: Tally = Tally(),
 }
 
+// A plan lowers `most` as it finds better mixes, so that isn't one of the quotas.
 pub spec fn permits(turned_away: [Attempt], wanted: Demand, lookups: Lookups, most: Size) -> Bool {
   turned_away.size <= most and lookups.quotas.permit(turned_away, wanted)
 }
