@@ -19,7 +19,7 @@ None.
 - Names have 1 to 200 bytes. A user's name means the same person on every server.
 - A batch is saved whole or not at all. If one of its events has the time and line of a different one from that server, it gets 409.
 - A return closes the latest open checkout on its server with the same user, program and handle, if there's been one since the last restart.
-- A session that's still running looks like one with no return, so its estimated end may be in the future. Whether such a session reaches into a period goes by the length that it's given for that period.
+- A session that's still running looks like one with no return, so its estimated end may be in the future. Whether a session with no return reaches into a period goes by the length that it's given for that period.
 - A median is of whole sessions, even if they reach outside the period. Of two in the middle, it's the longer. One session is enough, and the median may be longer than `unreturned_session_seconds`.
 - Sessions that start together are listed, and ask for seats, in the order of their servers' names and then of their lines.
 
